@@ -1,0 +1,97 @@
+// A simulated disk. A write that returns is durable, so writes land in the order they're made.
+import ./block { Block }
+
+// The disk's separate regions. Each is a row of slots, with one block in each.
+pub type Area = record | label | ballot
+
+pub type Percent = Int where 0 <= it <= 100
+
+// The power will fail during the next change to this area, when this much of it has landed.
+pub data Tear { area: Area, landed: Percent }
+
+pub data PowerCut {}
+
+pub type Disk {
+  pub readonly records: List<Block> = [],
+  pub readonly labels: List<Block> = [],
+  pub readonly ballots: List<Block> = [],
+  pub tear: Tear? = none,
+}
+
+pub fn Disk.new() -> Disk { Disk {} }
+
+pub fn Disk.blocks(self, area: Area) -> [Block] { @slots(area) }
+
+fn Disk.slots(self, area: Area) -> edit List<Block> {
+  match area {
+    :record => @records
+    :label => @labels
+    :ballot => @ballots
+  }
+}
+
+// Replaces a slot's block, or adds a slot at the end. A torn write leaves the start of the block.
+pub fn Disk.write(edit self, area: Area, slot: Size, take block: Block) {
+  require slot <= @blocks(area).size
+
+  landed = @take_tear(area)
+  if landed is some(percent) { block.truncate(block.size * percent / 100) }
+  if landed != 0 {
+    edit slots = @slots(area)
+    if slot == slots.size { slots.push(block) } else { slots[slot] = block }
+  }
+
+  if landed is not none { fail PowerCut {} }
+}
+
+// Keeps the first `size` slots. As with a file's length, that happens completely or not at all.
+pub fn Disk.truncate(edit self, area: Area, size: Size) {
+  landed = @take_tear(area)
+  if (landed else 100) == 100 { @slots(area).truncate(size) }
+  if landed is not none { fail PowerCut {} }
+}
+
+fn Disk.take_tear(edit self, area: Area) -> Percent? {
+  tear = try @tear
+  if tear.area != area { return none }
+  @tear = none
+  tear.landed
+}
+
+// The ways in which aging storage spoils a block that was saved whole.
+pub type Damage =
+  | flipped_bit(Size)  // This many bits in, counting around the block.
+  | zeroed
+  // It holds the next slot's block, checksum and all, or nothing if it's the only one.
+  | misdirected
+
+// Returns false if there's no such slot.
+pub fn Disk.damage(edit self, area: Area, slot: Int, damage: Damage) -> Bool {
+  edit slots = @slots(area)
+  if not (0 <= slot < slots.size) { return false }
+
+  size = slots[slot].size
+  match damage {
+    :flipped_bit(bit) => if size > 0 { slots[slot][bit / 8 % size] ^= u8(1) << (bit % 8) }
+    :zeroed => slots[slot] = List.filled(size, u8(0))
+    :misdirected => slots[slot] = if slots.size > 1 { slots[(slot + 1) % slots.size] } else { [] }
+  }
+
+  true
+}
+
+test "a tear waits for a write to its area, and leaves part of the block" {
+  var disk = Disk { tear: Tear { area: :label, landed: 50 } }
+  disk.write(:record, 0, [1, 2, 3, 4])
+  expect disk.write(:label, 0, [5, 6, 7, 8]) fails PowerCut {}
+  expect disk == Disk { records: [[1, 2, 3, 4]], labels: [[5, 6]] }
+}
+
+test "each kind of damage changes only its own slot" {
+  var disk = Disk { records: [[1, 1], [2, 2], [3, 3], [4, 4]] }
+  expect disk.damage(:record, 0, :flipped_bit(9))
+  expect disk.damage(:record, 1, :zeroed)
+  expect disk.damage(:record, 2, :misdirected)
+  expect not disk.damage(:record, 4, :zeroed)
+  expect disk == Disk { records: [[1, 3], [0, 0], [4, 4], [4, 4]] }
+}

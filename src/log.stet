@@ -1,0 +1,131 @@
+// One machine's log. An entry is saved in two writes: its record, and then its label. So a bad
+// record with a label was once whole and may have been acknowledged, and one with no label wasn't.
+import ./block { Block }
+import ./disk { Disk }
+import ./entry { Entry, Index, Label }
+
+// Only the labels are kept in memory. A record is read from the disk, and checked, at each use.
+pub type Log {
+  pub readonly labels: List<Label> = [],
+  pub readonly damaged: Set<Label> = Set(),  // The damage that has been noticed so far.
+}
+  claim every slot, label in @labels { label.index == slot + 1 }
+
+// What a machine learns by checking its own disk.
+pub type Finding = interrupted_write(Index) | damaged_record(Label) | rebuilt_label(Label)
+
+// Neither the record nor the label can be read, so the machine can't tell which entry it had.
+pub data Unidentified { index: Index }
+
+type Diagnosis = intact(Label) | damaged(Label) | unlabeled(Label) | interrupted | unidentified
+
+fn diagnose(index: Index, record_block: read Block?, label_block: read Block?) -> Diagnosis {
+  claim if result is :interrupted { label_block is none }
+  claim if result is :intact(label) | :damaged(label) | :unlabeled(label) { label.index == index }
+
+  from_record = if record_block is some(found) { label_of_record(index, found) } else { none }
+  written = label_block else {
+    return if from_record is some(label) { :unlabeled(label) } else { :interrupted }
+  }
+
+  if block.unseal<Label>(written) is some(label) and label.index == index {
+    return if from_record == label { :intact(label) } else { :damaged(label) }
+  }
+
+  if from_record is some(label) { :unlabeled(label) } else { :unidentified }
+}
+
+// The index is compared because a misdirected write leaves a sound block in the wrong slot.
+fn label_of_record(index: Index, record_block: Block) -> Label? {
+  entry = try block.unseal<Entry>(record_block)
+  if entry.index == index { entry.label() } else { none }
+}
+
+// Reads the log when the machine starts, and tidies up after the write that it died in.
+pub fn Log.open(edit disk: Disk, edit findings: List<Finding>) -> Log {
+  // Whatever the disk holds, no slot whose label was begun is dropped as an interrupted write.
+  claim disk.labels.size >= (old disk).labels.size
+  claim disk.records.size >= min((old disk).records.size, (old disk).labels.size)
+  claim if succeeds { result.labels.size >= (old disk).labels.size }
+
+  var labels = List<Label>(), damaged = Set<Label>()
+  for slot in 0..max(disk.records.size, disk.labels.size) {
+    index = slot + 1
+    match diagnose(index, disk.records.get(slot), disk.labels.get(slot)) {
+      :intact(label) => labels.push(label)
+      :damaged(label) => {
+        labels.push(label)
+        damaged.add(label)
+        findings.push(:damaged_record(label))
+      }
+      :unlabeled(label) => {
+        disk.write(:label, slot, block.seal(label))
+        labels.push(label)
+        findings.push(:rebuilt_label(label))
+      }
+      :interrupted => {
+        disk.truncate(:record, slot)
+        findings.push(:interrupted_write(index))
+        break
+      }
+      :unidentified => fail Unidentified { index }
+    }
+  }
+
+  Log { labels, damaged }
+}
+
+pub fn Log.size(self) -> Size { @labels.size }
+
+pub fn Log.last(self) -> Label? { @labels.last() }
+
+// A log holds an entry even when its copy of the record is damaged.
+pub fn Log.holds(self, label: Label) -> Bool {
+  claim result == @labels.has(label)
+
+  @labels.get(label.index - 1) == label
+}
+
+pub fn Log.append(edit self, edit disk: Disk, entry: Entry) {
+  require entry.index == @labels.size + 1
+  claim @labels == if succeeds { old @labels + [entry.label()] } else { old @labels }
+
+  label = entry.label()
+  disk.write(:record, @labels.size, block.seal(entry))
+  disk.write(:label, @labels.size, block.seal(label))  // This has to come second.
+  @labels.push(label)
+}
+
+// Returns the entry that this label names, or none if the disk has no intact copy of it.
+pub fn read_entry(disk: Disk, label: Label) -> Entry? {
+  claim if result is some(entry) { entry.label() == label }
+
+  entry = try block.unseal<Entry>(try disk.records.get(label.index - 1))
+  if entry.label() == label { entry } else { none }
+}
+
+// Reads an entry that the log holds, and remembers whether it's damaged.
+pub fn Log.fetch(edit self, disk: Disk, label: Label, edit findings: List<Finding>) -> Entry? {
+  require @holds(label)
+  claim result == read_entry(disk, label)
+
+  entry = read_entry(disk, label)
+  if entry is not none {
+    _ = @damaged.swap_remove(label)
+  } else if not @damaged.has(label) {
+    @damaged.add(label)
+    findings.push(:damaged_record(label))
+  }
+
+  entry
+}
+
+// Checks one slot of a running machine, which can rewrite a bad label from memory.
+pub fn Log.scrub(edit self, edit disk: Disk, slot: Size, edit findings: List<Finding>) {
+  label = @labels[slot]
+  _ = @fetch(disk, label, edit findings)
+  if block.unseal<Label>(disk.labels[slot]) != label {
+    disk.write(:label, slot, block.seal(label))
+    findings.push(:rebuilt_label(label))
+  }
+}

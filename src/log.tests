@@ -1,0 +1,79 @@
+import ./disk { Area, Damage, PowerCut, Tear }
+import ./samples { sample_entry }
+
+fn label_at(index: Index) -> Label { sample_entry(index).label() }
+
+fn open(edit disk: Disk) -> (Log, List<Finding>) {
+  var findings = List<Finding>()
+  log = Log.open(edit disk, edit findings)
+  (log, findings)
+}
+
+fn log_of(size: Size) -> (Log, Disk) {
+  var log = Log {}, disk = Disk.new()
+  for index in 1..=size { log.append(edit disk, sample_entry(index)) }
+  (log, disk)
+}
+
+test "a log reads back after a restart" {
+  var (log, disk) = log_of(3)
+  expect open(edit disk) == (log, [])
+  expect read_entry(disk, label_at(2)) == sample_entry(2)
+}
+
+test "a torn record is an interrupted write, and is dropped" {
+  var (log, disk) = log_of(2)
+  disk.tear = Tear { area: :record, landed: each(1..100) }
+  expect log.append(edit disk, sample_entry(3)) fails PowerCut {}
+  expect open(edit disk) == (log, [:interrupted_write(3)])
+  expect disk == log_of(2).1
+}
+
+test "a whole record is kept, however little of its label landed" {
+  var (log, disk) = log_of(2)
+  disk.tear = Tear { area: :label, landed: each(0..100) }
+  expect log.append(edit disk, sample_entry(3)) fails PowerCut {}
+  expect open(edit disk) == (log_of(3).0, [:rebuilt_label(label_at(3))])
+  expect disk == log_of(3).1
+}
+
+test "damage is never taken for an interrupted write, even in the last entry" (damage: Damage) {
+  var (log, disk) = log_of(3)
+  index = each(1..=3)
+  expect disk.damage(:record, index - 1, damage)
+  (opened, findings) = open(edit disk)
+  expect findings == [:damaged_record(label_at(index))]
+  expect opened.labels == log.labels and opened.damaged.keys() == [label_at(index)]
+}
+
+test "a sound record from another term doesn't pass for the labeled one" {
+  var (_, disk) = log_of(2)
+  disk.write(:record, 1, block.seal(sample_entry(2, term: 7)))
+  expect open(edit disk).1 == [:damaged_record(label_at(2))]
+}
+
+test "a damaged label is rebuilt from its record" (damage: Damage) {
+  var (log, disk) = log_of(3)
+  index = each(1..=3)
+  expect disk.damage(:label, index - 1, damage)
+  expect open(edit disk) == (log, [:rebuilt_label(label_at(index))])
+  expect disk == log_of(3).1
+}
+
+test "losing a record and its label erases nothing" (to_record: Damage, to_label: Damage) {
+  var (_, disk) = log_of(3)
+  index = each(1..=3)
+  expect disk.damage(:record, index - 1, to_record) and disk.damage(:label, index - 1, to_label)
+  before = copy disk
+  expect open(edit disk) fails Unidentified { index }
+  expect disk == before
+}
+
+test "a scrub reports damage once, and rewrites a bad label from memory" {
+  var (log, disk) = log_of(2)
+  var findings = List<Finding>()
+  for area in [Area.record, :label] { expect disk.damage(area, 1, :zeroed) }
+  for slot in [0, 1, 0, 1] { log.scrub(edit disk, slot, edit findings) }
+  expect findings == [:damaged_record(label_at(2)), :rebuilt_label(label_at(2))]
+  expect disk.labels == log_of(2).1.labels
+}
