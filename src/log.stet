@@ -3,6 +3,7 @@
 import ./block { Block }
 import ./disk { Disk }
 import ./entry { Entry, Index, Label }
+import ./poll { Answer, Poll, majority_lacks }
 
 // Only the labels are kept in memory. A record is read from the disk, and checked, at each use.
 pub type Log {
@@ -10,6 +11,9 @@ pub type Log {
   pub readonly damaged: Set<Label> = Set(),  // The damage that has been noticed so far.
 }
   claim every slot, label in @labels { label.index == slot + 1 }
+
+  // There's just one way for an entry to leave a log.
+  claim every method except [discard] { (old @labels).is_prefix_of(@labels) }
 
 // What a machine learns by checking its own disk.
 pub type Finding = interrupted_write(Index) | damaged_record(Label) | rebuilt_label(Label)
@@ -128,4 +132,56 @@ pub fn Log.scrub(edit self, edit disk: Disk, slot: Size, edit findings: List<Fin
     disk.write(:label, slot, block.seal(label))
     findings.push(:rebuilt_label(label))
   }
+}
+
+// What this machine says when a leader asks about an entry.
+pub fn Log.answer(edit self, disk: Disk, label: Label, edit findings: List<Finding>) -> Answer {
+  // No damage to the disk can make a machine deny an entry that it has.
+  claim (result is :lacks) == not (old @labels).has(label)
+  claim if result is :intact(entry) { entry.label() == label }
+  claim result is not :silent
+
+  if not @holds(label) { return :lacks }
+  if @fetch(disk, label, edit findings) is some(entry) { :intact(entry) } else { :damaged }
+}
+
+// Replaces a damaged record with a peer's copy. Returns false if there was nothing to repair.
+pub fn Log.repair(edit self, edit disk: Disk, entry: Entry) -> Bool {
+  // Only a record that matches the saved label is written, and never over an intact copy.
+  claim if not (old @labels).has(entry.label()) or read_entry(old disk, entry.label()) is not none {
+    succeeds and not result and disk == old disk
+  }
+
+  claim @labels == old @labels and disk.labels == (old disk).labels
+  claim if succeeds and result { disk.records.get(entry.index - 1) == block.seal(entry) }
+  claim every slot, record in (old disk).records {
+    slot == entry.index - 1 or disk.records.get(slot) == record
+  }
+
+  label = entry.label()
+  if not @holds(label) or read_entry(disk, label) is not none { return false }
+  disk.write(:record, label.index - 1, block.seal(entry))
+  _ = @damaged.swap_remove(label)
+  true
+}
+
+// Erases the polled entry and those after it, and returns their labels. Entries are only copied in
+// order, so the majority that lacks this one lacks the later ones too.
+pub fn Log.discard(edit self, edit disk: Disk, poll: Poll) -> List<Label> {
+  proved require majority_lacks(poll)
+  claim if succeeds { @labels + result == old @labels }
+  claim if succeeds {
+    result.first() == if (old @labels).has(poll.label) { poll.label } else { none }
+  }
+
+  claim if fails { @labels == old @labels }
+
+  if not @holds(poll.label) { return [] }
+  size = poll.label.index - 1
+
+  // In the other order, a power cut would leave labels whose records look damaged.
+  disk.truncate(:label, size)
+  disk.truncate(:record, size)
+  @damaged.retain(label => label.index <= size)
+  @labels.split_off(size)
 }

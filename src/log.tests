@@ -77,3 +77,51 @@ test "a scrub reports damage once, and rewrites a bad label from memory" {
   expect findings == [:damaged_record(label_at(2)), :rebuilt_label(label_at(2))]
   expect disk.labels == log_of(2).1.labels
 }
+
+test "a machine answers by its labels, so a damaged copy isn't a missing one" {
+  var (log, disk) = log_of(2)
+  var findings = List<Finding>()
+  expect disk.damage(:record, 1, :zeroed)
+  expect log.answer(disk, label_at(1), edit findings) == :intact(sample_entry(1))
+  expect log.answer(disk, label_at(2), edit findings) == :damaged
+  expect log.answer(disk, label_at(3), edit findings) == :lacks
+  expect log.answer(disk, sample_entry(2, term: 7).label(), edit findings) == :lacks
+}
+
+test "a repair takes only the original, and restores every byte" (damage: Damage) {
+  var (_, disk) = log_of(3)
+  expect disk.damage(:record, 1, damage)
+  var log = open(edit disk).0
+  forged = Entry { ..sample_entry(2), tremor: sample_entry(9).tremor }
+  expect not log.repair(edit disk, forged) and not log.repair(edit disk, sample_entry(2, term: 7))
+  expect log.repair(edit disk, sample_entry(2))
+  expect (log, disk) == log_of(3)
+}
+
+test "a torn repair leaves the entry damaged, and not missing" {
+  var (log, disk) = log_of(1)
+  expect disk.damage(:record, 0, :zeroed)
+  disk.tear = Tear { area: :record, landed: each(0..100) }
+  expect log.repair(edit disk, sample_entry(1)) fails PowerCut {}
+  expect open(edit disk).1 == [:damaged_record(label_at(1))]
+}
+
+fn lacked_by_peers(label: Label) -> Poll { Poll { label, answers: [:damaged, :lacks, :lacks] } }
+
+test "a discard takes the polled entry and those after it, and no other" {
+  var (_, disk) = log_of(3)
+  expect disk.damage(:record, 1, :zeroed)
+  var log = open(edit disk).0
+  expect log.discard(edit disk, lacked_by_peers(sample_entry(2, term: 7).label())) == []
+  expect log.discard(edit disk, lacked_by_peers(label_at(2))) == [label_at(2), label_at(3)]
+  expect (log, disk) == log_of(1)
+}
+
+test "a discard that loses power keeps the earlier entries" {
+  var (log, disk) = log_of(3)
+  expect disk.damage(:record, 1, :zeroed)
+  disk.tear = Tear { area: each(Area.record, :label), landed: each(0, 100) }
+  expect log.discard(edit disk, lacked_by_peers(label_at(2))) fails PowerCut {}
+  labels = open(edit disk).0.labels
+  expect labels == log_of(1).0.labels or labels == log_of(3).0.labels
+}
