@@ -3,6 +3,7 @@
 import ./block { Block }
 import ./disk { Disk }
 import ./entry { Entry, Index, Label }
+import ./event { Event }
 import ./poll { Answer, Poll, majority_lacks }
 
 // Only the labels are kept in memory. A record is read from the disk, and checked, at each use.
@@ -14,9 +15,6 @@ pub type Log {
 
   // There's just one way for an entry to leave a log.
   claim every method except [discard] { (old @labels).is_prefix_of(@labels) }
-
-// What a machine learns by checking its own disk.
-pub type Finding = interrupted_write(Index) | damaged_record(Label) | rebuilt_label(Label)
 
 // Neither the record nor the label can be read, so the machine can't tell which entry it had.
 pub data Unidentified { index: Index }
@@ -46,7 +44,7 @@ fn label_of_record(index: Index, record_block: Block) -> Label? {
 }
 
 // Reads the log when the machine starts, and tidies up after the write that it died in.
-pub fn Log.open(edit disk: Disk, edit findings: List<Finding>) -> Log {
+pub fn Log.open(edit disk: Disk, edit events: List<Event>) -> Log {
   // Whatever the disk holds, no slot whose label was begun is dropped as an interrupted write.
   claim disk.labels.size >= (old disk).labels.size
   claim disk.records.size >= min((old disk).records.size, (old disk).labels.size)
@@ -60,16 +58,16 @@ pub fn Log.open(edit disk: Disk, edit findings: List<Finding>) -> Log {
       :damaged(label) => {
         labels.push(label)
         damaged.add(label)
-        findings.push(:damaged_record(label))
+        events.push(:damaged_record(label))
       }
       :unlabeled(label) => {
         disk.write(:label, slot, block.seal(label))
         labels.push(label)
-        findings.push(:rebuilt_label(label))
+        events.push(:rebuilt_label(label))
       }
       :interrupted => {
         disk.truncate(:record, slot)
-        findings.push(:interrupted_write(index))
+        events.push(:interrupted_write(index))
         break
       }
       :unidentified => fail Unidentified { index }
@@ -109,7 +107,7 @@ pub fn read_entry(disk: Disk, label: Label) -> Entry? {
 }
 
 // Reads an entry that the log holds, and remembers whether it's damaged.
-pub fn Log.fetch(edit self, disk: Disk, label: Label, edit findings: List<Finding>) -> Entry? {
+pub fn Log.fetch(edit self, disk: Disk, label: Label, edit events: List<Event>) -> Entry? {
   require @holds(label)
   claim result == read_entry(disk, label)
 
@@ -118,31 +116,31 @@ pub fn Log.fetch(edit self, disk: Disk, label: Label, edit findings: List<Findin
     _ = @damaged.swap_remove(label)
   } else if not @damaged.has(label) {
     @damaged.add(label)
-    findings.push(:damaged_record(label))
+    events.push(:damaged_record(label))
   }
 
   entry
 }
 
 // Checks one slot of a running machine, which can rewrite a bad label from memory.
-pub fn Log.scrub(edit self, edit disk: Disk, slot: Size, edit findings: List<Finding>) {
+pub fn Log.scrub(edit self, edit disk: Disk, slot: Size, edit events: List<Event>) {
   label = @labels[slot]
-  _ = @fetch(disk, label, edit findings)
+  _ = @fetch(disk, label, edit events)
   if block.unseal<Label>(disk.labels[slot]) != label {
     disk.write(:label, slot, block.seal(label))
-    findings.push(:rebuilt_label(label))
+    events.push(:rebuilt_label(label))
   }
 }
 
 // What this machine says when a leader asks about an entry.
-pub fn Log.answer(edit self, disk: Disk, label: Label, edit findings: List<Finding>) -> Answer {
+pub fn Log.answer(edit self, disk: Disk, label: Label, edit events: List<Event>) -> Answer {
   // No damage to the disk can make a machine deny an entry that it has.
   claim (result is :lacks) == not (old @labels).has(label)
   claim if result is :intact(entry) { entry.label() == label }
   claim result is not :silent
 
   if not @holds(label) { return :lacks }
-  if @fetch(disk, label, edit findings) is some(entry) { :intact(entry) } else { :damaged }
+  if @fetch(disk, label, edit events) is some(entry) { :intact(entry) } else { :damaged }
 }
 
 // Replaces a damaged record with a peer's copy. Returns false if there was nothing to repair.

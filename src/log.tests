@@ -3,10 +3,10 @@ import ./samples { sample_entry }
 
 fn label_at(index: Index) -> Label { sample_entry(index).label() }
 
-fn open(edit disk: Disk) -> (Log, List<Finding>) {
-  var findings = List<Finding>()
-  log = Log.open(edit disk, edit findings)
-  (log, findings)
+fn open(edit disk: Disk) -> (Log, List<Event>) {
+  var events = List<Event>()
+  log = Log.open(edit disk, edit events)
+  (log, events)
 }
 
 fn log_of(size: Size) -> (Log, Disk) {
@@ -41,8 +41,8 @@ test "damage is never taken for an interrupted write, even in the last entry" (d
   var (log, disk) = log_of(3)
   index = each(1..=3)
   expect disk.damage(:record, index - 1, damage)
-  (opened, findings) = open(edit disk)
-  expect findings == [:damaged_record(label_at(index))]
+  (opened, events) = open(edit disk)
+  expect events == [:damaged_record(label_at(index))]
   expect opened.labels == log.labels and opened.damaged.keys() == [label_at(index)]
 }
 
@@ -71,21 +71,21 @@ test "losing a record and its label erases nothing" (to_record: Damage, to_label
 
 test "a scrub reports damage once, and rewrites a bad label from memory" {
   var (log, disk) = log_of(2)
-  var findings = List<Finding>()
+  var events = List<Event>()
   for area in [Area.record, :label] { expect disk.damage(area, 1, :zeroed) }
-  for slot in [0, 1, 0, 1] { log.scrub(edit disk, slot, edit findings) }
-  expect findings == [:damaged_record(label_at(2)), :rebuilt_label(label_at(2))]
+  for slot in [0, 1, 0, 1] { log.scrub(edit disk, slot, edit events) }
+  expect events == [:damaged_record(label_at(2)), :rebuilt_label(label_at(2))]
   expect disk.labels == log_of(2).1.labels
 }
 
 test "a machine answers by its labels, so a damaged copy isn't a missing one" {
   var (log, disk) = log_of(2)
-  var findings = List<Finding>()
+  var events = List<Event>()
   expect disk.damage(:record, 1, :zeroed)
-  expect log.answer(disk, label_at(1), edit findings) == :intact(sample_entry(1))
-  expect log.answer(disk, label_at(2), edit findings) == :damaged
-  expect log.answer(disk, label_at(3), edit findings) == :lacks
-  expect log.answer(disk, sample_entry(2, term: 7).label(), edit findings) == :lacks
+  expect log.answer(disk, label_at(1), edit events) == :intact(sample_entry(1))
+  expect log.answer(disk, label_at(2), edit events) == :damaged
+  expect log.answer(disk, label_at(3), edit events) == :lacks
+  expect log.answer(disk, sample_entry(2, term: 7).label(), edit events) == :lacks
 }
 
 test "a repair takes only the original, and restores every byte" (damage: Damage) {

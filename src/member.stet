@@ -1,4 +1,5 @@
 // The post's three machines.
+import bytes { Bytes }
 
 pub table Member | letter: Str {
   a              | "A"
@@ -8,6 +9,8 @@ pub table Member | letter: Str {
 
 pub const member_count = 3
 pub const majority = 2
+
+pub Member is Bytes
 
 pub Member is Shown {
   fn text(self) -> Text { @letter }

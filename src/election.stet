@@ -1,0 +1,62 @@
+// Choosing a leader, as Raft does. A damaged entry counts by its label, so damage changes no vote.
+part of node
+
+const min_election_ticks = 20
+const max_election_ticks = 40
+
+// Stands for election in a new term.
+pub fn Node.campaign(edit self) {
+  next = Ballot { term: @ballot.term + 1, vote: @me }
+  ballot.save(edit @disk, next)
+  @ballot = next
+  @role = :candidate
+  @voters = Set.of([@me])
+  @delay_election()
+  for peer in @me.peers() { @send(peer, :ask_vote(@log.last())) }
+}
+
+fn Node.delay_election(edit self) {
+  @timer = @rng.between(min_election_ticks, max_election_ticks)
+}
+
+fn Node.follow(edit self) {
+  @role = :follower
+  @delay_election()
+}
+
+fn Node.join_term(edit self, term: Term) {
+  require term > @ballot.term
+
+  ballot.save(edit @disk, Ballot { term })
+  @ballot = Ballot { term }
+
+  // Anyone else's timer runs on, or a candidate who can't win could hold off those who can.
+  if @role is :leader { @delay_election() }
+  @role = :follower
+}
+
+// Orders logs by their last entries.
+fn recency(last: Label?) -> (Int, Int) {
+  if last is some(label) { (label.term, label.index) } else { (0, 0) }
+}
+
+fn Node.consider_candidate(edit self, candidate: Member, last: Label?) {
+  if @ballot.vote is some(chosen) and chosen != candidate { return }
+  if recency(last) < recency(@log.last()) { return }
+
+  next = Ballot { ..@ballot, vote: candidate }
+  ballot.save(edit @disk, next)
+  @ballot = next
+  @delay_election()
+  @send(candidate, :vote)
+}
+
+fn Node.count_vote(edit self, voter: Member) {
+  if @role is not :candidate { return }
+  @voters.add(voter)
+  if @voters.size < majority { return }
+
+  @role = :leader
+  @events.push(:elected(@ballot.term))
+  @send_heartbeats()
+}

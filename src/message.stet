@@ -1,0 +1,7 @@
+// What the machines send each other. Any packet may be lost, delayed, repeated or overtaken.
+import ./entry { Label, Term }
+import ./member { Member }
+
+pub data Packet { from: Member, to: Member, term: Term, message: Message }
+
+pub type Message = ask_vote(last: Label?) | vote | heartbeat

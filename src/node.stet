@@ -1,0 +1,95 @@
+// The rules that each machine follows. A node has no clock and no network of its own: it's given
+// ticks and packets, and leaves what it sends in its outbox. Any call that writes can fail with a
+// PowerCut, after which only the disk may be used.
+import random
+import ./ballot { Ballot }
+import ./disk { Disk }
+import ./entry { Label, Term }
+import ./event { Event }
+import ./log { Log }
+import ./member { Member, majority }
+import ./message { Message, Packet }
+
+part election
+
+const heartbeat_ticks = 5
+
+pub type Role = follower | candidate | leader
+
+pub type Node {
+  pub readonly me: Member,
+  pub disk: Disk,  // The simulator reaches in to tear and damage it.
+  pub readonly log: Log,
+  pub readonly ballot: Ballot,
+  pub readonly role: Role = :follower,
+  voters: Set<Member> = Set(),
+  timer: Int = 0,  // The ticks until a leader's next heartbeat, or anyone else's next election.
+  scrub_slot: Size = 0,
+  rng: random.Rng,
+  pub outbox: List<Packet> = [],
+  pub events: List<Event> = [],
+}
+  // A machine never goes back to an earlier term, or changes its vote within one.
+  claim every method {
+    @ballot.term >= (old @ballot).term
+      and (@ballot.term > (old @ballot).term
+        or (old @ballot).vote is none
+        or @ballot == old @ballot)
+  }
+
+// Recovers from the disk, and moves it into the node. If that fails, the caller still has the disk.
+pub fn Node.start(me: Member, edit disk: Disk, seed: u64, edit events: List<Event>) -> Node {
+  saved_ballot = ballot.load(edit disk)
+  saved_log = Log.open(edit disk, edit events)
+  var node = Node {
+    me,
+    disk: replace(edit disk, Disk.new()),
+    log: saved_log,
+    ballot: saved_ballot,
+    rng: random.new(seed),
+  }
+
+  node.delay_election()
+  node
+}
+
+pub fn Node.tick(edit self) {
+  @scrub_next()
+  @timer -= 1
+  if @timer > 0 { return }
+  if @role is :leader { @send_heartbeats() } else { @campaign() }
+}
+
+pub fn Node.receive(edit self, packet: Packet) {
+  // Once a machine has answered in a term, it takes nothing from the leader of an earlier one. That
+  // is what makes "I lack it" definite, when the entry may still be on its way.
+  claim if packet.term < (old @ballot).term {
+    @log.labels == (old @log).labels and @disk == old @disk and @outbox == old @outbox
+  }
+
+  if packet.term < @ballot.term { return }
+  if packet.term > @ballot.term { @join_term(packet.term) }
+
+  match packet.message {
+    :ask_vote(last) => @consider_candidate(packet.from, last)
+    :vote => @count_vote(packet.from)
+    :heartbeat => @follow()
+  }
+}
+
+fn Node.send(edit self, to: Member, take message: Message) {
+  @outbox.push(Packet { from: @me, to, term: @ballot.term, message })
+}
+
+fn Node.send_heartbeats(edit self) {
+  @timer = heartbeat_ticks
+  for peer in @me.peers() { @send(peer, :heartbeat) }
+}
+
+// Checks one slot on each tick, so that damage is found even in entries that nobody reads.
+fn Node.scrub_next(edit self) {
+  if @log.size() == 0 { return }
+  slot = if @scrub_slot < @log.size() { @scrub_slot } else { 0 }
+  @scrub_slot = slot + 1
+  @log.scrub(edit @disk, slot, edit @events)
+}

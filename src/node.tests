@@ -1,0 +1,73 @@
+// These tests pass packets between nodes by hand.
+import ./disk { PowerCut, Tear }
+import ./samples { sample_entry }
+
+// Starts a node whose log has an entry from each of these terms, and which is in the last of them.
+fn node_with(me: Member, terms: [Term], damaged: [Int] = []) -> Node {
+  var saved = Disk.new(), events = List<Event>()
+  var written = Log.open(edit saved, edit events)
+  for slot, term in terms { written.append(edit saved, sample_entry(slot + 1, term)) }
+  for index in damaged { expect saved.damage(:record, index - 1, :zeroed) }
+  ballot.save(edit saved, Ballot { term: terms.last() else 0 })
+  Node.start(me, edit saved, 1, edit events)
+}
+
+fn Node.restart(edit self) {
+  var events = List<Event>()
+  self = Node.start(@me, edit @disk, 1, edit events)
+}
+
+// Removes and returns what this node has sent to one peer.
+fn Node.sent_to(edit self, peer: Member) -> List<Packet> {
+  packets = @outbox.filter(packet => packet.to == peer)
+  @outbox.retain(packet => packet.to != peer)
+  packets
+}
+
+fn deliver(edit from: Node, edit to: Node) {
+  for packet in from.sent_to(to.me) { to.receive(packet) }
+}
+
+fn elect(edit candidate: Node, edit voter: Node) {
+  candidate.campaign()
+  deliver(edit candidate, edit voter)
+  deliver(edit voter, edit candidate)
+}
+
+test "a candidate wins with one other vote, unless that voter's log is more recent" {
+  (voter_term, wins) = each((1, true), (2, true), (3, false))
+  var a = node_with(:a, [1, 2]), b = node_with(:b, [1, voter_term])
+  a.campaign()
+  elect(edit a, edit b)
+  expect (a.role is :leader) == wins
+}
+
+test "a damaged entry still counts against a candidate who lacks it" {
+  var a = node_with(:a, [1]), b = node_with(:b, [1, 1], damaged: [2])
+  elect(edit a, edit b)
+  expect a.role is :candidate
+}
+
+test "a vote survives a restart, so a term has one leader" {
+  var a = node_with(:a, []), b = node_with(:b, []), c = node_with(:c, [])
+  elect(edit a, edit b)
+  b.restart()
+  elect(edit c, edit b)
+  expect a.role is :leader and c.role is :candidate and a.ballot.term == c.ballot.term
+}
+
+test "a vote that wasn't saved isn't sent" {
+  var a = node_with(:a, [1]), b = node_with(:b, [1])
+  a.campaign()
+  b.disk.tear = Tear { area: :ballot, landed: 50 }
+  expect deliver(edit a, edit b) fails PowerCut {}
+  expect b.outbox == []
+}
+
+test "a leader steps down when it hears of a later term" {
+  var a = node_with(:a, []), b = node_with(:b, [])
+  elect(edit a, edit b)
+  b.campaign()
+  deliver(edit b, edit a)
+  expect a.role is :follower
+}
