@@ -57,6 +57,7 @@ fn Node.count_vote(edit self, voter: Member) {
   if @voters.size < majority { return }
 
   @role = :leader
+  @leadership = Leadership {}
   @events.push(:elected(@ballot.term))
   @send_heartbeats()
 }

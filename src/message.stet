@@ -1,7 +1,11 @@
 // What the machines send each other. Any packet may be lost, delayed, repeated or overtaken.
-import ./entry { Label, Term }
+import ./entry { Entry, Label, Term }
 import ./member { Member }
 
 pub data Packet { from: Member, to: Member, term: Term, message: Message }
 
-pub type Message = ask_vote(last: Label?) | vote | heartbeat
+pub type Message =
+  | ask_vote(last: Label?)
+  | vote
+  | append(after: Label?, entries: List<Entry>)  // With no entries, it's a heartbeat.
+  | status(last: Label?)                         // A follower's reply to `append`.

@@ -4,13 +4,13 @@
 import random
 import ./ballot { Ballot }
 import ./disk { Disk }
-import ./entry { Label, Term }
+import ./entry { Entry, Label, Term, Tremor }
 import ./event { Event }
 import ./log { Log }
 import ./member { Member, majority }
 import ./message { Message, Packet }
 
-part election
+part election, replication
 
 const heartbeat_ticks = 5
 
@@ -23,6 +23,7 @@ pub type Node {
   pub readonly ballot: Ballot,
   pub readonly role: Role = :follower,
   voters: Set<Member> = Set(),
+  leadership: Leadership = Leadership {},
   timer: Int = 0,  // The ticks until a leader's next heartbeat, or anyone else's next election.
   scrub_slot: Size = 0,
   rng: random.Rng,
@@ -73,7 +74,11 @@ pub fn Node.receive(edit self, packet: Packet) {
   match packet.message {
     :ask_vote(last) => @consider_candidate(packet.from, last)
     :vote => @count_vote(packet.from)
-    :heartbeat => @follow()
+    :append(after, entries) => {
+      @follow()
+      @copy_entries(packet.from, after, entries)
+    }
+    :status(last) => if @role is :leader { @note_status(packet.from, last) }
   }
 }
 
@@ -83,7 +88,7 @@ fn Node.send(edit self, to: Member, take message: Message) {
 
 fn Node.send_heartbeats(edit self) {
   @timer = heartbeat_ticks
-  for peer in @me.peers() { @send(peer, :heartbeat) }
+  for peer in @me.peers() { @send_entries(peer) }
 }
 
 // Checks one slot on each tick, so that damage is found even in entries that nobody reads.

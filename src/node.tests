@@ -71,3 +71,61 @@ test "a leader steps down when it hears of a later term" {
   deliver(edit b, edit a)
   expect a.role is :follower
 }
+
+// Passes packets both ways until neither has more to say.
+fn converse(edit one: Node, edit other: Node) {
+  while one.outbox.any(packet => packet.to == other.me)
+      or other.outbox.any(packet => packet.to == one.me) {
+    deliver(edit one, edit other)
+    deliver(edit other, edit one)
+  }
+}
+
+const tremor = Tremor { number: 7, magnitude: 4.2 }
+
+test "a tremor is committed when one follower has saved it, and not before" {
+  var a = node_with(:a, []), b = node_with(:b, [])
+  elect(edit a, edit b)
+  converse(edit a, edit b)
+  label = a.record(tremor)
+  deliver(edit a, edit b)
+  expect a.committed() == 0
+  deliver(edit b, edit a)
+  expect a.committed() == 1 and log.read_entry(b.disk, label)?.tremor == tremor
+}
+
+test "a follower catches up over several batches, and ignores repeats" {
+  var a = node_with(:a, List.filled(3 * max_batch, Term(1))), b = node_with(:b, [1])
+  elect(edit a, edit b)
+  while b.log.size() < a.log.size() {
+    for packet in a.sent_to(:b) {
+      for _ in 0..2 { b.receive(packet) }
+    }
+
+    deliver(edit b, edit a)
+  }
+
+  expect b.log == a.log and b.disk.records == a.disk.records
+}
+
+test "a follower's different entry is neither overwritten nor counted as a copy" {
+  var a = node_with(:a, [1, 2]), b = node_with(:b, [1, 1])
+  before = b.log.labels
+  elect(edit a, edit b)
+  b.receive(Packet {
+    from: :a,
+    to: :b,
+    term: a.ballot.term,
+    message: :append(a.log.labels[0], [sample_entry(2, term: 2), sample_entry(3, term: 2)]),
+  })
+
+  converse(edit a, edit b)
+  expect b.log.labels == before and a.committed() == 0
+}
+
+test "a leader doesn't send a damaged entry or skip it, and takes no new tremors" {
+  var a = node_with(:a, [1, 1, 1], damaged: [2]), b = node_with(:b, [])
+  elect(edit a, edit b)
+  converse(edit a, edit b)
+  expect b.log.size() == 1 and not a.accepts_tremors()
+}

@@ -1,0 +1,60 @@
+// Copying the leader's entries to the others. Unlike in Raft, this never overwrites an entry: a
+// follower only adds to a log that the leader's own begins with.
+part of node
+
+const max_batch = 32
+
+// What a leader knows in its term. It's emptied at each election.
+type Leadership {
+  // For each peer, how many of the leader's entries it holds, once its log is known to match.
+  copied: Map<Member, Size> = Map(),
+}
+
+pub fn Node.accepts_tremors(self) -> Bool { @role is :leader and @log.damaged.is_empty() }
+
+// Adds a tremor to the leader's log. It isn't safe until `committed` reaches its index.
+pub fn Node.record(edit self, tremor: Tremor) -> Label {
+  require @accepts_tremors()
+
+  entry = Entry { index: @log.size() + 1, term: @ballot.term, tremor }
+  @log.append(edit @disk, entry)
+  for peer in @me.peers() { @send_entries(peer) }
+  entry.label()
+}
+
+// How many entries this leader knows to be on a majority, which is itself and either peer. Raft
+// can't count entries from earlier terms. Here, what a majority holds can never be discarded.
+pub fn Node.committed(self) -> Size {
+  if @role is :leader { @leadership.copied.values().max() else 0 } else { 0 }
+}
+
+// Until the peer's log is known to match, this sends no entries and only asks for its status.
+fn Node.send_entries(edit self, peer: Member) {
+  copied = @leadership.copied.get(peer) else return @send(peer, :append(none, []))
+
+  var entries = List<Entry>()
+  for slot in copied..min(copied + max_batch, @log.size()) {
+    entries.push(@log.fetch(@disk, @log.labels[slot], edit @events) else break)
+  }
+
+  @send(peer, :append(@log.labels[..copied].last(), entries))
+}
+
+fn Node.copy_entries(edit self, leader: Member, after: Label?, entries: [Entry]) {
+  var previous = after
+  for entry in entries {
+    if @log.last() == previous { @log.append(edit @disk, entry) }
+    previous = entry.label()
+  }
+
+  @send(leader, :status(@log.last()))
+}
+
+fn Node.note_status(edit self, peer: Member, last: Label?) {
+  if last is some(label) and not @log.holds(label) { return }
+
+  copied = last?.index else 0
+  if @leadership.copied.get(peer) is some(known) and known >= copied { return }
+  @leadership.copied[peer] = copied
+  if copied < @log.size() { @send_entries(peer) }
+}
