@@ -1,6 +1,7 @@
 // What the machines send each other. Any packet may be lost, delayed, repeated or overtaken.
 import ./entry { Entry, Label, Term }
 import ./member { Member }
+import ./poll { Answer, Poll }
 
 pub data Packet { from: Member, to: Member, term: Term, message: Message }
 
@@ -8,4 +9,7 @@ pub type Message =
   | ask_vote(last: Label?)
   | vote
   | append(after: Label?, entries: List<Entry>)  // With no entries, it's a heartbeat.
-  | status(last: Label?)                         // A follower's reply to `append`.
+  | status(last: Label?, damaged: List<Label>)   // A follower's reply to `append`.
+  | ask(Label)                                   // Do you have this entry?
+  | answer(Label, Answer)
+  | ruling(Poll)  // Repair or discard, as these answers call for.

@@ -9,8 +9,9 @@ import ./event { Event }
 import ./log { Log }
 import ./member { Member, majority }
 import ./message { Message, Packet }
+import ./poll { Answer, Poll }
 
-part election, replication
+part election, replication, recovery
 
 const heartbeat_ticks = 5
 
@@ -78,7 +79,16 @@ pub fn Node.receive(edit self, packet: Packet) {
       @follow()
       @copy_entries(packet.from, after, entries)
     }
-    :status(last) => if @role is :leader { @note_status(packet.from, last) }
+    :status(last, damaged) => if @role is :leader {
+      @note_last_entry(packet.from, last)
+      @note_damage(packet.from, damaged)
+    }
+    :ask(label) => {
+      answer = @log.answer(@disk, label, edit @events)
+      @send(packet.from, :answer(label, answer))
+    }
+    :answer(label, answer) => if @role is :leader { @note_answer(packet.from, label, answer) }
+    :ruling(poll) => @carry_out(poll)
   }
 }
 
@@ -89,6 +99,7 @@ fn Node.send(edit self, to: Member, take message: Message) {
 fn Node.send_heartbeats(edit self) {
   @timer = heartbeat_ticks
   for peer in @me.peers() { @send_entries(peer) }
+  @pursue_polls()
 }
 
 // Checks one slot on each tick, so that damage is found even in entries that nobody reads.

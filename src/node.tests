@@ -129,3 +129,101 @@ test "a leader doesn't send a damaged entry or skip it, and takes no new tremors
   converse(edit a, edit b)
   expect b.log.size() == 1 and not a.accepts_tremors()
 }
+
+// Runs the leader for long enough to finish any poll. `away` is a follower that hears nothing.
+fn lead(edit leader: Node, edit one: Node, edit other: Node, away: Member? = none) {
+  for _ in 0..2 * wait_before_stuck * heartbeat_ticks {
+    leader.tick()
+    if away != one.me { converse(edit leader, edit one) }
+    if away != other.me { converse(edit leader, edit other) }
+    if away is some(member) { _ = leader.sent_to(member) }
+  }
+}
+
+test "a leader and a follower are both repaired from the one intact copy" {
+  var a = node_with(:a, [1, 1], damaged: [1]), b = node_with(:b, [1, 1], damaged: [1, 2])
+  var c = node_with(:c, [1])
+  elect(edit a, edit b)
+  lead(edit a, edit b, edit c)
+  whole = node_with(:a, [1, 1]).disk.records
+  expect [a, b, c].all(node => node.disk.records == whole) and a.accepts_tremors()
+}
+
+test "a leader's damaged entry is discarded when both peers lack it, and not before" {
+  var a = node_with(:a, [1, 1, 1], damaged: [2]), b = node_with(:b, [1]), c = node_with(:c, [1])
+  elect(edit a, edit b)
+  lead(edit a, edit b, edit c, away: :c)
+  expect a.log.size() == 3 and not a.accepts_tremors() and not a.is_blocked()
+  expect a.stuck_polls().map(poll => poll.answers) == [[:damaged, :lacks, :silent]]
+  lead(edit a, edit b, edit c)
+  expect a.log.size() == 1 and a.accepts_tremors()
+}
+
+test "two damaged copies block recovery, whether the third is damaged or missing" {
+  var a = node_with(:a, [1, 1], damaged: [2]), b = node_with(:b, [1, 1], damaged: [2])
+  var c = if each(true, false) { node_with(:c, [1, 1], damaged: [2]) } else { node_with(:c, [1]) }
+  elect(edit a, edit b)
+  lead(edit a, edit b, edit c)
+  expect a.is_blocked() and not a.accepts_tremors()
+  expect a.stuck_polls().map(poll => poll.label.index) == [2]
+  expect a.events.count(event => event is :stuck(_)) == 1
+  expect a.log.size() == 2 and b.log.size() == 2
+}
+
+test "a follower's stray entry is discarded only when the third machine lacks it too" {
+  var a = node_with(:a, [1, 2]), c = node_with(:c, [1])
+  var b = if each(true, false) {
+    node_with(:b, [1, 1], damaged: [2])
+  } else {
+    node_with(:b, [1, 1])
+  }
+
+  before = b.log.labels
+  elect(edit a, edit b)
+  lead(edit a, edit b, edit c, away: :c)
+  expect b.log.labels == before
+  lead(edit a, edit b, edit c)
+  expect b.log == a.log and b.disk.records == a.disk.records
+}
+
+test "a peer that copied the leader's entry is known to lack any other, while it's away" {
+  var a = node_with(:a, [1, 2]), b = node_with(:b, [1, 1]), c = node_with(:c, [1])
+  elect(edit a, edit c)
+  lead(edit a, edit b, edit c, away: :b)
+  lead(edit a, edit b, edit c, away: :c)
+  expect b.log == a.log
+}
+
+// This is figure 8 of the Raft paper, where the leader would overwrite both copies.
+test "a leader gives way to an entry that both followers have" {
+  var a = node_with(:a, [1, 3]), b = node_with(:b, [1, 2]), c = node_with(:c, [1, 2])
+  kept = b.log.labels
+  elect(edit a, edit b)
+  lead(edit a, edit b, edit c)
+  expect a.role is :follower and b.log.labels == kept and c.log.labels == kept
+  elect(edit b, edit c)
+  lead(edit b, edit a, edit c)
+  expect a.log.labels == kept and b.committed() == 2
+}
+
+test "an entry that's still on its way isn't discarded on answers that overtook it" {
+  var a = node_with(:a, []), b = node_with(:b, []), c = node_with(:c, [])
+  elect(edit a, edit b)
+  lead(edit a, edit b, edit c)
+  label = a.record(tremor)
+  delayed = a.sent_to(:b)
+  _ = a.sent_to(:c)
+  expect a.disk.damage(:record, 0, :zeroed)
+  for _ in 0..heartbeat_ticks { a.tick() }
+
+  // B says that it lacks the entry, and then gets it. C's answer makes two who lack it.
+  converse(edit a, edit b)
+  for packet in delayed { b.receive(packet) }
+  deliver(edit b, edit a)
+  expect a.committed() == 1
+  converse(edit a, edit c)
+  expect a.log.holds(label)
+
+  lead(edit a, edit b, edit c)
+  expect [a, b, c].all(node => log.read_entry(node.disk, label)?.tremor == tremor)
+}

@@ -8,9 +8,13 @@ const max_batch = 32
 type Leadership {
   // For each peer, how many of the leader's entries it holds, once its log is known to match.
   copied: Map<Member, Size> = Map(),
+  highest_sent: Size = 0,  // No entry past this index has left the leader in this term.
+  inquiries: Map<Label, Inquiry> = Map(),
 }
 
-pub fn Node.accepts_tremors(self) -> Bool { @role is :leader and @log.damaged.is_empty() }
+pub fn Node.accepts_tremors(self) -> Bool {
+  @role is :leader and @log.damaged.is_empty() and not @is_blocked()
+}
 
 // Adds a tremor to the leader's log. It isn't safe until `committed` reaches its index.
 pub fn Node.record(edit self, tremor: Tremor) -> Label {
@@ -37,6 +41,10 @@ fn Node.send_entries(edit self, peer: Member) {
     entries.push(@log.fetch(@disk, @log.labels[slot], edit @events) else break)
   }
 
+  if entries.last() is some(entry) {
+    @leadership.highest_sent = max(@leadership.highest_sent, entry.index)
+  }
+
   @send(peer, :append(@log.labels[..copied].last(), entries))
 }
 
@@ -47,11 +55,11 @@ fn Node.copy_entries(edit self, leader: Member, after: Label?, entries: [Entry])
     previous = entry.label()
   }
 
-  @send(leader, :status(@log.last()))
+  @send(leader, :status(@log.last(), @log.damaged.keys()))
 }
 
-fn Node.note_status(edit self, peer: Member, last: Label?) {
-  if last is some(label) and not @log.holds(label) { return }
+fn Node.note_last_entry(edit self, peer: Member, last: Label?) {
+  if last is some(label) and not @log.holds(label) { return @open_poll(label) }
 
   copied = last?.index else 0
   if @leadership.copied.get(peer) is some(known) and known >= copied { return }

@@ -1,0 +1,135 @@
+// Repairs and discards. The leader polls everyone about each entry that's damaged anywhere, and
+// about each one that a follower has and it doesn't.
+part of node
+
+// In heartbeats. A poll that can already be decided waits a little for its last answer, so that the
+// report names everyone. One that can't waits longer before it's called stuck.
+const wait_for_answers = 2
+const wait_before_stuck = 6
+
+type Inquiry {
+  poll: Poll,
+  age: Int = 0,            // In heartbeats.
+  reported: Poll? = none,  // How the poll stood when it was last reported as stuck.
+}
+
+// The polls that have been reported as stuck, and are still open.
+pub fn Node.stuck_polls(self) -> List<Poll> {
+  if @role is not :leader { return [] }
+  @leadership.inquiries.filter_map((_, inquiry) => inquiry.reported)
+}
+
+// Whether this leader has learned that every copy of some entry is damaged.
+pub fn Node.is_blocked(self) -> Bool { @stuck_polls().any(poll => poll.verdict() is :blocked) }
+
+fn Node.open_poll(edit self, label: Label) {
+  if @leadership.inquiries.has(label) { return }
+
+  // A peer that has copied the leader's entry at this index has no other there. It said so in this
+  // term, so that holds even if it's now away.
+  var poll = Poll { label }
+  for peer, copied in @leadership.copied {
+    if copied >= label.index and not @log.holds(label) { poll.answer(peer) = :lacks }
+  }
+
+  @leadership.inquiries[label] = Inquiry { poll }
+  @ask_peers(label)
+}
+
+fn Node.ask_peers(edit self, label: Label) {
+  for peer in @me.peers() { @send(peer, :ask(label)) }
+}
+
+fn Node.note_damage(edit self, peer: Member, damaged: [Label]) {
+  for label in damaged {
+    @open_poll(label)
+    edit inquiry = @leadership.inquiries.get(label) else panic("it was just opened")
+    if inquiry.poll.answer(peer) is :silent { inquiry.poll.answer(peer) = :damaged }
+  }
+}
+
+fn Node.note_answer(edit self, peer: Member, label: Label, answer: Answer) {
+  edit inquiry = @leadership.inquiries.get(label) else return
+  inquiry.poll.answer(peer) = answer
+  @decide(label)
+}
+
+// Runs at each heartbeat. Asking again makes up for lost packets, and finds a peer that's back.
+fn Node.pursue_polls(edit self) {
+  for label in @leadership.inquiries.keys() {
+    edit inquiry = @leadership.inquiries.get(label) else panic("only its own turn closes a poll")
+    inquiry.age += 1
+    @decide(label)
+    if @role is not :leader { return }
+    if @leadership.inquiries.has(label) { @ask_peers(label) }
+  }
+
+  for label in @log.damaged.keys() { @open_poll(label) }
+}
+
+fn Node.decide(edit self, label: Label) {
+  own_answer = @log.answer(@disk, label, edit @events)
+  edit inquiry = @leadership.inquiries.get(label) else panic("only open polls are decided")
+  inquiry.poll.answer(@me) = own_answer
+  poll = copy inquiry.poll
+  if not poll.is_complete() and inquiry.age < wait_for_answers { return }
+
+  match poll.verdict() {
+    :discard if own_answer is not :lacks => @discard_own_entry(poll)
+    :discard | :repair(_, _) => @announce(poll)
+    :keep if own_answer is :lacks => @resign(poll)
+    :keep => {}
+    :undecided if own_answer is :intact(_) => {}  // The damage that was reported has gone.
+    :undecided if inquiry.age < wait_before_stuck => return
+    :undecided | :blocked => {
+      if inquiry.reported != poll { @events.push(:stuck(poll)) }
+      inquiry.reported = poll
+      return
+    }
+  }
+
+  // If the ruling is lost, the follower's next status opens the poll again.
+  _ = @leadership.inquiries.swap_remove(label)
+}
+
+fn Node.announce(edit self, poll: Poll) {
+  for peer in @me.peers() {
+    if poll.answer(peer) is not :lacks { @send(peer, :ruling(poll)) }
+  }
+
+  @carry_out(poll)
+}
+
+// A ruling holds the answers themselves, so each machine works out the verdict for itself.
+fn Node.carry_out(edit self, poll: Poll) {
+  match poll.verdict() {
+    :repair(source, entry) => if @log.repair(edit @disk, entry) {
+      @events.push(:repaired(poll, source))
+    }
+    :discard => {
+      labels = @log.discard(edit @disk, poll)
+      if not labels.is_empty() { @events.push(:discarded(poll, labels)) }
+    }
+    :keep | :blocked | :undecided => {}
+  }
+}
+
+fn Node.discard_own_entry(edit self, poll: Poll) {
+  // If this leader has sent the entry, a peer that said it lacks it may get it yet, and commit it.
+  // Answers in a new term rule that out, so the question is asked again there.
+  claim if poll.label.index <= (old @leadership).highest_sent { @log.labels == (old @log).labels }
+
+  // Either way the term ends, so that one term never has two entries at the same index.
+  claim if succeeds { @role is :candidate and @ballot.term > (old @ballot).term }
+
+  if poll.label.index > @leadership.highest_sent { @carry_out(poll) }
+  @campaign()
+}
+
+// Both followers have an entry that this leader lacks, so it's there for good, and one of them has
+// to lead. They can elect each other, if this machine stays out of the way.
+fn Node.resign(edit self, poll: Poll) {
+  @role = :follower
+  @timer = 3 * max_election_ticks
+  @events.push(:resigned(poll))
+}
