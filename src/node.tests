@@ -87,7 +87,8 @@ test "a tremor is committed when one follower has saved it, and not before" {
   var a = node_with(:a, []), b = node_with(:b, [])
   elect(edit a, edit b)
   converse(edit a, edit b)
-  label = a.record(tremor)
+  label = a.next_entry(tremor).label()
+  a.record(tremor)
   deliver(edit a, edit b)
   expect a.committed() == 0
   deliver(edit b, edit a)
@@ -210,7 +211,8 @@ test "an entry that's still on its way isn't discarded on answers that overtook 
   var a = node_with(:a, []), b = node_with(:b, []), c = node_with(:c, [])
   elect(edit a, edit b)
   lead(edit a, edit b, edit c)
-  label = a.record(tremor)
+  label = a.next_entry(tremor).label()
+  a.record(tremor)
   delayed = a.sent_to(:b)
   _ = a.sent_to(:c)
   expect a.disk.damage(:record, 0, :zeroed)

@@ -16,14 +16,16 @@ pub fn Node.accepts_tremors(self) -> Bool {
   @role is :leader and @log.damaged.is_empty() and not @is_blocked()
 }
 
+pub fn Node.next_entry(self, tremor: Tremor) -> Entry {
+  Entry { index: @log.size() + 1, term: @ballot.term, tremor }
+}
+
 // Adds a tremor to the leader's log. It isn't safe until `committed` reaches its index.
-pub fn Node.record(edit self, tremor: Tremor) -> Label {
+pub fn Node.record(edit self, tremor: Tremor) {
   require @accepts_tremors()
 
-  entry = Entry { index: @log.size() + 1, term: @ballot.term, tremor }
-  @log.append(edit @disk, entry)
+  @log.append(edit @disk, @next_entry(tremor))
   for peer in @me.peers() { @send_entries(peer) }
-  entry.label()
 }
 
 // How many entries this leader knows to be on a majority, which is itself and either peer. Raft

@@ -1,0 +1,200 @@
+// The simulated post: three machines, their network, and a sensor that hands tremors to the leader.
+// The same seed and the same calls always give the same run.
+import random
+import ./disk { Area, Damage, Disk, PowerCut, Tear }
+import ./entry { Index, Label, Magnitude, Tremor }
+import ./event { Event }
+import ./log { Unidentified }
+import ./member { Member, majority }
+import ./network { Network, Weather }
+import ./node { Node }
+
+pub type Machine = running(Node) | off(Disk) | halted(Disk, unidentified: Index)
+
+pub fn Machine.disk(self) -> edit Disk {
+  match edit self {
+    :running(node) => node.disk
+    :off(disk) | :halted(disk, _) => disk
+  }
+}
+
+// What can be done to the post from outside. None of it takes any time.
+pub type Change =
+  | power_off(Member)
+  | power_on(Member)
+  | isolate(Member)
+  | rejoin(Member)
+  | tear(Member, Tear)
+  | damage(Member, Area, Index, Damage)
+  | weather(Weather)
+
+pub type Happening =
+  | changed(Change)
+  | event(Member, Event)
+  | torn(Member, Tear)
+  | halted(Member, Index)
+  | handed_over(Member, Label, Tremor)
+  | committed(Label, Tremor)
+  | refused(Tremor)
+
+pub data JournalLine { tick: Int, happening: Happening }
+
+pub data NoSuchEntry { member: Member, index: Index }
+
+pub type Cluster {
+  pub readonly now: Int = 0,
+  pub readonly machines: List<Machine>,
+  pub readonly network: Network,
+  pub readonly tremors_felt: Int = 0,
+  pub readonly handed_over: Map<Label, Tremor> = Map(),
+  pub readonly committed: List<Label> = [],  // What the sensor has been told is safe, in order.
+  pub readonly journal: List<JournalLine> = [],
+  rng: random.Rng,
+}
+
+pub fn Cluster.new(seed: u64) -> Cluster {
+  var rng = random.new(seed)
+  network = Network(rng.next())
+  var cluster = Cluster { machines: Member.all.map(_ => Machine.off(Disk.new())), network, rng }
+  for member in Member.all { cluster.start(member) }
+  cluster
+}
+
+pub fn Cluster.machine(self, member: Member) -> edit Machine { @machines[Int(member)] }
+
+pub fn Cluster.node(self, member: Member) -> read Node? {
+  if @machine(member) is :running(node) { node } else { none }
+}
+
+// The leader of the latest term that has one. It may be cut off from the others.
+pub fn Cluster.leader(self) -> read Node? {
+  leaders = Member.all.filter(member => @node(member)?.role == :leader)
+  @node(try leaders.max_by(member => @node(member)?.ballot.term else 0))
+}
+
+// The machines that are running and on the network.
+pub fn Cluster.connected(self) -> List<Member> {
+  Member.all.filter(member => @node(member) is not none and not @network.isolated.has(member))
+}
+
+// The leader that a majority can hear.
+pub fn Cluster.working_leader(self) -> read Node? {
+  connected = @connected()
+  leader = try @leader()
+  if connected.size >= majority and connected.has(leader.me) { leader } else { none }
+}
+
+// Delivers one packet, or if none is due, moves the clock on by a tick.
+pub fn Cluster.step(edit self) {
+  if @network.arrival(@now) is some(packet) {
+    return @drive(packet.to, (edit node) => node.receive(packet))
+  }
+
+  @now += 1
+  for member in Member.all { @drive(member, (edit node) => node.tick()) }
+}
+
+pub fn Cluster.is_accepting(self) -> Bool { @leader()?.accepts_tremors() else false }
+
+// The sensor offers each tremor once.
+pub fn Cluster.offer(edit self, magnitude: Magnitude) {
+  @tremors_felt += 1
+  tremor = Tremor { number: @tremors_felt, magnitude }
+  if not @is_accepting() { return @note(:refused(tremor)) }
+
+  // This is noted first, since a write that loses power may still be committed later.
+  leader = @leader() else panic("only a leader accepts tremors")
+  (member, label) = (leader.me, leader.next_entry(tremor).label())
+  @handed_over[label] = tremor
+  @note(:handed_over(member, label, tremor))
+  @drive(member, (edit node) => node.record(tremor))
+}
+
+pub fn Cluster.call_election(edit self, member: Member) {
+  @drive(member, (edit node) => node.campaign())
+}
+
+pub fn Cluster.apply(edit self, change: Change) {
+  if change is :damage(member, area, index, damage) {
+    if not @machine(member).disk().damage(area, index - 1, damage) {
+      fail NoSuchEntry { member, index }
+    }
+  }
+
+  @note(:changed(change))
+  match change {
+    :power_off(member) => @stop(member)
+    :power_on(member) => @start(member)
+    :isolate(member) => @network.isolated.add(member)
+    :rejoin(member) => _ = @network.isolated.swap_remove(member)
+    :tear(member, tear) => @machine(member).disk().tear = tear
+    :weather(weather) => @network.weather = weather
+    :damage(_, _, _, _) => {}
+  }
+}
+
+fn Cluster.note(edit self, take happening: Happening) {
+  @journal.push(JournalLine { tick: @now, happening })
+}
+
+fn Cluster.stop(edit self, member: Member) {
+  edit machine = @machine(member)
+  if machine is :running(_) { machine = :off(replace(edit machine.disk(), Disk.new())) }
+}
+
+fn Cluster.start(edit self, member: Member) {
+  if @node(member) is not none { return }
+
+  var disk = replace(edit @machine(member).disk(), Disk.new()), events = List<Event>()
+  tear = disk.tear
+  machine = Machine.running(Node.start(member, edit disk, @rng.next(), edit events)) catch e {
+    match e {
+      PowerCut(_) => Machine.off(disk)
+      Unidentified(slot) => Machine.halted(disk, slot.index)
+    }
+  }
+
+  for event in take events { @note(:event(member, event)) }
+  match machine {
+    :running(_) => {}
+    :off(_) => @note_torn(member, tear)
+    :halted(_, index) => @note(:halted(member, index))
+  }
+
+  @machine(member) = machine
+}
+
+// Lets a running node act, and carries away what it sent and what it had to say.
+fn Cluster.drive(edit self, member: Member, act: fn(edit Node) fails PowerCut) {
+  if edit @machine(member) is :running(node) {
+    tear = node.disk.tear
+    has_power = {
+      act(edit node)
+      true
+    } catch PowerCut {} {
+      false
+    }
+
+    packets = replace(edit node.outbox, [])
+    events = replace(edit node.events, [])
+    newly_committed = copy node.log.labels[min(@committed.size, node.committed())..node.committed()]
+
+    for packet in packets { @network.send(@now, packet) }
+    for event in take events { @note(:event(member, event)) }
+    for label in newly_committed { @acknowledge(label) }
+    if not has_power {
+      @note_torn(member, tear)
+      @stop(member)
+    }
+  }
+}
+
+fn Cluster.note_torn(edit self, member: Member, tear: Tear?) {
+  @note(:torn(member, tear else panic("only a tear cuts the power during a write")))
+}
+
+fn Cluster.acknowledge(edit self, label: Label) {
+  tremor = @handed_over.get(label) else panic("every entry began as a tremor")
+  @committed.push(label)
+  @note(:committed(label, tremor))
+}
