@@ -1,0 +1,113 @@
+// Checks the rules in NOTES.md from outside. It sees all three disks at once and compares their raw
+// bytes, so it doesn't depend on what any node believes or reports.
+import ./block { Block }
+import ./cluster { Cluster }
+import ./entry { Entry }
+import ./member { Member }
+import ./play { play, restore_service }
+
+pub type Audit {
+  // For each machine, the entries that it holds: each record as it was when its label was begun.
+  held: List<List<Block>> = [[], [], []],
+  last_seen: List<List<Block>> = [[], [], []],
+  journal_size: Size = 0,
+}
+
+pub fn Audit.new() -> Audit { Audit {} }
+
+fn Audit.holders(self, slot: Int, original: Block) -> List<Member> {
+  Member.all.filter(member => @held[Int(member)].get(slot) == original)
+}
+
+fn decoded(original: Block) -> Entry {
+  block.unseal<Entry>(original) else panic("a label was written before its record was whole")
+}
+
+pub fn Audit.watch(edit self, cluster: Cluster) {
+  is_damage =
+    cluster.journal[@journal_size..].any(line => line.happening is :changed(:damage(_, _, _, _)))
+  @journal_size = cluster.journal.size
+  for member in Member.all { @watch_disk(cluster, member, is_damage) }
+
+  // What the sensor was told is safe is on two machines, with the tremor that it handed over.
+  for slot, label in cluster.committed {
+    tremor = cluster.handed_over[label]
+    original = block.seal(Entry { index: slot + 1, term: label.term, tremor })
+    expect @holders(slot, original).size >= 2
+  }
+
+  // No leader believes in a different history.
+  for member in Member.all {
+    if cluster.node(member) is some(node) {
+      expect node.log.labels[..node.committed()] == cluster.committed[..node.committed()]
+    }
+  }
+}
+
+fn Audit.watch_disk(edit self, cluster: Cluster, member: Member, is_damage: Bool) {
+  disk = cluster.machine(member).disk()
+  at = Int(member)
+
+  // An entry only leaves a disk when neither other machine holds it, damaged or not.
+  for slot in disk.labels.size..@held[at].size {
+    expect @holders(slot, @held[at][slot]) == [member]
+  }
+
+  @held[at].truncate(disk.labels.size)
+
+  // A machine only writes over a bad record, and only with the original, though that may be torn.
+  for slot, original in @held[at] {
+    if not is_damage and disk.records[slot] != @last_seen[at][slot] {
+      expect @last_seen[at][slot] != original and original.starts_with(disk.records[slot])
+    }
+  }
+
+  for slot in @held[at].size..disk.labels.size {
+    expect decoded(disk.records[slot]).index == slot + 1
+    @held[at].push(disk.records[slot])
+  }
+
+  @last_seen[at] = disk.records
+}
+
+// The indexes of the entries that two machines hold, and none has intact.
+fn Audit.lost_indexes(self, cluster: Cluster) -> List<Int> {
+  var lost = List<Int>()
+  for entries in @held {
+    for slot, original in entries {
+      holders = @holders(slot, original)
+      is_intact = holders.any(member => cluster.machine(member).disk().records[slot] == original)
+      if holders.size >= 2 and not is_intact { lost.push_unique(slot + 1) }
+    }
+  }
+
+  lost.sorted()
+}
+
+// With the power and the network back, the cluster has to recover fully or name what stops it.
+pub fn Audit.check_recovery(edit self, edit cluster: Cluster) {
+  restore_service(edit cluster, seen => @watch(seen))
+
+  // Without a halted machine's answers, the other two may rightly have to wait.
+  if cluster.connected().size < 3 { return }
+
+  lost = @lost_indexes(cluster)
+  leader = cluster.working_leader() else panic("three connected machines have a leader")
+  expect leader.stuck_polls().map(poll => Int(poll.label.index)).sorted() == lost
+  expect cluster.is_accepting() == lost.is_empty()
+  if not lost.is_empty() { return }
+
+  for at, machine in cluster.machines {
+    expect machine.disk().records == @held[at] and @held[at] == @held[0]
+    expect machine.disk().labels == @held[at].map(original => block.seal(decoded(original).label()))
+  }
+
+  expect cluster.committed.size == @held[0].size
+
+  // It goes on recording, unless a tear that was still waiting cuts the power.
+  if cluster.machines.any(machine => machine.disk().tear is not none) { return }
+  before = cluster.committed.size
+  play(edit cluster, :tremor(1.0), seen => @watch(seen))
+  play(edit cluster, :pass(20), seen => @watch(seen))
+  expect cluster.committed.size == before + 1
+}

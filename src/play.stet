@@ -1,0 +1,71 @@
+// The steps that a run is made of. `watch` sees the cluster after everything that happens to it.
+import ./cluster { Change, Cluster }
+import ./entry { Magnitude }
+import ./member { Member, majority }
+
+pub type Step = change(Change) | tremor(Magnitude) | elect(Member) | pass(ticks: Size) | settle
+
+// How long the sensor holds a tremor while no leader will take it.
+const sensor_patience_ticks = 200
+
+// This is longer than any packet is delayed, and than a poll takes to be reported as stuck.
+const quiet_ticks = 100
+
+pub fn play(edit cluster: Cluster, step: Step, watch: fn(Cluster)) {
+  match step {
+    :change(change) => cluster.apply(change)
+    :tremor(magnitude) => {
+      deadline = cluster.now + sensor_patience_ticks
+      while not cluster.is_accepting() and cluster.now < deadline { pass(edit cluster, 1, watch) }
+      cluster.offer(magnitude)
+    }
+    :elect(member) => cluster.call_election(member)
+    :pass(ticks) => pass(edit cluster, ticks, watch)
+    :settle => settle(edit cluster, watch)
+  }
+
+  watch(cluster)
+}
+
+fn pass(edit cluster: Cluster, ticks: Int, watch: fn(Cluster)) {
+  end = cluster.now + ticks
+  while cluster.now < end {
+    cluster.step()
+    watch(cluster)
+  }
+}
+
+// Waits until every log has been scrubbed, at a slot per tick, and then until nothing more happens.
+fn settle(edit cluster: Cluster, watch: fn(Cluster)) {
+  pass(edit cluster, log_sizes(cluster).max() else 0, watch)
+  loop {
+    before = (cluster.journal.size, log_sizes(cluster))
+    pass(edit cluster, quiet_ticks, watch)
+    is_electing = cluster.connected().size >= majority and cluster.working_leader() is none
+    if not is_electing and before == (cluster.journal.size, log_sizes(cluster)) { return }
+  }
+}
+
+fn log_sizes(cluster: Cluster) -> List<Size> {
+  cluster.machines.map(machine => machine.disk().labels.size)
+}
+
+// Mends the network and the power, and lets the cluster recover as far as it can.
+pub fn restore_service(edit cluster: Cluster, watch: fn(Cluster)) {
+  if cluster.network.weather is :rough { play(edit cluster, :change(:weather(:calm)), watch) }
+  for member in cluster.network.isolated.keys() {
+    play(edit cluster, :change(:rejoin(member)), watch)
+  }
+
+  // A tear that's still waiting for its write can cut the power once more.
+  loop {
+    for member in Member.all {
+      if cluster.machine(member) is :off(_) {
+        play(edit cluster, :change(:power_on(member)), watch)
+      }
+    }
+
+    settle(edit cluster, watch)
+    if not cluster.machines.any(machine => machine is :off(_)) { return }
+  }
+}

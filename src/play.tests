@@ -1,0 +1,80 @@
+import ./audit { Audit }
+import ./disk { Damage, Tear }
+import ./network { Weather }
+
+type Ticks = Int where 0 <= it <= 60
+type Depth = Int where 0 <= it <= 2
+
+// Damage is aimed near the end of a log, where entries are still being copied and committed.
+type Move =
+  | tremor
+  | pass(Ticks)
+  | elect(Member)
+  | power_off(Member)
+  | power_on(Member)
+  | isolate(Member)
+  | rejoin(Member)
+  | tear(Member, Tear)
+  | damage_record(Member, Depth, Damage)
+  | damage_label(Member, Depth, Damage)
+  | weather(Weather)
+
+fn step_for(move: Move, cluster: Cluster) -> Step {
+  match move {
+    :tremor => :tremor(2.0)
+    :pass(ticks) => :pass(ticks)
+    :elect(member) => :elect(member)
+    :power_off(member) => :change(:power_off(member))
+    :power_on(member) => :change(:power_on(member))
+    :isolate(member) => :change(:isolate(member))
+    :rejoin(member) => :change(:rejoin(member))
+    :tear(member, tear) => :change(:tear(member, tear))
+    :weather(weather) => :change(:weather(weather))
+    :damage_record(member, depth, damage) | :damage_label(member, depth, damage) => {
+      index = cluster.machine(member).disk().labels.size - depth
+      if index < 1 { return :pass(0) }
+      :change(
+        :damage(
+          member,
+          if move is :damage_label(_, _, _) { :label } else { :record },
+          index,
+          damage,
+        )
+      )
+    }
+  }
+}
+
+test "the rules hold whatever is done to the post" (seed: u64, moves: List<Move>) {
+  var cluster = Cluster(seed), audit = Audit()
+  for move in [Move.tremor, :tremor, :pass(10)] + moves {
+    play(edit cluster, step_for(move, cluster), seen => audit.watch(seen))
+  }
+
+  audit.check_recovery(edit cluster)
+}
+
+// Each machine's copy of the second entry is intact, damaged or missing.
+test "every mix of copies is repaired, discarded or named" {
+  (is_on_b, is_on_c) = (each(true, false), each(true, false))
+  var cluster = Cluster(1)
+  var audit = Audit()
+  var steps: List<Step> = [:elect(:a), :tremor(1.0), :pass(20)]
+  if not is_on_b { steps.push(:change(:power_off(:b))) }
+  if not is_on_c { steps.push(:change(:power_off(:c))) }
+  steps += [:tremor(2.0), :pass(20), :change(:power_off(:a))]
+  steps.push(:pass(5))  // Otherwise a packet that's still in flight gives the entry to the others.
+
+  holders = Member.all.filter(member => [true, is_on_b, is_on_c][Int(member)])
+  var damaged = 0
+  for member in holders {
+    if each(true, false) {
+      steps.push(:change(:damage(member, :record, 2, :zeroed)))
+      damaged += 1
+    }
+  }
+
+  for step in steps { play(edit cluster, step, seen => audit.watch(seen)) }
+  audit.check_recovery(edit cluster)
+  expect cluster.is_accepting() == (holders.size == 1 or damaged < holders.size)
+}
