@@ -96,6 +96,8 @@ pub fn Cluster.step(edit self) {
 
 pub fn Cluster.is_accepting(self) -> Bool { @leader()?.accepts_tremors() else false }
 
+pub fn Cluster.is_blocked(self) -> Bool { @leader()?.is_blocked() else false }
+
 // The sensor offers each tremor once.
 pub fn Cluster.offer(edit self, magnitude: Magnitude) {
   @tremors_felt += 1

@@ -1,0 +1,42 @@
+import ./audit { Audit }
+
+fn audited(storm: Storm) -> Cluster {
+  var cluster = Cluster(storm.seed), audit = Audit()
+  storm.run(edit cluster, seen => audit.watch(seen))
+  audit.check_recovery(edit cluster)
+  cluster
+}
+
+type Few = Int where 0 <= it <= 30
+
+test "the rules hold in any storm" (seed: u64, tremors: Few, faults: Few) {
+  _ = audited(Storm { seed, tremors, faults })
+}
+
+test "the rules hold in storms that between them reach every kind of event" {
+  set_time_limit(120s)
+  var seen = Set<Text>()
+  for seed in 0..100 {
+    for line in audited(Storm { seed: u64(seed), tremors: 15, faults: 25 }).journal {
+      seen.add(match line.happening {
+        :event(_, :interrupted_write(_)) => "interrupted write"
+        :event(_, :rebuilt_label(_)) => "rebuilt label"
+        :event(_, :repaired(_, _)) => "repair"
+        :event(_, :discarded(poll, _)) if poll.answers.has(:damaged) => "damaged entry discarded"
+        :event(_, :discarded(_, _)) => "stray entry discarded"
+        :event(_, :stuck(poll)) if poll.is_complete() => "blocked"
+        :event(_, :stuck(_)) => "waiting"
+        :halted(_, _) => "halt"
+        else => continue
+      })
+    }
+  }
+
+  expect seen.size == 8
+}
+
+test "a rough network never commits a tremor twice or out of order" (seed: u64) {
+  cluster = audited(Storm { seed, tremors: 10, faults: 0 })
+  numbers = cluster.committed.map(label => cluster.handed_over[label].number)
+  expect numbers.is_sorted() and Set.of(numbers).size == numbers.size
+}
