@@ -10,9 +10,6 @@ pub data Storm { seed: u64, tremors: Size, faults: Size }
 
 const max_gap_ticks = 15
 
-// The chance, after each tremor or fault, that a machine gets its power or its network back.
-const comeback_chance = 0.25
-
 // Stops early if the cluster is blocked for good. Either way, service is restored at the end.
 pub fn Storm.run(self, edit cluster: Cluster, watch: fn(Cluster)) {
   var rng = random.stream(@seed, 1), tremors_left = @tremors
@@ -80,7 +77,9 @@ fn pick_damage(
   members.map(member => Change.damage(member, area, index, damage))
 }
 
+// Machines get their power and network back, and sooner if the post has stopped recording.
 fn pick_comebacks(edit rng: random.Rng, cluster: Cluster) -> List<Change> {
+  comeback_chance = if cluster.is_accepting() { 0.2 } else { 0.6 }
   var changes = List<Change>()
   for member in Member.all {
     if cluster.machine(member) is :off(_) and rng.chance(comeback_chance) {

@@ -1,0 +1,145 @@
+// Puts a run into words: a line for each thing that happened, and then how it ended.
+import ./cluster { Change, Cluster, Happening, JournalLine, Machine }
+import ./disk { Damage }
+import ./entry { Label }
+import ./event { Event }
+import ./member { Member }
+import ./poll { Answer, Poll }
+
+// Whether a quiet run prints this.
+pub fn is_about_recovery(happening: Happening) -> Bool {
+  happening is :halted(_, _) | :event(
+    _,
+    :interrupted_write(_) | :rebuilt_label(_) | :repaired(_, _) | :discarded(_, _) | :stuck(_),
+  )
+}
+
+pub fn journal_line(line: JournalLine) -> Text {
+  text = match line.happening {
+    :changed(change) => "* {describe_change(change)}"
+    :torn(member, tear) => "* {member} loses power {tear.landed}% through a {tear.area.name} write"
+    :event(member, event) => "{member} {describe_event(event)}"
+    :halted(member, index) => "{member} HALTS: entry {index} and its label are both damaged"
+    :handed_over(member, label, tremor) => "{member} takes {tremor} as {label}"
+    :committed(label, tremor) => "{tremor} is committed as entry {label.index}"
+    :refused(tremor) => "{tremor} is refused: no leader can take it"
+  }
+
+  "{"{line.tick}".pad_start(6)}  {text}"
+}
+
+fn describe_change(change: Change) -> Text {
+  match change {
+    :power_off(member) => "{member} loses power"
+    :power_on(member) => "{member} is powered on"
+    :isolate(member) => "{member} is cut off from the network"
+    :rejoin(member) => "{member} is back on the network"
+    :tear(member, tear) => "{member}'s next {tear.area.name} write will be torn"
+    :damage(member, area, index, damage) =>
+      "{member}'s {area.name} {index} {describe_damage(damage)}"
+    :weather(weather) => "the network turns {weather.name}"
+  }
+}
+
+table describe_damage(damage: Damage) -> Str {
+  :flipped_bit(_) => "has a bit flipped"
+  :zeroed         => "is zeroed"
+  :misdirected    => "is hit by a misdirected write"
+}
+
+fn describe_event(event: Event) -> Text {
+  match event {
+    :elected(term) => "leads term {term}"
+    :interrupted_write(index) => "DROPS an interrupted write at {index}, which has no label"
+    :damaged_record(label) => "finds {label} damaged"
+    :rebuilt_label(label) => "REBUILDS the label of {label}"
+    :repaired(poll, source) => "REPAIRS {poll.label} from {source} ({answers(poll)})"
+    :discarded(poll, labels) => {
+      later = if labels.size > 1 { " and the {labels.size - 1} after it" } else { "" }
+      "DISCARDS {poll.label}{later} ({answers(poll)})"
+    }
+    :stuck(poll) if poll.is_complete() => "is BLOCKED by {poll.label} ({answers(poll)})"
+    :stuck(poll) => "WAITS to decide on {poll.label} ({answers(poll)})"
+    :resigned(poll) => "steps down for {poll.label} ({answers(poll)})"
+  }
+}
+
+fn answers(poll: Poll) -> Text {
+  Member.all.map(member => "{member}{describe_answer(poll.answer(member))}").join(", ")
+}
+
+table describe_answer(answer: Answer) -> Str {
+  :intact(_) => " has it"
+  :damaged   => "'s copy is damaged"
+  :lacks     => " lacks it"
+  :silent    => " hasn't answered"
+}
+
+// What keeps the cluster from having recovered, with a line for each cause.
+pub fn obstacles(cluster: Cluster) -> List<Text> {
+  var lines = List<Text>()
+  for member in Member.all {
+    if cluster.machine(member) is :halted(_, index) {
+      lines.push("HALTED: {member} can't identify entry {index}, whose label is damaged too.")
+    }
+  }
+
+  leader = cluster.working_leader()
+    else return lines + ["STOPPED: fewer than two machines are running and connected."]
+
+  for poll in leader.stuck_polls().sorted_by(poll => (poll.label.index, poll.label.term)) {
+    heading = if poll.is_complete() {
+      "STOPPED: every copy of {poll.label} is damaged"
+    } else {
+      "WAITING: {poll.label} can't be repaired or discarded yet"
+    }
+
+    lines.push("{heading} ({answers(poll)}).\n  {stakes(cluster, poll.label)}")
+  }
+
+  lines
+}
+
+// The simulator knows what a damaged entry held, though no machine does.
+fn stakes(cluster: Cluster, label: Label) -> Text {
+  is_committed = cluster.committed.get(label.index - 1) == label
+  status = if is_committed {
+    "was committed"
+  } else {
+    "might have been committed, for all that the leader knows"
+  }
+
+  "It records {cluster.handed_over[label]}, which {status}."
+}
+
+pub fn summary(cluster: Cluster) -> List<Text> {
+  var repairs = 0, discards = 0, interrupted = 0
+  for line in cluster.journal {
+    match line.happening {
+      :event(_, :repaired(_, _)) => repairs += 1
+      :event(_, :discarded(_, labels)) => discards += labels.size
+      :event(_, :interrupted_write(_)) => interrupted += 1
+      else => {}
+    }
+  }
+
+  totals: List<Text> = [
+    "Tremors: {cluster.tremors_felt} felt, {cluster.committed.size} committed",
+    "Entries: {repairs} repaired, {discards} discarded, {interrupted.with_noun("interrupted write", "interrupted writes")} dropped",
+  ]
+
+  totals + Member.all.map(member => "{member}: {describe_machine(cluster, member)}")
+}
+
+fn describe_machine(cluster: Cluster, member: Member) -> Text {
+  machine = cluster.machine(member)
+  size = machine.disk().labels.size.with_noun("entry", "entries")
+  match machine {
+    :off(_) => "off, {size}"
+    :halted(_, _) => "halted, {size}"
+    :running(node) => {
+      state = if cluster.network.isolated.has(member) { "cut off" } else { node.role.name }
+      "{state}, {size}, {node.log.damaged.size} damaged"
+    }
+  }
+}
