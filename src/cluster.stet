@@ -39,8 +39,6 @@ pub type Happening =
 
 pub data JournalLine { tick: Int, happening: Happening }
 
-pub data NoSuchEntry { member: Member, index: Index }
-
 pub type Cluster {
   pub readonly now: Int = 0,
   pub readonly machines: List<Machine>,
@@ -116,12 +114,14 @@ pub fn Cluster.call_election(edit self, member: Member) {
   @drive(member, (edit node) => node.campaign())
 }
 
+// Only a block that has been written can be damaged.
+pub fn Cluster.can_apply(self, change: Change) -> Bool {
+  :damage(member, area, index, _) = change else return true
+  index <= @machine(member).disk().blocks(area).size
+}
+
 pub fn Cluster.apply(edit self, change: Change) {
-  if change is :damage(member, area, index, damage) {
-    if not @machine(member).disk().damage(area, index - 1, damage) {
-      fail NoSuchEntry { member, index }
-    }
-  }
+  require @can_apply(change)
 
   @note(:changed(change))
   match change {
@@ -131,7 +131,8 @@ pub fn Cluster.apply(edit self, change: Change) {
     :rejoin(member) => _ = @network.isolated.swap_remove(member)
     :tear(member, tear) => @machine(member).disk().tear = tear
     :weather(weather) => @network.weather = weather
-    :damage(_, _, _, _) => {}
+    :damage(member, area, index, damage) =>
+      _ = @machine(member).disk().damage(area, index - 1, damage)
   }
 }
 
@@ -181,7 +182,10 @@ fn Cluster.drive(edit self, member: Member, act: fn(edit Node) fails PowerCut) {
     events = replace(edit node.events, [])
     newly_committed = copy node.log.labels[min(@committed.size, node.committed())..node.committed()]
 
-    for packet in packets { @network.send(@now, packet) }
+    for packet in packets {
+      if @node(packet.to) is not none { @network.send(@now, packet) }
+    }
+
     for event in take events { @note(:event(member, event)) }
     for label in newly_committed { @acknowledge(label) }
     if not has_power {

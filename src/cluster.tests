@@ -52,6 +52,7 @@ test "a machine that can't identify an entry halts, and keeps its disk" {
 }
 
 test "only a saved entry can be damaged" {
-  var cluster = with_one_tremor(1)
-  expect cluster.apply(:damage(:b, :record, 2, :zeroed)) fails NoSuchEntry { member: :b, index: 2 }
+  cluster = with_one_tremor(1)
+  expect cluster.can_apply(:damage(:b, :record, 1, :zeroed))
+  expect not cluster.can_apply(:damage(:b, :record, 2, :zeroed))
 }

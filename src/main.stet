@@ -1,6 +1,9 @@
 import cli
+import io
+import system
 import ./cluster { Cluster }
 import ./report
+import ./script
 import ./storm { Storm }
 
 // Simulates three machines that keep a log of tremors, and repair it after torn writes and damage.
@@ -11,7 +14,8 @@ data Options {
 }
 
 type Command =
-  | storm(StormOptions)  // make up tremors and faults from the seed
+  | play(script: cli.FileOrDash)  // run a script of tremors and faults
+  | storm(StormOptions)           // make up tremors and faults from the seed
 
 data StormOptions {
   tremors: Size = 20,  // how many tremors the sensor feels
@@ -19,8 +23,6 @@ data StormOptions {
 }
 
 Options is cli.Cli { quiet as "-q --quiet", command as "COMMAND" }
-
-const program = "tremorlog"
 
 fn print_journal(cluster: Cluster, is_quiet: Bool) {
   for line in cluster.journal {
@@ -41,15 +43,23 @@ fn print_ending(cluster: Cluster) -> u8 {
   0
 }
 
+fn report_error(message: Str) -> u8 { io.report(2, "tremorlog: {system.unquoted_line(message)}") }
+
 fn main() -> u8 {
-  options = cli.read<Options>(program) catch e { return cli.report(e) }
+  options = cli.read<Options>("tremorlog") catch e { return cli.report(e) }
   var cluster = Cluster(options.seed)
   match options.command {
+    :play(file) => {
+      bytes = io.reader_or_stdin(file.path()).read_all() catch e { return report_error("{e}") }
+      text = bytes.utf8() else return report_error("the script isn't UTF-8")
+      script.run(text, edit cluster, _ => {}) catch e {
+        print_journal(cluster, options.quiet)
+        return report_error("line {e.line_number}: {e.problem.message}")
+      }
+    }
     :storm(size) => {
-      Storm { seed: options.seed, tremors: size.tremors, faults: size.faults }.run(
-        edit cluster,
-        _ => {},
-      )
+      storm = Storm { seed: options.seed, tremors: size.tremors, faults: size.faults }
+      storm.run(edit cluster, _ => {})
     }
   }
 

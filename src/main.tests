@@ -1,5 +1,10 @@
 // These tests run the real main on a simulated machine.
-import server/scenarios { run_command }
+import server/scenarios { CommandResult, run_command }
+
+const repair_example: Str = embed "../examples/repair.txt"
+const torn_example: Str = embed "../examples/torn.txt"
+const discard_example: Str = embed "../examples/discard.txt"
+const blocked_example: Str = embed "../examples/blocked.txt"
 
 fn with_tool(scene: fn()) { scenarios.run(main, autostart: false, scene) }
 
@@ -27,5 +32,107 @@ test "a storm of nothing recovers, and a negative one is refused" with scenarios
     empty = run_command("storm --tremors 0 --faults 0")
     expect empty.exit_code == 0 and empty.stdout.ends_with("Nothing blocks recovery.\n")
     expect run_command("storm --tremors -1").exit_code == 2
+  })
+}
+
+// Plays a script quietly, and checks the exit code and what recovery did, leaving out the ticks.
+// Returns the lines of the ending.
+fn expect_play(text: Str, exit_code: u8, recovery: [Str]) -> List<Text> {
+  result = run_command("play --quiet -", input: text)
+  lines = result.stdout.lines()
+  gap = lines.find("") else panic("a blank line comes before the ending")
+  expect result.exit_code == exit_code and result.stderr == ""
+  expect lines[..gap].map(line => line[8..]) == recovery
+  lines[gap + 1..].map(line => "{line}")
+}
+
+test "one intact copy repairs two damaged ones" with scenarios {
+  with_tool(() => {
+    ending = expect_play(repair_example, 0, [
+      "A REPAIRS entry 2 of term 1 from C (A's copy is damaged, B's copy is damaged, C has it)",
+      "B REPAIRS entry 2 of term 1 from C (A's copy is damaged, B's copy is damaged, C has it)",
+    ])
+
+    expect ending == [
+      "Tremors: 3 felt, 3 committed",
+      "Entries: 2 repaired, 0 discarded, 0 interrupted writes dropped",
+      "A: leader, 3 entries, 0 damaged",
+      "B: follower, 3 entries, 0 damaged",
+      "C: follower, 3 entries, 0 damaged",
+      "Nothing blocks recovery.",
+    ]
+  })
+}
+
+test "an interrupted write is dropped, and later damage is repaired" with scenarios {
+  with_tool(() => {
+    ending = expect_play(torn_example, 0, [
+      "B DROPS an interrupted write at 2, which has no label",
+      "C REPAIRS entry 2 of term 1 from A (A has it, B has it, C's copy is damaged)",
+    ])
+
+    expect ending[1] == "Entries: 1 repaired, 0 discarded, 1 interrupted write dropped"
+  })
+}
+
+test "a discard waits for a majority that lacks the entry" with scenarios {
+  with_tool(() => {
+    ending = expect_play(discard_example, 0, [
+      "A WAITS to decide on entry 2 of term 1 (A's copy is damaged, B lacks it, C hasn't answered)",
+      "A DISCARDS entry 2 of term 1 (A's copy is damaged, B lacks it, C lacks it)",
+    ])
+
+    expect ending[0] == "Tremors: 3 felt, 2 committed"
+    expect ending[1] == "Entries: 0 repaired, 1 discarded, 0 interrupted writes dropped"
+  })
+}
+
+test "the cluster stops and names a committed entry with no intact copy" with scenarios {
+  with_tool(() => {
+    answers = "(A's copy is damaged, B's copy is damaged, C lacks it)"
+    ending = expect_play(blocked_example, 1, ["A is BLOCKED by entry 2 of term 1 {answers}"])
+    expect ending[0] == "Tremors: 3 felt, 2 committed"
+    expect ending[5..] == [
+      "STOPPED: every copy of entry 2 of term 1 is damaged {answers}.",
+      "  It records tremor 2 (M4.7), which was committed.",
+    ]
+  })
+}
+
+test "an entry that's waiting for a machine that's off is named" with scenarios {
+  with_tool(() => {
+    answers = "(A's copy is damaged, B lacks it, C hasn't answered)"
+    text = "elect A\noff B\noff C\ntremor 1\ndamage A record 1\non B"
+    ending = expect_play(text, 1, ["A WAITS to decide on entry 1 of term 1 {answers}"])
+    expect ending[4..] == [
+      "C: off, 0 entries",
+      "WAITING: entry 1 of term 1 can't be repaired or discarded yet {answers}.",
+      "  It records tremor 1 (M1.0), which might have been committed, for all that the leader knows.",
+    ]
+  })
+}
+
+test "a halted machine and a lost majority are both reported" with scenarios {
+  with_tool(() => {
+    text = "elect A\ntremor 1\noff B\ndamage B record 1\ndamage B label 1\non B\nisolate C"
+    ending = expect_play(text, 1, ["B HALTS: entry 1 and its label are both damaged"])
+    expect ending[5..] == [
+      "HALTED: B can't identify entry 1, whose label is damaged too.",
+      "STOPPED: fewer than two machines are running and connected.",
+    ]
+  })
+}
+
+test "a script that can't be run exits with 2, and says why" with scenarios {
+  with_tool(() => {
+    (input, message) = each(
+      ("tremor 1\noff D", "line 2: expected a machine: A, B or C"),
+      ("\ndamage A record 1", "line 2: that machine has no such entry to damage"),
+    )
+
+    expect run_command("play -", input: input)
+      == CommandResult { exit_code: 2, stderr: "tremorlog: {message}\n" }
+    expect run_command("play missing")
+      == CommandResult { exit_code: 2, stderr: "tremorlog: \"missing\": no such file or folder\n" }
   })
 }

@@ -50,9 +50,14 @@ fn log_sizes(cluster: Cluster) -> List<Size> {
   cluster.machines.map(machine => machine.disk().labels.size)
 }
 
-// Mends the network and the power, and lets the cluster recover as far as it can.
-pub fn restore_service(edit cluster: Cluster, watch: fn(Cluster)) {
+// Lets the cluster recover as far as it can. Only on a calm network does quiet mean that it's done.
+pub fn calm_down(edit cluster: Cluster, watch: fn(Cluster)) {
   if cluster.network.weather is :rough { play(edit cluster, :change(:weather(:calm)), watch) }
+  settle(edit cluster, watch)
+}
+
+// Brings back every machine first.
+pub fn restore_service(edit cluster: Cluster, watch: fn(Cluster)) {
   for member in cluster.network.isolated.keys() {
     play(edit cluster, :change(:rejoin(member)), watch)
   }
@@ -65,7 +70,7 @@ pub fn restore_service(edit cluster: Cluster, watch: fn(Cluster)) {
       }
     }
 
-    settle(edit cluster, watch)
+    calm_down(edit cluster, watch)
     if not cluster.machines.any(machine => machine is :off(_)) { return }
   }
 }

@@ -63,7 +63,6 @@ test "every mix of copies is repaired, discarded or named" {
   if not is_on_b { steps.push(:change(:power_off(:b))) }
   if not is_on_c { steps.push(:change(:power_off(:c))) }
   steps += [:tremor(2.0), :pass(20), :change(:power_off(:a))]
-  steps.push(:pass(5))  // Otherwise a packet that's still in flight gives the entry to the others.
 
   holders = Member.all.filter(member => [true, is_on_b, is_on_c][Int(member)])
   var damaged = 0

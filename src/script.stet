@@ -1,11 +1,12 @@
-// Reads a script, which has one command on each line. README.md lists the commands.
+// Reads and runs a script, which has one command on each line. README.md lists the commands.
+import ./cluster { Cluster }
 import ./disk { Area, Damage, Percent, Tear }
 import ./entry { Index, Magnitude }
 import ./member { Member }
 import ./network { Weather }
-import ./play { Step }
+import ./play { Step, calm_down, play }
 
-pub data Command { line_number: Int, steps: List<Step> }
+data Command { line_number: Int, steps: List<Step> }
 
 pub table Problem  | message: Str {
   bad_command      | "expected tremor, elect, off, on, isolate, rejoin, tear, damage, network or wait, with its arguments"
@@ -18,6 +19,7 @@ pub table Problem  | message: Str {
   bad_damage       | "expected zero, flip or misdirect"
   bad_weather      | "expected calm or rough"
   bad_ticks        | "expected a number of ticks"
+  no_such_entry    | "that machine has no such entry to damage"
 }
 
 pub data InvalidLine { line_number: Int, problem: Problem }
@@ -25,7 +27,22 @@ pub data InvalidLine { line_number: Int, problem: Problem }
 // On a calm network, this is long enough to commit a tremor or finish an election.
 const pause = Step.pass(20)
 
-pub fn parse(text: Str) -> List<Command> {
+// Nothing runs unless every line can be read. Machines that are left off or isolated stay that way.
+pub fn run(text: Str, edit cluster: Cluster, watch: fn(Cluster)) {
+  for command in parse(text) {
+    for step in command.steps {
+      if step is :change(change) and not cluster.can_apply(change) {
+        fail InvalidLine { line_number: command.line_number, problem: :no_such_entry }
+      }
+
+      play(edit cluster, step, watch)
+    }
+  }
+
+  calm_down(edit cluster, watch)
+}
+
+fn parse(text: Str) -> List<Command> {
   var commands = List<Command>()
   for at, line in text.lines() {
     line_number = at + 1

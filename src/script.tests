@@ -1,3 +1,15 @@
+import ./audit { Audit }
+
+const examples = embed "../examples/"
+
+test "the rules hold in each example, on any seed" (seed: u64) {
+  for (_, text) in examples {
+    var cluster = Cluster(seed), audit = Audit()
+    run(text.utf8() else panic("the examples are text"), edit cluster, seen => audit.watch(seen))
+    audit.check_recovery(edit cluster)
+  }
+}
+
 test "each command gives its steps, and comments and blank lines give none" {
   commands = parse("""
     # A comment.
