@@ -1,13 +1,13 @@
 // Checks the rules in NOTES.md from outside. It sees all three disks at once and compares their raw
 // bytes, so it doesn't depend on what any node believes or reports.
-import ./block { Block }
+import ./block { Block, block_size }
 import ./cluster { Cluster }
 import ./entry { Entry }
 import ./member { Member }
 import ./play { play, restore_service }
 
 pub type Audit {
-  // For each machine, the entries that it holds: each record as it was when its label was begun.
+  // For each machine, the entries that it holds: each record as it was when its label was finished.
   held: List<List<Block>> = [[], [], []],
   last_seen: List<List<Block>> = [[], [], []],
   journal_size: Size = 0,
@@ -47,22 +47,23 @@ pub fn Audit.watch(edit self, cluster: Cluster) {
 fn Audit.watch_disk(edit self, cluster: Cluster, member: Member, is_damage: Bool) {
   disk = cluster.machine(member).disk()
   at = Int(member)
+  labeled = disk.labels.count(label => label.size == block_size)
 
   // An entry only leaves a disk when neither other machine holds it, damaged or not.
-  for slot in disk.labels.size..@held[at].size {
-    expect @holders(slot, @held[at][slot]) == [member]
-  }
+  for slot in labeled..@held[at].size { expect @holders(slot, @held[at][slot]) == [member] }
 
-  @held[at].truncate(disk.labels.size)
+  @held[at].truncate(labeled)
 
   // A machine only writes over a bad record, and only with the original, though that may be torn.
   for slot, original in @held[at] {
     if not is_damage and disk.records[slot] != @last_seen[at][slot] {
-      expect @last_seen[at][slot] != original and original.starts_with(disk.records[slot])
+      before = @last_seen[at][slot]
+      expect before != original
+      expect every i, byte in disk.records[slot] { byte == original[i] or byte == before[i] }
     }
   }
 
-  for slot in @held[at].size..disk.labels.size {
+  for slot in @held[at].size..labeled {
     expect decoded(disk.records[slot]).index == slot + 1
     @held[at].push(disk.records[slot])
   }
@@ -87,6 +88,17 @@ fn Audit.lost_indexes(self, cluster: Cluster) -> List<Int> {
 // With the power and the network back, the cluster has to recover fully or name what stops it.
 pub fn Audit.check_recovery(edit self, edit cluster: Cluster) {
   restore_service(edit cluster, seen => @watch(seen))
+
+  // Tears and damaged records never halt a machine. It takes a damaged label too.
+  for member in Member.all {
+    if cluster.machine(member) is :halted(_, index) {
+      expect cluster.journal.any(line => {
+        line.happening is :changed(:damage(whose, :label, which, _))
+          and whose == member
+          and which == index
+      })
+    }
+  }
 
   // Without a halted machine's answers, the other two may rightly have to wait.
   if cluster.connected().size < 3 { return }

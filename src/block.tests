@@ -1,4 +1,4 @@
-import ./entry { Entry }
+import ./entry { Entry, Magnitude, Tremor }
 
 test "a sealed entry reads back the same" (entry: Entry) {
   expect unseal<Entry>(seal(entry)) == entry
@@ -19,4 +19,11 @@ test "a block that's cut short or zeroed is noticed" (entry: Entry) {
     expect unseal<Entry>(whole[..size]) is none
     expect unseal<Entry>(List.filled(size + 1, u8(0))) is none
   }
+}
+
+test "the largest entry fits in a block" {
+  most = Int.max_value()
+  magnitude = Magnitude.units(each(most, Int.min_value()))
+  entry = Entry { index: most, term: most, tremor: Tremor { number: most, magnitude } }
+  expect seal(entry).size == block_size and seal(entry.label()).size == block_size
 }

@@ -1,5 +1,5 @@
 // A simulated disk. A write that returns is durable, so writes land in the order they're made.
-import ./block { Block }
+import ./block { Block, block_size }
 
 // The disk's separate regions. Each is a row of slots, with one block in each.
 pub type Area = record | label | ballot
@@ -30,19 +30,31 @@ fn Disk.slots(self, area: Area) -> edit List<Block> {
   }
 }
 
-// Replaces a slot's block, or adds a slot at the end. A torn write leaves the start of the block.
+// How many slots have been written in full. A torn write of a new slot leaves it short, as it would
+// a file. Nothing makes a slot shorter afterward.
+pub fn Disk.finished(self, area: Area) -> Size {
+  claim every slot, block in @blocks(area) { block.size < block_size or slot < result }
+
+  blocks = @blocks(area)
+  if blocks.last() is some(last) and last.size < block_size { blocks.size - 1 } else { blocks.size }
+}
+
+// Replaces a slot's block, or adds a slot at the end. Of a torn write, only the start lands.
 pub fn Disk.write(edit self, area: Area, slot: Size, take block: Block) {
   require slot <= @blocks(area).size
 
   landed = @take_tear(area)
-  if landed is some(percent) { block.truncate(block.size * percent / 100) }
-  if landed != 0 {
-    edit slots = @slots(area)
-    if slot == slots.size { slots.push(block) } else { slots[slot] = block }
+  edit slots = @slots(area)
+  if landed is some(percent) {
+    block.truncate(block.size * percent / 100)
+    if slots.get(slot) is some(before) { block = overlaid(before, block) }
   }
 
+  if slot < slots.size { slots[slot] = block } else if not block.is_empty() { slots.push(block) }
   if landed is not none { fail PowerCut {} }
 }
+
+fn overlaid(under: [u8], over: [u8]) -> Block { over + under[min(over.size, under.size)..] }
 
 // Keeps the first `size` slots. As with a file's length, that happens completely or not at all.
 pub fn Disk.truncate(edit self, area: Area, size: Size) {
@@ -62,7 +74,7 @@ fn Disk.take_tear(edit self, area: Area) -> Percent? {
 pub type Damage =
   | flipped_bit(Size)  // This many bits in, counting around the block.
   | zeroed
-  // It holds the next slot's block, checksum and all, or nothing if it's the only one.
+  // It holds the next slot's block, checksum and all, or zeros if it's the only one.
   | misdirected
 
 // Returns false if there's no such slot.
@@ -74,7 +86,10 @@ pub fn Disk.damage(edit self, area: Area, slot: Int, damage: Damage) -> Bool {
   match damage {
     :flipped_bit(bit) => if size > 0 { slots[slot][bit / 8 % size] ^= u8(1) << (bit % 8) }
     :zeroed => slots[slot] = List.filled(size, u8(0))
-    :misdirected => slots[slot] = if slots.size > 1 { slots[(slot + 1) % slots.size] } else { [] }
+    :misdirected => {
+      stray = if slots.size > 1 { slots[(slot + 1) % slots.size] } else { List.filled(size, u8(0)) }
+      slots[slot] = overlaid(slots[slot], stray.first_items(size))
+    }
   }
 
   true
@@ -85,6 +100,12 @@ test "a tear waits for a write to its area, and leaves part of the block" {
   disk.write(:record, 0, [1, 2, 3, 4])
   expect disk.write(:label, 0, [5, 6, 7, 8]) fails PowerCut {}
   expect disk == Disk { records: [[1, 2, 3, 4]], labels: [[5, 6]] }
+}
+
+test "a torn overwrite keeps the rest of the old block" {
+  var disk = Disk { labels: [[1, 2, 3, 4]], tear: Tear { area: :label, landed: 50 } }
+  expect disk.write(:label, 0, [5, 6, 7, 8]) fails PowerCut {}
+  expect disk.labels == [[5, 6, 3, 4]]
 }
 
 test "each kind of damage changes only its own slot" {

@@ -1,5 +1,5 @@
 // One machine's log. An entry is saved in two writes: its record, and then its label. So a bad
-// record with a label was once whole and may have been acknowledged, and one with no label wasn't.
+// record whose label was finished was once whole and may have been acknowledged. Any other wasn't.
 import ./block { Block }
 import ./disk { Disk }
 import ./entry { Entry, Index, Label }
@@ -45,15 +45,17 @@ fn label_of_record(index: Index, record_block: Block) -> Label? {
 
 // Reads the log when the machine starts, and tidies up after the write that it died in.
 pub fn Log.open(edit disk: Disk, edit events: List<Event>) -> Log {
-  // Whatever the disk holds, no slot whose label was begun is dropped as an interrupted write.
-  claim disk.labels.size >= (old disk).labels.size
-  claim disk.records.size >= min((old disk).records.size, (old disk).labels.size)
-  claim if succeeds { result.labels.size >= (old disk).labels.size }
+  // Whatever the disk holds, no slot whose label was finished is dropped as an interrupted write.
+  claim disk.labels.size >= (old disk).finished(:label)
+  claim disk.records.size >= min((old disk).records.size, (old disk).finished(:label))
+  claim if succeeds { result.labels.size >= (old disk).finished(:label) }
 
+  finished = disk.finished(:label)
   var labels = List<Label>(), damaged = Set<Label>()
   for slot in 0..max(disk.records.size, disk.labels.size) {
     index = slot + 1
-    match diagnose(index, disk.records.get(slot), disk.labels.get(slot)) {
+    label_block = if slot < finished { disk.labels.get(slot) } else { none }
+    match diagnose(index, disk.records.get(slot), label_block) {
       :intact(label) => labels.push(label)
       :damaged(label) => {
         labels.push(label)
@@ -66,6 +68,7 @@ pub fn Log.open(edit disk: Disk, edit events: List<Event>) -> Log {
         events.push(:rebuilt_label(label))
       }
       :interrupted => {
+        if slot < disk.labels.size { disk.truncate(:label, slot) }
         disk.truncate(:record, slot)
         events.push(:interrupted_write(index))
         break

@@ -23,9 +23,12 @@ test "a log reads back after a restart" {
 
 test "a torn record is an interrupted write, and is dropped" {
   var (log, disk) = log_of(2)
-  disk.tear = Tear { area: :record, landed: each(1..100) }
+  landed = each(0..100)
+  disk.tear = Tear { area: :record, landed }
   expect log.append(edit disk, sample_entry(3)) fails PowerCut {}
-  expect open(edit disk) == (log, [:interrupted_write(3)])
+
+  // Under 2% of a block is less than a byte, which leaves no trace.
+  expect open(edit disk) == (log, if landed < 2 { [] } else { [:interrupted_write(3)] })
   expect disk == log_of(2).1
 }
 
@@ -35,6 +38,24 @@ test "a whole record is kept, however little of its label landed" {
   expect log.append(edit disk, sample_entry(3)) fails PowerCut {}
   expect open(edit disk) == (log_of(3).0, [:rebuilt_label(label_at(3))])
   expect disk == log_of(3).1
+}
+
+test "a write that died in its label is still interrupted if the record is damaged later" {
+  var (log, disk) = log_of(2)
+  disk.tear = Tear { area: :label, landed: each(0..100) }
+  expect log.append(edit disk, sample_entry(3)) fails PowerCut {}
+  expect disk.damage(:record, 2, :zeroed)
+  expect open(edit disk) == (log, [:interrupted_write(3)])
+  expect disk == log_of(2).1
+}
+
+test "a torn rebuild doesn't make a finished label look unfinished" {
+  var (_, disk) = log_of(1)
+  expect disk.damage(:label, 0, :zeroed)
+  disk.tear = Tear { area: :label, landed: each(0..100) }
+  expect open(edit disk) fails PowerCut {}
+  expect disk.damage(:record, 0, :zeroed)
+  expect open(edit disk) fails Unidentified { index: 1 }
 }
 
 test "damage is never taken for an interrupted write, even in the last entry" (damage: Damage) {

@@ -67,7 +67,7 @@ test "one intact copy repairs two damaged ones" with scenarios {
 test "an interrupted write is dropped, and later damage is repaired" with scenarios {
   with_tool(() => {
     ending = expect_play(torn_example, 0, [
-      "B DROPS an interrupted write at 2, which has no label",
+      "B DROPS an interrupted write at 2, whose label was never finished",
       "C REPAIRS entry 2 of term 1 from A (A has it, B has it, C's copy is damaged)",
     ])
 

@@ -50,7 +50,8 @@ table describe_damage(damage: Damage) -> Str {
 fn describe_event(event: Event) -> Text {
   match event {
     :elected(term) => "leads term {term}"
-    :interrupted_write(index) => "DROPS an interrupted write at {index}, which has no label"
+    :interrupted_write(index) =>
+      "DROPS an interrupted write at {index}, whose label was never finished"
     :damaged_record(label) => "finds {label} damaged"
     :rebuilt_label(label) => "REBUILDS the label of {label}"
     :repaired(poll, source) => "REPAIRS {poll.label} from {source} ({answers(poll)})"
