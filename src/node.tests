@@ -187,8 +187,8 @@ test "a follower's stray entry is discarded only when the third machine lacks it
   expect b.log == a.log and b.disk.records == a.disk.records
 }
 
-test "a peer that copied the leader's entry is known to lack any other, while it's away" {
-  var a = node_with(:a, [1, 2]), b = node_with(:b, [1, 1]), c = node_with(:c, [1])
+test "a peer whose log matched the leader's is known to lack any other entry, while it's away" {
+  var a = node_with(:a, [1, 2]), b = node_with(:b, [1, 1, 1]), c = node_with(:c, [1])
   elect(edit a, edit c)
   lead(edit a, edit b, edit c, away: :b)
   lead(edit a, edit b, edit c, away: :c)
@@ -228,4 +228,49 @@ test "an entry that's still on its way isn't discarded on answers that overtook 
 
   lead(edit a, edit b, edit c)
   expect [a, b, c].all(node => log.read_entry(node.disk, label)?.tremor == tremor)
+}
+
+test "a machine that said it lacks an entry refuses it from an earlier term" {
+  var a = node_with(:a, []), b = node_with(:b, []), c = node_with(:c, [])
+  elect(edit a, edit b)
+  lead(edit a, edit b, edit c)
+  a.record(tremor)
+  delayed = a.sent_to(:b)
+  label = a.log.labels[0]
+  b.receive(Packet { from: :a, to: :b, term: a.ballot.term + 1, message: :ask(label) })
+  expect b.sent_to(:a).map(packet => packet.message) == [:answer(label, :lacks)]
+  b.restart()
+  for packet in delayed { b.receive(packet) }
+  expect b.log.size() == 0
+}
+
+test "a leader with a sound log stops for an entry that's damaged on both followers" {
+  var a = node_with(:a, [1, 3])
+  var b = node_with(:b, [1, 2], damaged: [2]), c = node_with(:c, [1, 2], damaged: [2])
+  elect(edit a, edit b)
+  lead(edit a, edit b, edit c)
+  expect a.stuck_polls().map(poll => poll.answers) == [[:lacks, :damaged, :damaged]]
+  expect not a.accepts_tremors()
+}
+
+test "a poll is closed if the damage goes away by itself" {
+  var a = node_with(:a, [1, 1]), b = node_with(:b, [1]), c = node_with(:c, [1])
+  for is_stuck in [true, false] {
+    expect a.disk.damage(:record, 1, :flipped_bit(9))
+    if a.role is not :leader { elect(edit a, edit b) }
+    for _ in 0..2 * wait_before_stuck * heartbeat_ticks { a.tick() }
+    expect a.stuck_polls().is_empty() != is_stuck
+  }
+
+  lead(edit a, edit b, edit c)
+  expect a.committed() == 2
+}
+
+test "a leader that's elected again trusts nothing from its earlier term" {
+  var a = node_with(:a, [1]), b = node_with(:b, [1]), c = node_with(:c, [1])
+  elect(edit a, edit b)
+  lead(edit a, edit b, edit c)
+  expect a.committed() == 1
+  elect(edit a, edit b)
+  expect a.role is :leader and a.leadership.copied.is_empty() and a.committed() == 0
 }

@@ -25,11 +25,11 @@ pub fn Node.is_blocked(self) -> Bool { @stuck_polls().any(poll => poll.verdict()
 fn Node.open_poll(edit self, label: Label) {
   if @leadership.inquiries.has(label) { return }
 
-  // A peer that has copied the leader's entry at this index has no other there. It said so in this
-  // term, so that holds even if it's now away.
+  // A peer whose log has matched the leader's in this term lacks whatever the leader lacks. That
+  // holds even if it's now away, since it can only have been sent the leader's entries.
   var poll = Poll { label }
-  for peer, copied in @leadership.copied {
-    if copied >= label.index and not @log.holds(label) { poll.answer(peer) = :lacks }
+  if not @log.holds(label) {
+    for peer, _ in @leadership.copied { poll.answer(peer) = :lacks }
   }
 
   @leadership.inquiries[label] = Inquiry { poll }
