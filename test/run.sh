@@ -1,0 +1,38 @@
+#!/bin/sh
+# Runs the built program, $PROGRAM, on long logs. It starts in an empty folder.
+set -eu
+
+# Saves what the program prints in the file out, and checks its exit code.
+expect_exit() {
+  expected_code=$1
+  shift
+  code=0
+  "$PROGRAM" "$@" > out || code=$?
+  [ "$code" = "$expected_code" ] || { echo "$*: exited with $code, not $expected_code"; exit 1; }
+}
+
+expect_lines() {
+  count=$(grep -c -- "$2" out || true)
+  [ "$count" = "$1" ] || { echo "expected $1 lines with '$2', but got $count"; exit 1; }
+}
+
+# Writes a script that records this many tremors, and then damages them all on these machines.
+damage_everything() {
+  echo 'elect A'
+  seq "$1" | sed 's/.*/tremor 2.0/'
+  for machine in $2; do seq "$1" | sed "s/^/damage $machine record /"; done
+}
+
+damage_everything 10000 'A B' > script
+expect_exit 0 play --quiet script
+expect_lines 20000 'REPAIRS entry'  # Mostly from C, but a repaired copy can be a source too.
+expect_lines 3 '10,000 entries, 0 damaged'
+
+damage_everything 1000 'A B C' > script
+expect_exit 1 play --quiet - < script
+expect_lines 1000 '^STOPPED: every copy of entry'
+expect_lines 0 'DISCARDS'
+
+expect_exit 0 storm --tremors 100000 --faults 100
+expect_lines 1 '^Tremors: 100000 felt'
+expect_lines 3 'entries, 0 damaged'
