@@ -91,9 +91,16 @@ pub fn Log.holds(self, label: Label) -> Bool {
   @labels.get(label.index - 1) == label
 }
 
+spec fn keeps_slots_before(was: Disk, now: Disk, end: Int) -> Bool {
+  every slot in 0..end {
+    now.records.get(slot) == was.records.get(slot) and now.labels.get(slot) == was.labels.get(slot)
+  }
+}
+
 pub fn Log.append(edit self, edit disk: Disk, entry: Entry) {
   require entry.index == @labels.size + 1
   claim @labels == if succeeds { old @labels + [entry.label()] } else { old @labels }
+  claim keeps_slots_before(old disk, disk, (old @labels).size)
 
   label = entry.label()
   disk.write(:record, @labels.size, block.seal(entry))
@@ -176,6 +183,8 @@ pub fn Log.discard(edit self, edit disk: Disk, poll: Poll) -> List<Label> {
   }
 
   claim if fails { @labels == old @labels }
+  claim keeps_slots_before(old disk, disk, poll.label.index - 1)
+  claim if not (old @labels).has(poll.label) { disk == old disk }
 
   if not @holds(poll.label) { return [] }
   size = poll.label.index - 1
