@@ -5,10 +5,11 @@
   Raft would overwrite a follower's conflicting entry, this waits until two machines have said that
   they lack it. The price is that a follower with such an entry can't take new ones while the
   machine whose answer is needed is away.
-- **Is an interrupted write an entry?** I took it not to be. Its label was never written, so its
+- **Is an interrupted write an entry?** I took it not to be. Its label was never finished, so its
   machine never told anyone that it had it, and drops it without asking.
-- **What if a machine loses both an entry and its label?** It can't tell what it had, so it halts
-  and names the position. It answers nothing, so it never counts as lacking.
+- **What if a machine restarts with both an entry and its label damaged?** It can't tell which
+  entry it had, so it halts and names the position. It answers nothing, so it never counts as
+  lacking. The other two go on if they can.
 
 ## Rules that must always hold
 1. A tremor that was reported as committed is never erased or replaced.
@@ -19,3 +20,23 @@
 5. If every copy of a committed entry is damaged, the cluster stops and names it.
 6. While every entry has an intact copy or can be discarded, a connected cluster recovers and goes
    on recording.
+
+## Other rules that a user would notice
+- A tremor is committed once the leader knows that two machines have saved it. One that loses power
+  in the meantime may still be committed later.
+- The sensor offers each tremor once, to the leader of the latest term, even if that one is cut off.
+  It waits up to 200 ticks for a leader who'll take it, and then the tremor is refused. A tremor that
+  was refused, dropped or discarded isn't offered again.
+- A leader takes no tremors while it knows of damage in its own log, or of a blocked entry.
+- Damage is found at a restart, when the entry is read, or by a scrub of one entry per tick. Until
+  then the cluster goes on recording.
+- An entry with two damaged copies and no intact one blocks recovery, even if the sensor was never
+  told that it was committed.
+- A damaged or torn label is rebuilt from its record, or from memory if the machine is running. A
+  whole record with no label is kept.
+- A leader calls a new election when it discards an entry of its own, and steps down if both
+  followers have an entry that it lacks.
+- A halted machine tries again each time that it's powered on. Nothing restores it.
+- A script ends by calming the network and waiting. Machines that it left off or isolated stay so.
+  A storm ends by bringing them all back, and ends early if the cluster is blocked for good.
+- `flip` always flips the same bit, so a second one undoes the first.
