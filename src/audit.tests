@@ -1,8 +1,8 @@
 // Checks the rules in NOTES.md from outside. It sees all three disks at once and compares their raw
 // bytes, so it doesn't depend on what any node believes or reports.
 import ./block { Block, block_size }
-import ./cluster { Cluster }
-import ./entry { Entry }
+import ./cluster { Cluster, Happening }
+import ./entry { Entry, Index, Label, Term }
 import ./member { Member }
 import ./play { play, restore_service }
 
@@ -11,6 +11,14 @@ pub type Audit {
   held: List<List<Block>> = [[], [], []],
   last_seen: List<List<Block>> = [[], [], []],
   journal_size: Size = 0,
+  terms_led: Set<Term> = Set(),
+}
+
+// What recovery did to one disk in one step.
+type Work {
+  repaired: List<Label> = [],
+  discarded: List<Label> = [],
+  dropped: List<Index> = [],  // Interrupted writes.
 }
 
 pub fn Audit.new() -> Audit { Audit {} }
@@ -24,10 +32,20 @@ fn decoded(original: Block) -> Entry {
 }
 
 pub fn Audit.watch(edit self, cluster: Cluster) {
-  is_damage =
-    cluster.journal[@journal_size..].any(line => line.happening is :changed(:damage(_, _, _, _)))
+  news = cluster.journal[@journal_size..].map(line => line.happening)
   @journal_size = cluster.journal.size
-  for member in Member.all { @watch_disk(cluster, member, is_damage) }
+  is_damage = news.any(happening => happening is :changed(:damage(_, _, _, _)))
+  for member in Member.all {
+    check_report(news, member, @watch_disk(cluster, member, is_damage))
+  }
+
+  // A term has one leader.
+  for happening in news {
+    if happening is :event(_, :elected(term)) {
+      expect not @terms_led.has(term)
+      @terms_led.add(term)
+    }
+  }
 
   // What the sensor was told is safe is on two machines, with the tremor that it handed over.
   for slot, label in cluster.committed {
@@ -44,13 +62,46 @@ pub fn Audit.watch(edit self, cluster: Cluster) {
   }
 }
 
-fn Audit.watch_disk(edit self, cluster: Cluster, member: Member, is_damage: Bool) {
+// A machine reports just what it did to its disk.
+fn check_report(news: [Happening], member: Member, done: Work) {
+  var reported = Work {}, lost_power = false
+  for happening in news {
+    match happening {
+      :event(who, :repaired(poll, _)) if who == member => reported.repaired.push(poll.label)
+      :event(who, :discarded(_, labels)) if who == member => reported.discarded += labels
+      :event(who, :interrupted_write(index)) if who == member => reported.dropped.push(index)
+      :torn(who, _) if who == member => lost_power = true
+      else => {}
+    }
+  }
+
+  reported.repaired.sort_by(label => label.index)
+  if not lost_power {
+    expect reported == done
+    return
+  }
+
+  // The write in which the power failed may have landed, though the machine didn't live to say so.
+  expect reported.repaired.all(label => done.repaired.has(label))
+  expect reported.discarded.is_empty() or reported.discarded == done.discarded
+  expect reported.dropped.is_empty() or reported.dropped == done.dropped
+}
+
+fn Audit.watch_disk(edit self, cluster: Cluster, member: Member, is_damage: Bool) -> Work {
+  var done = Work {}
   disk = cluster.machine(member).disk()
   at = Int(member)
   labeled = disk.labels.count(label => label.size == block_size)
 
   // An entry only leaves a disk when neither other machine holds it, damaged or not.
-  for slot in labeled..@held[at].size { expect @holders(slot, @held[at][slot]) == [member] }
+  for slot in labeled..@held[at].size {
+    expect @holders(slot, @held[at][slot]) == [member]
+    done.discarded.push(decoded(@held[at][slot]).label())
+  }
+
+  if done.discarded.is_empty() and disk.records.size < @last_seen[at].size {
+    done.dropped.push(disk.records.size + 1)
+  }
 
   @held[at].truncate(labeled)
 
@@ -60,6 +111,7 @@ fn Audit.watch_disk(edit self, cluster: Cluster, member: Member, is_damage: Bool
       before = @last_seen[at][slot]
       expect before != original
       expect every i, byte in disk.records[slot] { byte == original[i] or byte == before[i] }
+      if disk.records[slot] == original { done.repaired.push(decoded(original).label()) }
     }
   }
 
@@ -69,6 +121,7 @@ fn Audit.watch_disk(edit self, cluster: Cluster, member: Member, is_damage: Bool
   }
 
   @last_seen[at] = disk.records
+  done
 }
 
 // The indexes of the entries that two machines hold, and none has intact.

@@ -87,6 +87,22 @@ test "a discard waits for a majority that lacks the entry" with scenarios {
   })
 }
 
+test "a discard of several entries names the first, and counts them all" with scenarios {
+  with_tool(() => {
+    (count, later) = each((1, ""), (2, " and the 1 after it"), (4, " and the 3 after it"))
+    unsent = "tremor 2\n".repeat(count)
+    text = "elect A\ntremor 1\noff B\noff C\n{unsent}damage A record 2\non B\non C\nwait\ntremor 3"
+    ending = expect_play(text, 0, [
+      "A DISCARDS entry 2 of term 1{later} (A's copy is damaged, B lacks it, C lacks it)",
+    ])
+
+    expect ending[..2] == [
+      "Tremors: {count + 2} felt, 2 committed",
+      "Entries: 0 repaired, {count} discarded, 0 interrupted writes dropped",
+    ]
+  })
+}
+
 test "the cluster stops and names a committed entry with no intact copy" with scenarios {
   with_tool(() => {
     answers = "(A's copy is damaged, B's copy is damaged, C lacks it)"
