@@ -4,7 +4,8 @@ import ./block { Block, block_size }
 import ./cluster { Cluster, Happening }
 import ./entry { Entry, Index, Label, Term }
 import ./member { Member }
-import ./play { play, restore_service }
+import ./play { Step, calm_down, play, restore_service }
+import ./poll { Answer }
 
 pub type Audit {
   // For each machine, the entries that it holds: each record as it was when its label was finished.
@@ -12,6 +13,7 @@ pub type Audit {
   last_seen: List<List<Block>> = [[], [], []],
   journal_size: Size = 0,
   terms_led: Set<Term> = Set(),
+  last_term_present: List<Term> = [0, 0, 0],
 }
 
 // What recovery did to one disk in one step.
@@ -37,6 +39,10 @@ pub fn Audit.watch(edit self, cluster: Cluster) {
   is_damage = news.any(happening => happening is :changed(:damage(_, _, _, _)))
   for member in Member.all {
     check_report(news, member, @watch_disk(cluster, member, is_damage))
+  }
+
+  for member in present(cluster) {
+    @last_term_present[Int(member)] = cluster.node(member)?.ballot.term else panic("it's running")
   }
 
   // A term has one leader.
@@ -124,24 +130,50 @@ fn Audit.watch_disk(edit self, cluster: Cluster, member: Member, is_damage: Bool
   done
 }
 
-// The indexes of the entries that two machines hold, and none has intact.
-fn Audit.lost_indexes(self, cluster: Cluster) -> List<Int> {
-  var lost = List<Int>()
-  for entries in @held {
-    for slot, original in entries {
-      holders = @holders(slot, original)
-      is_intact = holders.any(member => cluster.machine(member).disk().records[slot] == original)
-      if holders.size >= 2 and not is_intact { lost.push_unique(slot + 1) }
+// The machines that are running and on the network. This doesn't ask the cluster, which could be
+// wrong about it.
+fn present(cluster: Cluster) -> List<Member> {
+  Member.all.filter(member => {
+    cluster.machine(member) is :running(_) and not cluster.network.isolated.has(member)
+  })
+}
+
+// What this machine would have to say about an entry, going by its disk.
+fn Audit.true_answer(self, cluster: Cluster, member: Member, label: Label) -> Answer {
+  slot = label.index - 1
+  original = @held[Int(member)].get(slot) else return :lacks
+  entry = decoded(original)
+  if entry.label() != label { return :lacks }
+  if cluster.machine(member).disk().records[slot] == original { :intact(entry) } else { :damaged }
+}
+
+fn Audit.labels_of(self, member: Member) -> List<Label> {
+  @held[Int(member)].map(original => decoded(original).label())
+}
+
+// The entries that the machines that are present can't settle among themselves, in order.
+fn Audit.unsettled(self, cluster: Cluster, leader: Member) -> List<Label> {
+  members = present(cluster)
+  var labels = List<Label>()
+  for member in members {
+    for label in @labels_of(member) {
+      answers = members.map(other => @true_answer(cluster, other, label))
+      is_stray = label == @labels_of(member).last() and not @labels_of(leader).has(label)
+      if answers.any(answer => answer is :intact(_)) {
+        expect not answers.has(:damaged)  // It should have been repaired.
+        if not is_stray { continue }
+      }
+
+      expect answers.count(answer => answer is :lacks) < 2  // It should have been discarded.
+      labels.push_unique(label)
     }
   }
 
-  lost.sorted()
+  labels.sorted_by(label => (label.index, label.term))
 }
 
-// With the power and the network back, the cluster has to recover fully or name what stops it.
-pub fn Audit.check_recovery(edit self, edit cluster: Cluster) {
-  restore_service(edit cluster, seen => @watch(seen))
-
+// Once it's quiet, any two machines that are present have to recover fully or name what stops them.
+fn Audit.check_at_rest(self, cluster: Cluster) {
   // Tears and damaged records never halt a machine. It takes a damaged label too.
   for member in Member.all {
     if cluster.machine(member) is :halted(_, index) {
@@ -153,26 +185,69 @@ pub fn Audit.check_recovery(edit self, edit cluster: Cluster) {
     }
   }
 
-  // Without a halted machine's answers, the other two may rightly have to wait.
-  if cluster.connected().size < 3 { return }
+  members = present(cluster)
+  if members.size < 2 { return }
+  leader = cluster.working_leader() else panic("two connected machines have a leader")
+  unsettled = @unsettled(cluster, leader.me)
+  polls = leader.stuck_polls().sorted_by(poll => (poll.label.index, poll.label.term))
+  expect polls.map(poll => poll.label) == unsettled
 
-  lost = @lost_indexes(cluster)
-  leader = cluster.working_leader() else panic("three connected machines have a leader")
-  expect leader.stuck_polls().map(poll => Int(poll.label.index)).sorted() == lost
-  expect cluster.is_accepting() == lost.is_empty()
-  if not lost.is_empty() { return }
-
-  for at, machine in cluster.machines {
-    expect machine.disk().records == @held[at] and @held[at] == @held[0]
-    expect machine.disk().labels == @held[at].map(original => block.seal(decoded(original).label()))
+  // A machine that's away may have answered before it left, but only in this leader's term.
+  for poll in polls {
+    for member in Member.all {
+      if members.has(member) {
+        expect poll.answer(member) == @true_answer(cluster, member, poll.label)
+      } else if @last_term_present[Int(member)] < leader.ballot.term {
+        expect poll.answer(member) is :silent
+      }
+    }
   }
 
-  expect cluster.committed.size == @held[0].size
+  expect cluster.is_accepting()
+    == polls.all(poll => poll.answer(leader.me) is :lacks and poll.answers.has(:silent))
+  if not unsettled.is_empty() { return }
 
-  // It goes on recording, unless a tear that was still waiting cuts the power.
-  if cluster.machines.any(machine => machine.disk().tear is not none) { return }
-  before = cluster.committed.size
-  play(edit cluster, :tremor(1.0), seen => @watch(seen))
-  play(edit cluster, :pass(20), seen => @watch(seen))
-  expect cluster.committed.size == before + 1
+  history = @held[Int(leader.me)]
+  for member in members {
+    disk = cluster.machine(member).disk()
+    expect disk.records == history and @held[Int(member)] == history
+    expect disk.labels == @labels_of(member).map(label => block.seal(label))
+  }
+
+  expect cluster.committed.size == history.size
+}
+
+// A cluster that has recovered goes on recording, and one that has stopped commits nothing.
+fn Audit.check_next_tremor(edit self, edit cluster: Cluster) {
+  leader = (cluster.working_leader() else return).me
+
+  // A tear that was still waiting would cut the power.
+  if present(cluster).any(member => cluster.machine(member).disk().tear is not none) { return }
+
+  expected = cluster.committed.size + if @unsettled(cluster, leader).is_empty() { 1 } else { 0 }
+  for step in [Step.tremor(1.0), :pass(20)] { play(edit cluster, step, seen => @watch(seen)) }
+  expect cluster.committed.size == expected
+}
+
+// Checks recovery with whichever machines are present, and leaves the others away.
+fn Audit.check_recovery_in_place(edit self, edit cluster: Cluster) {
+  calm_down(edit cluster, seen => @watch(seen))
+  @check_at_rest(cluster)
+  @check_next_tremor(edit cluster)
+}
+
+// Checks recovery with the power and the network back. If a machine is away, this first checks how
+// the others would do without it. That's done on a copy, so the machine comes back to the same
+// mess.
+pub fn Audit.check_recovery(edit self, edit cluster: Cluster) {
+  if present(cluster).size < 3 {
+    var audit = copy self, left_alone = copy cluster
+    audit.check_recovery_in_place(edit left_alone)
+  }
+
+  restore_service(edit cluster, seen => @watch(seen))
+  expect present(cluster)
+    == Member.all.filter(member => cluster.machine(member) is not :halted(_, _))
+  @check_at_rest(cluster)
+  @check_next_tremor(edit cluster)
 }

@@ -77,3 +77,35 @@ test "every mix of copies is repaired, discarded or named" {
   audit.check_recovery(edit cluster)
   expect cluster.is_accepting() == (holders.size == 1 or damaged < holders.size)
 }
+
+fn play_audited(steps: [Step], edit cluster: Cluster, edit audit: Audit) {
+  for step in steps { play(edit cluster, step, seen => audit.watch(seen)) }
+}
+
+test "two machines repair each other and go on recording, however the third is away" {
+  (away, damaged) = each((Member.c, Member.a), (:c, :b), (:a, :b), (:a, :c))
+  leave: List<Step> = match each(0..3) {
+    0 => [:change(:power_off(away))]
+    1 => [:change(:isolate(away))]
+    else => [
+      :change(:power_off(away)),
+      :change(:damage(away, :record, 1, :zeroed)),
+      :change(:damage(away, :label, 1, :zeroed)),
+      :change(:power_on(away)),
+    ]
+  }
+
+  var cluster = Cluster(1), audit = Audit()
+  play_audited([:elect(:a), :tremor(3.1), :pass(20)], edit cluster, edit audit)
+  original = copy cluster.machine(damaged).disk().records[0]
+  play_audited(leave, edit cluster, edit audit)
+  play_audited(
+    [:change(:damage(damaged, :record, 1, :zeroed)), :settle, :tremor(2.2), :pass(20)],
+    edit cluster,
+    edit audit,
+  )
+
+  expect cluster.connected() == away.peers()
+  expect cluster.machine(damaged).disk().records[0] == original and cluster.committed.size == 2
+  audit.check_recovery(edit cluster)
+}

@@ -40,3 +40,24 @@ test "a rough network never commits a tremor twice or out of order" (seed: u64) 
   numbers = cluster.committed.map(label => cluster.handed_over[label].number)
   expect numbers.is_sorted() and Set.of(numbers).size == numbers.size
 }
+
+// Each storm is cut short at several points, where polls and packets may still be under way.
+test "any two machines recover from the middle of a storm, or name what stops them" (seed: u64) {
+  var cluster = Cluster(seed), audit = Audit(), next_cut = 100
+  Storm { seed, tremors: 10, faults: 20 }.run(edit cluster, seen => {
+    audit.watch(seen)
+    if seen.now >= next_cut {
+      next_cut += 150
+      var cut_audit = copy audit, cut = copy seen
+      away = Member.all[seen.journal.size % Member.all.size]
+      play(edit cut, :change(:isolate(away)), later => cut_audit.watch(later))
+      for member in away.peers() {
+        for change in [Change.rejoin(member), :power_on(member)] {
+          play(edit cut, :change(change), later => cut_audit.watch(later))
+        }
+      }
+
+      cut_audit.check_recovery(edit cut)
+    }
+  })
+}
