@@ -5,7 +5,8 @@ import ./cluster { Cluster, Happening }
 import ./entry { Entry, Index, Label, Term }
 import ./member { Member }
 import ./play { Step, calm_down, play, restore_service }
-import ./poll { Answer }
+import ./poll { Answer, Poll }
+import ./report { Ending }
 
 pub type Audit {
   // For each machine, the entries that it holds: each record as it was when its label was finished.
@@ -14,9 +15,10 @@ pub type Audit {
   journal_size: Size = 0,
   terms_led: Set<Term> = Set(),
   last_term_present: List<Term> = [0, 0, 0],
+  confirmed: Work = Work {},  // All that was both done and reported.
 }
 
-// What recovery did to one disk in one step.
+// What recovery has done to a disk.
 type Work {
   repaired: List<Label> = [],
   discarded: List<Label> = [],
@@ -38,7 +40,7 @@ pub fn Audit.watch(edit self, cluster: Cluster) {
   @journal_size = cluster.journal.size
   is_damage = news.any(happening => happening is :changed(:damage(_, _, _, _)))
   for member in Member.all {
-    check_report(news, member, @watch_disk(cluster, member, is_damage))
+    @check_report(news, member, @watch_disk(cluster, member, is_damage))
   }
 
   for member in present(cluster) {
@@ -69,7 +71,7 @@ pub fn Audit.watch(edit self, cluster: Cluster) {
 }
 
 // A machine reports just what it did to its disk.
-fn check_report(news: [Happening], member: Member, done: Work) {
+fn Audit.check_report(edit self, news: [Happening], member: Member, done: Work) {
   var reported = Work {}, lost_power = false
   for happening in news {
     match happening {
@@ -80,6 +82,10 @@ fn check_report(news: [Happening], member: Member, done: Work) {
       else => {}
     }
   }
+
+  @confirmed.repaired += reported.repaired
+  @confirmed.discarded += reported.discarded
+  @confirmed.dropped += reported.dropped
 
   reported.repaired.sort_by(label => label.index)
   if not lost_power {
@@ -185,6 +191,8 @@ fn Audit.check_at_rest(self, cluster: Cluster) {
     }
   }
 
+  expect report.ending(cluster) == @expected_ending(cluster)
+
   members = present(cluster)
   if members.size < 2 { return }
   leader = cluster.working_leader() else panic("two connected machines have a leader")
@@ -215,6 +223,77 @@ fn Audit.check_at_rest(self, cluster: Cluster) {
   }
 
   expect cluster.committed.size == history.size
+}
+
+// How a run that's at rest has to end. Only the roles, and the answers of a machine that's away,
+// are taken from the nodes.
+pub fn Audit.expected_ending(self, cluster: Cluster) -> Ending {
+  felt = cluster.journal.count(line => line.happening is :handed_over(_, _, _) | :refused(_))
+  Work { repaired, discarded, dropped } = @confirmed
+  writes = dropped.size.with_noun("interrupted write", "interrupted writes")
+  var lines: List<Text> = [
+    "Tremors: {felt} felt, {cluster.committed.size} committed",
+    "Entries: {repaired.size} repaired, {discarded.size} discarded, {writes} dropped",
+  ]
+
+  var causes = List<Text>()
+  for member in Member.all {
+    lines.push("{member}: {@expected_state(cluster, member)}")
+    if cluster.machine(member) is :halted(_, index) {
+      causes.push("HALTED: {member} can't identify entry {index}, whose label is damaged too.")
+    }
+  }
+
+  if present(cluster).size < 2 {
+    causes.push("STOPPED: fewer than two machines are running and connected.")
+  } else {
+    leader = cluster.working_leader() else panic("two connected machines have a leader")
+    for label in @unsettled(cluster, leader.me) {
+      poll = leader.stuck_polls().first_where(poll => poll.label == label)
+      causes.push(@expected_cause(cluster, poll else panic("{label} should have been named")))
+    }
+  }
+
+  if causes.is_empty() { lines.push("Nothing blocks recovery.") }
+  Ending { lines: lines + causes, exit_code: if causes.is_empty() { 0 } else { 1 } }
+}
+
+fn Audit.expected_state(self, cluster: Cluster, member: Member) -> Text {
+  labels = @labels_of(member)
+  size = labels.size.with_noun("entry", "entries")
+  damaged = labels.count(label => @true_answer(cluster, member, label) is :damaged)
+  match cluster.machine(member) {
+    :off(_) => "off, {size}"
+    :halted(_, _) => "halted, {size}"
+    :running(node) if present(cluster).has(member) => "{node.role.name}, {size}, {damaged} damaged"
+    :running(_) => "cut off, {size}, {damaged} damaged"
+  }
+}
+
+fn Audit.expected_cause(self, cluster: Cluster, poll: Poll) -> Text {
+  slot = poll.label.index - 1
+  holder = present(cluster).first_where(member => @labels_of(member).has(poll.label))
+  tremor = decoded(@held[Int(holder else panic("it's on a disk"))][slot]).tremor
+  answers = Member.all.map(member => match poll.answer(member) {
+    :intact(_) => "{member} has it"
+    :damaged => "{member}'s copy is damaged"
+    :lacks => "{member} lacks it"
+    :silent => "{member} hasn't answered"
+  })
+
+  heading = if poll.answers.all(answer => answer is :damaged | :lacks) {
+    "STOPPED: every copy of {poll.label} is damaged"
+  } else {
+    "WAITING: {poll.label} can't be repaired or discarded yet"
+  }
+
+  status = if cluster.journal.any(line => line.happening == :committed(poll.label, tremor)) {
+    "was committed"
+  } else {
+    "might have been committed, for all that the leader knows"
+  }
+
+  "{heading} ({answers.join(", ")}).\n  It records {tremor}, which {status}."
 }
 
 // A cluster that has recovered goes on recording, and one that has stopped commits nothing.

@@ -32,17 +32,6 @@ fn print_journal(cluster: Cluster, is_quiet: Bool) {
   }
 }
 
-// Returns the exit code.
-fn print_ending(cluster: Cluster) -> u8 {
-  Console.print("")
-  obstacles = report.obstacles(cluster)
-  for line in report.summary(cluster) + obstacles { Console.print(line) }
-  if not obstacles.is_empty() { return 1 }
-
-  Console.print("Nothing blocks recovery.")
-  0
-}
-
 fn report_error(message: Str) -> u8 { io.report(2, "tremorlog: {system.unquoted_line(message)}") }
 
 fn main() -> u8 {
@@ -64,5 +53,8 @@ fn main() -> u8 {
   }
 
   print_journal(cluster, options.quiet)
-  print_ending(cluster)
+  ending = report.ending(cluster)
+  Console.print("")
+  for line in ending.lines { Console.print(line) }
+  ending.exit_code
 }

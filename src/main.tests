@@ -1,5 +1,6 @@
 // These tests run the real main on a simulated machine.
 import server/scenarios { CommandResult, run_command }
+import ./audit { Audit }
 
 const repair_example: Str = embed "../examples/repair.txt"
 const torn_example: Str = embed "../examples/torn.txt"
@@ -24,6 +25,24 @@ test "a quiet run keeps every repair and discard, and the ending" with scenarios
     for word in ["REPAIRS", "DISCARDS", "DROPS", "BLOCKED", "Tremors: "] {
       expect quiet.count(word) == full.count(word)
     }
+  })
+}
+
+test "a storm prints the ending that its disks call for, and exits accordingly" with scenarios {
+  with_tool(() => {
+    var exit_codes = Set<u8>()
+    for seed in 1..=12 {
+      storm = Storm { seed: u64(seed), tremors: 8, faults: 30 }
+      var cluster = Cluster(storm.seed), audit = Audit()
+      storm.run(edit cluster, seen => audit.watch(seen))
+      expected = audit.expected_ending(cluster)
+      result = run_command("storm --seed {seed} --tremors {storm.tremors} --faults {storm.faults}")
+      expect result.stdout.cut_text("\n\n").1 == expected.lines.join("\n") + "\n"
+      expect result.exit_code == expected.exit_code
+      exit_codes.add(expected.exit_code)
+    }
+
+    expect exit_codes.size == 2
   })
 }
 
@@ -61,6 +80,31 @@ test "one intact copy repairs two damaged ones" with scenarios {
       "C: follower, 3 entries, 0 damaged",
       "Nothing blocks recovery.",
     ]
+  })
+}
+
+test "two machines repair an entry and go on recording while the third is off" with scenarios {
+  with_tool(() => {
+    text = "elect A\ntremor 3.1\noff C\ndamage A record 1\nwait\ntremor 2.2"
+    ending = expect_play(text, 0, [
+      "A REPAIRS entry 1 of term 1 from B (A's copy is damaged, B has it, C hasn't answered)",
+    ])
+
+    expect ending == [
+      "Tremors: 2 felt, 2 committed",
+      "Entries: 1 repaired, 0 discarded, 0 interrupted writes dropped",
+      "A: leader, 2 entries, 0 damaged",
+      "B: follower, 2 entries, 0 damaged",
+      "C: off, 1 entry",
+      "Nothing blocks recovery.",
+    ]
+  })
+}
+
+test "a label that was never finished isn't counted as an entry" with scenarios {
+  with_tool(() => {
+    ending = expect_play("elect A\ntremor 1\ntear B label {each(0, 50)}\ntremor 2", 0, [])
+    expect ending[3] == "B: off, 1 entry"
   })
 }
 

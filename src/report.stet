@@ -76,8 +76,19 @@ table describe_answer(answer: Answer) -> Str {
   :silent    => " hasn't answered"
 }
 
+pub data Ending { lines: List<Text>, exit_code: u8 }
+
+pub fn ending(cluster: Cluster) -> Ending {
+  causes = obstacles(cluster)
+  if causes.is_empty() {
+    Ending { lines: summary(cluster) + ["Nothing blocks recovery."], exit_code: 0 }
+  } else {
+    Ending { lines: summary(cluster) + causes, exit_code: 1 }
+  }
+}
+
 // What keeps the cluster from having recovered, with a line for each cause.
-pub fn obstacles(cluster: Cluster) -> List<Text> {
+fn obstacles(cluster: Cluster) -> List<Text> {
   var lines = List<Text>()
   for member in Member.all {
     if cluster.machine(member) is :halted(_, index) {
@@ -113,7 +124,7 @@ fn stakes(cluster: Cluster, label: Label) -> Text {
   "It records {cluster.handed_over[label]}, which {status}."
 }
 
-pub fn summary(cluster: Cluster) -> List<Text> {
+fn summary(cluster: Cluster) -> List<Text> {
   var repairs = 0, discards = 0, interrupted = 0
   for line in cluster.journal {
     match line.happening {
@@ -134,7 +145,7 @@ pub fn summary(cluster: Cluster) -> List<Text> {
 
 fn describe_machine(cluster: Cluster, member: Member) -> Text {
   machine = cluster.machine(member)
-  size = machine.disk().labels.size.with_noun("entry", "entries")
+  size = machine.disk().finished(:label).with_noun("entry", "entries")
   match machine {
     :off(_) => "off, {size}"
     :halted(_, _) => "halted, {size}"
