@@ -131,6 +131,18 @@ test "a discard waits for a majority that lacks the entry" with scenarios {
   })
 }
 
+test "a long silence doesn't count as lacking" with scenarios {
+  with_tool(() => {
+    text = "elect A\ntremor 3.1\noff C\ntremor 4.7\noff B\ndamage A record 2\non C\nwait 3000\non B"
+    ending = expect_play(text, 0, [
+      "A WAITS to decide on entry 2 of term 1 (A's copy is damaged, B hasn't answered, C lacks it)",
+      "A REPAIRS entry 2 of term 1 from B (A's copy is damaged, B has it, C lacks it)",
+    ])
+
+    expect ending[2..5].all(line => line.ends_with("2 entries, 0 damaged"))
+  })
+}
+
 test "a discard of several entries names the first, and counts them all" with scenarios {
   with_tool(() => {
     (count, later) = each((1, ""), (2, " and the 1 after it"), (4, " and the 3 after it"))

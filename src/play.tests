@@ -54,11 +54,14 @@ test "the rules hold whatever is done to the post" (seed: u64, moves: List<Move>
   audit.check_recovery(edit cluster)
 }
 
-// Each machine's copy of the second entry is intact, damaged or missing.
-test "every mix of copies is repaired, discarded or named" {
+fn play_audited(steps: [Step], edit cluster: Cluster, edit audit: Audit) {
+  for step in steps { play(edit cluster, step, seen => audit.watch(seen)) }
+}
+
+// Each machine's copy of the second entry is intact, damaged or missing. A ends up off. Returns the
+// steps, and whether the three machines together can recover.
+fn each_mix_of_copies() -> (List<Step>, Bool) {
   (is_on_b, is_on_c) = (each(true, false), each(true, false))
-  var cluster = Cluster(1)
-  var audit = Audit()
   var steps: List<Step> = [:elect(:a), :tremor(1.0), :pass(20)]
   if not is_on_b { steps.push(:change(:power_off(:b))) }
   if not is_on_c { steps.push(:change(:power_off(:c))) }
@@ -73,13 +76,31 @@ test "every mix of copies is repaired, discarded or named" {
     }
   }
 
-  for step in steps { play(edit cluster, step, seen => audit.watch(seen)) }
-  audit.check_recovery(edit cluster)
-  expect cluster.is_accepting() == (holders.size == 1 or damaged < holders.size)
+  (steps, holders.size == 1 or damaged < holders.size)
 }
 
-fn play_audited(steps: [Step], edit cluster: Cluster, edit audit: Audit) {
-  for step in steps { play(edit cluster, step, seen => audit.watch(seen)) }
+test "every mix of copies is repaired, discarded or named" {
+  (steps, can_recover) = each_mix_of_copies()
+  var cluster = Cluster(1), audit = Audit()
+  play_audited(steps, edit cluster, edit audit)
+  audit.check_recovery(edit cluster)
+  expect cluster.is_accepting() == can_recover
+}
+
+test "every mix of copies ends the same, after any one machine has been silent for a long time" {
+  set_time_limit(120s)
+  (steps, can_recover) = each_mix_of_copies()
+  silent = each(Member.all)
+  var cluster = Cluster(1), audit = Audit()
+  play_audited(steps + [:change(:power_off(silent))], edit cluster, edit audit)
+  play_audited(
+    silent.peers().map(member => Step.change(:power_on(member))),
+    edit cluster,
+    edit audit,
+  )
+  play_audited([:pass(3000)], edit cluster, edit audit)
+  audit.check_recovery(edit cluster)
+  expect cluster.is_accepting() == can_recover
 }
 
 test "two machines repair each other and go on recording, however the third is away" {

@@ -36,3 +36,12 @@ expect_lines 0 'DISCARDS'
 expect_exit 0 storm --tremors 100000 --faults 100
 expect_lines 1 '^Tremors: 100000 felt'
 expect_lines 3 'entries, 0 damaged'
+
+# B has the only intact copy of a committed entry, and is silent for a million ticks.
+printf '%s\n' 'elect A' 'off C' 'tremor 4.7' 'off B' 'damage A record 1' 'on C' 'wait 1000000' > script
+expect_exit 1 play --quiet script
+expect_lines 1 "^WAITING: entry 1 of term 1 .*B hasn't answered"
+echo 'on B' >> script
+expect_exit 0 play --quiet script
+expect_lines 0 'DISCARDS'
+expect_lines 3 '1 entry, 0 damaged'
