@@ -8,6 +8,8 @@ pub const block_size = 64
 const body_size = block_size - 4
 
 pub fn seal<T: Bytes<Anywhere>>(value: T) -> Block {
+  claim result.size == block_size
+
   encoded = bytes.encode(value)
   if encoded.size >= body_size { panic("entries, labels and ballots all fit in a block") }
 
@@ -18,8 +20,14 @@ pub fn seal<T: Bytes<Anywhere>>(value: T) -> Block {
   block
 }
 
+pub spec fn has_sound_checksum(block: [u8]) -> Bool {
+  block.size == block_size and big_endian(block[body_size..]) == crc.crc32_of(0, block[..body_size])
+}
+
 // Returns none if the block is torn or damaged.
 pub fn unseal<T: Bytes<Anywhere>>(block: [u8]) -> T? {
+  claim if result is not none { has_sound_checksum(block) }
+
   if block.size != block_size or block.be32(body_size) != crc.crc32(0, block[..body_size]) {
     return none
   }

@@ -34,6 +34,10 @@ fn Disk.slots(self, area: Area) -> edit List<Block> {
 // a file. Nothing makes a slot shorter afterward.
 pub fn Disk.finished(self, area: Area) -> Size {
   claim every slot, block in @blocks(area) { block.size < block_size or slot < result }
+  claim @blocks(area).size - 1 <= result <= @blocks(area).size
+  claim if @blocks(area).last() is some(last) and result == @blocks(area).size {
+    last.size >= block_size
+  }
 
   blocks = @blocks(area)
   if blocks.last() is some(last) and last.size < block_size { blocks.size - 1 } else { blocks.size }

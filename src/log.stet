@@ -1,7 +1,7 @@
 // One machine's log. An entry is saved in two writes: its record, and then its label. So a bad
 // record whose label was finished was once whole and may have been acknowledged. Any other wasn't.
 import ./block { Block }
-import ./disk { Disk }
+import ./disk { Disk, PowerCut }
 import ./entry { Entry, Index, Label }
 import ./event { Event }
 import ./poll { Answer, Poll, majority_lacks }
@@ -43,16 +43,75 @@ fn label_of_record(index: Index, record_block: Block) -> Label? {
   if entry.index == index { entry.label() } else { none }
 }
 
+// The label that's saved in this slot, if it can be read.
+fn saved_label(disk: Disk, slot: Size) -> Label? {
+  label = try block.unseal<Label>(try disk.labels.get(slot))
+  if label.index == slot + 1 { label } else { none }
+}
+
 // Reads the log when the machine starts, and tidies up after the write that it died in.
 pub fn Log.open(edit disk: Disk, edit events: List<Event>) -> Log {
   // Whatever the disk holds, no slot whose label was finished is dropped as an interrupted write.
   claim disk.labels.size >= (old disk).finished(:label)
   claim disk.records.size >= min((old disk).records.size, (old disk).finished(:label))
   claim if succeeds { result.labels.size >= (old disk).finished(:label) }
+  claim every event in events[(old events).size..] {
+    if event is :interrupted_write(index) { index > (old disk).finished(:label) }
+  }
+
+  // Such a slot keeps its record's bytes, and its label if that can be read, even in a power cut.
+  claim every slot in 0..(old disk).finished(:label) {
+    disk.records.get(slot) == (old disk).records.get(slot)
+  }
+
+  claim every slot in 0..(old disk).labels.size {
+    if saved_label(old disk, slot) is some(label) {
+      disk.labels.get(slot) == (old disk).labels.get(slot)
+        and if succeeds { result.labels.get(slot) == label }
+    }
+  }
+
+  // Any other label is that of an intact record, and is saved again.
+  claim if succeeds {
+    every slot, label in result.labels {
+      saved_label(disk, slot) == label
+        and (saved_label(old disk, slot) == label or read_entry(old disk, label) is not none)
+    }
+  }
+
+  // Just the entries whose records are bad are marked as damaged.
+  claim if succeeds {
+    every label: Label {
+      result.damaged.has(label)
+        == (result.labels.has(label) and read_entry(old disk, label) is none)
+    }
+  }
+
+  // It only halts for a finished slot whose label and record are both unreadable.
+  claim if fails Unidentified(halt) {
+    halt.index <= (old disk).finished(:label)
+      and saved_label(old disk, halt.index - 1) is none
+      and every label: Label {
+        label.index != halt.index or read_entry(old disk, label) is none
+      }
+  }
+
+  claim if fails PowerCut { (old disk).tear is not none }
 
   finished = disk.finished(:label)
   var labels = List<Label>(), damaged = Set<Label>()
   for slot in 0..max(disk.records.size, disk.labels.size) {
+    invariant labels.size == slot and disk.records == (old disk).records
+    invariant disk.tear is none or (old disk).tear is not none
+    invariant every later in slot..max(disk.labels.size, (old disk).labels.size) {
+      disk.labels.get(later) == (old disk).labels.get(later)
+    }
+
+    invariant every done, label in labels { saved_label(disk, done) == label }
+    invariant every done, label in labels {
+      saved_label(old disk, done) == label or read_entry(old disk, label) is not none
+    }
+
     index = slot + 1
     label_block = if slot < finished { disk.labels.get(slot) } else { none }
     match diagnose(index, disk.records.get(slot), label_block) {
@@ -63,6 +122,7 @@ pub fn Log.open(edit disk: Disk, edit events: List<Event>) -> Log {
         events.push(:damaged_record(label))
       }
       :unlabeled(label) => {
+        proof label_reads_back(label)
         disk.write(:label, slot, block.seal(label))
         labels.push(label)
         events.push(:rebuilt_label(label))
@@ -194,4 +254,13 @@ pub fn Log.discard(edit self, edit disk: Disk, poll: Poll) -> List<Label> {
   disk.truncate(:record, size)
   @damaged.retain(label => label.index <= size)
   @labels.split_off(size)
+}
+
+// What's sealed reads back as it was.
+pub proof fn entry_reads_back(entry: Entry) {
+  claim block.unseal<Entry>(block.seal(entry)) == entry
+}
+
+pub proof fn label_reads_back(label: Label) {
+  claim block.unseal<Label>(block.seal(label)) == label
 }

@@ -1,4 +1,4 @@
-import ./disk { Area, Damage, PowerCut, Tear }
+import ./disk { Area, Damage, Tear }
 import ./samples { sample_entry }
 
 fn label_at(index: Index) -> Label { sample_entry(index).label() }
