@@ -161,8 +161,17 @@ pub fn Log.append(edit self, edit disk: Disk, entry: Entry) {
   require entry.index == @labels.size + 1
   claim @labels == if succeeds { old @labels + [entry.label()] } else { old @labels }
   claim keeps_slots_before(old disk, disk, (old @labels).size)
+  claim if succeeds {
+    read_entry(disk, entry.label()) == entry
+      and saved_label(disk, (old @labels).size) == entry.label()
+  }
+
+  // No byte of the label lands until the record is whole, or a tear could pass for damage.
+  claim disk.labels == (old disk).labels or read_entry(disk, entry.label()) == entry
 
   label = entry.label()
+  proof entry_reads_back(entry)
+  proof label_reads_back(label)
   disk.write(:record, @labels.size, block.seal(entry))
   disk.write(:label, @labels.size, block.seal(label))  // This has to come second.
   @labels.push(label)
@@ -180,6 +189,7 @@ pub fn read_entry(disk: Disk, label: Label) -> Entry? {
 pub fn Log.fetch(edit self, disk: Disk, label: Label, edit events: List<Event>) -> Entry? {
   require @holds(label)
   claim result == read_entry(disk, label)
+  claim @damaged.has(label) == (result is none)
 
   entry = read_entry(disk, label)
   if entry is not none {
@@ -194,7 +204,15 @@ pub fn Log.fetch(edit self, disk: Disk, label: Label, edit events: List<Event>) 
 
 // Checks one slot of a running machine, which can rewrite a bad label from memory.
 pub fn Log.scrub(edit self, edit disk: Disk, slot: Size, edit events: List<Event>) {
+  claim @labels == old @labels and disk.records == (old disk).records
+  claim every other in 0..(old disk).labels.size {
+    other == slot or disk.labels.get(other) == (old disk).labels.get(other)
+  }
+
+  claim if succeeds { saved_label(disk, slot) == @labels[slot] }
+
   label = @labels[slot]
+  proof label_reads_back(label)
   _ = @fetch(disk, label, edit events)
   if block.unseal<Label>(disk.labels[slot]) != label {
     disk.write(:label, slot, block.seal(label))
@@ -206,7 +224,8 @@ pub fn Log.scrub(edit self, edit disk: Disk, slot: Size, edit events: List<Event
 pub fn Log.answer(edit self, disk: Disk, label: Label, edit events: List<Event>) -> Answer {
   // No damage to the disk can make a machine deny an entry that it has.
   claim (result is :lacks) == not (old @labels).has(label)
-  claim if result is :intact(entry) { entry.label() == label }
+  claim if result is :intact(entry) { entry.label() == label and read_entry(disk, label) == entry }
+  claim if result is :damaged { read_entry(disk, label) is none }
   claim result is not :silent
 
   if not @holds(label) { return :lacks }
@@ -220,6 +239,11 @@ pub fn Log.repair(edit self, edit disk: Disk, entry: Entry) -> Bool {
     succeeds and not result and disk == old disk
   }
 
+  // A damaged copy does get repaired, and then reads back.
+  claim if succeeds and @labels.has(entry.label()) and read_entry(old disk, entry.label()) is none {
+    result and read_entry(disk, entry.label()) == entry and not @damaged.has(entry.label())
+  }
+
   claim @labels == old @labels and disk.labels == (old disk).labels
   claim if succeeds and result { disk.records.get(entry.index - 1) == block.seal(entry) }
   claim every slot, record in (old disk).records {
@@ -228,6 +252,7 @@ pub fn Log.repair(edit self, edit disk: Disk, entry: Entry) -> Bool {
 
   label = entry.label()
   if not @holds(label) or read_entry(disk, label) is not none { return false }
+  proof entry_reads_back(entry)
   disk.write(:record, label.index - 1, block.seal(entry))
   _ = @damaged.swap_remove(label)
   true
@@ -245,6 +270,9 @@ pub fn Log.discard(edit self, edit disk: Disk, poll: Poll) -> List<Label> {
   claim if fails { @labels == old @labels }
   claim keeps_slots_before(old disk, disk, poll.label.index - 1)
   claim if not (old @labels).has(poll.label) { disk == old disk }
+
+  // However far it gets, a label that's still on the disk still has its record.
+  claim every slot in 0..disk.labels.size { disk.records.get(slot) == (old disk).records.get(slot) }
 
   if not @holds(poll.label) { return [] }
   size = poll.label.index - 1
