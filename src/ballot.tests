@@ -1,4 +1,4 @@
-import ./disk { Percent, PowerCut, Tear }
+import ./disk { Percent }
 
 test "a torn save leaves the old ballot or the new one, even if the restart is torn too" (
   in_save: Percent,
