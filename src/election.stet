@@ -28,11 +28,11 @@ fn Node.join_term(edit self, term: Term) {
   require term > @ballot.term
 
   ballot.save(edit @disk, Ballot { term })
-  @ballot = Ballot { term }
 
   // Anyone else's timer runs on, or a candidate who can't win could hold off those who can.
   if @role is :leader { @delay_election() }
   @role = :follower
+  @ballot = Ballot { term }
 }
 
 // Orders logs by their last entries.

@@ -3,7 +3,7 @@ import ./entry { Entry, Label, Term }
 import ./member { Member }
 import ./poll { Answer, Poll }
 
-pub data Packet { from: Member, to: Member, term: Term, message: Message }
+pub data Packet { from: Member, to: Member, term: Term, message: Message } where from != to
 
 pub type Message =
   | ask_vote(last: Label?)

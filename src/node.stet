@@ -9,9 +9,9 @@ import ./event { Event }
 import ./log { Log }
 import ./member { Member, majority }
 import ./message { Message, Packet }
-import ./poll { Answer, Poll }
+import ./poll { Answer, Poll, majority_lacks }
 
-part election, replication, recovery
+part election, replication, recovery, testimony
 
 const heartbeat_ticks = 5
 
@@ -30,7 +30,21 @@ pub type Node {
   rng: random.Rng,
   pub outbox: List<Packet> = [],
   pub events: List<Event> = [],
+  heard: ProofOnly<List<Packet>> = proof_only([]),  // Every packet that it has been given.
 }
+  claim every method except [receive] { @heard == old @heard }
+
+  claim every label, inquiry in @leadership.inquiries { inquiry.poll.label == label }
+
+  // A leader only counts a peer's copies when that peer has reported them, in this term.
+  claim if @role is :leader {
+    every peer, size in @leadership.copied {
+      peer != @me
+        and size <= @log.labels.size
+        and has_reported_last(@heard, @ballot.term, peer, @log.labels.get(size - 1))
+    }
+  }
+
   // A machine never goes back to an earlier term, or changes its vote within one.
   claim every method {
     @ballot.term >= (old @ballot).term
@@ -63,12 +77,16 @@ pub fn Node.tick(edit self) {
 }
 
 pub fn Node.receive(edit self, packet: Packet) {
+  require packet.to == @me
+  claim @heard == old @heard + [packet]
+
   // Once a machine has answered in a term, it takes nothing from the leader of an earlier one. That
   // is what makes "I lack it" definite, when the entry may still be on its way.
   claim if packet.term < (old @ballot).term {
     @log.labels == (old @log).labels and @disk == old @disk and @outbox == old @outbox
   }
 
+  @heard = proof_only(@heard + [packet])
   if packet.term < @ballot.term { return }
   if packet.term > @ballot.term { @join_term(packet.term) }
 
@@ -88,7 +106,7 @@ pub fn Node.receive(edit self, packet: Packet) {
       @send(packet.from, :answer(label, answer))
     }
     :answer(label, answer) => if @role is :leader { @note_answer(packet.from, label, answer) }
-    :ruling(poll) => @carry_out(poll)
+    :ruling(poll) => if @role is not :leader { @carry_out(poll) }
   }
 }
 

@@ -93,6 +93,8 @@ fn Node.decide(edit self, label: Label) {
 }
 
 fn Node.announce(edit self, poll: Poll) {
+  proved require not majority_lacks(poll) or not @log.labels.has(poll.label)
+
   for peer in @me.peers() {
     if poll.answer(peer) is not :lacks { @send(peer, :ruling(poll)) }
   }
@@ -102,6 +104,9 @@ fn Node.announce(edit self, poll: Poll) {
 
 // A ruling holds the answers themselves, so each machine works out the verdict for itself.
 fn Node.carry_out(edit self, poll: Poll) {
+  // A leader's log never shrinks while it leads.
+  proved require @role is not :leader or not majority_lacks(poll) or not @log.labels.has(poll.label)
+
   match poll.verdict() {
     :repair(source, entry) => if @log.repair(edit @disk, entry) {
       @events.push(:repaired(poll, source))
@@ -122,6 +127,7 @@ fn Node.discard_own_entry(edit self, poll: Poll) {
   // Either way the term ends, so that one term never has two entries at the same index.
   claim if succeeds { @role is :candidate and @ballot.term > (old @ballot).term }
 
+  @role = :follower
   if poll.label.index > @leadership.highest_sent { @carry_out(poll) }
   @campaign()
 }

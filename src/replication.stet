@@ -31,6 +31,16 @@ pub fn Node.record(edit self, tremor: Tremor) {
 // How many entries this leader knows to be on a majority, which is itself and either peer. Raft
 // can't count entries from earlier terms. Here, what a majority holds can never be discarded.
 pub fn Node.committed(self) -> Size {
+  // The last of them is in the leader's log, and a peer has said in this term that it's in its own.
+  claim result == 0
+    or (@role is :leader and result <= @log.labels.size and any peer: Member {
+      peer != @me and has_reported_last(@heard, @ballot.term, peer, @log.labels[result - 1])
+    })
+
+  claim if @role is :leader {
+    every _, size in @leadership.copied { size <= result }
+  }
+
   if @role is :leader { @leadership.copied.values().max() else 0 } else { 0 }
 }
 
@@ -51,6 +61,8 @@ fn Node.send_entries(edit self, peer: Member) {
 }
 
 fn Node.copy_entries(edit self, leader: Member, after: Label?, entries: [Entry]) {
+  proved require @role is :follower
+
   var previous = after
   for entry in entries {
     if @log.last() == previous { @log.append(edit @disk, entry) }
@@ -61,6 +73,13 @@ fn Node.copy_entries(edit self, leader: Member, after: Label?, entries: [Entry])
 }
 
 fn Node.note_last_entry(edit self, peer: Member, last: Label?) {
+  proved require @role is :leader
+    and peer != @me
+    and has_reported_last(@heard, @ballot.term, peer, last)
+
+  // A peer's report of an entry that the leader has does commit it.
+  claim if last is some(label) and @log.labels.has(label) { @committed() >= label.index }
+
   if last is some(label) and not @log.holds(label) { return @open_poll(label) }
 
   copied = last?.index else 0
