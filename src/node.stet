@@ -53,6 +53,20 @@ pub type Node {
         or @ballot == old @ballot)
   }
 
+  // A leader's polls hold only what its peers have said in this term. So silence stays silence.
+  claim if @role is :leader {
+    every _, inquiry in @leadership.inquiries {
+      is_faithful(inquiry.poll, @me, @ballot.term, @heard, @log.labels, @leadership.copied)
+    }
+  }
+
+  // The first entry to leave a log is one that two machines have said they lack.
+  claim every method {
+    (old @log).labels.is_prefix_of(@log.labels)
+      or (@log.labels.is_prefix_of((old @log).labels)
+        and is_cleared(@heard, (old @ballot).term, @me, (old @log).labels[@log.labels.size]))
+  }
+
 // Recovers from the disk, and moves it into the node. If that fails, the caller still has the disk.
 pub fn Node.start(me: Member, edit disk: Disk, seed: u64, edit events: List<Event>) -> Node {
   saved_ballot = ballot.load(edit disk)
@@ -111,10 +125,14 @@ pub fn Node.receive(edit self, packet: Packet) {
 }
 
 fn Node.send(edit self, to: Member, take message: Message) {
+  proved require @may_say(to, message)
+
   @outbox.push(Packet { from: @me, to, term: @ballot.term, message })
 }
 
 fn Node.send_heartbeats(edit self) {
+  proved require @role is :leader
+
   @timer = heartbeat_ticks
   for peer in @me.peers() { @send_entries(peer) }
   @pursue_polls()

@@ -23,12 +23,14 @@ pub fn Node.stuck_polls(self) -> List<Poll> {
 pub fn Node.is_blocked(self) -> Bool { @stuck_polls().any(poll => poll.verdict() is :blocked) }
 
 fn Node.open_poll(edit self, label: Label) {
+  proved require @role is :leader
+
   if @leadership.inquiries.has(label) { return }
 
-  // A peer whose log has matched the leader's in this term lacks whatever the leader lacks. That
-  // holds even if it's now away, since it can only have been sent the leader's entries.
+  // A peer whose log has matched the leader's in this term lacks any older entry that the leader
+  // lacks. That holds even if it's now away, since it can only have been sent the leader's entries.
   var poll = Poll { label }
-  if not @log.holds(label) {
+  if label.term < @ballot.term and not @log.holds(label) {
     for peer, _ in @leadership.copied { poll.answer(peer) = :lacks }
   }
 
@@ -41,6 +43,9 @@ fn Node.ask_peers(edit self, label: Label) {
 }
 
 fn Node.note_damage(edit self, peer: Member, damaged: [Label]) {
+  proved require @role is :leader
+  proved require every label in damaged { has_reported_damage(@heard, @ballot.term, peer, label) }
+
   for label in damaged {
     @open_poll(label)
     edit inquiry = @leadership.inquiries.get(label) else panic("it was just opened")
@@ -49,6 +54,8 @@ fn Node.note_damage(edit self, peer: Member, damaged: [Label]) {
 }
 
 fn Node.note_answer(edit self, peer: Member, label: Label, answer: Answer) {
+  proved require @role is :leader and has_answered(@heard, @ballot.term, peer, label, answer)
+
   edit inquiry = @leadership.inquiries.get(label) else return
   inquiry.poll.answer(peer) = answer
   @decide(label)
@@ -56,7 +63,11 @@ fn Node.note_answer(edit self, peer: Member, label: Label, answer: Answer) {
 
 // Runs at each heartbeat. Asking again makes up for lost packets, and finds a peer that's back.
 fn Node.pursue_polls(edit self) {
+  proved require @role is :leader
+
   for label in @leadership.inquiries.keys() {
+    invariant @role is :leader and @ballot == old @ballot and @log.labels == (old @log).labels
+
     edit inquiry = @leadership.inquiries.get(label) else panic("only its own turn closes a poll")
     inquiry.age += 1
     @decide(label)
@@ -68,6 +79,9 @@ fn Node.pursue_polls(edit self) {
 }
 
 fn Node.decide(edit self, label: Label) {
+  proved require @role is :leader
+  claim if @role is :leader { @ballot == old @ballot and @log.labels == (old @log).labels }
+
   own_answer = @log.answer(@disk, label, edit @events)
   edit inquiry = @leadership.inquiries.get(label) else panic("only open polls are decided")
   inquiry.poll.answer(@me) = own_answer
@@ -93,6 +107,7 @@ fn Node.decide(edit self, label: Label) {
 }
 
 fn Node.announce(edit self, poll: Poll) {
+  proved require @may_rule(poll)
   proved require not majority_lacks(poll) or not @log.labels.has(poll.label)
 
   for peer in @me.peers() {
@@ -105,7 +120,9 @@ fn Node.announce(edit self, poll: Poll) {
 // A ruling holds the answers themselves, so each machine works out the verdict for itself.
 fn Node.carry_out(edit self, poll: Poll) {
   // A leader's log never shrinks while it leads.
-  proved require @role is not :leader or not majority_lacks(poll) or not @log.labels.has(poll.label)
+  proved require if majority_lacks(poll) and @log.labels.has(poll.label) {
+    @role is not :leader and is_cleared(@heard, @ballot.term, @me, poll.label)
+  }
 
   match poll.verdict() {
     :repair(source, entry) => if @log.repair(edit @disk, entry) {
@@ -120,6 +137,8 @@ fn Node.carry_out(edit self, poll: Poll) {
 }
 
 fn Node.discard_own_entry(edit self, poll: Poll) {
+  proved require is_cleared(@heard, @ballot.term, @me, poll.label)
+
   // If this leader has sent the entry, a peer that said it lacks it may get it yet, and commit it.
   // Answers in a new term rule that out, so the question is asked again there.
   claim if poll.label.index <= (old @leadership).highest_sent { @log.labels == (old @log).labels }

@@ -10,3 +10,81 @@ spec fn has_reported_last(heard: [Packet], term: Int, peer: Member, last: Label?
       and said == last
   }
 }
+
+spec fn has_reported_damage(heard: [Packet], term: Int, peer: Member, label: Label) -> Bool {
+  any packet in heard {
+    packet.from == peer
+      and packet.term == term
+      and packet.message is :status(_, damaged)
+      and damaged.has(label)
+  }
+}
+
+spec fn has_answered(
+  heard: [Packet],
+  term: Int,
+  peer: Member,
+  label: Label,
+  answer: Answer,
+) -> Bool {
+  any packet in heard {
+    packet.from == peer
+      and packet.term == term
+      and packet.message is :answer(about, said)
+      and about == label
+      and said == answer
+  }
+}
+
+// Each peer's place in a leader's poll is empty, or has one of three grounds: the peer's answer,
+// its report of damage, or its report of a log that matched the leader's, which lacks this entry.
+spec fn is_faithful(
+  poll: Poll,
+  leader: Member,
+  term: Int,
+  heard: [Packet],
+  labels: [Label],
+  copied: Map<Member, Size>,
+) -> Bool {
+  every peer: Member {
+    peer == leader
+      or poll.answer(peer) is :silent
+      or has_answered(heard, term, peer, poll.label, poll.answer(peer))
+      or (poll.answer(peer) is :damaged and has_reported_damage(heard, term, peer, poll.label))
+      or (poll.answer(peer) is :lacks
+        and copied.has(peer)
+        and poll.label.term < term
+        and not labels.has(poll.label))
+  }
+}
+
+// Both peers have said in this term that they lack the entry, or a ruling that's no older than this
+// term says that two machines do.
+spec fn is_cleared(heard: [Packet], term: Int, me: Member, label: Label) -> Bool {
+  (every peer: Member { peer == me or has_answered(heard, term, peer, label, :lacks) })
+    or any packet in heard {
+      packet.term >= term
+        and packet.message is :ruling(poll)
+        and poll.label == label
+        and majority_lacks(poll)
+    }
+}
+
+// A ruling has the peers' own words, and the truth about the leader's log.
+spec fn Node.may_rule(self, poll: Poll) -> Bool {
+  @role is :leader
+    and is_faithful(poll, @me, @ballot.term, @heard, @log.labels, @leadership.copied)
+    and (poll.answer(@me) is :lacks) == not @log.labels.has(poll.label)
+}
+
+// What has to be true of a machine when it sends a message.
+spec fn Node.may_say(self, to: Member, message: Message) -> Bool {
+  match message {
+    :ask_vote(last) => last == @log.labels.last()
+    :vote => @ballot.vote == to
+    :append(_, _) | :ask(_) => true
+    :status(last, _) => last == @log.labels.last()
+    :answer(label, answer) => (answer is :lacks) == not @log.labels.has(label)
+    :ruling(poll) => @may_rule(poll)
+  }
+}
