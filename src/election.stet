@@ -52,6 +52,8 @@ fn Node.consider_candidate(edit self, candidate: Member, last: Label?) {
 }
 
 fn Node.count_vote(edit self, voter: Member) {
+  proved require has_peer_vote(@heard, @ballot.term, @me)
+
   if @role is not :candidate { return }
   @voters.add(voter)
   if @voters.size < majority { return }

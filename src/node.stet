@@ -34,6 +34,19 @@ pub type Node {
 }
   claim every method except [receive] { @heard == old @heard }
 
+  // A machine that stands or leads has voted for itself, and a leader has a peer's vote too.
+  claim @role is :follower or @ballot.vote == @me
+  claim if @role is :leader { has_peer_vote(@heard, @ballot.term, @me) }
+
+  // A leader forgets nothing about what it has sent, and one that steps down stays down in its
+  // term.
+  claim every method {
+    if @ballot.term == (old @ballot).term and old @role is not :candidate {
+      (@role is :follower or @role == old @role)
+        and @leadership.highest_sent >= (old @leadership).highest_sent
+    }
+  }
+
   claim every label, inquiry in @leadership.inquiries { inquiry.poll.label == label }
 
   // A leader only counts a peer's copies when that peer has reported them, in this term.

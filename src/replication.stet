@@ -46,10 +46,17 @@ pub fn Node.committed(self) -> Size {
 
 // Until the peer's log is known to match, this sends no entries and only asks for its status.
 fn Node.send_entries(edit self, peer: Member) {
+  proved require @role is :leader
+
   copied = @leadership.copied.get(peer) else return @send(peer, :append(none, []))
 
   var entries = List<Entry>()
   for slot in copied..min(copied + max_batch, @log.size()) {
+    invariant entries.size == slot - copied and @log.labels == (old @log).labels
+    invariant every at, entry in entries {
+      @log.labels.get(copied + at) == entry.label() and entry.index == copied + at + 1
+    }
+
     entries.push(@log.fetch(@disk, @log.labels[slot], edit @events) else break)
   }
 
@@ -62,6 +69,14 @@ fn Node.send_entries(edit self, peer: Member) {
 
 fn Node.copy_entries(edit self, leader: Member, after: Label?, entries: [Entry]) {
   proved require @role is :follower
+
+  // An entry is only added after the one that comes before it in the leader's log.
+  claim every slot in (old @log).labels.size..@log.labels.size {
+    any at, entry in entries {
+      @log.labels[slot] == entry.label()
+        and @log.labels.get(slot - 1) == if at == 0 { after } else { entries[at - 1].label() }
+    }
+  }
 
   var previous = after
   for entry in entries {

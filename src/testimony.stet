@@ -1,6 +1,12 @@
 // Terms for the claims that tie what a machine believes to the packets that it was given.
 part of node
 
+spec fn has_peer_vote(heard: [Packet], term: Int, me: Member) -> Bool {
+  any packet in heard {
+    packet.from != me and packet.term == term and packet.message is :vote
+  }
+}
+
 // The peer has said in this term that its log ends with this entry.
 spec fn has_reported_last(heard: [Packet], term: Int, peer: Member, last: Label?) -> Bool {
   any packet in heard {
@@ -77,12 +83,21 @@ spec fn Node.may_rule(self, poll: Poll) -> Bool {
     and (poll.answer(@me) is :lacks) == not @log.labels.has(poll.label)
 }
 
+// A leader sends a run of its own entries, with the label before them, and notes how far it went.
+spec fn Node.may_append(self, after: Label?, entries: [Entry]) -> Bool {
+  start = after?.index else 0
+  @role is :leader and after == @log.labels.get(start - 1) and every at, entry in entries {
+    @log.labels.get(start + at) == entry.label() and entry.index <= @leadership.highest_sent
+  }
+}
+
 // What has to be true of a machine when it sends a message.
 spec fn Node.may_say(self, to: Member, message: Message) -> Bool {
   match message {
     :ask_vote(last) => last == @log.labels.last()
     :vote => @ballot.vote == to
-    :append(_, _) | :ask(_) => true
+    :append(after, entries) => @may_append(after, entries)
+    :ask(_) => true
     :status(last, _) => last == @log.labels.last()
     :answer(label, answer) => (answer is :lacks) == not @log.labels.has(label)
     :ruling(poll) => @may_rule(poll)
