@@ -18,6 +18,8 @@ pub fn is_saved(disk: Disk, ballot: Ballot) -> Bool {
   disk.ballots.get(0) == block.seal(ballot) and disk.ballots.get(1) == block.seal(ballot)
 }
 
+pub fn newest(disk: Disk) -> Ballot { copy_in(disk, 0) else copy_in(disk, 1) else Ballot {} }
+
 fn copy_in(disk: Disk, slot: Size) -> Ballot? { block.unseal<Ballot>(try disk.ballots.get(slot)) }
 
 // A copy that's already right is left alone, since it may be the only good one.
@@ -42,9 +44,7 @@ pub fn save(edit disk: Disk, ballot: Ballot) {
 pub fn load(edit disk: Disk) -> Ballot {
   claim disk.records == (old disk).records and disk.labels == (old disk).labels
   claim if succeeds { is_saved(disk, result) }
-  claim if succeeds and (old disk).ballots.size <= 2 {
-    result == (copy_in(old disk, 0) else copy_in(old disk, 1) else Ballot {})
-  }
+  claim if succeeds and (old disk).ballots.size <= 2 { result == newest(old disk) }
 
   whole = disk.ballots.filter_map(saved => block.unseal<Ballot>(saved))
   if whole.is_empty() and disk.ballots.size == copies { panic("a tear spoils only one copy") }

@@ -26,6 +26,7 @@ fn Node.follow(edit self) {
 
 fn Node.join_term(edit self, term: Term) {
   require term > @ballot.term
+  claim if succeeds { @ballot.term == term and ballot.is_saved(@disk, @ballot) }
 
   ballot.save(edit @disk, Ballot { term })
 

@@ -82,6 +82,12 @@ pub type Node {
 
 // Recovers from the disk, and moves it into the node. If that fails, the caller still has the disk.
 pub fn Node.start(me: Member, edit disk: Disk, seed: u64, edit events: List<Event>) -> Node {
+  claim if succeeds {
+    result.role is :follower and ballot.is_saved(result.disk, result.ballot)
+  }
+
+  claim if succeeds and (old disk).ballots.size <= 2 { result.ballot == ballot.newest(old disk) }
+
   saved_ballot = ballot.load(edit disk)
   saved_log = Log.open(edit disk, edit events)
   var node = Node {

@@ -94,8 +94,8 @@ spec fn Node.may_append(self, after: Label?, entries: [Entry]) -> Bool {
 // What has to be true of a machine when it sends a message.
 spec fn Node.may_say(self, to: Member, message: Message) -> Bool {
   match message {
-    :ask_vote(last) => last == @log.labels.last()
-    :vote => @ballot.vote == to
+    :ask_vote(last) => last == @log.labels.last() and ballot.is_saved(@disk, @ballot)
+    :vote => @ballot.vote == to and ballot.is_saved(@disk, @ballot)
     :append(after, entries) => @may_append(after, entries)
     :ask(_) => true
     :status(last, _) => last == @log.labels.last()
