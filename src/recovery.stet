@@ -82,6 +82,20 @@ fn Node.decide(edit self, label: Label) {
   proved require @role is :leader
   claim if @role is :leader { @ballot == old @ballot and @log.labels == (old @log).labels }
 
+  // Once a poll is two heartbeats old, one peer's copy repairs the leader's, whoever else is
+  // silent.
+  claim if succeeds and (old self).is_ripe_for_repair(label) {
+    log.read_entry(@disk, label) is not none
+  }
+
+  // If the peers' answers leave no intact copy and no majority that lacks it, the leader stops.
+  claim if (old self).is_beyond_repair(label) {
+    @log.labels == (old @log).labels
+      and @leadership.inquiries.get(label)?.reported is some(poll)
+      and poll.label == label
+      and poll.verdict() is :blocked
+  }
+
   own_answer = @log.answer(@disk, label, edit @events)
   edit inquiry = @leadership.inquiries.get(label) else panic("only open polls are decided")
   inquiry.poll.answer(@me) = own_answer

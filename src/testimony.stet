@@ -103,3 +103,26 @@ spec fn Node.may_say(self, to: Member, message: Message) -> Bool {
     :ruling(poll) => @may_rule(poll)
   }
 }
+
+spec fn Node.has_damaged_copy(self, label: Label) -> Bool {
+  @log.labels.has(label) and log.read_entry(@disk, label) is none
+}
+
+spec fn Node.is_ripe_for_repair(self, label: Label) -> Bool {
+  inquiry = @leadership.inquiries.get(label) else return false
+  @has_damaged_copy(label)
+    and inquiry.age >= 2
+    and (any peer: Member { peer != @me and inquiry.poll.answer(peer) is :intact(_) })
+    and every peer: Member {
+      if inquiry.poll.answer(peer) is :intact(entry) { entry.label() == label }
+    }
+}
+
+spec fn Node.is_beyond_repair(self, label: Label) -> Bool {
+  inquiry = @leadership.inquiries.get(label) else return false
+  @has_damaged_copy(label)
+    and (any peer: Member { peer != @me and inquiry.poll.answer(peer) is :damaged })
+    and every peer: Member {
+      peer == @me or inquiry.poll.answer(peer) is :damaged | :lacks
+    }
+}
