@@ -184,6 +184,51 @@ test "an entry that's waiting for a machine that's off is named" with scenarios 
   })
 }
 
+test "a follower's stray entry is named while the machine that could clear it is off"
+    with scenarios {
+  with_tool(() => {
+    answers = "(A has it, B lacks it, C hasn't answered)"
+    stray = "elect A\noff B\noff C\ntremor 1\noff A"
+    replacement = "on B\non C\nelect B\ntremor 2\noff B\noff C"
+    text = "{stray}\n{replacement}\non A\non B\nwait\ntremor 3"
+    ending = expect_play(text, 1, ["B WAITS to decide on entry 1 of term 1 {answers}"])
+    expect ending[0] == "Tremors: 3 felt, 1 committed"
+    expect ending[5..] == [
+      "WAITING: entry 1 of term 1 can't be repaired or discarded yet {answers}.",
+      "  It records tremor 1 (M1.0), which might have been committed, for all that the leader knows.",
+    ]
+  })
+}
+
+test "several lost entries are named in order, whichever was found first" with scenarios {
+  with_tool(() => {
+    var text = "elect A\ntremor 1\ntremor 2\ntremor 3\n", recovery = List<Text>()
+    answers = "(A's copy is damaged, B's copy is damaged, C's copy is damaged)"
+    for index in [2, 3, 1] {
+      for member in ["A", "B", "C"] { text.add("damage {member} record {index}\n") }
+      text.add("wait\n")
+      recovery.push("A is BLOCKED by entry {index} of term 1 {answers}")
+    }
+
+    ending = expect_play(text, 1, recovery.map(line => line[..]))
+    expect ending[5..] == [1, 2, 3].flat_map(index => [
+      "STOPPED: every copy of entry {index} of term 1 is damaged {answers}.",
+      "  It records tremor {index} (M{index}.0), which was committed.",
+    ])
+  })
+}
+
+test "a discard that loses power is finished by the restart, which calls it a drop" with scenarios {
+  with_tool(() => {
+    unsent = "elect A\ntremor 1\noff B\noff C\ntremor 2\ntremor 3"
+    text = "{unsent}\ndamage A record 2\ntear A label 100\non B\non C\nwait\non A"
+    ending =
+      expect_play(text, 0, ["A DROPS an interrupted write at 2, whose label was never finished"])
+
+    expect ending[2..5].all(line => line.ends_with("1 entry, 0 damaged"))
+  })
+}
+
 test "a halted machine and a lost majority are both reported" with scenarios {
   with_tool(() => {
     text = "elect A\ntremor 1\noff B\ndamage B record 1\ndamage B label 1\non B\nisolate C"

@@ -130,3 +130,10 @@ test "two machines repair each other and go on recording, however the third is a
   expect cluster.machine(damaged).disk().records[0] == original and cluster.committed.size == 2
   audit.check_recovery(edit cluster)
 }
+
+test "the sensor waits 200 ticks for a leader, and then the tremor is refused" {
+  var cluster = Cluster(1), audit = Audit()
+  steps: List<Step> = [:change(:power_off(:a)), :change(:power_off(:b)), :tremor(1.0)]
+  play_audited(steps, edit cluster, edit audit)
+  expect cluster.journal.last() is some(line) and line.tick == 200 and line.happening is :refused(_)
+}

@@ -10,6 +10,12 @@ test "the rules hold in each example, on any seed" (seed: u64) {
   }
 }
 
+test "a script ends on a calm network, and leaves machines away" {
+  var cluster = Cluster(1)
+  run("network rough\noff A\nisolate B", edit cluster, _ => {})
+  expect cluster.network.weather is :calm and cluster.connected() == [:c]
+}
+
 test "each command gives its steps, and comments and blank lines give none" {
   commands = parse("""
     # A comment.
