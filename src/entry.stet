@@ -24,6 +24,8 @@ pub Entry is Bytes
 pub Label is Bytes
 
 pub fn Entry.label(self) -> Label {
+  claim result.index == @index and result.term == @term
+
   Label { index: @index, term: @term, checksum: crc.crc32(0, bytes.encode(self)) }
 }
 

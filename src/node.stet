@@ -87,6 +87,7 @@ pub fn Node.start(me: Member, edit disk: Disk, seed: u64, edit events: List<Even
   }
 
   claim if succeeds and (old disk).ballots.size <= 2 { result.ballot == ballot.newest(old disk) }
+  claim if succeeds { result.log.labels.size >= (old disk).finished(:label) }
 
   saved_ballot = ballot.load(edit disk)
   saved_log = Log.open(edit disk, edit events)

@@ -14,6 +14,7 @@ pub fn survives_power_cuts(before: Ballot, after: Ballot, in_save: Tear?, in_loa
   proof ballot_reads_back(after)
   var disk = Disk.new(), is_finished = true
   save(edit disk, before)
+  prove disk.ballots.size == copies
 
   disk.tear = in_save
   save(edit disk, after) catch PowerCut {} {
@@ -21,12 +22,20 @@ pub fn survives_power_cuts(before: Ballot, after: Ballot, in_save: Tear?, in_loa
     is_finished = false
   }
 
+  // The save has left one ballot or the other.
+  prove disk.ballots.size == copies
+  prove newest(disk) == after or (newest(disk) == before and not is_finished)
+
   // A claim says nothing about a call that panics, as `load` would with no whole copy.
   if not has_whole_copy(disk) { return false }
   disk.tear = in_load
   _ = load(edit disk) catch PowerCut {} {
     if has_false_copy(disk, before, after) { return true }
   }
+
+  // The first restart has lost nothing, even if it was torn.
+  prove disk.ballots.size == copies
+  prove newest(disk) == after or (newest(disk) == before and not is_finished)
 
   if not has_whole_copy(disk) { return false }
   disk.tear = none
