@@ -10,6 +10,11 @@
 - **What if a machine restarts with both an entry and its label damaged?** It can't tell which
   entry it had, so it halts and names the position. It answers nothing, so it never counts as
   lacking. The other two go on if they can.
+- **Should a discard that loses power still be printed?** Today it isn't. If the labels were erased
+  and the records weren't, the restart takes back the intact records, to be polled again. At the
+  first damaged one, it drops the rest and prints that as one interrupted write. That's safe, since a
+  majority lacked them, but it isn't what rule 4 says. Telling the two apart would take a mark on
+  the disk.
 
 ## Rules that must always hold
 1. A tremor that was reported as committed is never erased or replaced.
@@ -34,6 +39,8 @@
   told that it was committed.
 - A damaged or torn label is rebuilt from its record, or from memory if the machine is running. A
   whole record with no label is kept.
+- A repair or a drop in which the power fails isn't printed or counted, even if its write landed.
+- A machine that's off or halted is listed with the entries whose labels were finished.
 - A leader calls a new election when it discards an entry of its own, and steps down if both
   followers have an entry that it lacks.
 - A halted machine tries again each time that it's powered on. Nothing restores it.

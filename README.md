@@ -55,25 +55,64 @@ everyone about it (src/recovery.stet), and the answers decide (src/poll.stet):
 | Otherwise | The cluster stops, and names the entry |
 
 ## What's proved and what's tested
-Proved, of one machine and one poll:
-- The verdict is to discard exactly when two different machines are recorded as lacking the entry.
-  So it's never that while two are damaged, intact or silent.
-- A running machine's log only loses entries on such a poll, and then just the polled entry and
-  those after it. Neither that nor an append touches an earlier slot on the disk, even if it's torn.
-- A log answers "lacks" exactly when it doesn't have the label, whatever has happened to the record.
-- A repair only writes a record that matches the label's index, term and checksum. It changes no
-  other record, and never writes over one that reads back as intact.
-- A restart never drops a slot whose label was finished, whatever the disk holds.
+The proofs are about one machine, whatever packets it's given and whatever its disk holds. They
+cover calls that don't panic. The rules are numbered as in NOTES.md.
+
+**Commits (rule 1).** Proved:
+- A leader counts its log as committed up to an entry only if a peer has said, in this term, that
+  its own log ends with that entry. Such a report does commit it.
+- A machine that names its last entry tells the truth. A leader only sends runs of its own entries,
+  and a follower only adds one after the entry that it was sent behind.
+- An append touches no earlier slot on the disk, even if it's torn.
+- A leader has its own vote and a peer's. A vote is on the disk before it's sent. A running machine
+  never goes back a term, changes its vote within one, or lets a packet from an earlier term change
+  its log.
+- A torn save leaves the old term and vote or the new ones, even if the next restart is torn too.
+
+**Discards (rule 2).** Proved:
+- A machine answers "lacks" exactly when it doesn't have the label, whatever has happened to the
+  record.
+- A poll holds only what the peers have said in this term, however long one is silent. It makes one
+  inference: a peer whose log has matched the leader's lacks any older entry that the leader lacks.
+- The verdict is to discard exactly when the poll has two different machines lacking the entry.
+- A running machine's log only loses entries when both peers have answered "lacks", or on a ruling
+  with such a poll. It then loses just the polled entry and those after it, and no earlier slot on
+  the disk is touched. A leader only sends a ruling whose poll is as above.
+
+**Repairs (rule 3).** Proved: a repair only writes a record that matches the label's index, term and
+checksum, and it then reads back. It changes no other record, and never writes over an intact one.
+
+**Restarts (rule 4).** Proved:
+- No byte of a new label is written until its record is whole.
+- A slot whose label was finished is never dropped. It keeps its record's bytes, and its label if
+  that can be read. Any other label is rebuilt from an intact record, or the machine halts.
+- Just the entries whose records are bad are marked as damaged, and a machine only halts when a
+  record and its label are both unreadable.
+
+**Stopping and recovering (rules 5 and 6).** Proved, of the moment when a leader weighs a poll:
 - The verdict is "blocked" exactly when all three have answered, nobody has an intact copy, and no
-  majority lacks it.
-- A running machine never goes back a term, changes its vote within one, or lets a packet from an
-  earlier term change its log.
+  majority lacks it. If the leader's own copy is one of the damaged ones, it keeps the entry and
+  records the poll as stuck.
+- Once a poll is two heartbeats old, one peer's copy repairs the leader's, even if the other peer is
+  silent.
 
-Only tested: that these add up to the rules in NOTES.md for the whole cluster. That includes that
-answers are recorded faithfully and are still true when they're acted on, that checksums catch
-damage, that a restart reads back what was saved, that recovery finishes, and what's printed. An
-auditor (src/audit.tests) compares the raw bytes of all three disks after every packet and tick of
-seeded storms and generated runs.
+**Only tested:**
+- That these add up to the rules for the whole cluster. That includes that an answer is still true
+  when it's acted on, that logs which share an entry share those before it, and that a term has one
+  leader.
+- That damage is noticed while a machine runs, that polls are opened and answered, that followers are
+  repaired, and that recovery finishes, with all three machines or any two.
+- That checksums catch damage, the simulator itself, what the sensor is told, what's printed and the
+  exit code.
 
-Assumed: that damage never produces a matching CRC-32, never changes the length of a disk's area,
-and spares the saved term and vote, which can only be torn.
+An auditor (src/audit.tests) compares the raw bytes of all three disks after every packet and tick of
+seeded storms and generated runs, and checks each reported repair, discard and drop against them.
+When a run is at rest, it works out from the disks which entries have to be named, what the ending
+says and the exit code. It does that with any absent machine left away, and again with it back.
+
+**Checked at run time:** that a value fits in its block, that a packet goes to the machine that it's
+addressed to and not to its sender, and that a restart finds a whole copy of the term and vote.
+
+**Assumed:** that damage and tears never produce a matching CRC-32, that two entries with the same
+index and term never share one, that damage never changes the length of a disk's area, and that it
+spares the saved term and vote, which can only be torn.

@@ -1,4 +1,5 @@
-// Terms for the claims that tie what a machine believes to the packets that it was given.
+// Terms for a node's claims, which tie what it believes, says and does to the packets that it was
+// given. Nothing here is ever run.
 part of node
 
 spec fn has_peer_vote(heard: [Packet], term: Int, me: Member) -> Bool {
