@@ -12,6 +12,7 @@ pub type Audit {
   // For each machine, the entries that it holds: each record as it was when its label was finished.
   held: List<List<Block>> = [[], [], []],
   last_seen: List<List<Block>> = [[], [], []],
+  has_leftovers: List<Bool> = [false, false, false],  // Records of entries that were discarded.
   journal_size: Size = 0,
   terms_led: Set<Term> = Set(),
   last_term_present: List<Term> = [0, 0, 0],
@@ -29,6 +30,10 @@ pub fn Audit.new() -> Audit { Audit {} }
 
 fn Audit.holders(self, slot: Int, original: Block) -> List<Member> {
   Member.all.filter(member => @held[Int(member)].get(slot) == original)
+}
+
+fn Audit.holds(self, member: Member, label: Label) -> Bool {
+  @held[Int(member)].get(label.index - 1) is some(original) and decoded(original).label() == label
 }
 
 fn decoded(original: Block) -> Entry {
@@ -76,7 +81,12 @@ fn Audit.check_report(edit self, news: [Happening], member: Member, done: Work) 
   for happening in news {
     match happening {
       :event(who, :repaired(poll, _)) if who == member => reported.repaired.push(poll.label)
-      :event(who, :discarded(_, labels)) if who == member => reported.discarded += labels
+      :event(who, :discarded(_, labels)) if who == member => {
+        expect not lost_power
+        reported.discarded += labels
+      }
+      :event(who, :damaged_record(label) | :rebuilt_label(label)) if who == member =>
+        expect done.discarded.has(label) or @holds(member, label)
       :event(who, :interrupted_write(index)) if who == member => reported.dropped.push(index)
       :torn(who, _) if who == member => lost_power = true
       else => {}
@@ -93,9 +103,10 @@ fn Audit.check_report(edit self, news: [Happening], member: Member, done: Work) 
     return
   }
 
-  // The write in which the power failed may have landed, though the machine didn't live to say so.
+  // A repair or a drop may have landed, though the machine didn't live to say so. A discard has to
+  // be reported regardless.
   expect reported.repaired.all(label => done.repaired.has(label))
-  expect reported.discarded.is_empty() or reported.discarded == done.discarded
+  expect reported.discarded == done.discarded
   expect reported.dropped.is_empty() or reported.dropped == done.dropped
 }
 
@@ -111,7 +122,13 @@ fn Audit.watch_disk(edit self, cluster: Cluster, member: Member, is_damage: Bool
     done.discarded.push(decoded(@held[at][slot]).label())
   }
 
-  if done.discarded.is_empty() and disk.records.size < @last_seen[at].size {
+  // What a discard leaves behind is neither an interrupted write nor an entry to take back, and is
+  // gone before the machine runs again.
+  if @has_leftovers[at] or not done.discarded.is_empty() {
+    expect labeled == disk.labels.size and labeled <= @held[at].size
+    @has_leftovers[at] = disk.records.size > labeled
+    expect not @has_leftovers[at] or cluster.machine(member) is not :running(_)
+  } else if disk.records.size < @last_seen[at].size {
     done.dropped.push(disk.records.size + 1)
   }
 

@@ -1,5 +1,6 @@
 import ./audit { Audit }
-import ./disk { Damage, Tear }
+import ./disk { Area, Damage, Tear }
+import ./entry { Index }
 import ./network { Weather }
 
 type Ticks = Int where 0 <= it <= 60
@@ -56,6 +57,54 @@ test "the rules hold whatever is done to the post" (seed: u64, moves: List<Move>
 
 fn play_audited(steps: [Step], edit cluster: Cluster, edit audit: Audit) {
   for step in steps { play(edit cluster, step, seen => audit.watch(seen)) }
+}
+
+// What happens to a machine while it's off. The damage is to one of its last records, which may
+// have no label.
+data Outage { damage: (Depth, Damage)?, tear: Tear? }
+
+// The moves above seldom line up a discard with a tear, so this does it every time. A discards as
+// the leader, who has found damage, or as a follower whose entries the leader lacks.
+test "the rules hold wherever a discard and the restarts after it lose power" (
+  seed: u64,
+  later_entries: Depth,
+  is_leader: Bool,
+  outages: List<Outage>,
+  moves: List<Move>,
+) {
+  set_time_limit(120s)
+  tear = Tear { area: each(Area.record, :label), landed: each(50, 100) }
+  var steps: List<Step> = [:elect(:a), :pass(20), :tremor(1.0), :pass(20)]
+  steps += [:change(:power_off(:b)), :change(:power_off(:c))]
+  steps += List.filled(1 + later_entries, Step.tremor(2.0))
+  steps += [:change(:power_off(:a)), :change(:tear(:a, tear))]
+  steps += [:change(:power_on(:b)), :change(:power_on(:c))]
+  if is_leader {
+    steps += [:change(:damage(:a, :record, 2, :zeroed)), :change(:power_on(:a)), :elect(:a)]
+  } else {
+    steps += [:elect(:b), :pass(20), :tremor(3.0), :pass(20), :change(:power_on(:a))]
+  }
+
+  var cluster = Cluster(seed), audit = Audit()
+  play_audited(steps + [:pass(100)], edit cluster, edit audit)
+  expect cluster.machine(:a) is :off(_)
+
+  for outage in outages {
+    steps = [:change(:power_off(:a))]
+    if outage.damage is some((depth, damage))
+        and Index.of(cluster.machine(:a).disk().records.size - depth) is some(index) {
+      steps.push(:change(:damage(:a, :record, index, damage)))
+    }
+
+    if outage.tear is some(next) { steps.push(:change(:tear(:a, next))) }
+    play_audited(steps + [:change(:power_on(:a))], edit cluster, edit audit)
+  }
+
+  for move in moves {
+    play_audited([step_for(move, cluster)], edit cluster, edit audit)
+  }
+
+  audit.check_recovery(edit cluster)
 }
 
 // Each machine's copy of the second entry is intact, damaged or missing. A ends up off. Returns the

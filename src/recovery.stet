@@ -138,6 +138,20 @@ fn Node.carry_out(edit self, poll: Poll) {
     @role is not :leader and is_cleared(@heard, @ballot.term, @me, poll.label)
   }
 
+  // The entries whose labels leave the disk are reported, once, wherever the power fails.
+  claim if majority_lacks(poll) and (old @disk).labels.size == (old @log).labels.size {
+    erased = (old @log).labels[@disk.labels.size..]
+    if erased.is_empty() {
+      @events == old @events
+    } else {
+      @events.size == (old @events).size + 1
+        and (old @events).is_prefix_of(@events)
+        and @events.last() is some(:discarded(reason, labels))
+        and reason == poll
+        and labels == erased
+    }
+  }
+
   match poll.verdict() {
     :repair(source, entry) => if @log.repair(edit @disk, entry) {
       @events.push(:repaired(poll, source))
