@@ -1,32 +1,34 @@
 # Notes
 
 ## Open questions about the spec
-- **Does the rule for discards cover intact entries too?** I took it to cover every entry. So where
-  Raft would overwrite a follower's conflicting entry, this waits until two machines have said that
-  they lack it. The price is that a follower with such an entry can't take new ones while the
-  machine whose answer is needed is away.
-- **Is an interrupted write an entry?** I took it not to be. Its label was never finished, so its
-  machine never told anyone that it had it, and drops it without asking.
-- **What if a machine restarts with both an entry and its label damaged?** It can't tell which
-  entry it had, so it halts and names the position. It answers nothing, so it never counts as
-  lacking. The other two go on if they can.
-- **Should a discard that loses power still be printed?** Today it isn't. If the labels were erased
-  and the records weren't, the restart takes back the intact records, to be polled again. At the
-  first damaged one, it drops the rest and prints that as one interrupted write. That's safe, since a
-  majority lacked them, but it isn't what rule 4 says. Telling the two apart would take a mark on
-  the disk.
+None.
 
 ## Rules that must always hold
-1. A tremor that was reported as committed is never erased or replaced.
+1. A tremor that was reported as committed is never erased or replaced, wherever the power fails.
 2. An entry is discarded only when a majority definitely lacks it. A damaged copy never counts as
    lacking, and nor does silence.
 3. A repair restores the exact original record.
-4. Damage to a saved entry is never mistaken for an interrupted write.
+4. Damage to a saved entry is never mistaken for, or reported as, an interrupted write.
 5. If every copy of a committed entry is damaged, the cluster stops and names it.
 6. While every entry has an intact copy or can be discarded, a connected cluster recovers and goes
    on recording.
+7. Each saved entry that leaves a machine's log is reported as discarded, exactly once.
 
 ## Other rules that a user would notice
+- The rule for discards covers intact entries too. Where Raft would overwrite a follower's
+  conflicting entry, this waits until two machines have said that they lack it. So a follower with
+  such an entry can't take new ones while the machine whose answer is needed is away.
+- An interrupted write isn't an entry. Its machine never told anyone that it had it, and drops it
+  without a poll.
+- A machine that restarts with both an entry and its label damaged halts, and names the position. It
+  answers nothing, so it never counts as lacking. The other two go on if they can.
+- A discard has happened once its entries' labels are erased. It's printed at that tick, before any
+  line about losing power, and counted even if the machine never comes back. No restart prints or
+  counts anything for those entries, or takes one back, even an intact one.
+- If the power fails before a discard's labels are erased, the entries stay and are polled again.
+- A later entry at a discarded one's position is an ordinary one: dropped if its write was
+  interrupted, and repaired if it's damaged.
+- A restart erases any records that a discard left behind. That's a record write, and can be torn.
 - A tremor is committed once the leader knows that two machines have saved it. One that loses power
   in the meantime may still be committed later.
 - The sensor offers each tremor once, to the leader of the latest term, even if that one is cut off.

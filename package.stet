@@ -6,3 +6,4 @@ limits src/main.stet
 
   // Only the log erases anything from a disk.
   only src/log may use src/disk.Disk.truncate
+  only src/log may use src/disk.Disk.set_discarding

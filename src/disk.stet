@@ -15,6 +15,7 @@ pub type Disk {
   pub readonly records: List<Block> = [],
   pub readonly labels: List<Block> = [],
   pub readonly ballots: List<Block> = [],
+  pub readonly is_discarding: Bool = false,  // The log's mark for a discard that's under way.
   pub tear: Tear? = none,
 }
 
@@ -66,6 +67,9 @@ pub fn Disk.truncate(edit self, area: Area, size: Size) {
   if (landed else 100) == 100 { @slots(area).truncate(size) }
   if landed is not none { fail PowerCut {} }
 }
+
+// The mark is one bit, outside the areas, so it can't be torn.
+pub fn Disk.set_discarding(edit self, is_discarding: Bool) { @is_discarding = is_discarding }
 
 fn Disk.take_tear(edit self, area: Area) -> Percent? {
   tear = try @tear

@@ -1,5 +1,6 @@
 // One machine's log. An entry is saved in two writes: its record, and then its label. So a bad
-// record whose label was finished was once whole and may have been acknowledged. Any other wasn't.
+// record whose label was finished was once whole and may have been acknowledged. Any other wasn't,
+// unless a discard has erased its label, and then the disk is marked.
 import ./block { Block }
 import ./disk { Disk, PowerCut }
 import ./entry { Entry, Index, Label }
@@ -98,10 +99,13 @@ pub fn Log.open(edit disk: Disk, edit events: List<Event>) -> Log {
 
   claim if fails PowerCut { (old disk).tear is not none }
 
+  if disk.is_discarding { finish_discard(edit disk, disk.labels.size) }
+
+  spec records = disk.records
   finished = disk.finished(:label)
   var labels = List<Label>(), damaged = Set<Label>()
   for slot in 0..max(disk.records.size, disk.labels.size) {
-    invariant labels.size == slot and disk.records == (old disk).records
+    invariant labels.size == slot and disk.records == records
     invariant disk.tear is none or (old disk).tear is not none
     invariant every later in slot..max(disk.labels.size, (old disk).labels.size) {
       disk.labels.get(later) == (old disk).labels.get(later)
@@ -258,30 +262,46 @@ pub fn Log.repair(edit self, edit disk: Disk, entry: Entry) -> Bool {
   true
 }
 
-// Erases the polled entry and those after it, and returns their labels. Entries are only copied in
-// order, so the majority that lacks this one lacks the later ones too.
-pub fn Log.discard(edit self, edit disk: Disk, poll: Poll) -> List<Label> {
+// Erases the polled entry and those after it. Entries are only copied in order, so the majority
+// that lacks this one lacks the later ones too.
+pub fn Log.discard(edit self, edit disk: Disk, poll: Poll, edit events: List<Event>) {
   proved require majority_lacks(poll)
-  claim if succeeds { @labels + result == old @labels }
-  claim if succeeds {
-    result.first() == if (old @labels).has(poll.label) { poll.label } else { none }
+  claim if succeeds and (old @labels).has(poll.label) {
+    events.last() is some(:discarded(_, labels))
+      and @labels + labels == old @labels
+      and labels.first() == poll.label
   }
 
-  claim if fails { @labels == old @labels }
+  claim if fails or not (old @labels).has(poll.label) { @labels == old @labels }
   claim keeps_slots_before(old disk, disk, poll.label.index - 1)
-  claim if not (old @labels).has(poll.label) { disk == old disk }
+  claim if not (old @labels).has(poll.label) { disk == old disk and events == old events }
 
   // However far it gets, a label that's still on the disk still has its record.
   claim every slot in 0..disk.labels.size { disk.records.get(slot) == (old disk).records.get(slot) }
 
-  if not @holds(poll.label) { return [] }
+  if not @holds(poll.label) { return }
   size = poll.label.index - 1
+  discarded = Event.discarded(poll, @labels[size..])
 
-  // In the other order, a power cut would leave labels whose records look damaged.
-  disk.truncate(:label, size)
-  disk.truncate(:record, size)
+  // The labels go first, or a power cut would leave labels whose records look damaged. Once they're
+  // gone, the discard has happened, even if the power fails in that same write.
+  disk.set_discarding(true)
+  disk.truncate(:label, size) catch cut {
+    if disk.labels.size == size { events.push(discarded) }
+    fail cut
+  }
+
+  events.push(discarded)
+  finish_discard(edit disk, size)
   @damaged.retain(label => label.index <= size)
-  @labels.split_off(size)
+  @labels.truncate(size)
+}
+
+// Erases the records whose labels a discard has erased, if there are any. The mark is cleared last,
+// so that it outlasts them however often the power fails.
+fn finish_discard(edit disk: Disk, kept: Size) {
+  if disk.records.size > kept { disk.truncate(:record, kept) }
+  disk.set_discarding(false)
 }
 
 // What's sealed reads back as it was.

@@ -1,4 +1,4 @@
-import ./disk { Area, Damage, Tear }
+import ./disk { Area, Damage, Percent, Tear }
 import ./samples { sample_entry }
 
 fn label_at(index: Index) -> Label { sample_entry(index).label() }
@@ -132,17 +132,56 @@ fn lacked_by_peers(label: Label) -> Poll { Poll { label, answers: [:damaged, :la
 test "a discard takes the polled entry and those after it, and no other" {
   var (_, disk) = log_of(3)
   expect disk.damage(:record, 1, :zeroed)
-  var log = open(edit disk).0
-  expect log.discard(edit disk, lacked_by_peers(sample_entry(2, term: 7).label())) == []
-  expect log.discard(edit disk, lacked_by_peers(label_at(2))) == [label_at(2), label_at(3)]
+  var log = open(edit disk).0, events = List<Event>()
+  log.discard(edit disk, lacked_by_peers(sample_entry(2, term: 7).label()), edit events)
+  expect events == []
+  poll = lacked_by_peers(label_at(2))
+  log.discard(edit disk, poll, edit events)
+  expect events == [:discarded(poll, [label_at(2), label_at(3)])]
   expect (log, disk) == log_of(1)
 }
 
-test "a discard that loses power keeps the earlier entries" {
+test "a discard that loses power before its labels are erased changes nothing" {
   var (log, disk) = log_of(3)
+  var events = List<Event>()
   expect disk.damage(:record, 1, :zeroed)
-  disk.tear = Tear { area: each(Area.record, :label), landed: each(0, 100) }
-  expect log.discard(edit disk, lacked_by_peers(label_at(2))) fails PowerCut {}
-  labels = open(edit disk).0.labels
-  expect labels == log_of(1).0.labels or labels == log_of(3).0.labels
+  before = copy disk
+  disk.tear = Tear { area: :label, landed: each(0..100) }
+  expect log.discard(edit disk, lacked_by_peers(label_at(2)), edit events) fails PowerCut {}
+  expect events == []
+  (opened, found) = open(edit disk)
+  expect opened.labels == log_of(3).0.labels and found == [:damaged_record(label_at(2))]
+  expect disk == before
+}
+
+test "a discard that loses power after that is reported once, however many restarts are torn" {
+  (area, landed) = each((Area.label, 100), (:record, 0), (:record, 99))
+  first = each(1..=3)
+  var (log, disk) = log_of(3)
+  var events = List<Event>()
+  if each(true, false) { expect disk.damage(:record, each(first..=3) - 1, :zeroed) }
+  poll = lacked_by_peers(label_at(first))
+  discarded = Event.discarded(poll, log.labels[first - 1..])
+  disk.tear = Tear { area, landed }
+  expect log.discard(edit disk, poll, edit events) fails PowerCut {}
+
+  for again in [Percent(0), 99, 100].first_items(each(0..=3)) {
+    disk.tear = Tear { area: :record, landed: again }
+    expect Log.open(edit disk, edit events) fails PowerCut {}
+  }
+
+  for _ in 0..2 {
+    expect (Log.open(edit disk, edit events), disk) == log_of(first - 1)
+  }
+
+  expect events == [discarded]
+}
+
+test "a restart after a discard that erased its records has none to write" {
+  var (log, disk) = log_of(2)
+  var events = List<Event>()
+  disk.tear = Tear { area: :record, landed: 100 }
+  expect log.discard(edit disk, lacked_by_peers(label_at(2)), edit events) fails PowerCut {}
+  disk.tear = Tear { area: :record, landed: 50 }
+  expect open(edit disk) == (log_of(1).0, [])
 }

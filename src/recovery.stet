@@ -156,10 +156,7 @@ fn Node.carry_out(edit self, poll: Poll) {
     :repair(source, entry) => if @log.repair(edit @disk, entry) {
       @events.push(:repaired(poll, source))
     }
-    :discard => {
-      labels = @log.discard(edit @disk, poll)
-      if not labels.is_empty() { @events.push(:discarded(poll, labels)) }
-    }
+    :discard => @log.discard(edit @disk, poll, edit @events)
     :keep | :blocked | :undecided => {}
   }
 }
