@@ -1,7 +1,7 @@
 // One machine's log. An entry is saved in two writes: its record, and then its label. So a bad
 // record whose label was finished was once whole and may have been acknowledged. Any other wasn't,
 // unless a discard has erased its label, and then the disk is marked.
-import ./block { Block }
+import ./block { Block, block_size }
 import ./disk { Disk, PowerCut }
 import ./entry { Entry, Index, Label }
 import ./event { Event }
@@ -48,6 +48,12 @@ fn label_of_record(index: Index, record_block: Block) -> Label? {
 fn saved_label(disk: Disk, slot: Size) -> Label? {
   label = try block.unseal<Label>(try disk.labels.get(slot))
   if label.index == slot + 1 { label } else { none }
+}
+
+// Every label is finished, and any record without one is known to be left from a discard.
+spec fn has_no_interrupted_write(disk: Disk) -> Bool {
+  (every label in disk.labels { label.size >= block_size })
+    and (disk.records.size <= disk.labels.size or disk.is_discarding)
 }
 
 // Reads the log when the machine starts, and tidies up after the write that it died in.
@@ -98,6 +104,20 @@ pub fn Log.open(edit disk: Disk, edit events: List<Event>) -> Log {
   }
 
   claim if fails PowerCut { (old disk).tear is not none }
+
+  // What a discard left is never taken back or mentioned. That carries over to the next restart,
+  // even if this one halts or loses power.
+  claim if has_no_interrupted_write(old disk) {
+    has_no_interrupted_write(disk)
+      and disk.labels.size == (old disk).labels.size
+      and (fails or result.labels.size == disk.labels.size)
+      and every event in events[(old events).size..] {
+        event is :damaged_record(label) | :rebuilt_label(label) and label.index <= disk.labels.size
+      }
+  }
+
+  // No mark is left to hide a later entry's interrupted write.
+  claim if succeeds { not disk.is_discarding }
 
   if disk.is_discarding { finish_discard(edit disk, disk.labels.size) }
 
@@ -278,6 +298,16 @@ pub fn Log.discard(edit self, edit disk: Disk, poll: Poll, edit events: List<Eve
 
   // However far it gets, a label that's still on the disk still has its record.
   claim every slot in 0..disk.labels.size { disk.records.get(slot) == (old disk).records.get(slot) }
+
+  // Wherever the power fails, it leaves nothing that a restart would take for an interrupted write.
+  claim if has_no_interrupted_write(old disk) and (old disk).labels.size == (old @labels).size {
+    has_no_interrupted_write(disk)
+  }
+
+  // One that finishes leaves no trace of the entries, and no mark.
+  claim if succeeds and (old @labels).has(poll.label) {
+    max(disk.labels.size, disk.records.size) <= @labels.size and not disk.is_discarding
+  }
 
   if not @holds(poll.label) { return }
   size = poll.label.index - 1
