@@ -33,6 +33,19 @@ expect_exit 1 play --quiet - < script
 expect_lines 1000 '^STOPPED: every copy of entry'
 expect_lines 0 'DISCARDS'
 
+# The power fails in a discard of a long log, and again in the first restart.
+{
+  printf '%s\n' 'elect A' 'off B' 'off C'
+  seq 10000 | sed 's/.*/tremor 2.0/'
+  printf '%s\n' 'off A' 'damage A record 1' 'tear A label 100' 'on A' 'on B' 'on C' 'elect A' 'wait'
+  printf '%s\n' 'tear A record 50' 'on A' 'on A'
+} > script
+expect_exit 0 play script
+expect_lines 2 'A loses power .* through'
+expect_lines 1 'A DISCARDS entry 1 of term 1 and the 9999 after it'
+expect_lines 1 '^Entries: 0 repaired, 10000 discarded, 0 interrupted writes dropped'
+expect_lines 3 ' 0 entries, 0 damaged'
+
 expect_exit 0 storm --tremors 100000 --faults 100
 expect_lines 1 '^Tremors: 100000 felt'
 expect_lines 3 'entries, 0 damaged'
