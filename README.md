@@ -54,6 +54,10 @@ everyone about it (src/recovery.stet), and the answers decide (src/poll.stet):
 | Otherwise, someone hasn't answered | The leader waits, and keeps asking |
 | Otherwise | The cluster stops, and names the entry |
 
+A discard marks the disk, erases the labels and then the records, and clears the mark. It has
+happened, and is printed, once the labels are gone. A restart that finds the mark erases any records
+that have no labels, and says nothing about them.
+
 ## What's proved and what's tested
 The proofs are about one machine, whatever packets it's given and whatever its disk holds. They
 cover calls that don't panic. The rules are numbered as in NOTES.md.
@@ -89,6 +93,13 @@ checksum, and it then reads back. It changes no other record, and never writes o
 - Just the entries whose records are bad are marked as damaged, and a machine only halts when a
   record and its label are both unreadable.
 
+**Discards that lose power (rules 4 and 7).** Proved, of a machine whose disk has one finished label
+for each entry in its log, and no records beyond those:
+- A discard reports just the entries whose labels it erased, once, wherever the power fails.
+- No restart after it takes one of them back, reports anything about them or drops an interrupted
+  write, however many of those restarts halt or lose power.
+- A discard or a restart that finishes leaves no mark, which could hide a later interrupted write.
+
 **Stopping and recovering (rules 5 and 6).** Proved, of the moment when a leader weighs a poll:
 - The verdict is "blocked" exactly when all three have answered, nobody has an intact copy, and no
   majority lacks it. If the leader's own copy is one of the damaged ones, it keeps the entry and
@@ -102,6 +113,8 @@ checksum, and it then reads back. It changes no other record, and never writes o
   leader.
 - That damage is noticed while a machine runs, that polls are opened and answered, that followers are
   repaired, and that recovery finishes, with all three machines or any two.
+- That a running machine's disk matches its log when a discard begins, and that damage between
+  restarts doesn't bring a discarded entry back or have it reported.
 - That checksums catch damage, the simulator itself, what the sensor is told, what's printed and the
   exit code.
 
@@ -115,4 +128,5 @@ addressed to and not to its sender, and that a restart finds a whole copy of the
 
 **Assumed:** that damage and tears never produce a matching CRC-32, that two entries with the same
 index and term never share one, that damage never changes the length of a disk's area, and that it
-spares the saved term and vote, which can only be torn.
+spares the saved term and vote, which can only be torn. The mark for a discard is one bit, which is
+never torn or damaged.
