@@ -373,6 +373,32 @@ test "a storm tells a discard that lost power from an interrupted write" with sc
   })
 }
 
+test "misdirected writes don't put a discarded entry in a committed one's place" with scenarios {
+  with_tool(() => {
+    // A's first slot gets a copy of the entry that A then discards. It isn't repaired for now.
+    stray = "{unsent_entry}\noff A\ndamage A record 1 misdirect"
+    replacement = "on B\non C\nelect B\noff C\ntremor 3.5\ndamage B record 1\non A\nwait"
+    faults = "off A\ndamage A record 2 misdirect\ndamage A label 2"
+    ending = expect_play("{stray}\n{replacement}\n{faults}\noff B\non A\non C\nwait\non B", 1, [
+      "A DISCARDS entry 2 of term 1 (A has it, B lacks it, C lacks it)",
+      "B WAITS to decide on entry 1 of term 1 (A's copy is damaged, B's copy is damaged, C hasn't answered)",
+      "A HALTS: entry 2 and its label are both damaged",
+      "B REPAIRS entry 1 of term 1 from C (A hasn't answered, B's copy is damaged, C has it)",
+    ])
+
+    expect ending[0] == "Tremors: 3 felt, 2 committed"
+    expect ending[3..5].all(line => line.ends_with("2 entries, 0 damaged"))
+  })
+}
+
+test "a misdirected write damages its record, even after one to the next slot" with scenarios {
+  with_tool(() => {
+    text = "elect A\ntremor 1\ntremor 2\ndamage A record 1 misdirect\ndamage A record 2 misdirect"
+    stdout = run_command("play --quiet -", input: text).stdout
+    expect stdout.contains("A REPAIRS entry 1 ") and stdout.contains("A REPAIRS entry 2 ")
+  })
+}
+
 test "a halted machine and a lost majority are both reported" with scenarios {
   with_tool(() => {
     text = "elect A\ntremor 1\noff B\ndamage B record 1\ndamage B label 1\non B\nisolate C"
