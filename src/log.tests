@@ -185,3 +185,32 @@ test "a restart after a discard that erased its records has none to write" {
   disk.tear = Tear { area: :record, landed: 50 }
   expect open(edit disk) == (log_of(1).0, [])
 }
+
+// Damage to some of the first three slots of an area, in any order.
+data Hits { area: Area, slots: List<Slot>, damage: Damage }
+type Slot = Int where 0 <= it <= 2
+
+fn hit(edit disk: Disk, all_hits: [Hits]) {
+  for hits in all_hits {
+    for slot in hits.slots { _ = disk.damage(hits.area, slot, hits.damage) }
+  }
+}
+
+// A machine that came back with any other log would deny an entry that it had acknowledged.
+test "whatever damage comes before and after a discard, a restart has the same log or halts" (
+  before: List<Hits>,
+  after: List<Hits>,
+) {
+  size = each(2..=3)
+  var (log, disk) = log_of(size)
+  var events = List<Event>()
+  hit(edit disk, before)
+  log.discard(edit disk, lacked_by_peers(label_at(size)), edit events)
+  log.append(edit disk, sample_entry(size, term: 2))
+  hit(edit disk, after)
+
+  // The earlier labels are rebuilt, so that the restart gets as far as the last slot.
+  for slot in 0..size - 1 { log.scrub(edit disk, slot, edit events) }
+  opened = Log.open(edit disk, edit events) catch Unidentified { .. } { return }
+  expect opened.labels == log.labels
+}
