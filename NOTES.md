@@ -49,3 +49,5 @@ None.
 - A script ends by calming the network and waiting. Machines that it left off or isolated stay so.
   A storm ends by bringing them all back, and ends early if the cluster is blocked for good.
 - `flip` always flips the same bit, so a second one undoes the first.
+- `misdirect` leaves the next slot's block, or the first slot's if it hits the last. If that slot
+  doesn't hold its own block intact, or there's only one, it leaves zeros.

@@ -126,7 +126,10 @@ says and the exit code. It does that with any absent machine left away, and agai
 **Checked at run time:** that a value fits in its block, that a packet goes to the machine that it's
 addressed to and not to its sender, and that a restart finds a whole copy of the term and vote.
 
-**Assumed:** that damage and tears never produce a matching CRC-32, that two entries with the same
-index and term never share one, that damage never changes the length of a disk's area, and that it
-spares the saved term and vote, which can only be torn. The mark for a discard is one bit, which is
-never torn or damaged.
+**Assumed, of the disk:**
+- Damage and tears never produce a matching CRC-32, except by copying a block that was meant for
+  another slot. Two entries with the same index and term never share one.
+- A slot never goes back to what it held before a later write. A machine couldn't tell, and a
+  committed tremor could be erased. That the simulator's faults never do this is tested.
+- Damage never changes the length of an area, and spares the saved term and vote, which can only be
+  torn. The mark for a discard is one bit, which is never torn or damaged.

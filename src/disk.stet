@@ -1,5 +1,6 @@
 // A simulated disk. A write that returns is durable, so writes land in the order they're made.
 import ./block { Block, block_size }
+import ./entry { Entry, Label, Tremor }
 
 // The disk's separate regions. Each is a row of slots, with one block in each.
 pub type Area = record | label | ballot
@@ -82,25 +83,37 @@ fn Disk.take_tear(edit self, area: Area) -> Percent? {
 pub type Damage =
   | flipped_bit(Size)  // This many bits in, counting around the block.
   | zeroed
-  // It holds the next slot's block, checksum and all, or zeros if it's the only one.
+  // It holds a block that was meant for the next slot, checksum and all, or zeros if there's none.
   | misdirected
 
 // Returns false if there's no such slot.
 pub fn Disk.damage(edit self, area: Area, slot: Int, damage: Damage) -> Bool {
-  edit slots = @slots(area)
-  if not (0 <= slot < slots.size) { return false }
+  if not (0 <= slot < @blocks(area).size) { return false }
 
-  size = slots[slot].size
+  stray = @stray_for(area, slot)
+  edit spoiled = @slots(area)[slot]
+  size = spoiled.size
   match damage {
-    :flipped_bit(bit) => if size > 0 { slots[slot][bit / 8 % size] ^= u8(1) << (bit % 8) }
-    :zeroed => slots[slot] = List.filled(size, u8(0))
-    :misdirected => {
-      stray = if slots.size > 1 { slots[(slot + 1) % slots.size] } else { List.filled(size, u8(0)) }
-      slots[slot] = overlaid(slots[slot], stray.first_items(size))
-    }
+    :flipped_bit(bit) => if size > 0 { spoiled[bit / 8 % size] ^= u8(1) << (bit % 8) }
+    :zeroed => spoiled = List.filled(size, u8(0))
+    :misdirected => spoiled = (stray else List.filled(size, u8(0))).first_items(size)
   }
 
   true
+}
+
+// The next slot's own block. One that had strayed there isn't passed on, or it could find its way
+// back to its slot. That would undo later writes and leave no trace, which no checksum could catch.
+fn Disk.stray_for(self, area: Area, slot: Size) -> Block? {
+  next = (slot + 1) % @blocks(area).size
+  found = @blocks(area)[next]
+  index = match area {
+    :record => block.unseal<Entry>(found)?.index
+    :label => block.unseal<Label>(found)?.index
+    :ballot => none
+  }
+
+  if next != slot and index == next + 1 { found } else { none }
 }
 
 test "a tear waits for a write to its area, and leaves part of the block" {
@@ -117,10 +130,22 @@ test "a torn overwrite keeps the rest of the old block" {
 }
 
 test "each kind of damage changes only its own slot" {
-  var disk = Disk { records: [[1, 1], [2, 2], [3, 3], [4, 4]] }
+  fourth = block.seal(Entry { index: 4, term: 1, tremor: Tremor { number: 4, magnitude: 2.5 } })
+  var disk = Disk { records: [[1, 1], [2, 2], List.filled(block_size, u8(3)), fourth] }
   expect disk.damage(:record, 0, :flipped_bit(9))
   expect disk.damage(:record, 1, :zeroed)
   expect disk.damage(:record, 2, :misdirected)
   expect not disk.damage(:record, 4, :zeroed)
-  expect disk == Disk { records: [[1, 3], [0, 0], [4, 4], [4, 4]] }
+  expect disk == Disk { records: [[1, 3], [0, 0], fourth, fourth] }
+}
+
+test "a misdirected write leaves the next slot's own block, and otherwise zeros" {
+  first = block.seal(Label { index: 1, term: 1, checksum: 0 })
+  second = block.seal(Label { index: 2, term: 1, checksum: 0 })
+  zeros = List.filled(block_size, u8(0))
+  var disk = Disk { labels: [first, second] }
+  expect disk.damage(:label, 1, :misdirected) and disk.labels == [first, first]
+  expect disk.damage(:label, 0, :misdirected) and disk.labels == [zeros, first]
+  disk = Disk { labels: [first] }
+  expect disk.damage(:label, 0, :misdirected) and disk.labels == [zeros]
 }
