@@ -373,6 +373,39 @@ test "a storm tells a discard that lost power from an interrupted write" with sc
   })
 }
 
+test "a repair is printed and counted if it lands as the power fails" with scenarios {
+  with_tool(() => {
+    // Half of the write is enough to mend a flipped bit.
+    (damage, percent) = each(("zero", 100), ("flip", 50))
+    text = "elect A\ntremor 1\ntear B record {percent}\ndamage B record 1 {damage}\nwait\non B"
+    ending = expect_play(text, 0, [
+      "B REPAIRS entry 1 of term 1 from A (A has it, B's copy is damaged, C has it)",
+    ])
+
+    expect ending[1] == "Entries: 1 repaired, 0 discarded, 0 interrupted writes dropped"
+  })
+}
+
+test "an interrupted write is dropped once, wherever the restart loses power" with scenarios {
+  with_tool(() => {
+    text = "elect A\ntremor 1\ntear B record\ntremor 2\ntear B record {each(50, 100)}\non B\non B"
+    ending =
+      expect_play(text, 0, ["B DROPS an interrupted write at 2, whose label was never finished"])
+
+    expect ending[1] == "Entries: 0 repaired, 0 discarded, 1 interrupted write dropped"
+  })
+}
+
+test "a rebuilt label is printed once, wherever the power fails" with scenarios {
+  with_tool(() => {
+    (before, after) = each(("", "wait"), ("off B", "on B"))
+    faults = "tear B label {each(10, 50, 100)}\ndamage B label 1 flip"
+    _ = expect_play("elect A\ntremor 1\n{before}\n{faults}\n{after}\non B", 0, [
+      "B REBUILDS the label of entry 1 of term 1",
+    ])
+  })
+}
+
 test "misdirected writes don't put a discarded entry in a committed one's place" with scenarios {
   with_tool(() => {
     // A's first slot gets a copy of the entry that A then discards. It isn't repaired for now.
