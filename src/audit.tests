@@ -11,7 +11,8 @@ import ./report { Ending }
 pub type Audit {
   // For each machine, the entries that it holds: each record as it was when its label was finished.
   held: List<List<Block>> = [[], [], []],
-  last_seen: List<List<Block>> = [[], [], []],
+  last_records: List<List<Block>> = [[], [], []],
+  last_labels: List<List<Block>> = [[], [], []],
   has_leftovers: List<Bool> = [false, false, false],  // Records of entries that were discarded.
   journal_size: Size = 0,
   terms_led: Set<Term> = Set(),
@@ -23,6 +24,7 @@ pub type Audit {
 type Work {
   repaired: List<Label> = [],
   discarded: List<Label> = [],
+  rebuilt: List<Label> = [],
   dropped: List<Index> = [],  // Interrupted writes.
 }
 
@@ -75,20 +77,21 @@ pub fn Audit.watch(edit self, cluster: Cluster) {
   }
 }
 
-// A machine reports just what it did to its disk.
+// A machine reports just what it did to its disk, even if it lost power in doing it.
 fn Audit.check_report(edit self, news: [Happening], member: Member, done: Work) {
   var reported = Work {}, lost_power = false
   for happening in news {
-    match happening {
-      :event(who, :repaired(poll, _)) if who == member => reported.repaired.push(poll.label)
-      :event(who, :discarded(_, labels)) if who == member => {
-        expect not lost_power
-        reported.discarded += labels
-      }
-      :event(who, :damaged_record(label) | :rebuilt_label(label)) if who == member =>
-        expect done.discarded.has(label) or @holds(member, label)
-      :event(who, :interrupted_write(index)) if who == member => reported.dropped.push(index)
-      :torn(who, _) if who == member => lost_power = true
+    if happening is :torn(who, _) and who == member { lost_power = true }
+    :event(who, event) = happening else continue
+    if who != member { continue }
+
+    expect not lost_power
+    match event {
+      :repaired(poll, _) => reported.repaired.push(poll.label)
+      :discarded(_, labels) => reported.discarded += labels
+      :rebuilt_label(label) => reported.rebuilt.push(label)
+      :interrupted_write(index) => reported.dropped.push(index)
+      :damaged_record(label) => expect done.discarded.has(label) or @holds(member, label)
       else => {}
     }
   }
@@ -98,16 +101,7 @@ fn Audit.check_report(edit self, news: [Happening], member: Member, done: Work) 
   @confirmed.dropped += reported.dropped
 
   reported.repaired.sort_by(label => label.index)
-  if not lost_power {
-    expect reported == done
-    return
-  }
-
-  // A repair or a drop may have landed, though the machine didn't live to say so. A discard has to
-  // be reported regardless.
-  expect reported.repaired.all(label => done.repaired.has(label))
-  expect reported.discarded == done.discarded
-  expect reported.dropped.is_empty() or reported.dropped == done.dropped
+  expect reported == done
 }
 
 fn Audit.watch_disk(edit self, cluster: Cluster, member: Member, is_damage: Bool) -> Work {
@@ -128,7 +122,7 @@ fn Audit.watch_disk(edit self, cluster: Cluster, member: Member, is_damage: Bool
     expect labeled == disk.labels.size and labeled <= @held[at].size
     @has_leftovers[at] = disk.records.size > labeled
     expect not @has_leftovers[at] or cluster.machine(member) is not :running(_)
-  } else if disk.records.size < @last_seen[at].size {
+  } else if disk.records.size < @last_records[at].size {
     done.dropped.push(disk.records.size + 1)
   }
 
@@ -136,8 +130,8 @@ fn Audit.watch_disk(edit self, cluster: Cluster, member: Member, is_damage: Bool
 
   // A machine only writes over a bad record, and only with the original, though that may be torn.
   for slot, original in @held[at] {
-    if not is_damage and disk.records[slot] != @last_seen[at][slot] {
-      before = @last_seen[at][slot]
+    if not is_damage and disk.records[slot] != @last_records[at][slot] {
+      before = @last_records[at][slot]
       expect before != original
       expect every i, byte in disk.records[slot] { byte == original[i] or byte == before[i] }
       if disk.records[slot] == original { done.repaired.push(decoded(original).label()) }
@@ -149,7 +143,16 @@ fn Audit.watch_disk(edit self, cluster: Cluster, member: Member, is_damage: Bool
     @held[at].push(disk.records[slot])
   }
 
-  @last_seen[at] = disk.records
+  // Any label that's written for a record that was already there has been rebuilt.
+  for slot in 0..min(labeled, @last_records[at].size) {
+    if not is_damage and disk.labels[slot] != @last_labels[at].get(slot) {
+      label = decoded(@held[at][slot]).label()
+      if disk.labels[slot] == block.seal(label) { done.rebuilt.push(label) }
+    }
+  }
+
+  @last_records[at] = disk.records
+  @last_labels[at] = disk.labels
   done
 }
 
@@ -246,7 +249,7 @@ fn Audit.check_at_rest(self, cluster: Cluster) {
 // are taken from the nodes.
 pub fn Audit.expected_ending(self, cluster: Cluster) -> Ending {
   felt = cluster.journal.count(line => line.happening is :handed_over(_, _, _) | :refused(_))
-  Work { repaired, discarded, dropped } = @confirmed
+  Work { repaired, discarded, dropped, .. } = @confirmed
   writes = dropped.size.with_noun("interrupted write", "interrupted writes")
   var lines: List<Text> = [
     "Tremors: {felt} felt, {cluster.committed.size} committed",

@@ -3,6 +3,7 @@
 // PowerCut, after which only the disk may be used.
 import random
 import ./ballot { Ballot }
+import ./block
 import ./disk { Disk }
 import ./entry { Entry, Label, Term, Tremor }
 import ./event { Event }

@@ -152,6 +152,13 @@ fn Node.carry_out(edit self, poll: Poll) {
     }
   }
 
+  // So is a repair that leaves its record whole.
+  claim if poll.verdict() is :repair(source, entry) {
+    is_mended = (old self).has_damaged_copy(entry.label())
+      and @disk.records.get(entry.index - 1) == block.seal(entry)
+    @events == if is_mended { old @events + [Event.repaired(poll, source)] } else { old @events }
+  }
+
   match poll.verdict() {
     :repair(source, entry) => if @log.repair(edit @disk, entry) {
       @events.push(:repaired(poll, source))
