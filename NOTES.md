@@ -41,7 +41,8 @@ None.
   told that it was committed.
 - A damaged or torn label is rebuilt from its record, or from memory if the machine is running. A
   whole record with no label is kept.
-- A repair or a drop in which the power fails isn't printed or counted, even if its write landed.
+- A repair, a drop or a rebuilt label is printed once its write has taken effect, even if the power
+  fails in that write. Repairs and drops are counted then too.
 - A machine that's off or halted is listed with the entries whose labels were finished.
 - A leader calls a new election when it discards an entry of its own, and steps down if both
   followers have an entry that it lacks.

@@ -2,7 +2,7 @@
 // record whose label was finished was once whole and may have been acknowledged. Any other wasn't,
 // unless a discard has erased its label, and then the disk is marked.
 import ./block { Block, block_size }
-import ./disk { Disk, PowerCut }
+import ./disk { Area, Disk, PowerCut }
 import ./entry { Entry, Index, Label }
 import ./event { Event }
 import ./poll { Answer, Poll, majority_lacks }
@@ -147,14 +147,12 @@ pub fn Log.open(edit disk: Disk, edit events: List<Event>) -> Log {
       }
       :unlabeled(label) => {
         proof label_reads_back(label)
-        disk.write(:label, slot, block.seal(label))
+        mend(edit disk, :label, slot, block.seal(label), :rebuilt_label(label), edit events)
         labels.push(label)
-        events.push(:rebuilt_label(label))
       }
       :interrupted => {
         if slot < disk.labels.size { disk.truncate(:label, slot) }
-        disk.truncate(:record, slot)
-        events.push(:interrupted_write(index))
+        erase(edit disk, :record, slot, :interrupted_write(index), edit events)
         break
       }
       :unidentified => fail Unidentified { index }
@@ -239,8 +237,7 @@ pub fn Log.scrub(edit self, edit disk: Disk, slot: Size, edit events: List<Event
   proof label_reads_back(label)
   _ = @fetch(disk, label, edit events)
   if block.unseal<Label>(disk.labels[slot]) != label {
-    disk.write(:label, slot, block.seal(label))
-    events.push(:rebuilt_label(label))
+    mend(edit disk, :label, slot, block.seal(label), :rebuilt_label(label), edit events)
   }
 }
 
@@ -256,30 +253,43 @@ pub fn Log.answer(edit self, disk: Disk, label: Label, edit events: List<Event>)
   if @fetch(disk, label, edit events) is some(entry) { :intact(entry) } else { :damaged }
 }
 
-// Replaces a damaged record with a peer's copy. Returns false if there was nothing to repair.
-pub fn Log.repair(edit self, edit disk: Disk, entry: Entry) -> Bool {
+// Replaces a damaged record with a peer's copy, and adds the report once the record is whole.
+pub fn Log.repair(
+  edit self,
+  edit disk: Disk,
+  entry: Entry,
+  report: Event,
+  edit events: List<Event>,
+) {
   // Only a record that matches the saved label is written, and never over an intact copy.
   claim if not (old @labels).has(entry.label()) or read_entry(old disk, entry.label()) is not none {
-    succeeds and not result and disk == old disk
+    succeeds and disk == old disk and events == old events
   }
 
   // A damaged copy does get repaired, and then reads back.
   claim if succeeds and @labels.has(entry.label()) and read_entry(old disk, entry.label()) is none {
-    result and read_entry(disk, entry.label()) == entry and not @damaged.has(entry.label())
+    read_entry(disk, entry.label()) == entry and not @damaged.has(entry.label())
+  }
+
+  // It's reported just when the original is back, which may be in a write that loses power.
+  claim if @labels.has(entry.label()) and read_entry(old disk, entry.label()) is none {
+    if disk.records.get(entry.index - 1) == block.seal(entry) {
+      events == old events + [report]
+    } else {
+      fails and events == old events
+    }
   }
 
   claim @labels == old @labels and disk.labels == (old disk).labels
-  claim if succeeds and result { disk.records.get(entry.index - 1) == block.seal(entry) }
   claim every slot, record in (old disk).records {
     slot == entry.index - 1 or disk.records.get(slot) == record
   }
 
   label = entry.label()
-  if not @holds(label) or read_entry(disk, label) is not none { return false }
+  if not @holds(label) or read_entry(disk, label) is not none { return }
   proof entry_reads_back(entry)
-  disk.write(:record, label.index - 1, block.seal(entry))
+  mend(edit disk, :record, label.index - 1, block.seal(entry), report, edit events)
   _ = @damaged.swap_remove(label)
-  true
 }
 
 // Erases the polled entry and those after it. Entries are only copied in order, so the majority
@@ -311,17 +321,11 @@ pub fn Log.discard(edit self, edit disk: Disk, poll: Poll, edit events: List<Eve
 
   if not @holds(poll.label) { return }
   size = poll.label.index - 1
-  discarded = Event.discarded(poll, @labels[size..])
 
   // The labels go first, or a power cut would leave labels whose records look damaged. Once they're
-  // gone, the discard has happened, even if the power fails in that same write.
+  // gone, the discard has happened.
   disk.set_discarding(true)
-  disk.truncate(:label, size) catch cut {
-    if disk.labels.size == size { events.push(discarded) }
-    fail cut
-  }
-
-  events.push(discarded)
+  erase(edit disk, :label, size, :discarded(poll, @labels[size..]), edit events)
   finish_discard(edit disk, size)
   @damaged.retain(label => label.index <= size)
   @labels.truncate(size)
@@ -332,6 +336,33 @@ pub fn Log.discard(edit self, edit disk: Disk, poll: Poll, edit events: List<Eve
 fn finish_discard(edit disk: Disk, kept: Size) {
   if disk.records.size > kept { disk.truncate(:record, kept) }
   disk.set_discarding(false)
+}
+
+// A write can land even though the power fails in it, and a restart would then find nothing to
+// tell. So these two add their report whenever the disk has ended up as they meant it to.
+fn mend(
+  edit disk: Disk,
+  area: Area,
+  slot: Size,
+  whole: Block,
+  take report: Event,
+  edit events: List<Event>,
+) {
+  disk.write(area, slot, whole) catch cut {
+    if disk.blocks(area).get(slot) == whole { events.push(report) }
+    fail cut
+  }
+
+  events.push(report)
+}
+
+fn erase(edit disk: Disk, area: Area, kept: Size, take report: Event, edit events: List<Event>) {
+  disk.truncate(area, kept) catch cut {
+    if disk.blocks(area).size == kept { events.push(report) }
+    fail cut
+  }
+
+  events.push(report)
 }
 
 // What's sealed reads back as it was.

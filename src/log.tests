@@ -109,22 +109,29 @@ test "a machine answers by its labels, so a damaged copy isn't a missing one" {
   expect log.answer(disk, sample_entry(2, term: 7).label(), edit events) == :lacks
 }
 
+const repaired = Event.repaired(Poll { label: label_at(2) }, :b)
+
 test "a repair takes only the original, and restores every byte" (damage: Damage) {
   var (_, disk) = log_of(3)
   expect disk.damage(:record, 1, damage)
-  var log = open(edit disk).0
+  var log = open(edit disk).0, events = List<Event>()
   forged = Entry { ..sample_entry(2), tremor: sample_entry(9).tremor }
-  expect not log.repair(edit disk, forged) and not log.repair(edit disk, sample_entry(2, term: 7))
-  expect log.repair(edit disk, sample_entry(2))
-  expect (log, disk) == log_of(3)
+  for other in [forged, sample_entry(2, term: 7)] {
+    log.repair(edit disk, other, repaired, edit events)
+  }
+
+  expect events == []
+  log.repair(edit disk, sample_entry(2), repaired, edit events)
+  expect (log, disk) == log_of(3) and events == [repaired]
 }
 
 test "a torn repair leaves the entry damaged, and not missing" {
   var (log, disk) = log_of(1)
+  var events = List<Event>()
   expect disk.damage(:record, 0, :zeroed)
   disk.tear = Tear { area: :record, landed: each(0..100) }
-  expect log.repair(edit disk, sample_entry(1)) fails PowerCut {}
-  expect open(edit disk).1 == [:damaged_record(label_at(1))]
+  expect log.repair(edit disk, sample_entry(1), repaired, edit events) fails PowerCut {}
+  expect events == [] and open(edit disk).1 == [:damaged_record(label_at(1))]
 }
 
 fn lacked_by_peers(label: Label) -> Poll { Poll { label, answers: [:damaged, :lacks, :lacks] } }

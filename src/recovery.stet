@@ -160,9 +160,7 @@ fn Node.carry_out(edit self, poll: Poll) {
   }
 
   match poll.verdict() {
-    :repair(source, entry) => if @log.repair(edit @disk, entry) {
-      @events.push(:repaired(poll, source))
-    }
+    :repair(source, entry) => @log.repair(edit @disk, entry, :repaired(poll, source), edit @events)
     :discard => @log.discard(edit @disk, poll, edit @events)
     :keep | :blocked | :undecided => {}
   }
