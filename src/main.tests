@@ -406,6 +406,15 @@ test "a rebuilt label is printed once, wherever the power fails" with scenarios 
   })
 }
 
+test "a tear still strikes after one is set for another kind of write" with scenarios {
+  with_tool(() => {
+    text = "elect A\ntremor 1\ntear B record\ntear B ballot 30\ntremor 2\non B\nelect C"
+    stdout = run_command("play -", input: text).stdout
+    expect stdout.lines().filter_map(line => line.cut_text("* B loses power ").1)
+      == ["50% through a record write", "30% through a ballot write"]
+  })
+}
+
 test "misdirected writes don't put a discarded entry in a committed one's place" with scenarios {
   with_tool(() => {
     // A's first slot gets a copy of the entry that A then discards. It isn't repaired for now.
