@@ -2,6 +2,7 @@
 // bytes, so it doesn't depend on what any node believes or reports.
 import ./block { Block, block_size }
 import ./cluster { Cluster, Happening }
+import ./disk { Area, Disk, Percent }
 import ./entry { Entry, Index, Label, Term }
 import ./member { Member }
 import ./play { Step, calm_down, play, restore_service }
@@ -11,9 +12,9 @@ import ./report { Ending }
 pub type Audit {
   // For each machine, the entries that it holds: each record as it was when its label was finished.
   held: List<List<Block>> = [[], [], []],
-  last_records: List<List<Block>> = [[], [], []],
-  last_labels: List<List<Block>> = [[], [], []],
-  has_leftovers: List<Bool> = [false, false, false],  // Records of entries that were discarded.
+  last_seen: List<Disk> = [Disk.new(), Disk.new(), Disk.new()],
+  waiting_tears: Map<(Member, Area), Percent> = Map(),  // Those that have been announced.
+  has_leftovers: List<Bool> = [false, false, false],    // Records of entries that were discarded.
   journal_size: Size = 0,
   terms_led: Set<Term> = Set(),
   last_term_present: List<Term> = [0, 0, 0],
@@ -46,6 +47,7 @@ pub fn Audit.watch(edit self, cluster: Cluster) {
   news = cluster.journal[@journal_size..].map(line => line.happening)
   @journal_size = cluster.journal.size
   is_damage = news.any(happening => happening is :changed(:damage(_, _, _, _)))
+  if not is_damage { @check_tears(cluster, news) }
   for member in Member.all {
     @check_report(news, member, @watch_disk(cluster, member, is_damage))
   }
@@ -73,6 +75,25 @@ pub fn Audit.watch(edit self, cluster: Cluster) {
   for member in Member.all {
     if cluster.node(member) is some(node) {
       expect node.log.labels[..node.committed()] == cluster.committed[..node.committed()]
+    }
+  }
+}
+
+// Each tear that's announced strikes the next write to its area, and no other write loses power.
+fn Audit.check_tears(edit self, cluster: Cluster, news: [Happening]) {
+  for happening in news {
+    if happening is :torn(member, tear) {
+      expect @waiting_tears.swap_remove((member, tear.area)) == tear.landed
+    }
+  }
+
+  for (member, area), _ in @waiting_tears {
+    expect cluster.machine(member).disk().blocks(area) == @last_seen[Int(member)].blocks(area)
+  }
+
+  for happening in news {
+    if happening is :changed(:tear(member, tear)) {
+      @waiting_tears[(member, tear.area)] = tear.landed
     }
   }
 }
@@ -122,7 +143,7 @@ fn Audit.watch_disk(edit self, cluster: Cluster, member: Member, is_damage: Bool
     expect labeled == disk.labels.size and labeled <= @held[at].size
     @has_leftovers[at] = disk.records.size > labeled
     expect not @has_leftovers[at] or cluster.machine(member) is not :running(_)
-  } else if disk.records.size < @last_records[at].size {
+  } else if disk.records.size < @last_seen[at].records.size {
     done.dropped.push(disk.records.size + 1)
   }
 
@@ -130,8 +151,8 @@ fn Audit.watch_disk(edit self, cluster: Cluster, member: Member, is_damage: Bool
 
   // A machine only writes over a bad record, and only with the original, though that may be torn.
   for slot, original in @held[at] {
-    if not is_damage and disk.records[slot] != @last_records[at][slot] {
-      before = @last_records[at][slot]
+    if not is_damage and disk.records[slot] != @last_seen[at].records[slot] {
+      before = @last_seen[at].records[slot]
       expect before != original
       expect every i, byte in disk.records[slot] { byte == original[i] or byte == before[i] }
       if disk.records[slot] == original { done.repaired.push(decoded(original).label()) }
@@ -144,15 +165,14 @@ fn Audit.watch_disk(edit self, cluster: Cluster, member: Member, is_damage: Bool
   }
 
   // Any label that's written for a record that was already there has been rebuilt.
-  for slot in 0..min(labeled, @last_records[at].size) {
-    if not is_damage and disk.labels[slot] != @last_labels[at].get(slot) {
+  for slot in 0..min(labeled, @last_seen[at].records.size) {
+    if not is_damage and disk.labels[slot] != @last_seen[at].labels.get(slot) {
       label = decoded(@held[at][slot]).label()
       if disk.labels[slot] == block.seal(label) { done.rebuilt.push(label) }
     }
   }
 
-  @last_records[at] = disk.records
-  @last_labels[at] = disk.labels
+  @last_seen[at] = disk
   done
 }
 
@@ -321,7 +341,7 @@ fn Audit.check_next_tremor(edit self, edit cluster: Cluster) {
   leader = (cluster.working_leader() else return).me
 
   // A tear that was still waiting would cut the power.
-  if present(cluster).any(member => cluster.machine(member).disk().tear is not none) { return }
+  if @waiting_tears.keys().any(((member, _)) => present(cluster).has(member)) { return }
 
   expected = cluster.committed.size + if @unsettled(cluster, leader).is_empty() { 1 } else { 0 }
   for step in [Step.tremor(1.0), :pass(20)] { play(edit cluster, step, seen => @watch(seen)) }
