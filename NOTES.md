@@ -49,6 +49,8 @@ None.
 - A halted machine tries again each time that it's powered on. Nothing restores it.
 - A script ends by calming the network and waiting. Machines that it left off or isolated stay so.
   A storm ends by bringing them all back, and ends early if the cluster is blocked for good.
+- A machine can have a tear waiting for each kind of write, and they outlast restarts. A second one
+  for the same kind only changes the percentage.
 - `flip` always flips the same bit, so a second one undoes the first.
 - `misdirect` leaves the next slot's block, or the first slot's if it hits the last. If that slot
   doesn't hold its own block intact, or there's only one, it leaves zeros.

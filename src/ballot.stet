@@ -2,7 +2,7 @@
 // written one after the other. A torn write then always leaves one.
 import bytes { Bytes }
 import ./block
-import ./disk { Disk, PowerCut, Tear }
+import ./disk { Area, Disk, Percent, PowerCut }
 import ./entry { Term }
 import ./member { Member }
 
@@ -26,7 +26,7 @@ fn copy_in(disk: Disk, slot: Size) -> Ballot? { block.unseal<Ballot>(try disk.ba
 pub fn save(edit disk: Disk, ballot: Ballot) {
   claim disk.records == (old disk).records and disk.labels == (old disk).labels
   claim if succeeds { is_saved(disk, ballot) }
-  claim if fails { (old disk).tear is not none }
+  claim if fails { not (old disk).tears.is_empty() }
   claim (old disk).ballots.size <= disk.ballots.size <= max((old disk).ballots.size, copies)
 
   // If the power fails, either the first copy is already new or the second hasn't been touched.
@@ -45,7 +45,7 @@ pub fn save(edit disk: Disk, ballot: Ballot) {
 // Returns the newest whole copy, and makes the other one match it.
 pub fn load(edit disk: Disk) -> Ballot {
   claim disk.records == (old disk).records and disk.labels == (old disk).labels
-  claim if fails { (old disk).tear is not none }
+  claim if fails { not (old disk).tears.is_empty() }
   claim if succeeds { is_saved(disk, result) }
   claim if succeeds and (old disk).ballots.size <= 2 { result == newest(old disk) }
 

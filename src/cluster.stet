@@ -129,7 +129,7 @@ pub fn Cluster.apply(edit self, change: Change) {
     :power_on(member) => @start(member)
     :isolate(member) => @network.isolated.add(member)
     :rejoin(member) => _ = @network.isolated.swap_remove(member)
-    :tear(member, tear) => @machine(member).disk().tear = tear
+    :tear(member, tear) => @machine(member).disk().set_tear(tear)
     :weather(weather) => @network.weather = weather
     :damage(member, area, index, damage) =>
       _ = @machine(member).disk().damage(area, index - 1, damage)
@@ -149,34 +149,30 @@ fn Cluster.start(edit self, member: Member) {
   if @node(member) is not none { return }
 
   var disk = replace(edit @machine(member).disk(), Disk.new()), events = List<Event>()
-  tear = disk.tear
+  var stopped_by: Happening? = none
   machine = Machine.running(Node.start(member, edit disk, @rng.next(), edit events)) catch e {
     match e {
-      PowerCut(_) => Machine.off(disk)
-      Unidentified(slot) => Machine.halted(disk, slot.index)
+      PowerCut(cut) => {
+        stopped_by = :torn(member, cut.tear)
+        Machine.off(disk)
+      }
+      Unidentified(slot) => {
+        stopped_by = :halted(member, slot.index)
+        Machine.halted(disk, slot.index)
+      }
     }
   }
 
   for event in take events { @note(:event(member, event)) }
-  match machine {
-    :running(_) => {}
-    :off(_) => @note_torn(member, tear)
-    :halted(_, index) => @note(:halted(member, index))
-  }
-
+  if stopped_by is some(happening) { @note(happening) }
   @machine(member) = machine
 }
 
 // Lets a running node act, and carries away what it sent and what it had to say.
 fn Cluster.drive(edit self, member: Member, act: fn(edit Node) fails PowerCut) {
   if edit @machine(member) is :running(node) {
-    tear = node.disk.tear
-    has_power = {
-      act(edit node)
-      true
-    } catch PowerCut {} {
-      false
-    }
+    var torn: Tear? = none
+    act(edit node) catch cut { torn = cut.tear }
 
     packets = replace(edit node.outbox, [])
     events = replace(edit node.events, [])
@@ -188,15 +184,11 @@ fn Cluster.drive(edit self, member: Member, act: fn(edit Node) fails PowerCut) {
 
     for event in take events { @note(:event(member, event)) }
     for label in newly_committed { @acknowledge(label) }
-    if not has_power {
-      @note_torn(member, tear)
+    if torn is some(tear) {
+      @note(:torn(member, tear))
       @stop(member)
     }
   }
-}
-
-fn Cluster.note_torn(edit self, member: Member, tear: Tear?) {
-  @note(:torn(member, tear else panic("only a tear cuts the power during a write")))
 }
 
 fn Cluster.acknowledge(edit self, label: Label) {

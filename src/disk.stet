@@ -10,17 +10,19 @@ pub type Percent = Int where 0 <= it <= 100
 // The power will fail during the next change to this area, when this much of it has landed.
 pub data Tear { area: Area, landed: Percent }
 
-pub data PowerCut {}
+pub data PowerCut { tear: Tear }
 
 pub type Disk {
   pub readonly records: List<Block> = [],
   pub readonly labels: List<Block> = [],
   pub readonly ballots: List<Block> = [],
   pub readonly is_discarding: Bool = false,  // The log's mark for a discard that's under way.
-  pub tear: Tear? = none,
+  pub tears: Map<Area, Percent> = Map(),     // Those that are waiting for their writes.
 }
 
 pub fn Disk.new() -> Disk { Disk {} }
+
+pub fn Disk.set_tear(edit self, tear: Tear) { @tears[tear.area] = tear.landed }
 
 pub fn Disk.blocks(self, area: Area) -> [Block] { @slots(area) }
 
@@ -49,34 +51,31 @@ pub fn Disk.finished(self, area: Area) -> Size {
 pub fn Disk.write(edit self, area: Area, slot: Size, take block: Block) {
   require slot <= @blocks(area).size
 
-  landed = @take_tear(area)
+  torn = @take_tear(area)
   edit slots = @slots(area)
-  if landed is some(percent) {
-    block.truncate(block.size * percent / 100)
+  if torn is some(tear) {
+    block.truncate(block.size * tear.landed / 100)
     if slots.get(slot) is some(before) { block = overlaid(before, block) }
   }
 
   if slot < slots.size { slots[slot] = block } else if not block.is_empty() { slots.push(block) }
-  if landed is not none { fail PowerCut {} }
+  if torn is some(tear) { fail PowerCut { tear } }
 }
 
 fn overlaid(under: [u8], over: [u8]) -> Block { over + under[min(over.size, under.size)..] }
 
 // Keeps the first `size` slots. As with a file's length, that happens completely or not at all.
 pub fn Disk.truncate(edit self, area: Area, size: Size) {
-  landed = @take_tear(area)
-  if (landed else 100) == 100 { @slots(area).truncate(size) }
-  if landed is not none { fail PowerCut {} }
+  torn = @take_tear(area)
+  if (torn?.landed else 100) == 100 { @slots(area).truncate(size) }
+  if torn is some(tear) { fail PowerCut { tear } }
 }
 
 // The mark is one bit, outside the areas, so it can't be torn.
 pub fn Disk.set_discarding(edit self, is_discarding: Bool) { @is_discarding = is_discarding }
 
-fn Disk.take_tear(edit self, area: Area) -> Percent? {
-  tear = try @tear
-  if tear.area != area { return none }
-  @tear = none
-  tear.landed
+fn Disk.take_tear(edit self, area: Area) -> Tear? {
+  Tear { area, landed: try @tears.swap_remove(area) }
 }
 
 // The ways in which aging storage spoils a block that was saved whole.
@@ -117,15 +116,20 @@ fn Disk.stray_for(self, area: Area, slot: Size) -> Block? {
 }
 
 test "a tear waits for a write to its area, and leaves part of the block" {
-  var disk = Disk { tear: Tear { area: :label, landed: 50 } }
+  var disk = Disk.new()
+  disk.set_tear(Tear { area: :label, landed: 50 })
   disk.write(:record, 0, [1, 2, 3, 4])
-  expect disk.write(:label, 0, [5, 6, 7, 8]) fails PowerCut {}
+  expect disk.write(:label, 0, [5, 6, 7, 8]) fails PowerCut {
+    tear: Tear { area: :label, landed: 50 },
+  }
+
   expect disk == Disk { records: [[1, 2, 3, 4]], labels: [[5, 6]] }
 }
 
 test "a torn overwrite keeps the rest of the old block" {
-  var disk = Disk { labels: [[1, 2, 3, 4]], tear: Tear { area: :label, landed: 50 } }
-  expect disk.write(:label, 0, [5, 6, 7, 8]) fails PowerCut {}
+  var disk = Disk { labels: [[1, 2, 3, 4]] }
+  disk.set_tear(Tear { area: :label, landed: 50 })
+  expect disk.write(:label, 0, [5, 6, 7, 8]) fails PowerCut { .. }
   expect disk.labels == [[5, 6, 3, 4]]
 }
 

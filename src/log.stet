@@ -103,7 +103,7 @@ pub fn Log.open(edit disk: Disk, edit events: List<Event>) -> Log {
       }
   }
 
-  claim if fails PowerCut { (old disk).tear is not none }
+  claim if fails PowerCut(_) { not (old disk).tears.is_empty() }
 
   // What a discard left is never taken back or mentioned. That carries over to the next restart,
   // even if this one halts or loses power.
@@ -126,7 +126,7 @@ pub fn Log.open(edit disk: Disk, edit events: List<Event>) -> Log {
   var labels = List<Label>(), damaged = Set<Label>()
   for slot in 0..max(disk.records.size, disk.labels.size) {
     invariant labels.size == slot and disk.records == records
-    invariant disk.tear is none or (old disk).tear is not none
+    invariant disk.tears.is_empty() or not (old disk).tears.is_empty()
     invariant every later in slot..max(disk.labels.size, (old disk).labels.size) {
       disk.labels.get(later) == (old disk).labels.get(later)
     }

@@ -24,8 +24,8 @@ test "a log reads back after a restart" {
 test "a torn record is an interrupted write, and is dropped" {
   var (log, disk) = log_of(2)
   landed = each(0..100)
-  disk.tear = Tear { area: :record, landed }
-  expect log.append(edit disk, sample_entry(3)) fails PowerCut {}
+  disk.set_tear(Tear { area: :record, landed })
+  expect log.append(edit disk, sample_entry(3)) fails PowerCut { .. }
 
   // Under 2% of a block is less than a byte, which leaves no trace.
   expect open(edit disk) == (log, if landed < 2 { [] } else { [:interrupted_write(3)] })
@@ -34,16 +34,16 @@ test "a torn record is an interrupted write, and is dropped" {
 
 test "a whole record is kept, however little of its label landed" {
   var (log, disk) = log_of(2)
-  disk.tear = Tear { area: :label, landed: each(0..100) }
-  expect log.append(edit disk, sample_entry(3)) fails PowerCut {}
+  disk.set_tear(Tear { area: :label, landed: each(0..100) })
+  expect log.append(edit disk, sample_entry(3)) fails PowerCut { .. }
   expect open(edit disk) == (log_of(3).0, [:rebuilt_label(label_at(3))])
   expect disk == log_of(3).1
 }
 
 test "a write that died in its label is still interrupted if the record is damaged later" {
   var (log, disk) = log_of(2)
-  disk.tear = Tear { area: :label, landed: each(0..100) }
-  expect log.append(edit disk, sample_entry(3)) fails PowerCut {}
+  disk.set_tear(Tear { area: :label, landed: each(0..100) })
+  expect log.append(edit disk, sample_entry(3)) fails PowerCut { .. }
   expect disk.damage(:record, 2, :zeroed)
   expect open(edit disk) == (log, [:interrupted_write(3)])
   expect disk == log_of(2).1
@@ -52,8 +52,8 @@ test "a write that died in its label is still interrupted if the record is damag
 test "a torn rebuild doesn't make a finished label look unfinished" {
   var (_, disk) = log_of(1)
   expect disk.damage(:label, 0, :zeroed)
-  disk.tear = Tear { area: :label, landed: each(0..100) }
-  expect open(edit disk) fails PowerCut {}
+  disk.set_tear(Tear { area: :label, landed: each(0..100) })
+  expect open(edit disk) fails PowerCut { .. }
   expect disk.damage(:record, 0, :zeroed)
   expect open(edit disk) fails Unidentified { index: 1 }
 }
@@ -129,8 +129,8 @@ test "a torn repair leaves the entry damaged, and not missing" {
   var (log, disk) = log_of(1)
   var events = List<Event>()
   expect disk.damage(:record, 0, :zeroed)
-  disk.tear = Tear { area: :record, landed: each(0..100) }
-  expect log.repair(edit disk, sample_entry(1), repaired, edit events) fails PowerCut {}
+  disk.set_tear(Tear { area: :record, landed: each(0..100) })
+  expect log.repair(edit disk, sample_entry(1), repaired, edit events) fails PowerCut { .. }
   expect events == [] and open(edit disk).1 == [:damaged_record(label_at(1))]
 }
 
@@ -153,8 +153,8 @@ test "a discard that loses power before its labels are erased changes nothing" {
   var events = List<Event>()
   expect disk.damage(:record, 1, :zeroed)
   before = copy disk
-  disk.tear = Tear { area: :label, landed: each(0..100) }
-  expect log.discard(edit disk, lacked_by_peers(label_at(2)), edit events) fails PowerCut {}
+  disk.set_tear(Tear { area: :label, landed: each(0..100) })
+  expect log.discard(edit disk, lacked_by_peers(label_at(2)), edit events) fails PowerCut { .. }
   expect events == []
   (opened, found) = open(edit disk)
   expect opened.labels == log_of(3).0.labels and found == [:damaged_record(label_at(2))]
@@ -169,12 +169,12 @@ test "a discard that loses power after that is reported once, however many resta
   if each(true, false) { expect disk.damage(:record, each(first..=3) - 1, :zeroed) }
   poll = lacked_by_peers(label_at(first))
   discarded = Event.discarded(poll, log.labels[first - 1..])
-  disk.tear = Tear { area, landed }
-  expect log.discard(edit disk, poll, edit events) fails PowerCut {}
+  disk.set_tear(Tear { area, landed })
+  expect log.discard(edit disk, poll, edit events) fails PowerCut { .. }
 
   for again in [Percent(0), 99, 100].first_items(each(0..=3)) {
-    disk.tear = Tear { area: :record, landed: again }
-    expect Log.open(edit disk, edit events) fails PowerCut {}
+    disk.set_tear(Tear { area: :record, landed: again })
+    expect Log.open(edit disk, edit events) fails PowerCut { .. }
   }
 
   for _ in 0..2 {
@@ -187,9 +187,9 @@ test "a discard that loses power after that is reported once, however many resta
 test "a restart after a discard that erased its records has none to write" {
   var (log, disk) = log_of(2)
   var events = List<Event>()
-  disk.tear = Tear { area: :record, landed: 100 }
-  expect log.discard(edit disk, lacked_by_peers(label_at(2)), edit events) fails PowerCut {}
-  disk.tear = Tear { area: :record, landed: 50 }
+  disk.set_tear(Tear { area: :record, landed: 100 })
+  expect log.discard(edit disk, lacked_by_peers(label_at(2)), edit events) fails PowerCut { .. }
+  disk.set_tear(Tear { area: :record, landed: 50 })
   expect open(edit disk) == (log_of(1).0, [])
 }
 

@@ -59,8 +59,8 @@ test "a vote survives a restart, so a term has one leader" {
 test "a vote that wasn't saved isn't sent" {
   var a = node_with(:a, [1]), b = node_with(:b, [1])
   a.campaign()
-  b.disk.tear = Tear { area: :ballot, landed: 50 }
-  expect deliver(edit a, edit b) fails PowerCut {}
+  b.disk.set_tear(Tear { area: :ballot, landed: 50 })
+  expect deliver(edit a, edit b) fails PowerCut { .. }
   expect b.outbox == []
 }
 

@@ -7,7 +7,12 @@ proof fn ballot_reads_back(ballot: Ballot) {
 
 // Saves one ballot and then another, and restarts twice. The power may fail in the second save, and
 // again in the first restart.
-pub fn survives_power_cuts(before: Ballot, after: Ballot, in_save: Tear?, in_load: Tear?) -> Bool {
+pub fn survives_power_cuts(
+  before: Ballot,
+  after: Ballot,
+  in_save: Map<Area, Percent>,
+  in_load: Map<Area, Percent>,
+) -> Bool {
   claim succeeds and result
 
   proof ballot_reads_back(before)
@@ -16,8 +21,8 @@ pub fn survives_power_cuts(before: Ballot, after: Ballot, in_save: Tear?, in_loa
   save(edit disk, before)
   prove disk.ballots.size == copies
 
-  disk.tear = in_save
-  save(edit disk, after) catch PowerCut {} {
+  disk.tears = in_save
+  save(edit disk, after) catch PowerCut { .. } {
     if has_false_copy(disk, before, after) { return true }
     is_finished = false
   }
@@ -28,8 +33,8 @@ pub fn survives_power_cuts(before: Ballot, after: Ballot, in_save: Tear?, in_loa
 
   // A claim says nothing about a call that panics, as `load` would with no whole copy.
   if not has_whole_copy(disk) { return false }
-  disk.tear = in_load
-  _ = load(edit disk) catch PowerCut {} {
+  disk.tears = in_load
+  _ = load(edit disk) catch PowerCut { .. } {
     if has_false_copy(disk, before, after) { return true }
   }
 
@@ -38,7 +43,7 @@ pub fn survives_power_cuts(before: Ballot, after: Ballot, in_save: Tear?, in_loa
   prove newest(disk) == after or (newest(disk) == before and not is_finished)
 
   if not has_whole_copy(disk) { return false }
-  disk.tear = none
+  disk.tears.clear()
   loaded = load(edit disk)
   loaded == after or (loaded == before and not is_finished)
 }
