@@ -1,7 +1,19 @@
 # Notes
 
 ## Open questions about the spec
-None.
+- **Should the machines survive a disk that goes back to earlier contents, or damages the saved term,
+  vote or discard mark?** Today they assume that it doesn't, and the simulator makes no such fault.
+  A slot that went back could get a committed tremor erased. Catching that would take a record of
+  each discard, on storage that can't go back too.
+- **Should a leader step down for a follower whose log is just longer than its own?** Today, if the
+  third machine is away, it waits to discard the extra entries, and nothing is committed, despite
+  rule 6. Electing the follower would keep them and go on. With `--seed 9`, play `elect B`, `off A`,
+  `off C`, `tremor 1`, `off B`, `on A`, `on C`, `wait 30`, `off C`, `on B`.
+- **Should a halted machine be restored from its peers?** Today it never is. So two machines that halt
+  on different entries stop the cluster for good, despite rule 6, though every entry has two intact
+  copies.
+- **Should a cluster stop sooner when every copy of an old entry is damaged?** Today it goes on
+  committing until a scrub gets there, which can take a tick for each entry in the log.
 
 ## Rules that must always hold
 1. A tremor that was reported as committed is never erased or replaced, wherever the power fails.

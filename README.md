@@ -84,12 +84,14 @@ cover calls that don't panic. The rules are numbered as in NOTES.md.
   the disk is touched. A leader only sends a ruling whose poll is as above.
 
 **Repairs (rule 3).** Proved: a repair only writes a record that matches the label's index, term and
-checksum, and it then reads back. It changes no other record, and never writes over an intact one.
+checksum. If it finishes, the record reads back. It changes no other record, and never writes over an
+intact one. It's reported exactly when it leaves the record whole, even if the power fails.
 
 **Restarts (rule 4).** Proved:
 - No byte of a new label is written until its record is whole.
 - A slot whose label was finished is never dropped. It keeps its record's bytes, and its label if
-  that can be read. Any other label is rebuilt from an intact record, or the machine halts.
+  that can be read. Any other label is rebuilt from a record whose checksum and index are right, or
+  the machine halts.
 - Just the entries whose records are bad are marked as damaged, and a machine only halts when a
   record and its label are both unreadable.
 
@@ -112,16 +114,20 @@ for each entry in its log, and no records beyond those:
   when it's acted on, that logs which share an entry share those before it, and that a term has one
   leader.
 - That damage is noticed while a machine runs, that polls are opened and answered, that followers are
-  repaired, and that recovery finishes, with all three machines or any two.
+  repaired, that a blocked cluster takes no tremors, and that recovery finishes or names what stops
+  it, with all three machines or any two.
+- That a restart finds the same entries that the machine had before it, whatever was damaged.
+- That each drop and rebuilt label is reported once, even if the power fails in it.
 - That a running machine's disk matches its log when a discard begins, and that damage between
   restarts doesn't bring a discarded entry back or have it reported.
 - That checksums catch damage, the simulator itself, what the sensor is told, what's printed and the
   exit code.
 
 An auditor (src/audit.tests) compares the raw bytes of all three disks after every packet and tick of
-seeded storms and generated runs, and checks each reported repair, discard and drop against them.
-When a run is at rest, it works out from the disks which entries have to be named, what the ending
-says and the exit code. It does that with any absent machine left away, and again with it back.
+seeded storms and generated runs, and checks each repair, discard, drop, rebuilt label and tear
+against them. When a run is at rest, it works out from the disks which entries have to be named, what
+the ending says and the exit code. It does that with any absent machine left away, and again with it
+back.
 
 **Checked at run time:** that a value fits in its block, that a packet goes to the machine that it's
 addressed to and not to its sender, and that a restart finds a whole copy of the term and vote.
