@@ -4,7 +4,7 @@
 - **Should the machines survive a disk that goes back to earlier contents, or damages the saved term,
   vote or discard mark?** Today they assume that it doesn't, and the simulator makes no such fault.
   A slot that went back could get a committed tremor erased. Catching that would take a record of
-  each discard, on storage that can't go back too.
+  each discard, on storage that never goes back.
 - **Should a leader step down for a follower whose log is just longer than its own?** Today, if the
   third machine is away, it waits to discard the extra entries, and nothing is committed, despite
   rule 6. Electing the follower would keep them and go on. With `--seed 9`, play `elect B`, `off A`,
