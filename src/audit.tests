@@ -218,6 +218,46 @@ fn Audit.unsettled(self, cluster: Cluster, leader: Member) -> List<Label> {
   labels.sorted_by(label => (label.index, label.term))
 }
 
+// The entries that a machine can identify, by slot, each as its original record. One that's running
+// remembers them all. Any other needs the label or the record, even a record that has no label yet.
+fn Audit.identified(self, cluster: Cluster, member: Member) -> List<Block?> {
+  held = @held[Int(member)]
+  machine = cluster.machine(member)
+  disk = machine.disk()
+  var known = List<Block?>()
+  for slot, original in held {
+    is_known = machine is :running(_)
+      or disk.records[slot] == original
+      or disk.labels[slot] == block.seal(decoded(original).label())
+    known.push(if is_known { original } else { none })
+  }
+
+  if disk.records.get(held.size) is some(last)
+      and block.unseal<Entry>(last)?.index == held.size + 1 {
+    known.push(last)
+  }
+
+  known
+}
+
+// A machine only stays halted for labels that no machine it can reach is able to supply.
+fn Audit.check_halt(self, cluster: Cluster, member: Member, index: Index) {
+  own = @identified(cluster, member)
+  expect own.find(none) == index - 1
+
+  for peer in member.peers() {
+    if cluster.machine(peer) is :off(_) { continue }
+    if cluster.network.isolated.has(member) or cluster.network.isolated.has(peer) { continue }
+    theirs = @identified(cluster, peer)
+    var shares_later_entry = false
+    for slot in reverse 0..min(own.size, theirs.size) {
+      if theirs[slot] is none { continue }
+      expect own[slot] is not none or not shares_later_entry  // It should have been recovered.
+      if own[slot] == theirs[slot] { shares_later_entry = true }
+    }
+  }
+}
+
 // Once it's quiet, any two machines that are present have to recover fully or name what stops them.
 fn Audit.check_at_rest(self, cluster: Cluster) {
   // Tears and damaged records never halt a machine. It takes a damaged label too.
@@ -228,6 +268,8 @@ fn Audit.check_at_rest(self, cluster: Cluster) {
           and whose == member
           and which == index
       })
+
+      @check_halt(cluster, member, index)
     }
   }
 

@@ -1,5 +1,5 @@
 import ./audit { Audit }
-import ./disk { Area, Damage, Tear }
+import ./disk { Area, Damage, Percent, Tear }
 import ./entry { Index }
 import ./network { Weather }
 
@@ -100,6 +100,50 @@ test "the rules hold wherever a discard and the restarts after it lose power" (
     play_audited(steps + [:change(:power_on(:a))], edit cluster, edit audit)
   }
 
+  for move in moves {
+    play_audited([step_for(move, cluster)], edit cluster, edit audit)
+  }
+
+  audit.check_recovery(edit cluster)
+}
+
+type Position = Int where 1 <= it <= 5
+
+// Damage to both the record and the label of an entry.
+data Loss { member: Member, index: Position, to_record: Damage, to_label: Damage }
+
+// The moves above seldom halt a machine that has later entries, so this does it to any of them, at
+// any positions. They share three entries. Then B and C have two more, and A has up to two others.
+test "the rules hold whichever entries the machines can't identify" (
+  seed: u64,
+  strays: Depth,
+  losses: List<Loss>,
+  tears: List<(Member, Percent)>,
+  weather: Weather,
+  moves: List<Move>,
+) {
+  set_time_limit(120s)
+  record: List<Step> = [:tremor(1.0), :pass(20)]
+  var steps: List<Step> = [Step.elect(:a), :pass(20)] + record + record + record
+  steps += [Step.change(:isolate(:a))] + List.filled(strays, Step.tremor(2.0))
+  steps += [Step.elect(:b), :pass(20)] + record + record
+  steps += Member.all.map(member => Step.change(:power_off(member)))
+  var cluster = Cluster(seed), audit = Audit()
+  play_audited(steps, edit cluster, edit audit)
+
+  steps = [:change(:rejoin(:a)), :change(:weather(weather))]
+  for loss in losses {
+    if loss.index > cluster.machine(loss.member).disk().labels.size { continue }
+    steps.push(:change(:damage(loss.member, :record, loss.index, loss.to_record)))
+    steps.push(:change(:damage(loss.member, :label, loss.index, loss.to_label)))
+  }
+
+  for (member, landed) in tears {
+    steps.push(:change(:tear(member, Tear { area: :label, landed })))
+  }
+
+  steps += Member.all.map(member => Step.change(:power_on(member)))
+  play_audited(steps, edit cluster, edit audit)
   for move in moves {
     play_audited([step_for(move, cluster)], edit cluster, edit audit)
   }
