@@ -15,6 +15,7 @@ pub type Audit {
   last_seen: List<Disk> = [Disk.new(), Disk.new(), Disk.new()],
   waiting_tears: Map<(Member, Area), Percent> = Map(),  // Those that have been announced.
   has_leftovers: List<Bool> = [false, false, false],    // Records of entries that were discarded.
+  was_halted: List<Bool> = [false, false, false],
   journal_size: Size = 0,
   terms_led: Set<Term> = Set(),
   last_term_present: List<Term> = [0, 0, 0],
@@ -26,6 +27,7 @@ type Work {
   repaired: List<Label> = [],
   discarded: List<Label> = [],
   rebuilt: List<Label> = [],
+  recovered: List<Label> = [],
   dropped: List<Index> = [],  // Interrupted writes.
 }
 
@@ -111,6 +113,10 @@ fn Audit.check_report(edit self, news: [Happening], member: Member, done: Work) 
       :repaired(poll, _) => reported.repaired.push(poll.label)
       :discarded(_, labels) => reported.discarded += labels
       :rebuilt_label(label) => reported.rebuilt.push(label)
+      :recovered_label(label, source) => {
+        expect source != member
+        reported.recovered.push(label)
+      }
       :interrupted_write(index) => reported.dropped.push(index)
       :damaged_record(label) => expect done.discarded.has(label) or @holds(member, label)
       else => {}
@@ -164,14 +170,30 @@ fn Audit.watch_disk(edit self, cluster: Cluster, member: Member, is_damage: Bool
     @held[at].push(disk.records[slot])
   }
 
-  // Any label that's written for a record that was already there has been rebuilt.
+  // Any label that's written for a record that was already there is the original, though that may
+  // be torn. A halted machine can only have had it from a peer, unless the record is intact.
   for slot in 0..min(labeled, @last_seen[at].records.size) {
-    if not is_damage and disk.labels[slot] != @last_seen[at].labels.get(slot) {
-      label = decoded(@held[at][slot]).label()
-      if disk.labels[slot] == block.seal(label) { done.rebuilt.push(label) }
+    before = @last_seen[at].labels.get(slot)
+    if is_damage or disk.labels[slot] == before { continue }
+    label = decoded(@held[at][slot]).label()
+    original = block.seal(label)
+    if disk.labels[slot] != original {
+      expect every i, byte in disk.labels[slot] { byte == original[i] or byte == before?.get(i) }
+    } else if @was_halted[at] and disk.records[slot] != @held[at][slot] {
+      done.recovered.push(label)
+    } else {
+      done.rebuilt.push(label)
     }
   }
 
+  // Nothing is erased while a machine stays halted, and its term and vote don't change.
+  is_halted = cluster.machine(member) is :halted(_)
+  if @was_halted[at] and is_halted and not is_damage {
+    expect disk.records == @last_seen[at].records and disk.ballots == @last_seen[at].ballots
+    expect disk.labels.size == @last_seen[at].labels.size
+  }
+
+  @was_halted[at] = is_halted
   @last_seen[at] = disk
   done
 }
@@ -240,11 +262,19 @@ fn Audit.identified(self, cluster: Cluster, member: Member) -> List<Block?> {
   known
 }
 
-// A machine only stays halted for labels that no machine it can reach is able to supply.
-fn Audit.check_halt(self, cluster: Cluster, member: Member, index: Index) {
-  own = @identified(cluster, member)
-  expect own.find(none) == index - 1
+// The entry in a machine's last HALTS line, or if it can identify that one, the first that it
+// can't.
+fn Audit.cause_of_halt(self, cluster: Cluster, member: Member) -> Index {
+  known = @identified(cluster, member)
+  last = cluster.journal.last_where(line => line.happening is :halted(who, _) and who == member)
+  some(:halted(_, index)) = last?.happening else panic("{member} halted without a word")
+  if known[index - 1] is none { return index }
+  1 + (known.find(none) else panic("{member} should be running"))
+}
 
+// A machine only stays halted for labels that no machine it can reach is able to supply.
+fn Audit.check_halt(self, cluster: Cluster, member: Member) {
+  own = @identified(cluster, member)
   for peer in member.peers() {
     if cluster.machine(peer) is :off(_) { continue }
     if cluster.network.isolated.has(member) or cluster.network.isolated.has(peer) { continue }
@@ -262,14 +292,15 @@ fn Audit.check_halt(self, cluster: Cluster, member: Member, index: Index) {
 fn Audit.check_at_rest(self, cluster: Cluster) {
   // Tears and damaged records never halt a machine. It takes a damaged label too.
   for member in Member.all {
-    if cluster.machine(member) is :halted(_, index) {
+    if cluster.machine(member) is :halted(_) {
+      index = @cause_of_halt(cluster, member)
       expect cluster.journal.any(line => {
         line.happening is :changed(:damage(whose, :label, which, _))
           and whose == member
           and which == index
       })
 
-      @check_halt(cluster, member, index)
+      @check_halt(cluster, member)
     }
   }
 
@@ -321,7 +352,8 @@ pub fn Audit.expected_ending(self, cluster: Cluster) -> Ending {
   var causes = List<Text>()
   for member in Member.all {
     lines.push("{member}: {@expected_state(cluster, member)}")
-    if cluster.machine(member) is :halted(_, index) {
+    if cluster.machine(member) is :halted(_) {
+      index = @cause_of_halt(cluster, member)
       causes.push("HALTED: {member} can't identify entry {index}, whose label is damaged too.")
     }
   }
@@ -346,7 +378,7 @@ fn Audit.expected_state(self, cluster: Cluster, member: Member) -> Text {
   damaged = labels.count(label => @true_answer(cluster, member, label) is :damaged)
   match cluster.machine(member) {
     :off(_) => "off, {size}"
-    :halted(_, _) => "halted, {size}"
+    :halted(_) => "halted, {size}"
     :running(node) if present(cluster).has(member) => "{node.role.name}, {size}, {damaged} damaged"
     :running(_) => "cut off, {size}, {damaged} damaged"
   }
@@ -407,8 +439,7 @@ pub fn Audit.check_recovery(edit self, edit cluster: Cluster) {
   }
 
   restore_service(edit cluster, seen => @watch(seen))
-  expect present(cluster)
-    == Member.all.filter(member => cluster.machine(member) is not :halted(_, _))
+  expect present(cluster) == Member.all.filter(member => cluster.machine(member) is not :halted(_))
   @check_at_rest(cluster)
   @check_next_tremor(edit cluster)
 }

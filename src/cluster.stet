@@ -4,17 +4,28 @@ import random
 import ./disk { Area, Damage, Disk, PowerCut, Tear }
 import ./entry { Index, Label, Magnitude, Tremor }
 import ./event { Event }
+import ./halted { Halted }
 import ./log { Unidentified }
 import ./member { Member, majority }
+import ./message { Packet }
 import ./network { Network, Weather }
 import ./node { Node }
 
-pub type Machine = running(Node) | off(Disk) | halted(Disk, unidentified: Index)
+pub type Machine = running(Node) | off(Disk) | halted(Halted)
 
 pub fn Machine.disk(self) -> edit Disk {
   match edit self {
     :running(node) => node.disk
-    :off(disk) | :halted(disk, _) => disk
+    :off(disk) => disk
+    :halted(halted) => halted.disk
+  }
+}
+
+fn Machine.listens_to(self, packet: Packet) -> Bool {
+  match self {
+    :running(_) => true
+    :off(_) => false
+    :halted(_) => packet.message.is_about_labels()
   }
 }
 
@@ -85,11 +96,15 @@ pub fn Cluster.working_leader(self) -> read Node? {
 // Delivers one packet, or if none is due, moves the clock on by a tick.
 pub fn Cluster.step(edit self) {
   if @network.arrival(@now) is some(packet) {
-    return @drive(packet.to, (edit node) => node.receive(packet))
+    @drive(packet.to, (edit node) => node.receive(packet))
+    return @drive_halted(packet.to, (edit halted) => halted.receive(packet))
   }
 
   @now += 1
-  for member in Member.all { @drive(member, (edit node) => node.tick()) }
+  for member in Member.all {
+    @drive(member, (edit node) => node.tick())
+    @drive_halted(member, (edit halted) => halted.tick())
+  }
 }
 
 pub fn Cluster.is_accepting(self) -> Bool { @leader()?.accepts_tremors() else false }
@@ -158,7 +173,7 @@ fn Cluster.start(edit self, member: Member) {
       }
       Unidentified(slot) => {
         stopped_by = :halted(member, slot.index)
-        Machine.halted(disk, slot.index)
+        Machine.halted(Halted(member, disk, slot.index))
       }
     }
   }
@@ -178,17 +193,38 @@ fn Cluster.drive(edit self, member: Member, act: fn(edit Node) fails PowerCut) {
     events = replace(edit node.events, [])
     newly_committed = copy node.log.labels[min(@committed.size, node.committed())..node.committed()]
 
-    for packet in packets {
-      if @node(packet.to) is not none { @network.send(@now, packet) }
-    }
-
-    for event in take events { @note(:event(member, event)) }
+    @carry_away(member, packets, events)
     for label in newly_committed { @acknowledge(label) }
-    if torn is some(tear) {
-      @note(:torn(member, tear))
-      @stop(member)
-    }
+    if torn is some(tear) { @cut_power(member, tear) }
   }
+}
+
+// The same for a halted machine, which starts again once it can identify every entry.
+fn Cluster.drive_halted(edit self, member: Member, act: fn(edit Halted) fails PowerCut) {
+  if edit @machine(member) is :halted(halted) {
+    var torn: Tear? = none
+    act(edit halted) catch cut { torn = cut.tear }
+
+    is_ready = halted.unidentified.is_empty()
+    packets = replace(edit halted.outbox, [])
+    events = replace(edit halted.events, [])
+    @carry_away(member, packets, events)
+    if torn is some(tear) { @cut_power(member, tear) } else if is_ready { @start(member) }
+  }
+}
+
+fn Cluster.carry_away(edit self, member: Member, packets: [Packet], take events: List<Event>) {
+  for packet in packets {
+    if @machine(packet.to).listens_to(packet) { @network.send(@now, packet) }
+  }
+
+  for event in take events { @note(:event(member, event)) }
+}
+
+fn Cluster.cut_power(edit self, member: Member, tear: Tear) {
+  @note(:torn(member, tear))
+  edit machine = @machine(member)
+  machine = :off(replace(edit machine.disk(), Disk.new()))
 }
 
 fn Cluster.acknowledge(edit self, label: Label) {

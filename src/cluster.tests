@@ -48,7 +48,9 @@ test "a machine that can't identify an entry halts, and keeps its disk" {
   cluster.apply(:power_off(:b))
   for area in [Area.record, :label] { cluster.apply(:damage(:b, area, 1, :zeroed)) }
   cluster.apply(:power_on(:b))
-  expect cluster.machine(:b) is :halted(disk, 1) and disk.records.size == 1
+  expect cluster.machine(:b) is :halted(halted)
+    and halted.unidentified == [1]
+    and halted.disk.records.size == 1
 }
 
 test "only a saved entry can be damaged" {

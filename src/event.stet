@@ -7,6 +7,7 @@ pub type Event =
   | interrupted_write(Index)
   | damaged_record(Label)
   | rebuilt_label(Label)
+  | recovered_label(Label, source: Member)
   | elected(Term)
   | repaired(Poll, source: Member)
   | discarded(Poll, labels: List<Label>)

@@ -5,6 +5,7 @@ import ./block { Block, block_size }
 import ./disk { Area, Disk, PowerCut }
 import ./entry { Entry, Index, Label }
 import ./event { Event }
+import ./member { Member }
 import ./poll { Answer, Poll, majority_lacks }
 
 // Only the labels are kept in memory. A record is read from the disk, and checked, at each use.
@@ -160,6 +161,38 @@ pub fn Log.open(edit disk: Disk, edit events: List<Event>) -> Log {
   }
 
   Log { labels, damaged }
+}
+
+// Which entry a slot holds, if its label or its record can tell.
+pub fn identify(disk: Disk, slot: Size) -> Label? {
+  saved_label(disk, slot) else label_of_record(slot + 1, try disk.records.get(slot))
+}
+
+// A slot whose label was never finished holds no entry to identify.
+pub fn is_unidentified(disk: Disk, slot: Size) -> Bool {
+  slot < disk.finished(:label) and identify(disk, slot) is none
+}
+
+pub fn unidentified(disk: Disk) -> List<Index> {
+  var indexes = List<Index>()
+  for slot in 0..disk.labels.size {
+    if is_unidentified(disk, slot) { indexes.push(slot + 1) }
+  }
+
+  indexes
+}
+
+// Takes lost labels from those that a peer has offered, which are all from one log, in order. Two
+// logs that share an entry share all those before it, and any label past that would be a guess. The
+// comparison is made here, with the disk as it is now, so it doesn't matter how old the offer is.
+pub fn recover_labels(edit disk: Disk, offered: [Label], source: Member, edit events: List<Event>) {
+  shared = offered.last_where(label => identify(disk, label.index - 1) == label) else return
+  for label in offered {
+    slot = label.index - 1
+    if label.index < shared.index and is_unidentified(disk, slot) {
+      mend(edit disk, :label, slot, block.seal(label), :recovered_label(label, source), edit events)
+    }
+  }
 }
 
 pub fn Log.size(self) -> Size { @labels.size }

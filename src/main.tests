@@ -459,8 +459,8 @@ fn lose(member: Str, index: Int) -> Text {
   "damage {member} record {index}\ndamage {member} label {index}"
 }
 
-// Checks a run in which every machine ends up whole. Returns its RECOVERS lines, without their
-// ticks.
+// Checks a run in which every machine that's on ends up whole. Returns its RECOVERS lines, without
+// their ticks.
 fn expect_restored(text: Str, committed: Int, repaired: Int, discarded: Int) -> List<Text> {
   result = run_command("play - --quiet", input: text)
   lines = result.stdout.lines()
@@ -469,7 +469,11 @@ fn expect_restored(text: Str, committed: Int, repaired: Int, discarded: Int) -> 
   expect ending[0].ends_with(" felt, {committed} committed")
   expect ending[1]
     == "Entries: {repaired} repaired, {discarded} discarded, 0 interrupted writes dropped"
-  expect ending[2..5].all(line => line.ends_with(", {committed} entries, 0 damaged"))
+  for line in ending[2..5] {
+    expect line.ends_with(", {committed} entries, 0 damaged")
+      or line.ends_with(": off, {committed} entries")
+  }
+
   lines.filter(line => line.contains("RECOVERS")).map(line => "{line[8..]}").sorted()
 }
 

@@ -1,5 +1,5 @@
 // What the machines send each other. Any packet may be lost, delayed, repeated or overtaken.
-import ./entry { Entry, Label, Term }
+import ./entry { Entry, Index, Label, Term }
 import ./member { Member }
 import ./poll { Answer, Poll }
 
@@ -12,4 +12,9 @@ pub type Message =
   | status(last: Label?, damaged: List<Label>)   // A follower's reply to `append`.
   | ask(Label)                                   // Do you have this entry?
   | answer(Label, Answer)
-  | ruling(Poll)  // Repair or discard, as these answers call for.
+  | ruling(Poll)             // Repair or discard, as these answers call for.
+  | ask_labels(List<Index>)  // A halted machine can't identify these entries.
+  | labels(List<Label>)      // The reply, with part of the sender's log.
+
+// These are all that a halted machine sends or hears.
+pub fn Message.is_about_labels(self) -> Bool { self is :ask_labels(_) | :labels(_) }

@@ -19,17 +19,22 @@ pub type Network {
   in_flight: SortedMap<(Int, Int), Packet> = SortedMap(),  // By when it's due, then as it was sent.
   sent: Int = 0,
   rng: random.Rng,
+  label_rng: random.Rng,  // So that a machine that asks in vain changes nothing else in a run.
 }
 
-pub fn Network.new(seed: u64) -> Network { Network { rng: random.new(seed) } }
+pub fn Network.new(seed: u64) -> Network {
+  Network { rng: random.new(seed), label_rng: random.stream(seed, 1) }
+}
 
 pub fn Network.send(edit self, now: Int, packet: Packet) {
-  if not @can_carry(packet) or @rng.chance(@weather.loss) { return }
+  if not @can_carry(packet) { return }
+  edit rng = if packet.message.is_about_labels() { @label_rng } else { @rng }
+  if rng.chance(@weather.loss) { return }
 
-  copies = if @rng.chance(@weather.repeat) { 2 } else { 1 }
+  copies = if rng.chance(@weather.repeat) { 2 } else { 1 }
   for _ in 0..copies {
-    max_delay = if @rng.chance(@weather.straggle) { max_straggler_delay } else { max_usual_delay }
-    _ = @in_flight.put((now + @rng.between(1, max_delay), @sent), packet)
+    max_delay = if rng.chance(@weather.straggle) { max_straggler_delay } else { max_usual_delay }
+    _ = @in_flight.put((now + rng.between(1, max_delay), @sent), packet)
     @sent += 1
   }
 }

@@ -5,8 +5,9 @@ import random
 import ./ballot { Ballot }
 import ./block
 import ./disk { Disk }
-import ./entry { Entry, Label, Term, Tremor }
+import ./entry { Entry, Index, Label, Term, Tremor }
 import ./event { Event }
+import ./halted
 import ./log { Log }
 import ./member { Member, majority }
 import ./message { Message, Packet }
@@ -118,10 +119,15 @@ pub fn Node.receive(edit self, packet: Packet) {
   // Once a machine has answered in a term, it takes nothing from the leader of an earlier one. That
   // is what makes "I lack it" definite, when the entry may still be on its way.
   claim if packet.term < (old @ballot).term {
-    @log.labels == (old @log).labels and @disk == old @disk and @outbox == old @outbox
+    @log.labels == (old @log).labels
+      and @disk == old @disk
+      and (@outbox == old @outbox or packet.message is :ask_labels(_))
   }
 
   @heard = proof_only(@heard + [packet])
+
+  // A halted machine is in no term.
+  if packet.message is :ask_labels(wanted) { return @offer_labels(packet.from, wanted) }
   if packet.term < @ballot.term { return }
   if packet.term > @ballot.term { @join_term(packet.term) }
 
@@ -142,7 +148,12 @@ pub fn Node.receive(edit self, packet: Packet) {
     }
     :answer(label, answer) => if @role is :leader { @note_answer(packet.from, label, answer) }
     :ruling(poll) => if @role is not :leader { @carry_out(poll) }
+    :ask_labels(_) | :labels(_) => {}
   }
+}
+
+fn Node.offer_labels(edit self, peer: Member, wanted: [Index]) {
+  @send(peer, :labels(halted.excerpt(wanted, @log.size(), slot => @log.labels.get(slot))))
 }
 
 fn Node.send(edit self, to: Member, take message: Message) {

@@ -10,7 +10,12 @@ import ./poll { Answer, Poll }
 pub fn is_about_recovery(happening: Happening) -> Bool {
   happening is :halted(_, _) | :event(
     _,
-    :interrupted_write(_) | :rebuilt_label(_) | :repaired(_, _) | :discarded(_, _) | :stuck(_),
+    :interrupted_write(_)
+      | :rebuilt_label(_)
+      | :recovered_label(_, _)
+      | :repaired(_, _)
+      | :discarded(_, _)
+      | :stuck(_),
   )
 }
 
@@ -54,6 +59,7 @@ fn describe_event(event: Event) -> Text {
       "DROPS an interrupted write at {index}, whose label was never finished"
     :damaged_record(label) => "finds {label} damaged"
     :rebuilt_label(label) => "REBUILDS the label of {label}"
+    :recovered_label(label, source) => "RECOVERS the label of {label} from {source}"
     :repaired(poll, source) => "REPAIRS {poll.label} from {source} ({answers(poll)})"
     :discarded(poll, labels) => {
       later = if labels.size > 1 { " and the {labels.size - 1} after it" } else { "" }
@@ -91,7 +97,8 @@ pub fn ending(cluster: Cluster) -> Ending {
 fn obstacles(cluster: Cluster) -> List<Text> {
   var lines = List<Text>()
   for member in Member.all {
-    if cluster.machine(member) is :halted(_, index) {
+    if cluster.machine(member) is :halted(halted) {
+      index = halted.cause()
       lines.push("HALTED: {member} can't identify entry {index}, whose label is damaged too.")
     }
   }
@@ -148,7 +155,7 @@ fn describe_machine(cluster: Cluster, member: Member) -> Text {
   size = machine.disk().finished(:label).with_noun("entry", "entries")
   match machine {
     :off(_) => "off, {size}"
-    :halted(_, _) => "halted, {size}"
+    :halted(_) => "halted, {size}"
     :running(node) => {
       state = if cluster.network.isolated.has(member) { "cut off" } else { node.role.name }
       "{state}, {size}, {node.log.damaged.size} damaged"

@@ -15,6 +15,7 @@ fn printed(happening: Happening) -> (Text, Bool) {
 
 test printed {
   :event(:a, :rebuilt_label(label))                 => ("A REBUILDS the label of entry 3 of term 2", true)
+  :event(:a, :recovered_label(label, :c))           => ("A RECOVERS the label of entry 3 of term 2 from C", true)
   :event(:b, :damaged_record(label))                => ("B finds entry 3 of term 2 damaged", false)
   :event(:c, :elected(4))                           => ("C leads term 4", false)
   :event(:a, :resigned(shared_by_peers))            => ("A steps down for entry 3 of term 2 (A lacks it, B has it, C has it)", false)

@@ -16,11 +16,12 @@ test "the rules hold in any storm" (seed: u64, tremors: Few, faults: Few) {
 test "the rules hold in storms that between them reach every kind of event" {
   set_time_limit(120s)
   var seen = Set<Text>()
-  for seed in 0..100 {
+  for seed in 0..150 {
     for line in audited(Storm { seed: u64(seed), tremors: 15, faults: 25 }).journal {
       seen.add(match line.happening {
         :event(_, :interrupted_write(_)) => "interrupted write"
         :event(_, :rebuilt_label(_)) => "rebuilt label"
+        :event(_, :recovered_label(_, _)) => "recovered label"
         :event(_, :repaired(_, _)) => "repair"
         :event(_, :discarded(poll, _)) if poll.answers.has(:damaged) => "damaged entry discarded"
         :event(_, :discarded(_, _)) => "stray entry discarded"
@@ -32,7 +33,7 @@ test "the rules hold in storms that between them reach every kind of event" {
     }
   }
 
-  expect seen.size == 8
+  expect seen.size == 9
 }
 
 test "a rough network never commits a tremor twice or out of order" (seed: u64) {

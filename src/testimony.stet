@@ -102,6 +102,8 @@ spec fn Node.may_say(self, to: Member, message: Message) -> Bool {
     :status(last, _) => last == @log.labels.last()
     :answer(label, answer) => (answer is :lacks) == not @log.labels.has(label)
     :ruling(poll) => @may_rule(poll)
+    :ask_labels(_) => false
+    :labels(offered) => every label in offered { @log.labels.has(label) }
   }
 }
 
