@@ -58,6 +58,13 @@ pub fn Audit.watch(edit self, cluster: Cluster) {
     @last_term_present[Int(member)] = cluster.node(member)?.ballot.term else panic("it's running")
   }
 
+  // Any machine that loses power is off.
+  for happening in news {
+    if happening is :changed(:power_off(member)) | :torn(member, _) {
+      expect cluster.machine(member) is :off(_)
+    }
+  }
+
   // A term has one leader.
   for happening in news {
     if happening is :event(_, :elected(term)) {

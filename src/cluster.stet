@@ -157,7 +157,7 @@ fn Cluster.note(edit self, take happening: Happening) {
 
 fn Cluster.stop(edit self, member: Member) {
   edit machine = @machine(member)
-  if machine is :running(_) { machine = :off(replace(edit machine.disk(), Disk.new())) }
+  machine = :off(replace(edit machine.disk(), Disk.new()))
 }
 
 fn Cluster.start(edit self, member: Member) {
@@ -223,8 +223,7 @@ fn Cluster.carry_away(edit self, member: Member, packets: [Packet], take events:
 
 fn Cluster.cut_power(edit self, member: Member, tear: Tear) {
   @note(:torn(member, tear))
-  edit machine = @machine(member)
-  machine = :off(replace(edit machine.disk(), Disk.new()))
+  @stop(member)
 }
 
 fn Cluster.acknowledge(edit self, label: Label) {

@@ -559,6 +559,34 @@ test "a machine that's cut off stays halted" with scenarios {
   })
 }
 
+test "a halted machine can be switched off" with scenarios {
+  with_tool(() => {
+    expect_recovery("--quiet", "{three_tremors}\noff A\n{lose("A", 1)}\non A\noff A", [
+      "    80  A HALTS: entry 1 and its label are both damaged",
+      "",
+      "Tremors: 3 felt, 3 committed",
+      "Entries: 0 repaired, 0 discarded, 0 interrupted writes dropped",
+      "A: off, 3 entries",
+      "B: follower, 3 entries, 0 damaged",
+      "C: leader, 3 entries, 0 damaged",
+    ])
+  })
+}
+
+test "a storm brings back a halted machine that it switched off" with scenarios {
+  with_tool(() => {
+    stdout = run_command("storm --seed 18 --tremors 25 --faults 50").stdout
+    for line in [
+      "122  C HALTS",
+      "1890  * C loses power",
+      "1903  * C is powered on",
+      "1903  C HALTS",
+    ] {
+      expect stdout.contains(line)
+    }
+  })
+}
+
 test "a script that can't be run exits with 2, and says why" with scenarios {
   with_tool(() => {
     (input, message) = each(
