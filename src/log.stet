@@ -46,7 +46,7 @@ fn label_of_record(index: Index, record_block: Block) -> Label? {
 }
 
 // The label that's saved in this slot, if it can be read.
-fn saved_label(disk: Disk, slot: Size) -> Label? {
+fn saved_label(disk: Disk, slot: Int) -> Label? {
   label = try block.unseal<Label>(try disk.labels.get(slot))
   if label.index == slot + 1 { label } else { none }
 }
@@ -164,13 +164,15 @@ pub fn Log.open(edit disk: Disk, edit events: List<Event>) -> Log {
 }
 
 // Which entry a slot holds, if its label or its record can tell.
-pub fn identify(disk: Disk, slot: Size) -> Label? {
-  saved_label(disk, slot) else label_of_record(slot + 1, try disk.records.get(slot))
+pub fn identify(disk: Disk, slot: Int) -> Label? {
+  if saved_label(disk, slot) is some(label) { return label }
+  record = try disk.records.get(slot)
+  label_of_record(slot + 1, record)
 }
 
 // A slot whose label was never finished holds no entry to identify.
-pub fn is_unidentified(disk: Disk, slot: Size) -> Bool {
-  slot < disk.finished(:label) and identify(disk, slot) is none
+pub fn is_unidentified(disk: Disk, slot: Int) -> Bool {
+  0 <= slot < disk.finished(:label) and identify(disk, slot) is none
 }
 
 pub fn unidentified(disk: Disk) -> List<Index> {

@@ -224,6 +224,33 @@ test "two machines repair each other and go on recording, however the third is a
   audit.check_recovery(edit cluster)
 }
 
+test "a halted machine keeps asking on a rough network, until a peer is back" (seed: u64) {
+  var cluster = Cluster(seed), audit = Audit()
+  var steps: List<Step> = [:elect(:a), :tremor(1.0), :tremor(2.0), :pass(20)]
+  steps += Member.all.map(member => Step.change(:power_off(member)))
+  steps += [:change(:damage(:a, :record, 1, :zeroed)), :change(:damage(:a, :label, 1, :zeroed))]
+  steps += [:change(:weather(:rough)), :change(:power_on(:a)), :pass(500)]
+  play_audited(steps, edit cluster, edit audit)
+  expect cluster.machine(:a) is :halted(_)
+  play_audited([:change(:power_on(:b)), :settle], edit cluster, edit audit)
+  expect cluster.machine(:a) is :running(_)
+  audit.check_recovery(edit cluster)
+}
+
+test "a machine that asks in vain changes nothing else in a run" (seed: u64) {
+  journals = [false, true].map(is_cut_off => {
+    var cluster = Cluster(seed), audit = Audit()
+    var steps: List<Step> = [:elect(:b), :tremor(1.0), :pass(20), :change(:power_off(:a))]
+    steps += [:change(:damage(:a, :record, 1, :zeroed)), :change(:damage(:a, :label, 1, :zeroed))]
+    steps += [:change(if is_cut_off { :isolate(:a) } else { :rejoin(:a) }), :change(:power_on(:a))]
+    steps += [:change(:weather(:rough)), :tremor(2.0), :elect(:c), :pass(50), :tremor(3.0), :settle]
+    play_audited(steps, edit cluster, edit audit)
+    cluster.journal.filter(line => line.happening is not :changed(_))
+  })
+
+  expect journals[0] == journals[1]
+}
+
 test "the sensor waits 200 ticks for a leader, and then the tremor is refused" {
   var cluster = Cluster(1), audit = Audit()
   steps: List<Step> = [:change(:power_off(:a)), :change(:power_off(:b)), :tremor(1.0)]
