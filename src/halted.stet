@@ -35,6 +35,8 @@ pub fn Halted.cause(self) -> Index {
 }
 
 pub fn Halted.tick(edit self) {
+  claim @disk == old @disk
+
   @scrub_next()
   @timer -= 1
   if @timer > 0 { return }
@@ -44,6 +46,14 @@ pub fn Halted.tick(edit self) {
 
 pub fn Halted.receive(edit self, packet: Packet) {
   require packet.to == @me
+
+  // It erases nothing, and its term and vote don't change, wherever the power fails.
+  claim @disk.records == (old @disk).records and @disk.ballots == (old @disk).ballots
+  claim @disk.labels.size == (old @disk).labels.size
+
+  // It gives no vote and answers no poll.
+  claim packet.message is :ask_labels(_) or @outbox == old @outbox
+  claim packet.message is :labels(_) or @disk == old @disk
 
   match packet.message {
     :ask_labels(wanted) => {
@@ -61,6 +71,12 @@ pub fn Halted.receive(edit self, packet: Packet) {
 
 // Its packets are in no term, so they can't disturb one.
 fn Halted.send(edit self, to: Member, take message: Message) {
+  proved require match message {
+    :ask_labels(_) => true
+    :labels(offered) => every label in offered { log.identify(@disk, label.index - 1) == label }
+    else => false
+  }
+
   @outbox.push(Packet { from: @me, to, term: 0, message })
 }
 
@@ -77,6 +93,16 @@ fn Halted.scrub_next(edit self) {
 // the first that it has before the next of them. The asker can identify its own entry there, so it
 // can tell whether they share it. If they don't, they share no later one either.
 pub fn excerpt(wanted: [Index], size: Size, label_in: fn(Size) -> Label?) -> List<Label> {
+  claim every label in result {
+    any slot in 0..size { label_in(slot) == label }
+  }
+
+  claim if wanted.is_sorted() {
+    every index in wanted {
+      if index <= size and label_in(index - 1) is some(label) { result.has(label) }
+    }
+  }
+
   var labels = List<Label>()
   for at, index in wanted {
     if index > size { break }

@@ -104,6 +104,8 @@ pub fn Log.open(edit disk: Disk, edit events: List<Event>) -> Log {
       }
   }
 
+  // So one that can identify every entry does start.
+  claim if fails Unidentified(halt) { is_unidentified(old disk, halt.index - 1) }
   claim if fails PowerCut(_) { not (old disk).tears.is_empty() }
 
   // What a discard left is never taken back or mentioned. That carries over to the next restart,
@@ -165,6 +167,16 @@ pub fn Log.open(edit disk: Disk, edit events: List<Event>) -> Log {
 
 // Which entry a slot holds, if its label or its record can tell.
 pub fn identify(disk: Disk, slot: Int) -> Label? {
+  claim if result is some(label) {
+    label.index == slot + 1
+      and (saved_label(disk, slot) == label or read_entry(disk, label) is not none)
+  }
+
+  claim if result is none {
+    saved_label(disk, slot) is none
+      and every label: Label { label.index != slot + 1 or read_entry(disk, label) is none }
+  }
+
   if saved_label(disk, slot) is some(label) { return label }
   record = try disk.records.get(slot)
   label_of_record(slot + 1, record)
@@ -176,6 +188,8 @@ pub fn is_unidentified(disk: Disk, slot: Int) -> Bool {
 }
 
 pub fn unidentified(disk: Disk) -> List<Index> {
+  claim every index: Index { result.has(index) == is_unidentified(disk, index - 1) }
+
   var indexes = List<Index>()
   for slot in 0..disk.labels.size {
     if is_unidentified(disk, slot) { indexes.push(slot + 1) }
@@ -184,17 +198,84 @@ pub fn unidentified(disk: Disk) -> List<Index> {
   indexes
 }
 
+pub spec fn is_in_order(labels: [Label]) -> Bool {
+  every at, label in labels {
+    every earlier in labels[..at] { earlier.index < label.index }
+  }
+}
+
+pub spec fn shares_entry_after(disk: Disk, offered: [Label], index: Int) -> Bool {
+  any later in offered {
+    later.index > index and identify(disk, later.index - 1) == later
+  }
+}
+
 // Takes lost labels from those that a peer has offered, which are all from one log, in order. Two
 // logs that share an entry share all those before it, and any label past that would be a guess. The
 // comparison is made here, with the disk as it is now, so it doesn't matter how old the offer is.
 pub fn recover_labels(edit disk: Disk, offered: [Label], source: Member, edit events: List<Event>) {
+  // It erases nothing, and only writes over a label that's lost, even in a power cut.
+  claim disk.records == (old disk).records and disk.ballots == (old disk).ballots
+  claim disk.labels.size == (old disk).labels.size
+  claim every slot in 0..disk.labels.size {
+    disk.labels.get(slot) == (old disk).labels.get(slot) or is_unidentified(old disk, slot)
+  }
+
+  // A position is only written if the offer has a label for it, before an entry that's shared.
+  claim every slot in 0..disk.labels.size {
+    disk.labels.get(slot) == (old disk).labels.get(slot) or any label in offered {
+      label.index == slot + 1
+        and shares_entry_after(old disk, offered, label.index)
+        and (fails or saved_label(disk, slot) == label)
+    }
+  }
+
+  // What's reported is such a label, and is on the disk.
+  claim (old events).is_prefix_of(events)
+  claim every event in events[(old events).size..] {
+    event is :recovered_label(label, _)
+      and offered.has(label)
+      and shares_entry_after(old disk, offered, label.index)
+      and is_unidentified(old disk, label.index - 1)
+      and saved_label(disk, label.index - 1) == label
+  }
+
+  // Every such label is recovered.
+  claim if succeeds and is_in_order(offered) {
+    every label in offered {
+      if shares_entry_after(old disk, offered, label.index) {
+        not is_unidentified(disk, label.index - 1)
+      }
+    }
+  }
+
   shared = offered.last_where(label => identify(disk, label.index - 1) == label) else return
   for label in offered {
     slot = label.index - 1
     if label.index < shared.index and is_unidentified(disk, slot) {
+      proof label_reads_back(label)
       mend(edit disk, :label, slot, block.seal(label), :recovered_label(label, source), edit events)
     }
   }
+}
+
+// The harm to rule out is a label that the machine never saved there. `saved` is the log that it
+// had, and `theirs` is the peer's, as it was whenever the offer was made.
+pub proof fn recovered_label_is_the_original(
+  disk: Disk,
+  offered: [Label],
+  label: Label,
+  saved: [Label],
+  theirs: [Label],
+) {
+  require every slot: Int {
+    if identify(disk, slot) is some(own) { saved.get(slot) == own }
+  }
+
+  require every other in offered { theirs.get(other.index - 1) == other }
+  require every slot, own in saved { theirs.get(slot) != own or saved[..slot] == theirs[..slot] }
+  require offered.has(label) and shares_entry_after(disk, offered, label.index)
+  claim saved.get(label.index - 1) == label
 }
 
 pub fn Log.size(self) -> Size { @labels.size }

@@ -124,6 +124,20 @@ pub fn Node.receive(edit self, packet: Packet) {
       and (@outbox == old @outbox or packet.message is :ask_labels(_))
   }
 
+  // A request for labels is answered in any term, with labels, and changes nothing.
+  claim if packet.message is :ask_labels(_) {
+    succeeds
+      and @log == old @log
+      and @disk == old @disk
+      and @ballot == old @ballot
+      and @role == old @role
+      and @outbox.size == (old @outbox).size + 1
+      and (old @outbox).is_prefix_of(@outbox)
+      and @outbox.last() is some(reply)
+      and reply.to == packet.from
+      and reply.message is :labels(_)
+  }
+
   @heard = proof_only(@heard + [packet])
 
   // A halted machine is in no term.
