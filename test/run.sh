@@ -46,6 +46,32 @@ expect_lines 1 'A DISCARDS entry 1 of term 1 and the 9999 after it'
 expect_lines 1 '^Entries: 0 repaired, 10000 discarded, 0 interrupted writes dropped'
 expect_lines 3 ' 0 entries, 0 damaged'
 
+# A and B halt, and between them can't identify any entry but the last. C's records are all intact.
+{
+  damage_everything 10000 ''
+  printf '%s\n' 'off A' 'off B'
+  for area in record label; do
+    seq 1 2 9999 | sed "s/^/damage A $area /"
+    seq 2 2 9999 | sed "s/^/damage B $area /"
+  done
+  printf '%s\n' 'isolate C' 'network rough' 'on A' 'on B' 'wait' 'rejoin C'
+} > script
+expect_exit 0 play --quiet script
+expect_lines 2 'HALTS'
+expect_lines 5000 'A RECOVERS the label of entry .* from B'
+expect_lines 4999 'B RECOVERS the label of entry .* from A'
+expect_lines 1 '^Entries: 9999 repaired, 0 discarded'
+expect_lines 3 '10,000 entries, 0 damaged'
+
+# A loses the last entry of a long log, and asks in vain for a million ticks.
+{
+  damage_everything 10000 ''
+  printf '%s\n' 'off A' 'damage A record 10000' 'damage A label 10000' 'on A' 'wait 1000000'
+} > script
+expect_exit 1 play --quiet script
+expect_lines 1 '^A: halted, 10,000 entries'
+expect_lines 0 'RECOVERS'
+
 expect_exit 0 storm --tremors 100000 --faults 100
 expect_lines 1 '^Tremors: 100000 felt'
 expect_lines 3 'entries, 0 damaged'
