@@ -53,7 +53,13 @@ pub fn Halted.receive(edit self, packet: Packet) {
 
   // It gives no vote and answers no poll.
   claim packet.message is :ask_labels(_) or @outbox == old @outbox
-  claim packet.message is :labels(_) or @disk == old @disk
+
+  claim if packet.message is :labels(offered) {
+    log.makes_no_guess(old @disk, @disk, offered, succeeds)
+      and (fails or log.takes_all_it_can(old @disk, @disk, offered))
+  } else {
+    @disk == old @disk
+  }
 
   match packet.message {
     :ask_labels(wanted) => {

@@ -198,15 +198,33 @@ pub fn unidentified(disk: Disk) -> List<Index> {
   indexes
 }
 
-pub spec fn is_in_order(labels: [Label]) -> Bool {
+spec fn is_in_order(labels: [Label]) -> Bool {
   every at, label in labels {
     every earlier in labels[..at] { earlier.index < label.index }
   }
 }
 
-pub spec fn shares_entry_after(disk: Disk, offered: [Label], index: Int) -> Bool {
+spec fn shares_entry_after(disk: Disk, offered: [Label], index: Int) -> Bool {
   any later in offered {
     later.index > index and identify(disk, later.index - 1) == later
+  }
+}
+
+// Only a lost label is written over, and only with one that's offered before a shared entry.
+pub spec fn makes_no_guess(was: Disk, now: Disk, offered: [Label], has_power: Bool) -> Bool {
+  every slot in 0..now.labels.size {
+    now.labels.get(slot) == was.labels.get(slot)
+      or (is_unidentified(was, slot) and any label in offered {
+        label.index == slot + 1
+          and shares_entry_after(was, offered, label.index)
+          and (not has_power or saved_label(now, slot) == label)
+      })
+  }
+}
+
+pub spec fn takes_all_it_can(was: Disk, now: Disk, offered: [Label]) -> Bool {
+  not is_in_order(offered) or every label in offered {
+    if shares_entry_after(was, offered, label.index) { not is_unidentified(now, label.index - 1) }
   }
 }
 
@@ -214,23 +232,12 @@ pub spec fn shares_entry_after(disk: Disk, offered: [Label], index: Int) -> Bool
 // logs that share an entry share all those before it, and any label past that would be a guess. The
 // comparison is made here, with the disk as it is now, so it doesn't matter how old the offer is.
 pub fn recover_labels(edit disk: Disk, offered: [Label], source: Member, edit events: List<Event>) {
-  // It erases nothing, and only writes over a label that's lost, even in a power cut.
   claim disk.records == (old disk).records and disk.ballots == (old disk).ballots
   claim disk.labels.size == (old disk).labels.size
-  claim every slot in 0..disk.labels.size {
-    disk.labels.get(slot) == (old disk).labels.get(slot) or is_unidentified(old disk, slot)
-  }
+  claim makes_no_guess(old disk, disk, offered, succeeds)
+  claim if succeeds { takes_all_it_can(old disk, disk, offered) }
 
-  // A position is only written if the offer has a label for it, before an entry that's shared.
-  claim every slot in 0..disk.labels.size {
-    disk.labels.get(slot) == (old disk).labels.get(slot) or any label in offered {
-      label.index == slot + 1
-        and shares_entry_after(old disk, offered, label.index)
-        and (fails or saved_label(disk, slot) == label)
-    }
-  }
-
-  // What's reported is such a label, and is on the disk.
+  // What's reported is a lost label from before a shared entry, and is on the disk.
   claim (old events).is_prefix_of(events)
   claim every event in events[(old events).size..] {
     event is :recovered_label(label, _)
@@ -240,17 +247,12 @@ pub fn recover_labels(edit disk: Disk, offered: [Label], source: Member, edit ev
       and saved_label(disk, label.index - 1) == label
   }
 
-  // Every such label is recovered.
-  claim if succeeds and is_in_order(offered) {
-    every label in offered {
-      if shares_entry_after(old disk, offered, label.index) {
-        not is_unidentified(disk, label.index - 1)
-      }
-    }
-  }
-
   shared = offered.last_where(label => identify(disk, label.index - 1) == label) else return
-  for label in offered {
+  for at, label in offered {
+    invariant every done in offered[..at] {
+      done.index >= shared.index or not is_unidentified(disk, done.index - 1)
+    }
+
     slot = label.index - 1
     if label.index < shared.index and is_unidentified(disk, slot) {
       proof label_reads_back(label)
