@@ -1,19 +1,7 @@
 # Notes
 
 ## Open questions about the spec
-- **Should the machines survive a disk that goes back to earlier contents, or damages the saved term,
-  vote or discard mark?** Today they assume that it doesn't, and the simulator makes no such fault.
-  A slot that went back could get a committed tremor erased. Catching that would take a record of
-  each discard, on storage that never goes back.
-- **Should a leader step down for a follower whose log is just longer than its own?** Today, if the
-  third machine is away, it waits to discard the extra entries, and nothing is committed, despite
-  rule 6. Electing the follower would keep them and go on. With `--seed 9`, play `elect B`, `off A`,
-  `off C`, `tremor 1`, `off B`, `on A`, `on C`, `wait 30`, `off C`, `on B`.
-- **Should a halted machine be restored from its peers?** Today it never is. So two machines that halt
-  on different entries stop the cluster for good, despite rule 6, though every entry has two intact
-  copies.
-- **Should a cluster stop sooner when every copy of an old entry is damaged?** Today it goes on
-  committing until a scrub gets there, which can take a tick for each entry in the log.
+None.
 
 ## Rules that must always hold
 1. A tremor that was reported as committed is never erased or replaced, wherever the power fails.
@@ -21,19 +9,36 @@
    lacking, and nor does silence.
 3. A repair restores the exact original record.
 4. Damage to a saved entry is never mistaken for, or reported as, an interrupted write.
-5. If every copy of a committed entry is damaged, the cluster stops and names it.
+5. If every copy of a committed entry is damaged, the cluster stops and names it. It stops when it
+   finds that, and no sooner.
 6. While every entry has an intact copy or can be discarded, a connected cluster recovers and goes
-   on recording.
+   on recording. There are two limits. While a machine is away, the other two may wait for its
+   answer, and name the entry. And a halted machine stays halted if it can identify no later entry,
+   or nobody who has its lost label shares one.
 7. Each saved entry that leaves a machine's log is reported as discarded, exactly once.
+8. A recovered label is exactly the one that the machine had saved there.
+9. With all three powered and connected, no machine stays halted if another can supply its label:
+   that is, can identify both its own entry at that position and one of the halted machine's later
+   entries.
+10. A halted machine erases nothing, votes for nobody and answers no poll.
 
 ## Other rules that a user would notice
 - The rule for discards covers intact entries too. Where Raft would overwrite a follower's
   conflicting entry, this waits until two machines have said that they lack it. So a follower with
   such an entry can't take new ones while the machine whose answer is needed is away.
+- A leader doesn't step down for a follower whose log is just longer than its own.
 - An interrupted write isn't an entry. Its machine never told anyone that it had it, and drops it
   without a poll.
-- A machine that restarts with both an entry and its label damaged halts, and names the position. It
-  answers nothing, so it never counts as lacking. The other two go on if they can.
+- A machine that restarts with both an entry and its label damaged halts, and names the first such
+  position. The other two go on if they can. What it told a leader before it halted still stands.
+- A halted machine asks both peers every 5 ticks, and neither asks nor answers while it's cut off. If
+  it asks in vain, that changes nothing else in the run.
+- A halted machine goes by its disk, which it scrubs. An entry that's lost while it's halted has to be
+  recovered too, and gets no `HALTS` line. A whole record with no label counts as a later entry.
+- A machine recovers each label that it can, even if another keeps it halted. The ending names the
+  entry that it halted on, or if that one has been identified, the first that's left.
+- Once a halted machine can identify every entry, it restarts. Only then does it rebuild the later
+  labels, or drop an interrupted write.
 - A discard has happened once its entries' labels are erased. It's printed at that tick, before any
   line about losing power, and counted even if the machine never comes back. No restart prints or
   counts anything for those entries, or takes one back, even an intact one.
@@ -53,12 +58,14 @@
   told that it was committed.
 - A damaged or torn label is rebuilt from its record, or from memory if the machine is running. A
   whole record with no label is kept.
-- A repair, a drop or a rebuilt label is printed once its write has taken effect, even if the power
-  fails in that write. Repairs and drops are counted then too.
+- A repair, a drop, or a rebuilt or recovered label is printed once its write has taken effect, even
+  if the power fails in that write. Repairs and drops are counted then too. A recovered label isn't
+  counted as a repair.
 - A machine that's off or halted is listed with the entries whose labels were finished.
 - A leader calls a new election when it discards an entry of its own, and steps down if both
   followers have an entry that it lacks.
-- A halted machine tries again each time that it's powered on. Nothing restores it.
+- `off` switches a halted machine off, and it's then listed as off. `on` restarts one, whether it was
+  off or not, and it prints `HALTS` again if it still can't identify an entry.
 - A script ends by calming the network and waiting. Machines that it left off or isolated stay so.
   A storm ends by bringing them all back, and ends early if the cluster is blocked for good.
 - A machine can have a tear waiting for each kind of write, and they outlast restarts. A second one

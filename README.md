@@ -22,7 +22,7 @@ also print each tremor and election, and each fault after a `*`. The first run a
     Nothing blocks recovery.
 
 The numbers on the left are ticks. The exit code is 0 if nothing blocks recovery, 1 if an entry
-does, a machine has halted or there's no majority, and 2 for a bad command line or script.
+does, a machine is still halted or there's no majority, and 2 for a bad command line or script.
 
 ## Scripts
 A script has one command on each line, and `#` begins a comment. `play -` reads standard input.
@@ -57,6 +57,19 @@ everyone about it (src/recovery.stet), and the answers decide (src/poll.stet):
 A discard marks the disk, erases the labels and then the records, and clears the mark. It has
 happened, and is printed, once the labels are gone. A restart that finds the mark erases any records
 that have no labels, and says nothing about them.
+
+A machine that restarts with both a record and its label damaged can't identify that entry, and
+halts. It takes no part in elections or polls, and keeps asking the others for the label
+(src/halted.stet). Two logs that share an entry share all those before it. So any one machine, even a
+halted one, can supply the label if it can identify both its own entry there and one of the halted
+machine's later entries. That's printed as `A RECOVERS the label of entry 1 of term 1 from C`. Once
+the machine can identify every entry it runs again, and those entries are ordinary damaged ones.
+
+There are two limits to recovery:
+- If a halted machine can identify no later entry, or nobody shares one, any label would be a guess.
+  It stays halted and erases nothing, and the run ends with `HALTED` and 1. That always happens to a
+  machine that halts on its last entry.
+- While a machine is away, the other two may wait for its answer, and name the entry.
 
 ## What's proved and what's tested
 The proofs are about one machine, whatever packets it's given and whatever its disk holds. They
@@ -109,6 +122,19 @@ for each entry in its log, and no records beyond those:
 - Once a poll is two heartbeats old, one peer's copy repairs the leader's, even if the other peer is
   silent.
 
+**Halted machines (rules 8 to 10).** Proved:
+- A machine only offers labels of entries that it has. A running one answers a request in any term,
+  and doesn't change its log, its term or its role for it.
+- A halted machine only writes a label where it can't identify the entry, and only one that was
+  offered along with a later entry that it can identify as its own. A label that it reports is on
+  the disk, even if the power fails.
+- That label is the one that it had saved there, provided that logs which share an entry share those
+  before it, and that what it can still identify is what it saved.
+- If the offer is in order and the power holds, it takes every such label. A machine that can
+  identify every entry doesn't halt.
+- A halted machine erases nothing, doesn't change its term or vote, and sends no vote and no answer to
+  a poll.
+
 **Only tested:**
 - That these add up to the rules for the whole cluster. That includes that an answer is still true
   when it's acted on, that logs which share an entry share those before it, and that a term has one
@@ -116,21 +142,24 @@ for each entry in its log, and no records beyond those:
 - That damage is noticed while a machine runs, that polls are opened and answered, that followers are
   repaired, that a blocked cluster takes no tremors, and that recovery finishes or names what stops
   it, with all three machines or any two.
+- That a halted machine keeps asking, notices further damage and runs again, and that an offer is in
+  order and has a shared later entry whenever there is one. So rule 9 is only tested.
 - That a restart finds the same entries that the machine had before it, whatever was damaged.
-- That each drop and rebuilt label is reported once, even if the power fails in it.
+- That each drop, and each rebuilt or recovered label, is reported once, even if the power fails in it.
 - That a running machine's disk matches its log when a discard begins, and that damage between
   restarts doesn't bring a discarded entry back or have it reported.
 - That checksums catch damage, the simulator itself, what the sensor is told, what's printed and the
   exit code.
 
 An auditor (src/audit.tests) compares the raw bytes of all three disks after every packet and tick of
-seeded storms and generated runs, and checks each repair, discard, drop, rebuilt label and tear
-against them. When a run is at rest, it works out from the disks which entries have to be named, what
-the ending says and the exit code. It does that with any absent machine left away, and again with it
-back.
+seeded storms and generated runs, and checks each repair, discard, drop, rebuilt or recovered label
+and tear against them. When a run is at rest, it works out from the disks which entries have to be
+named, which machines may still be halted, what the ending says and the exit code. It does that with
+any absent machine left away, and again with it back.
 
 **Checked at run time:** that a value fits in its block, that a packet goes to the machine that it's
-addressed to and not to its sender, and that a restart finds a whole copy of the term and vote.
+addressed to and not to its sender, that a restart finds a whole copy of the term and vote, and that
+a machine that's listed as halted has an entry to name.
 
 **Assumed, of the disk:**
 - Damage and tears never produce a matching CRC-32, except by copying a block that was meant for
