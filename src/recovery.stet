@@ -123,6 +123,10 @@ fn Node.decide(edit self, label: Label) {
 fn Node.announce(edit self, poll: Poll) {
   proved require @may_rule(poll)
   proved require not majority_lacks(poll) or not @log.labels.has(poll.label)
+  claim @log.labels == (old @log).labels
+  claim if succeeds and poll.verdict() is :repair(_, entry) and @log.labels.has(entry.label()) {
+    log.read_entry(@disk, entry.label()) is not none
+  }
 
   for peer in @me.peers() {
     if poll.answer(peer) is not :lacks { @send(peer, :ruling(poll)) }
