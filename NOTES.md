@@ -21,6 +21,11 @@ None.
    that is, can identify both its own entry at that position and one of the halted machine's later
    entries.
 10. A halted machine erases nothing, votes for nobody and answers no poll.
+11. No tremor is committed twice, and tremors are committed in the order that they were felt,
+    wherever the power fails and whatever is damaged.
+12. With `--keep`, each tremor that's felt ends as exactly one of committed, kept and lost. A lost
+    one was never in any log.
+13. With `--keep`, nothing stays kept unless the ending has a `STOPPED` or `WAITING` line.
 
 ## Other rules that a user would notice
 - The rule for discards covers intact entries too. Where Raft would overwrite a follower's
@@ -48,9 +53,17 @@ None.
 - A restart erases any records that a discard left behind. That's a record write, and can be torn.
 - A tremor is committed once the leader knows that two machines have saved it. One that loses power
   in the meantime may still be committed later.
-- The sensor offers each tremor once, to the leader of the latest term, even if that one is cut off.
-  It waits up to 200 ticks for a leader who'll take it, and then the tremor is refused. A tremor that
-  was refused, dropped or discarded isn't offered again.
+- The sensor offers tremors to the leader of the latest term, even if that one is cut off.
+- Without `--keep`, it waits up to 200 ticks for a leader who'll take a tremor, and then the tremor is
+  refused. One that was refused, dropped or discarded isn't offered again.
+- With `--keep`, it offers what it keeps when a tremor is felt, and at each tick after the machines
+  have acted. So a new leader takes them at the tick after its election. If the leader loses power or
+  finds damage partway through, the rest wait for the next offer.
+- A tremor counts as taken from its `takes` line on, even if none of the write lands.
+- A full sensor gives up a tremor before it offers any. So if all that it keeps have been taken, the
+  new one is lost, however strong it is and even if the leader would take it.
+- A tremor that's taken again is a new entry. The old one is polled, discarded or named like any
+  other, and what the ending says about it being committed is about that entry alone.
 - A leader takes no tremors while it knows of damage in its own log, or of a blocked entry.
 - Damage is found at a restart, when the entry is read, or by a scrub of one entry per tick. Until
   then the cluster goes on recording.
