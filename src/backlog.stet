@@ -23,6 +23,9 @@ pub fn Backlog.size(self) -> Size { @kept.size }
 // Oldest first.
 pub fn Backlog.tremors(self) -> List<Tremor> { @kept.values() }
 
+// Whether this tremor is kept, and no machine has ever taken it.
+pub fn Backlog.is_untaken(self, tremor: Tremor) -> Bool { @untaken.has(rank(tremor)) }
+
 // The oldest kept tremor that was felt after the one with this number.
 pub fn Backlog.oldest_after(self, number: Int) -> Tremor? {
   @kept.iter().greater_than(number).next()?.value
@@ -50,7 +53,7 @@ pub fn Backlog.mark_taken(edit self, tremor: Tremor) {
 // Lets go of a tremor that has been committed. Any but the oldest would be out of order, or a
 // repeat.
 pub fn Backlog.release(edit self, tremor: Tremor) {
-  require @kept.first()?.value == tremor and not @untaken.has(rank(tremor))
+  require @kept.first()?.value == tremor and not @is_untaken(tremor)
 
   _ = @kept.remove(tremor.number)
 }

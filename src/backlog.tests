@@ -37,6 +37,8 @@ test "a backlog agrees with a plain list" (room: SmallRoom, moves: List<Move>) {
     }
 
     expect backlog.tremors() == kept and backlog.size() == kept.size and backlog.lost == lost
+    expect (kept + lost).filter(tremor => backlog.is_untaken(tremor))
+      == kept.filter(tremor => not taken.has(tremor))
     for number in 0..=felt {
       expect backlog.oldest_after(number) == kept.first_where(tremor => tremor.number > number)
     }

@@ -1,6 +1,7 @@
 // The simulated post: three machines, their network, and a sensor that hands tremors to the leader.
 // The same seed and the same calls always give the same run.
 import random
+import ./backlog { Backlog, Room }
 import ./disk { Area, Damage, Disk, PowerCut, Tear }
 import ./entry { Index, Label, Magnitude, Tremor }
 import ./event { Event }
@@ -47,6 +48,8 @@ pub type Happening =
   | handed_over(Member, Label, Tremor)
   | committed(Label, Tremor)
   | refused(Tremor)
+  | kept(Tremor)
+  | lost(Tremor)
 
 pub data JournalLine { tick: Int, happening: Happening }
 
@@ -55,16 +58,18 @@ pub type Cluster {
   pub readonly machines: List<Machine>,
   pub readonly network: Network,
   pub readonly tremors_felt: Int = 0,
+  pub readonly backlog: Backlog?,  // Without one, the sensor offers each tremor once.
   pub readonly handed_over: Map<Label, Tremor> = Map(),
   pub readonly committed: List<Label> = [],  // What the sensor has been told is safe, in order.
   pub readonly journal: List<JournalLine> = [],
   rng: random.Rng,
 }
 
-pub fn Cluster.new(seed: u64) -> Cluster {
+pub fn Cluster.new(seed: u64, keep: Room? = none) -> Cluster {
   var rng = random.new(seed)
   network = Network(rng.next())
-  var cluster = Cluster { machines: Member.all.map(_ => Machine.off(Disk.new())), network, rng }
+  machines = Member.all.map(_ => Machine.off(Disk.new()))
+  var cluster = Cluster { machines, network, backlog: keep.map(room => Backlog(room)), rng }
   for member in Member.all { cluster.start(member) }
   cluster
 }
@@ -105,22 +110,53 @@ pub fn Cluster.step(edit self) {
     @drive(member, (edit node) => node.tick())
     @drive_halted(member, (edit halted) => halted.tick())
   }
+
+  @offer_backlog()
 }
 
 pub fn Cluster.is_accepting(self) -> Bool { @leader()?.accepts_tremors() else false }
 
 pub fn Cluster.is_blocked(self) -> Bool { @leader()?.is_blocked() else false }
 
-// The sensor offers each tremor once.
+// The sensor feels a tremor, and offers it to the leader.
 pub fn Cluster.offer(edit self, magnitude: Magnitude) {
   @tremors_felt += 1
   tremor = Tremor { number: @tremors_felt, magnitude }
-  if not @is_accepting() { return @note(:refused(tremor)) }
+  if edit @backlog is some(backlog) {
+    if backlog.keep(tremor) is some(given_up) { @note(:lost(given_up)) }
+    @offer_backlog()
+    if @backlog?.is_untaken(tremor) == true { @note(:kept(tremor)) }
+  } else if @is_accepting() {
+    @hand_over(tremor)
+  } else {
+    @note(:refused(tremor))
+  }
+}
 
+pub fn Cluster.tremors_kept(self) -> Size { @backlog?.size() else 0 }
+
+// The leader takes each kept tremor that it doesn't hold, unless it loses power or finds damage.
+fn Cluster.offer_backlog(edit self) {
+  if @tremors_kept() == 0 { return }
+  leader = (@leader() else return).me
+  while @next_tremor_for(leader) is some(tremor) { @hand_over(tremor) }
+}
+
+// Every leader takes the oldest first, so a log holds each kept tremor that's older than its last.
+// That one is known by its label, since the record may be damaged.
+fn Cluster.next_tremor_for(self, member: Member) -> Tremor? {
+  node = try @node(member)
+  if not node.accepts_tremors() { return none }
+  newest_held = if node.log.last() is some(label) { @handed_over[label].number } else { 0 }
+  (try @backlog).oldest_after(newest_held)
+}
+
+fn Cluster.hand_over(edit self, tremor: Tremor) {
   // This is noted first, since a write that loses power may still be committed later.
   leader = @leader() else panic("only a leader accepts tremors")
   (member, label) = (leader.me, leader.next_entry(tremor).label())
   @handed_over[label] = tremor
+  if edit @backlog is some(backlog) { backlog.mark_taken(tremor) }
   @note(:handed_over(member, label, tremor))
   @drive(member, (edit node) => node.record(tremor))
 }
@@ -228,6 +264,7 @@ fn Cluster.cut_power(edit self, member: Member, tear: Tear) {
 
 fn Cluster.acknowledge(edit self, label: Label) {
   tremor = @handed_over.get(label) else panic("every entry began as a tremor")
+  if edit @backlog is some(backlog) { backlog.release(tremor) }
   @committed.push(label)
   @note(:committed(label, tremor))
 }

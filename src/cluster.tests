@@ -58,3 +58,79 @@ test "only a saved entry can be damaged" {
   expect cluster.can_apply(:damage(:b, :record, 1, :zeroed))
   expect not cluster.can_apply(:damage(:b, :record, 2, :zeroed))
 }
+
+// What the sensor did and was told, leaving out the labels.
+fn Cluster.sensor_story(self) -> List<Text> {
+  @journal.filter_map(line => match line.happening {
+    :handed_over(member, _, tremor) => "{member} takes {tremor.number}"
+    :committed(_, tremor) => "{tremor.number} committed"
+    :kept(tremor) => "{tremor.number} kept"
+    :lost(tremor) => "{tremor.number} lost"
+    else => none
+  })
+}
+
+// The sensor feels these before there's any leader, and then A stands for election.
+fn with_backlog(seed: u64, room: Room, magnitudes: [Magnitude]) -> Cluster {
+  var cluster = Cluster(seed, room)
+  for magnitude in magnitudes { cluster.offer(magnitude) }
+  cluster.call_election(:a)
+  cluster
+}
+
+test "a new leader takes all that's kept, without waiting for commits" (seed: u64) {
+  var cluster = with_backlog(seed, 2, [1.0, 0.5, 2.0])
+  cluster.run_for(20)
+  expect cluster.sensor_story() == [
+    "1 kept", "2 kept", "2 lost", "3 kept", "A takes 1", "A takes 3", "1 committed", "3 committed",
+  ]
+  expect cluster.tremors_kept() == 0
+}
+
+test "a leader that loses power takes no more, and the next takes them all" (seed: u64) {
+  var cluster = with_backlog(seed, 2, [1.0, 2.0])
+  cluster.apply(:tear(:a, Tear { area: :record, landed: 0 }))
+  cluster.run_for(10)
+
+  // The first was taken, though none of it landed.
+  cluster.offer(3.0)
+  cluster.call_election(:b)
+  cluster.run_for(20)
+  expect cluster.sensor_story()[2..]
+    == ["A takes 1", "2 lost", "3 kept", "B takes 1", "B takes 3", "1 committed", "3 committed"]
+}
+
+test "a leader doesn't take a tremor again because its entry is damaged" (seed: u64) {
+  var cluster = with_backlog(seed, 2, [])
+  cluster.run_for(20)
+  cluster.apply(:isolate(:a))
+  cluster.offer(1.0)
+  for area in [Area.record, :label] { cluster.apply(:damage(:a, area, 1, :zeroed)) }
+  cluster.offer(2.0)
+  cluster.run_for(10)
+  expect cluster.sensor_story() == ["A takes 1", "A takes 2"]
+}
+
+test "a full sensor loses a new tremor if all the others have been taken" (seed: u64) {
+  var cluster = with_backlog(seed, 1, [])
+  cluster.run_for(20)
+  for magnitude in [Magnitude.units(10), 9.0] { cluster.offer(magnitude) }
+  cluster.run_for(20)
+  expect cluster.sensor_story() == ["A takes 1", "2 lost", "1 committed"]
+}
+
+test "an old leader that lacks a committed tremor takes the next, but can't commit it" (seed: u64) {
+  var cluster = with_backlog(seed, 2, [])
+  cluster.run_for(20)
+  cluster.apply(:isolate(:a))
+  cluster.call_election(:b)
+  cluster.run_for(20)
+  cluster.offer(1.0)
+  cluster.run_for(20)
+  cluster.apply(:power_off(:b))
+  cluster.offer(2.0)
+  for change in [Change.rejoin(:a), :power_on(:b)] { cluster.apply(change) }
+  cluster.run_for(500)
+  expect cluster.sensor_story()[..3] == ["B takes 1", "1 committed", "A takes 2"]
+  expect cluster.committed.map(label => cluster.handed_over[label].number) == [1, 2]
+}

@@ -26,7 +26,7 @@ Options is cli.Cli { quiet as "-q --quiet", command as "COMMAND" }
 
 fn print_journal(cluster: Cluster, is_quiet: Bool) {
   for line in cluster.journal {
-    if not is_quiet or report.is_about_recovery(line.happening) {
+    if not is_quiet or report.is_printed_when_quiet(line.happening) {
       Console.print(report.journal_line(line))
     }
   }

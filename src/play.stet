@@ -5,7 +5,7 @@ import ./member { Member, majority }
 
 pub type Step = change(Change) | tremor(Magnitude) | elect(Member) | pass(ticks: Size) | settle
 
-// How long the sensor holds a tremor while no leader will take it.
+// How long a sensor with no backlog holds a tremor while no leader will take it.
 const sensor_patience_ticks = 200
 
 // This is longer than any packet is delayed, and than a poll takes to be reported as stuck.
@@ -15,8 +15,7 @@ pub fn play(edit cluster: Cluster, step: Step, watch: fn(Cluster)) {
   match step {
     :change(change) => cluster.apply(change)
     :tremor(magnitude) => {
-      deadline = cluster.now + sensor_patience_ticks
-      while not cluster.is_accepting() and cluster.now < deadline { pass(edit cluster, 1, watch) }
+      if cluster.backlog is none { wait_for_leader(edit cluster, watch) }
       cluster.offer(magnitude)
     }
     :elect(member) => cluster.call_election(member)
@@ -25,6 +24,11 @@ pub fn play(edit cluster: Cluster, step: Step, watch: fn(Cluster)) {
   }
 
   watch(cluster)
+}
+
+fn wait_for_leader(edit cluster: Cluster, watch: fn(Cluster)) {
+  deadline = cluster.now + sensor_patience_ticks
+  while not cluster.is_accepting() and cluster.now < deadline { pass(edit cluster, 1, watch) }
 }
 
 fn pass(edit cluster: Cluster, ticks: Int, watch: fn(Cluster)) {

@@ -7,16 +7,18 @@ import ./member { Member }
 import ./poll { Answer, Poll }
 
 // Whether a quiet run prints this.
-pub fn is_about_recovery(happening: Happening) -> Bool {
-  happening is :halted(_, _) | :event(
-    _,
-    :interrupted_write(_)
-      | :rebuilt_label(_)
-      | :recovered_label(_, _)
-      | :repaired(_, _)
-      | :discarded(_, _)
-      | :stuck(_),
-  )
+pub fn is_printed_when_quiet(happening: Happening) -> Bool {
+  happening is :lost(_)
+    | :halted(_, _)
+    | :event(
+      _,
+      :interrupted_write(_)
+        | :rebuilt_label(_)
+        | :recovered_label(_, _)
+        | :repaired(_, _)
+        | :discarded(_, _)
+        | :stuck(_),
+    )
 }
 
 pub fn journal_line(line: JournalLine) -> Text {
@@ -28,6 +30,8 @@ pub fn journal_line(line: JournalLine) -> Text {
     :handed_over(member, label, tremor) => "{member} takes {tremor} as {label}"
     :committed(label, tremor) => "{tremor} is committed as entry {label.index}"
     :refused(tremor) => "{tremor} is refused: no leader can take it"
+    :kept(tremor) => "{tremor} is kept: no leader can take it"
+    :lost(tremor) => "{tremor} is LOST: the sensor is full"
   }
 
   "{"{line.tick}".pad_start(6)}  {text}"

@@ -10,7 +10,7 @@ const shared_by_peers = Poll { label, answers: [:lacks, :intact(sample), :intact
 // for repairs, discards and the entries that block recovery.
 fn printed(happening: Happening) -> (Text, Bool) {
   text = journal_line(JournalLine { tick: 12, happening }).strip_prefix("    12  ")
-  (text else panic("the tick comes first"), is_about_recovery(happening))
+  (text else panic("the tick comes first"), is_printed_when_quiet(happening))
 }
 
 test printed {
@@ -22,6 +22,8 @@ test printed {
   :handed_over(:a, label, sample.tremor)            => ("A takes tremor 3 (M2.5) as entry 3 of term 2", false)
   :committed(label, sample.tremor)                  => ("tremor 3 (M2.5) is committed as entry 3", false)
   :refused(sample.tremor)                           => ("tremor 3 (M2.5) is refused: no leader can take it", false)
+  :kept(sample.tremor)                              => ("tremor 3 (M2.5) is kept: no leader can take it", false)
+  :lost(sample.tremor)                              => ("tremor 3 (M2.5) is LOST: the sensor is full", true)
   :torn(:b, tear)                                   => ("* B loses power 30% through a label write", false)
   :changed(:tear(:b, tear))                         => ("* B's next label write will be torn", false)
   :changed(:power_off(:a))                          => ("* A loses power", false)
