@@ -1,6 +1,7 @@
 import cli
 import io
 import system
+import ./backlog { Room }
 import ./cluster { Cluster }
 import ./report
 import ./script
@@ -9,7 +10,8 @@ import ./storm { Storm }
 // Simulates three machines that keep a log of tremors, and repair it after torn writes and damage.
 data Options {
   seed: u64 = 1,  // the same seed gives the same run
-  quiet: Bool,    // print only what recovery does, and how the run ends
+  quiet: Bool,    // print only what recovery does, what's lost, and how the run ends
+  keep: Room?,    // the sensor keeps up to N tremors, each until it's committed
   command: Command,
 }
 
@@ -36,7 +38,7 @@ fn report_error(message: Str) -> u8 { io.report(2, "tremorlog: {system.unquoted_
 
 fn main() -> u8 {
   options = cli.read<Options>("tremorlog") catch e { return cli.report(e) }
-  var cluster = Cluster(options.seed)
+  var cluster = Cluster(options.seed, options.keep)
   match options.command {
     :play(file) => {
       bytes = io.reader_or_stdin(file.path()).read_all() catch e { return report_error("{e}") }

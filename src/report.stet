@@ -146,12 +146,19 @@ fn summary(cluster: Cluster) -> List<Text> {
     }
   }
 
+  var tremors = "Tremors: {cluster.tremors_felt} felt, {cluster.committed.size} committed"
+  var still_kept = List<Text>()
+  if cluster.backlog is some(backlog) {
+    tremors.add(", {backlog.size()} kept, {backlog.lost.size} lost")
+    still_kept = backlog.tremors().map(tremor => "Still kept: {tremor}")
+  }
+
   totals: List<Text> = [
-    "Tremors: {cluster.tremors_felt} felt, {cluster.committed.size} committed",
+    tremors,
     "Entries: {repairs} repaired, {discards} discarded, {interrupted.with_noun("interrupted write", "interrupted writes")} dropped",
   ]
 
-  totals + Member.all.map(member => "{member}: {describe_machine(cluster, member)}")
+  totals + Member.all.map(member => "{member}: {describe_machine(cluster, member)}") + still_kept
 }
 
 fn describe_machine(cluster: Cluster, member: Member) -> Text {
