@@ -156,6 +156,8 @@ fn Cluster.hand_over(edit self, tremor: Tremor) {
   leader = @leader() else panic("only a leader accepts tremors")
   (member, label) = (leader.me, leader.next_entry(tremor).label())
   @handed_over[label] = tremor
+
+  // allow(slow-guard): its check is a lookup in a sorted map.
   if edit @backlog is some(backlog) { backlog.mark_taken(tremor) }
   @note(:handed_over(member, label, tremor))
   @drive(member, (edit node) => node.record(tremor))
@@ -264,6 +266,8 @@ fn Cluster.cut_power(edit self, member: Member, tear: Tear) {
 
 fn Cluster.acknowledge(edit self, label: Label) {
   tremor = @handed_over.get(label) else panic("every entry began as a tremor")
+
+  // allow(slow-guard): its check is a lookup in a sorted map.
   if edit @backlog is some(backlog) { backlog.release(tremor) }
   @committed.push(label)
   @note(:committed(label, tremor))

@@ -785,3 +785,16 @@ test "the sensor's room has to be a whole number, at least 1" with scenarios {
     expect run_command("{command} --keep 1").stdout.contains(" kept, ")
   })
 }
+
+// The logs grow faster than they're scrubbed, so the scrub is a long time coming back to entry 1.
+test "a run doesn't end before it has found damage behind a long backlog" with scenarios {
+  with_tool(() => {
+    outage = "off A\noff B\noff C\n" + "tremor 2.0\n".repeat(500) + "on A\non B\non C\nwait 2\n"
+    damage = "damage A record 1\ndamage B record 1\ndamage C record 1\n"
+    text = "elect A\n" + "tremor 1.0\n".repeat(100) + outage + damage
+    result = run_command("play - --keep 500 --quiet", input: text)
+    expect result.exit_code == 1
+    expect result.stdout.contains("Tremors: 600 felt, 600 committed, 0 kept, 0 lost")
+    expect result.stdout.contains("STOPPED: every copy of entry 1 of term 1 is damaged")
+  })
+}

@@ -41,13 +41,22 @@ fn pass(edit cluster: Cluster, ticks: Int, watch: fn(Cluster)) {
 
 // Waits until every log has been scrubbed, at a slot per tick, and then until nothing more happens.
 fn settle(edit cluster: Cluster, watch: fn(Cluster)) {
-  pass(edit cluster, log_sizes(cluster).max() else 0, watch)
+  // A log may take in all that the sensor keeps before its scrub comes back to the start.
+  longest = log_sizes(cluster).max() else 0
+  scrubbed_by = cluster.now + longest + cluster.tremors_kept()
+  pass(edit cluster, longest, watch)
   loop {
     before = (cluster.journal.size, log_sizes(cluster))
     pass(edit cluster, quiet_ticks, watch)
-    is_electing = cluster.connected().size >= majority and cluster.working_leader() is none
-    if not is_electing and before == (cluster.journal.size, log_sizes(cluster)) { return }
+    is_quiet = before == (cluster.journal.size, log_sizes(cluster))
+    if is_quiet and cluster.now >= scrubbed_by and not expects_progress(cluster) { return }
   }
+}
+
+// A majority elects a leader in the end, and one that isn't stuck commits all that's kept.
+fn expects_progress(cluster: Cluster) -> Bool {
+  leader = cluster.working_leader() else return cluster.connected().size >= majority
+  cluster.tremors_kept() > 0 and leader.stuck_polls().is_empty()
 }
 
 fn log_sizes(cluster: Cluster) -> List<Size> {
