@@ -1,9 +1,11 @@
 // Checks the rules in NOTES.md from outside. It sees all three disks at once and compares their raw
 // bytes, so it doesn't depend on what any node believes or reports.
+import ./backlog { Room }
 import ./block { Block, block_size }
 import ./cluster { Cluster, Happening }
 import ./disk { Area, Disk, Percent }
 import ./entry { Entry, Index, Label, Term }
+import ./ledger { Ledger }
 import ./member { Member }
 import ./play { Step, calm_down, play, restore_service }
 import ./poll { Answer, Poll }
@@ -20,6 +22,7 @@ pub type Audit {
   terms_led: Set<Term> = Set(),
   last_term_present: List<Term> = [0, 0, 0],
   confirmed: Work = Work {},  // All that was both done and reported.
+  ledger: Ledger?,            // For a sensor that keeps its tremors.
 }
 
 // What recovery has done to a disk.
@@ -31,7 +34,7 @@ type Work {
   dropped: List<Index> = [],  // Interrupted writes.
 }
 
-pub fn Audit.new() -> Audit { Audit {} }
+pub fn Audit.new(keep: Room? = none) -> Audit { Audit { ledger: keep.map(room => Ledger(room)) } }
 
 fn Audit.holders(self, slot: Int, original: Block) -> List<Member> {
   Member.all.filter(member => @held[Int(member)].get(slot) == original)
@@ -79,6 +82,11 @@ pub fn Audit.watch(edit self, cluster: Cluster) {
     original = block.seal(Entry { index: slot + 1, term: label.term, tremor })
     expect @holders(slot, original).size >= 2
   }
+
+  // No tremor is committed twice, or before one that was felt earlier.
+  numbers = cluster.committed.map(label => cluster.handed_over[label].number)
+  expect every at in 1..numbers.size { numbers[at - 1] < numbers[at] }
+  if edit @ledger is some(ledger) { ledger.watch(cluster, news, @held) }
 
   // No leader believes in a different history.
   for member in Member.all {
@@ -311,7 +319,12 @@ fn Audit.check_at_rest(self, cluster: Cluster) {
     }
   }
 
-  expect report.ending(cluster) == @expected_ending(cluster)
+  ending = report.ending(cluster)
+  expect ending == @expected_ending(cluster)
+
+  // Nothing stays kept unless the ending says why.
+  expect not ending.lines.any(line => line.starts_with("Still kept"))
+    or ending.lines.any(line => line.starts_with("STOPPED") or line.starts_with("WAITING"))
 
   members = present(cluster)
   if members.size < 2 { return }
@@ -363,6 +376,12 @@ pub fn Audit.expected_ending(self, cluster: Cluster) -> Ending {
       index = @cause_of_halt(cluster, member)
       causes.push("HALTED: {member} can't identify entry {index}, whose label is damaged too.")
     }
+  }
+
+  if @ledger is some(ledger) {
+    fates = "{cluster.committed.size} committed, {ledger.kept.size} kept, {ledger.lost.size} lost"
+    lines[0] = "Tremors: {ledger.felt} felt, {fates}"
+    for tremor in ledger.kept { lines.push("Still kept: {tremor}") }
   }
 
   if present(cluster).size < 2 {

@@ -1,4 +1,5 @@
 import ./audit { Audit }
+import ./backlog { Room }
 import ./disk { Area, Damage, Percent, Tear }
 import ./entry { Index }
 import ./network { Weather }
@@ -46,8 +47,14 @@ fn step_for(move: Move, cluster: Cluster) -> Step {
   }
 }
 
+// A post whose sensor offers each tremor once, and one whose sensor keeps a few.
+fn each_post(seed: u64) -> (Cluster, Audit) {
+  keep: Room? = each(none, 4)
+  (Cluster(seed, keep), Audit(keep))
+}
+
 test "the rules hold whatever is done to the post" (seed: u64, moves: List<Move>) {
-  var cluster = Cluster(seed), audit = Audit()
+  var (cluster, audit) = each_post(seed)
   for move in [Move.tremor, :tremor, :pass(10)] + moves {
     play(edit cluster, step_for(move, cluster), seen => audit.watch(seen))
   }
@@ -85,7 +92,7 @@ test "the rules hold wherever a discard and the restarts after it lose power" (
     steps += [:elect(:b), :pass(20), :tremor(3.0), :pass(20), :change(:power_on(:a))]
   }
 
-  var cluster = Cluster(seed), audit = Audit()
+  var (cluster, audit) = each_post(seed)
   play_audited(steps + [:pass(100)], edit cluster, edit audit)
   expect cluster.machine(:a) is :off(_)
 
@@ -128,7 +135,7 @@ test "the rules hold whichever entries the machines can't identify" (
   steps += [Step.change(:isolate(:a))] + List.filled(strays, Step.tremor(2.0))
   steps += [Step.elect(:b), :pass(20)] + record + record
   steps += Member.all.map(member => Step.change(:power_off(member)))
-  var cluster = Cluster(seed), audit = Audit()
+  var (cluster, audit) = each_post(seed)
   play_audited(steps, edit cluster, edit audit)
 
   steps = [:change(:rejoin(:a)), :change(:weather(weather))]

@@ -1,7 +1,8 @@
 import ./audit { Audit }
+import ./backlog { Room }
 
-fn audited(storm: Storm) -> Cluster {
-  var cluster = Cluster(storm.seed), audit = Audit()
+fn audited(storm: Storm, keep: Room? = none) -> Cluster {
+  var cluster = Cluster(storm.seed, keep), audit = Audit(keep)
   storm.run(edit cluster, seen => audit.watch(seen))
   audit.check_recovery(edit cluster)
   cluster
@@ -11,6 +12,31 @@ type Few = Int where 0 <= it <= 30
 
 test "the rules hold in any storm" (seed: u64, tremors: Few, faults: Few) {
   _ = audited(Storm { seed, tremors, faults })
+}
+
+type SmallRoom = Int where 1 <= it <= 8
+
+test "the rules hold in any storm whose tremors are kept" (
+  seed: u64,
+  tremors: Few,
+  faults: Few,
+  room: SmallRoom,
+) {
+  _ = audited(Storm { seed, tremors, faults }, room)
+}
+
+test "the rules hold in storms that between them lose, take again and still keep tremors" {
+  set_time_limit(120s)
+  var seen = Set<Text>()
+  for seed in 0..100 {
+    cluster = audited(Storm { seed: u64(seed), tremors: 15, faults: 25 }, 3)
+    if cluster.tremors_kept() > 0 { seen.add("still kept") }
+    taken = cluster.handed_over.values()
+    if Set.of(taken).size < taken.size { seen.add("taken again") }
+    if cluster.journal.any(line => line.happening is :lost(_)) { seen.add("lost") }
+  }
+
+  expect seen.size == 3
 }
 
 test "the rules hold in storms that between them reach every kind of event" {
@@ -44,7 +70,9 @@ test "a rough network never commits a tremor twice or out of order" (seed: u64) 
 
 // Each storm is cut short at several points, where polls and packets may still be under way.
 test "any two machines recover from the middle of a storm, or name what stops them" (seed: u64) {
-  var cluster = Cluster(seed), audit = Audit(), next_cut = 100
+  set_time_limit(120s)
+  keep: Room? = each(none, 5)
+  var cluster = Cluster(seed, keep), audit = Audit(keep), next_cut = 100
   Storm { seed, tremors: 10, faults: 20 }.run(edit cluster, seen => {
     audit.watch(seen)
     if seen.now >= next_cut {
