@@ -10,7 +10,7 @@ import ./log { Unidentified }
 import ./member { Member, majority }
 import ./message { Packet }
 import ./network { Network, Weather }
-import ./node { Node }
+import ./node { Node, max_batch }
 
 pub type Machine = running(Node) | off(Disk) | halted(Halted)
 
@@ -139,7 +139,13 @@ pub fn Cluster.tremors_kept(self) -> Size { @backlog?.size() else 0 }
 fn Cluster.offer_backlog(edit self) {
   if @tremors_kept() == 0 { return }
   leader = (@leader() else return).me
-  while @next_tremor_for(leader) is some(tremor) { @hand_over(tremor) }
+  var taken = 0
+  while @next_tremor_for(leader) is some(tremor) {
+    // Past one batch, each packet would repeat the last, and draw another list of the peer's
+    // damage.
+    @hand_over(tremor, sends_now: taken < max_batch)
+    taken += 1
+  }
 }
 
 // Every leader takes the oldest first, so a log holds each kept tremor that's older than its last.
@@ -151,7 +157,7 @@ fn Cluster.next_tremor_for(self, member: Member) -> Tremor? {
   (try @backlog).oldest_after(newest_held)
 }
 
-fn Cluster.hand_over(edit self, tremor: Tremor) {
+fn Cluster.hand_over(edit self, tremor: Tremor, sends_now: Bool = true) {
   // This is noted first, since a write that loses power may still be committed later.
   leader = @leader() else panic("only a leader accepts tremors")
   (member, label) = (leader.me, leader.next_entry(tremor).label())
@@ -160,7 +166,7 @@ fn Cluster.hand_over(edit self, tremor: Tremor) {
   // allow(slow-guard): its check is a lookup in a sorted map.
   if edit @backlog is some(backlog) { backlog.mark_taken(tremor) }
   @note(:handed_over(member, label, tremor))
-  @drive(member, (edit node) => node.record(tremor))
+  @drive(member, (edit node) => node.record(tremor, sends_now))
 }
 
 pub fn Cluster.call_election(edit self, member: Member) {

@@ -258,6 +258,21 @@ test "a machine that asks in vain changes nothing else in a run" (seed: u64) {
   expect journals[0] == journals[1]
 }
 
+// The backlog is more than a packet holds, and a cut-off leader has taken some of it.
+test "the rules hold while a long backlog is committed" (seed: u64, moves: List<Move>) {
+  set_time_limit(120s)
+  var steps: List<Step> = [:elect(:a), :pass(20), :change(:isolate(:a))]
+  steps += List.filled(5, Step.tremor(1.0)) + [:change(:power_off(:a))]
+  steps += List.filled(40, Step.tremor(2.0)) + [:elect(:b), :pass(8)]
+  var cluster = Cluster(seed, 40), audit = Audit(40)
+  play_audited(steps, edit cluster, edit audit)
+  for move in moves {
+    play_audited([step_for(move, cluster)], edit cluster, edit audit)
+  }
+
+  audit.check_recovery(edit cluster)
+}
+
 test "the sensor waits 200 ticks for a leader, and then the tremor is refused" {
   var cluster = Cluster(1), audit = Audit()
   steps: List<Step> = [:change(:power_off(:a)), :change(:power_off(:b)), :tremor(1.0)]

@@ -2,7 +2,7 @@
 // follower only adds to a log that the leader's own begins with.
 part of node
 
-const max_batch = 32
+pub const max_batch = 32  // The entries in one packet.
 
 // What a leader knows in its term. It's emptied at each election.
 type Leadership {
@@ -20,11 +20,13 @@ pub fn Node.next_entry(self, tremor: Tremor) -> Entry {
   Entry { index: @log.size() + 1, term: @ballot.term, tremor }
 }
 
-// Adds a tremor to the leader's log. It isn't safe until `committed` reaches its index.
-pub fn Node.record(edit self, tremor: Tremor) {
+// Adds a tremor to the leader's log. It isn't safe until `committed` reaches its index. One that
+// isn't sent now goes out when a peer has caught up to it, or with a heartbeat.
+pub fn Node.record(edit self, tremor: Tremor, sends_now: Bool = true) {
   require @accepts_tremors()
 
   @log.append(edit @disk, @next_entry(tremor))
+  if not sends_now { return }
   for peer in @me.peers() { @send_entries(peer) }
 }
 

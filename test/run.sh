@@ -84,3 +84,47 @@ echo 'on B' >> script
 expect_exit 0 play --quiet script
 expect_lines 0 'DISCARDS'
 expect_lines 3 '1 entry, 0 damaged'
+
+# Writes a script in which the sensor feels 10,000 tremors between these two runs of commands.
+outage() {
+  echo "$1" | tr , '\n'
+  seq 10000 | sed 's/.*/tremor 2.0/'
+  echo "$2" | tr , '\n'
+}
+
+expect_all_committed() {
+  expect_exit 0 play --keep 10000 script
+  expect_lines 1 '^Tremors: 10000 felt, 10000 committed, 0 kept, 0 lost'
+  expect_lines 10000 '  tremor \([0-9]*\) (M2.0) is committed as entry \1$'
+  expect_lines 3 '10,000 entries, 0 damaged'
+}
+
+outage 'off A,off B,off C' 'on A,on B,on C' > script
+expect_all_committed
+expect_lines 10000 'is kept'
+
+# A takes them all while it's cut off. Then B takes them again, and A's entries are discarded.
+outage 'elect A,isolate A,off B,off C' 'on B,on C,elect B,rejoin A' > script
+expect_all_committed
+expect_lines 10000 'A takes'
+expect_lines 10000 'B takes'
+
+# The same, but A reports every one of its entries as damaged while B takes them.
+{
+  outage 'elect A,off B,off C' 'off A'
+  seq 10000 | sed 's/^/damage A record /'
+  printf '%s\n' 'on A' 'on B' 'on C' 'elect B'
+} > script
+expect_all_committed
+
+# Of 100,000 tremors in one outage, the strongest tenth are kept.
+{
+  printf '%s\n' 'off A' 'off B' 'off C'
+  seq 0 99999 | sed 's/.*\(.\)/tremor \1.0/'
+} > script
+expect_exit 1 play --quiet --keep 10000 script
+expect_lines 90000 'is LOST'
+expect_lines 10000 '^Still kept: tremor .* (M9.0)'
+
+expect_exit 0 storm --tremors 100000 --faults 100 --keep 10000
+expect_lines 1 '^Tremors: 100000 felt, 100000 committed, 0 kept, 0 lost'
