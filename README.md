@@ -26,7 +26,7 @@ does, a machine is still halted or there's no majority, and 2 for a bad command 
 
 ## Scripts
 A script has one command on each line, and `#` begins a comment. `play -` reads standard input.
-examples/ has a repair, a torn write, a discard and a blocked cluster.
+examples/ has a repair, a torn write, a discard, a blocked cluster and an outage.
 
 | Command | What it does |
 |-|-|
@@ -40,6 +40,49 @@ examples/ has a repair, a torn write, a discard and a blocked cluster.
 | `wait`, `wait 30` | Waits until nothing more happens, or for that many ticks |
 
 Faults take no time, so those on neighboring lines strike together.
+
+## Keeping tremors
+By default the sensor offers each tremor once, so one that's refused, dropped or discarded is in no
+log. With `--keep N`, for `play` or `storm`, it has room for N tremors and keeps each one until it's
+committed. N is a whole number, at least 1.
+
+    tmp/main play examples/outage.txt --keep 2
+
+That commits an M6.8 that would otherwise be lost:
+
+         3  A leads term 1
+        20  * A is cut off from the network
+        20  * B loses power
+        20  * C loses power
+        20  A takes tremor 1 (M6.8) as entry 1 of term 1
+        40  * A loses power
+        40  tremor 2 (M1.0) is kept: no leader can take it
+        60  tremor 2 (M1.0) is LOST: the sensor is full
+        60  tremor 3 (M3.0) is kept: no leader can take it
+        80  * B is powered on
+        80  * C is powered on
+        86  B leads term 2
+        87  B takes tremor 1 (M6.8) as entry 1 of term 2
+        87  B takes tremor 3 (M3.0) as entry 2 of term 2
+        94  tremor 1 (M6.8) is committed as entry 1
+        94  tremor 3 (M3.0) is committed as entry 2
+
+    Tremors: 3 felt, 2 committed, 0 kept, 1 lost
+    Entries: 0 repaired, 0 discarded, 0 interrupted writes dropped
+    A: off, 1 entry
+    B: leader, 2 entries, 0 damaged
+    C: follower, 2 entries, 0 damaged
+    Nothing blocks recovery.
+
+- The sensor never waits or refuses, so `tremor` always takes 20 ticks. When it feels a tremor, and at
+  every tick, it offers what it keeps to the leader, even a cut-off one. The leader takes each that
+  its log doesn't hold, oldest first. A damaged entry still holds its tremor.
+- A full sensor gives up the weakest tremor that no machine has ever taken, which may be the new one.
+  Of equally weak ones, the newest goes. The `LOST` line is printed with `--quiet` too.
+- `wait`, and the end of a run, also wait until nothing more can be committed. Tremors only stay kept
+  if the ending has a `STOPPED` or `WAITING` line. They're listed after the machines, oldest first, as
+  in `Still kept: tremor 1 (M2.0)`. Neither a kept nor a lost tremor changes the exit code.
+- The sensor isn't a machine. It has no say in a poll, and its copy repairs nothing.
 
 ## How it recovers
 A machine saves an entry's record, and then a label in a separate area. Each has a CRC-32. A bad
@@ -72,8 +115,8 @@ There are two limits to recovery:
 - While a machine is away, the other two may wait for its answer, and name the entry.
 
 ## What's proved and what's tested
-The proofs are about one machine, whatever packets it's given and whatever its disk holds. They
-cover calls that don't panic. The rules are numbered as in NOTES.md.
+The proofs are about one machine, whatever packets it's given and whatever its disk holds, or about
+the sensor's backlog alone. They cover calls that don't panic. The rules are numbered as in NOTES.md.
 
 **Commits (rule 1).** Proved:
 - A leader counts its log as committed up to an entry only if a peer has said, in this term, that
@@ -135,7 +178,18 @@ for each entry in its log, and no records beyond those:
 - A halted machine erases nothing, doesn't change its term or vote, and sends no vote and no answer to
   a poll.
 
+**The sensor's backlog (rules 11 and 12).** Proved, going by what it's told was taken and committed:
+- It keeps at most N tremors, and each that was felt is exactly one of committed, kept and lost.
+- It gives one up exactly when a tremor is felt while N are kept. That's the weakest that was never
+  taken, and of equals the newest. A lost tremor is never taken afterward.
+- Asked what comes after a tremor, it gives the oldest later one that it keeps.
+
+That no tremor is committed twice or out of order isn't proved of the cluster. With `--keep`, it's
+checked at every commit.
+
 **Only tested:**
+- That a leader takes just the kept tremors that its log doesn't hold, that they're committed once and
+  in order, that a lost one is on no disk, and that none stays kept without a reason (rule 13).
 - That these add up to the rules for the whole cluster. That includes that an answer is still true
   when it's acted on, that logs which share an entry share those before it, and that a term has one
   leader.
@@ -155,11 +209,13 @@ An auditor (src/audit.tests) compares the raw bytes of all three disks after eve
 seeded storms and generated runs, and checks each repair, discard, drop, rebuilt or recovered label
 and tear against them. When a run is at rest, it works out from the disks which entries have to be
 named, which machines may still be halted, what the ending says and the exit code. It does that with
-any absent machine left away, and again with it back.
+any absent machine left away, and again with it back. With `--keep`, it also follows each tremor in a
+plain model of the sensor (src/ledger.tests).
 
 **Checked at run time:** that a value fits in its block, that a packet goes to the machine that it's
 addressed to and not to its sender, that a restart finds a whole copy of the term and vote, and that
-a machine that's listed as halted has an entry to name.
+a machine that's listed as halted has an entry to name. With `--keep`, that each tremor that's taken
+is a kept one, and that each that's committed is the oldest that's kept, and was taken.
 
 **Assumed, of the disk:**
 - Damage and tears never produce a matching CRC-32, except by copying a block that was meant for

@@ -6,6 +6,7 @@ const repair_example: Str = embed "../examples/repair.txt"
 const torn_example: Str = embed "../examples/torn.txt"
 const discard_example: Str = embed "../examples/discard.txt"
 const blocked_example: Str = embed "../examples/blocked.txt"
+const outage_example: Str = embed "../examples/outage.txt"
 
 fn with_tool(scene: fn()) { scenarios.run(main, autostart: false, scene) }
 
@@ -796,5 +797,14 @@ test "a run doesn't end before it has found damage behind a long backlog" with s
     expect result.exit_code == 1
     expect result.stdout.contains("Tremors: 600 felt, 600 committed, 0 kept, 0 lost")
     expect result.stdout.contains("STOPPED: every copy of entry 1 of term 1 is damaged")
+  })
+}
+
+test "an earthquake in an outage is only committed if the sensor keeps it" with scenarios {
+  with_tool(() => {
+    expect expect_play(outage_example, 0, [])[0] == "Tremors: 3 felt, 0 committed"
+    stdout = run_command("play - --keep 2", input: outage_example).stdout
+    expect stdout.contains("tremor 1 (M6.8) is committed as entry 1")
+    expect stdout.contains("Tremors: 3 felt, 2 committed, 0 kept, 1 lost")
   })
 }
