@@ -1,16 +1,21 @@
 # Notes
 
 ## Open questions about the spec
-None.
+- May a machine with a new disk ask the sensor which entry was committed last? It does. Without that,
+  it can't tell which of two logs that differ has the committed entry, or whether two old disks took
+  the only copies with them, so it would have to break rule 1 or rule 6. It never gets a record, a
+  term or an answer to a poll that way.
+- Should `replace` be refused when the old disk has the last copy of a committed entry? The ticket
+  says that it works on any machine, so it's treated like damage to that copy (rule 5).
 
 ## Rules that must always hold
 1. A tremor that was reported as committed is never erased or replaced, wherever the power fails.
 2. An entry is discarded only when a majority definitely lacks it. A damaged copy never counts as
-   lacking, and nor does silence.
+   lacking, and nor does silence, or a gap in a new disk that's still being refilled.
 3. A repair restores the exact original record.
 4. Damage to a saved entry is never mistaken for, or reported as, an interrupted write.
-5. If every copy of a committed entry is damaged, the cluster stops and names it. It stops when it
-   finds that, and no sooner.
+5. If every copy of a committed entry is damaged, or went with a disk that was replaced, the cluster
+   stops and names it. It stops when it finds that, and no sooner.
 6. While every entry has an intact copy or can be discarded, a connected cluster recovers and goes
    on recording. There are two limits. While a machine is away, the other two may wait for its
    answer, and name the entry. And a halted machine stays halted if it can identify no later entry,
@@ -26,6 +31,10 @@ None.
 12. With `--keep`, each tremor that's felt ends as exactly one of committed, kept and lost. A lost
     one was never in any log.
 13. With `--keep`, nothing stays kept unless the ending has a `STOPPED` or `WAITING` line.
+14. If the other two machines are running and connected, and both hold every entry intact, a machine
+    with a new disk that's on and connected ends with exactly their entries.
+15. A machine with a new disk doesn't stand for election or say that it lacks an entry until it holds
+    every committed entry. It casts no vote and takes no entry until both peers have told it their terms.
 
 ## Other rules that a user would notice
 - The rule for discards covers intact entries too. Where Raft would overwrite a follower's
@@ -86,3 +95,15 @@ None.
 - `flip` always flips the same bit, so a second one undoes the first.
 - `misdirect` leaves the next slot's block, or the first slot's if it hits the last. If that slot
   doesn't hold its own block intact, or there's only one, it leaves zeros.
+- The packets that are on their way to or from a machine are lost when its disk is replaced.
+- A machine with a new disk asks both peers about their logs every 5 ticks. A halted one doesn't answer,
+  and counts as away. A restart before the disk is refilled keeps its entries, but needs both answers
+  again.
+- It's refilled once it holds every committed entry, and its log is as recent as each peer's was when
+  that peer answered. A peer that lacks a committed entry doesn't count, and steps down if it leads.
+  Nothing is printed for either.
+- Until then `elect` does nothing to it, and it's listed as a follower. What it has copied counts toward
+  a commit, and can supply a repair.
+- Until then, too, an entry that's damaged on the leader and intact nowhere blocks recovery, even if it
+  was never committed, since the old disk may have had it.
+- If two disks are being refilled at once, a term that only the old ones knew of may be used again.
