@@ -418,10 +418,11 @@ fn Audit.expected_cause(self, cluster: Cluster, poll: Poll) -> Text {
     :intact(_) => "{member} has it"
     :damaged => "{member}'s copy is damaged"
     :lacks => "{member} lacks it"
+    :unknown => "{member} has a new disk"
     :silent => "{member} hasn't answered"
   })
 
-  heading = if poll.answers.all(answer => answer is :damaged | :lacks) {
+  heading = if poll.answers.all(answer => answer is :damaged | :lacks | :unknown) {
     "STOPPED: every copy of {poll.label} is damaged"
   } else {
     "WAITING: {poll.label} can't be repaired or discarded yet"

@@ -2,7 +2,12 @@
 import ./entry { Entry, Label }
 import ./member { Member, majority, member_count }
 
-pub type Answer = intact(Entry) | damaged | lacks | silent
+pub type Answer =
+  | intact(Entry)
+  | damaged
+  | lacks
+  | unknown  // It isn't on the machine's new disk, but may have been on the old one.
+  | silent
 
 pub data Poll { label: Label, answers: [Answer; member_count] = [Answer.silent; member_count] }
 
@@ -38,7 +43,9 @@ pub fn Poll.verdict(self) -> Verdict {
 
   // Recovery is only given up when everyone has answered, and nobody has an intact copy.
   claim (result is :blocked)
-    == (not majority_lacks(self) and @answers.all(answer => answer is :damaged | :lacks))
+    == (not majority_lacks(self)
+      and @answers.has(:damaged)
+      and @answers.all(answer => answer is :damaged | :lacks | :unknown))
 
   if @answers.count(answer => answer is :lacks) >= majority { return :discard }
 

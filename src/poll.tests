@@ -19,4 +19,9 @@ test verdict_of {
   [:damaged, :lacks, :silent]    => :undecided
   [:damaged, :damaged, :silent]  => :undecided
   [:lacks, intact, :silent]      => :undecided
+  [:damaged, :lacks, :unknown]   => :blocked
+  [:damaged, :unknown, :unknown] => :blocked
+  [:damaged, intact, :unknown]   => :repair(:b, original)
+  [:damaged, :silent, :unknown]  => :undecided
+  [:lacks, intact, :unknown]     => :undecided
 }

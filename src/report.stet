@@ -83,6 +83,7 @@ table describe_answer(answer: Answer) -> Str {
   :intact(_) => " has it"
   :damaged   => "'s copy is damaged"
   :lacks     => " lacks it"
+  :unknown   => " has a new disk"
   :silent    => " hasn't answered"
 }
 
