@@ -16,11 +16,14 @@ pub type Disk {
   pub readonly records: List<Block> = [],
   pub readonly labels: List<Block> = [],
   pub readonly ballots: List<Block> = [],
-  pub readonly is_discarding: Bool = false,  // The log's mark for a discard that's under way.
-  pub tears: Map<Area, Percent> = Map(),     // Those that are waiting for their writes.
+  pub readonly is_discarding: Bool = false,   // The log's mark for a discard that's under way.
+  pub readonly is_replacement: Bool = false,  // It took another's place, and isn't refilled yet.
+  pub tears: Map<Area, Percent> = Map(),      // Those that are waiting for their writes.
 }
 
 pub fn Disk.new() -> Disk { Disk {} }
+
+pub fn Disk.replacement() -> Disk { Disk { is_replacement: true } }
 
 pub fn Disk.set_tear(edit self, tear: Tear) { @tears[tear.area] = tear.landed }
 
@@ -73,6 +76,9 @@ pub fn Disk.truncate(edit self, area: Area, size: Size) {
 
 // The mark is one bit, outside the areas, so it can't be torn.
 pub fn Disk.set_discarding(edit self, is_discarding: Bool) { @is_discarding = is_discarding }
+
+// So is this one.
+pub fn Disk.mark_refilled(edit self) { @is_replacement = false }
 
 fn Disk.take_tear(edit self, area: Area) -> Tear? {
   Tear { area, landed: try @tears.swap_remove(area) }

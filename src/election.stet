@@ -6,6 +6,8 @@ const max_election_ticks = 40
 
 // Stands for election in a new term.
 pub fn Node.campaign(edit self) {
+  if @is_refilling() { return }
+
   next = Ballot { term: @ballot.term + 1, vote: @me }
   ballot.save(edit @disk, next)
   @ballot = next
@@ -22,6 +24,12 @@ fn Node.delay_election(edit self) {
 fn Node.follow(edit self) {
   @role = :follower
   @delay_election()
+}
+
+// Steps down, for long enough that the other two can hold an election without this machine.
+fn Node.stand_aside(edit self) {
+  @role = :follower
+  @timer = 3 * max_election_ticks
 }
 
 fn Node.join_term(edit self, term: Term) {
@@ -43,13 +51,17 @@ fn recency(last: Label?) -> (Int, Int) {
 
 fn Node.consider_candidate(edit self, candidate: Member, last: Label?) {
   if @ballot.vote is some(chosen) and chosen != candidate { return }
-  if recency(last) < recency(@log.last()) { return }
+  if recency(last) < recency(@log.last()) or not @would_back(candidate, last) { return }
 
-  next = Ballot { ..@ballot, vote: candidate }
-  ballot.save(edit @disk, next)
-  @ballot = next
+  @save_vote(candidate)
   @delay_election()
   @send(candidate, :vote)
+}
+
+fn Node.save_vote(edit self, chosen: Member) {
+  next = Ballot { ..@ballot, vote: chosen }
+  ballot.save(edit @disk, next)
+  @ballot = next
 }
 
 fn Node.count_vote(edit self, voter: Member) {

@@ -291,6 +291,11 @@ pub fn Log.holds(self, label: Label) -> Bool {
   @labels.get(label.index - 1) == label
 }
 
+// Whether this log begins with the one that has this last entry, or none if it's empty.
+pub fn Log.reaches(self, last: Label?) -> Bool {
+  if last is some(label) { @holds(label) } else { true }
+}
+
 spec fn keeps_slots_before(was: Disk, now: Disk, end: Int) -> Bool {
   every slot in 0..end {
     now.records.get(slot) == was.records.get(slot) and now.labels.get(slot) == was.labels.get(slot)

@@ -9,12 +9,17 @@ pub type Message =
   | ask_vote(last: Label?)
   | vote
   | append(after: Label?, entries: List<Entry>)  // With no entries, it's a heartbeat.
-  | status(last: Label?, damaged: List<Label>)   // A follower's reply to `append`.
-  | ask(Label)                                   // Do you have this entry?
+  // A follower's reply to `append`.
+  | status(last: Label?, damaged: List<Label>, is_refilling: Bool)
+  | ask(Label)  // Do you have this entry?
   | answer(Label, Answer)
-  | ruling(Poll)             // Repair or discard, as these answers call for.
-  | ask_labels(List<Index>)  // A halted machine can't identify these entries.
-  | labels(List<Label>)      // The reply, with part of the sender's log.
+  | ruling(Poll)                  // Repair or discard, as these answers call for.
+  | ask_labels(List<Index>)       // A halted machine can't identify these entries.
+  | labels(List<Label>)           // The reply, with part of the sender's log.
+  | ask_standing(wanted: Label?)  // A machine with a new disk is looking for a log with this entry.
+  | standing(Standing)            // The reply, which also gives the sender's term.
+
+pub data Standing { has_wanted: Bool, last: Label? }
 
 // These are all that a halted machine sends or hears.
 pub fn Message.is_about_labels(self) -> Bool { self is :ask_labels(_) | :labels(_) }

@@ -9,11 +9,11 @@ import ./entry { Entry, Index, Label, Term, Tremor }
 import ./event { Event }
 import ./halted
 import ./log { Log }
-import ./member { Member, majority }
-import ./message { Message, Packet }
+import ./member { Member, majority, member_count }
+import ./message { Message, Packet, Standing }
 import ./poll { Answer, Poll, majority_lacks }
 
-part election, replication, recovery, testimony
+part election, replication, recovery, refill, testimony
 
 const heartbeat_ticks = 5
 
@@ -27,6 +27,7 @@ pub type Node {
   pub readonly role: Role = :follower,
   voters: Set<Member> = Set(),
   leadership: Leadership = Leadership {},
+  refill: Refill?,
   timer: Int = 0,  // The ticks until a leader's next heartbeat, or anyone else's next election.
   scrub_slot: Size = 0,
   rng: random.Rng,
@@ -93,11 +94,13 @@ pub fn Node.start(me: Member, edit disk: Disk, seed: u64, edit events: List<Even
 
   saved_ballot = ballot.load(edit disk)
   saved_log = Log.open(edit disk, edit events)
+  refill: Refill? = if disk.is_replacement { Refill {} } else { none }
   var node = Node {
     me,
     disk: replace(edit disk, Disk.new()),
     log: saved_log,
     ballot: saved_ballot,
+    refill,
     rng: random.new(seed),
   }
 
@@ -121,7 +124,7 @@ pub fn Node.receive(edit self, packet: Packet) {
   claim if packet.term < (old @ballot).term {
     @log.labels == (old @log).labels
       and @disk == old @disk
-      and (@outbox == old @outbox or packet.message is :ask_labels(_))
+      and (@outbox == old @outbox or packet.message is :ask_labels(_) | :ask_standing(_))
   }
 
   // A request for labels is answered in any term, with labels, and changes nothing.
@@ -142,27 +145,32 @@ pub fn Node.receive(edit self, packet: Packet) {
 
   // A halted machine is in no term.
   if packet.message is :ask_labels(wanted) { return @offer_labels(packet.from, wanted) }
-  if packet.term < @ballot.term { return }
   if packet.term > @ballot.term { @join_term(packet.term) }
+
+  // A machine with a new disk doesn't know the term yet, and its peers may be in different ones.
+  if packet.message is :ask_standing(wanted) { return @tell_standing(packet.from, wanted) }
+  if packet.message is :standing(said) { return @note_standing(packet.from, packet.term, said) }
+  if packet.term < @ballot.term { return }
 
   match packet.message {
     :ask_vote(last) => @consider_candidate(packet.from, last)
     :vote => @count_vote(packet.from)
-    :append(after, entries) => {
+    :append(after, entries) => if @would_follow(packet.from) {
       @follow()
       @copy_entries(packet.from, after, entries)
     }
-    :status(last, damaged) => if @role is :leader {
-      @note_last_entry(packet.from, last)
+    :status(last, damaged, is_refilling) => if @role is :leader {
+      @note_last_entry(packet.from, last, is_refilling)
       @note_damage(packet.from, damaged)
     }
     :ask(label) => {
-      answer = @log.answer(@disk, label, edit @events)
+      var answer = @log.answer(@disk, label, edit @events)
+      if answer is :lacks and @is_refilling() { answer = :unknown }
       @send(packet.from, :answer(label, answer))
     }
     :answer(label, answer) => if @role is :leader { @note_answer(packet.from, label, answer) }
     :ruling(poll) => if @role is not :leader { @carry_out(poll) }
-    :ask_labels(_) | :labels(_) => {}
+    :ask_labels(_) | :labels(_) | :ask_standing(_) | :standing(_) => {}
   }
 }
 

@@ -274,3 +274,111 @@ test "a leader that's elected again trusts nothing from its earlier term" {
   elect(edit a, edit b)
   expect a.role is :leader and a.leadership.copied.is_empty() and a.committed() == 0
 }
+
+fn Node.replace_disk(edit self) {
+  @disk = Disk.replacement()
+  @restart()
+}
+
+// Has a machine with a new disk ask about this peer's log, and hear the answer.
+fn consult(edit asker: Node, edit peer: Node, last_committed: Label? = none) {
+  for _ in 0..heartbeat_ticks { asker.pursue_refill(last_committed) }
+  converse(edit asker, edit peer)
+}
+
+test "a new disk is refilled by a leader who thought that it had every entry" {
+  var a = node_with(:a, List.filled(2 * max_batch, Term(1)))
+  var b = node_with(:b, [1]), c = node_with(:c, [1])
+  elect(edit a, edit c)
+  lead(edit a, edit b, edit c)
+  c.replace_disk()
+  consult(edit c, edit a, a.log.last())
+  lead(edit a, edit b, edit c)
+  expect c.log.size() == 0
+
+  consult(edit c, edit b, a.log.last())
+  lead(edit a, edit b, edit c)
+  c.pursue_refill(a.log.last())
+  expect c.disk.records == a.disk.records and a.role is :leader
+  c.restart()
+  expect not c.is_refilling()
+}
+
+test "a new disk doesn't vote again in a term that the old one voted in" {
+  var a = node_with(:a, []), b = node_with(:b, []), c = node_with(:c, [])
+  elect(edit a, edit c)
+  c.replace_disk()
+  b.campaign()
+  [request] = b.sent_to(:c) else panic("it asks once")
+  c.receive(request)
+  consult(edit c, edit b)
+  c.receive(request)
+  consult(edit c, edit a)
+  if each(true, false) { c.restart() }
+  consult(edit c, edit b)
+  consult(edit c, edit a)
+  c.receive(request)
+  deliver(edit c, edit b)
+  expect a.role is :leader and b.role is :candidate and a.ballot.term == b.ballot.term
+}
+
+test "a new disk doesn't stand for election or deny an entry, even after a restart" {
+  var c = node_with(:c, [1])
+  label = c.log.labels[0]
+  c.replace_disk()
+  c.restart()
+  for _ in 0..2 * max_election_ticks { c.tick() }
+  c.campaign()
+  c.receive(Packet { from: :a, to: :c, term: 1, message: :ask(label) })
+  expect c.outbox.map(packet => packet.message) == [:answer(label, :unknown)]
+}
+
+test "a new disk only votes for the peer with the more recent log" {
+  var a = node_with(:a, [1, 1]), b = node_with(:b, [1]), c = node_with(:c, [])
+  c.replace_disk()
+  consult(edit c, edit a)
+  consult(edit c, edit b)
+  elect(edit b, edit c)
+  a.campaign()
+  elect(edit a, edit c)
+  expect b.role is :candidate and a.role is :leader
+}
+
+// This is figure 8 again, after C has lost its copy of the entry that it committed with B.
+test "a leader gives way to a committed entry that only one disk still has" {
+  var a = node_with(:a, [1, 3]), b = node_with(:b, [1, 2]), c = node_with(:c, [1, 2])
+  kept = b.log.labels
+  c.replace_disk()
+  elect(edit a, edit b)
+  lead(edit a, edit b, edit c)
+  consult(edit c, edit b, kept[1])
+  consult(edit c, edit a, kept[1])
+  expect a.role is :follower and b.log.labels == kept and c.log.size() == 0
+  elect(edit b, edit c)
+  lead(edit b, edit a, edit c)
+  expect a.log.labels == kept and c.log.labels == kept
+}
+
+test "a follower's damaged stray is discarded once a new disk follows the leader" {
+  var a = node_with(:a, [1, 2]), b = node_with(:b, [1, 1], damaged: [2]), c = node_with(:c, [])
+  c.replace_disk()
+  elect(edit a, edit b)
+  lead(edit a, edit b, edit c)
+  expect a.stuck_polls().map(poll => poll.answers) == [[:lacks, :damaged, :silent]]
+  consult(edit c, edit a, a.log.last())
+  consult(edit c, edit b, a.log.last())
+  lead(edit a, edit b, edit c)
+  expect b.log == a.log
+}
+
+test "a new disk doesn't wait for an entry that the leader took after it had answered" {
+  var a = node_with(:a, []), b = node_with(:b, []), c = node_with(:c, [])
+  elect(edit a, edit b)
+  c.replace_disk()
+  consult(edit c, edit a)
+  a.record(tremor)
+  consult(edit c, edit a)
+  consult(edit c, edit b)
+  c.pursue_refill(none)
+  expect not c.is_refilling()
+}

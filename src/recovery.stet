@@ -27,15 +27,18 @@ fn Node.open_poll(edit self, label: Label) {
 
   if @leadership.inquiries.has(label) { return }
 
-  // A peer whose log has matched the leader's in this term lacks any older entry that the leader
-  // lacks. That holds even if it's now away, since it can only have been sent the leader's entries.
   var poll = Poll { label }
-  if label.term < @ballot.term and not @log.holds(label) {
-    for peer, _ in @leadership.copied { poll.answer(peer) = :lacks }
-  }
+  for peer in @me.peers() { poll.answer(peer) = @inferred_answer(peer, label) }
 
   @leadership.inquiries[label] = Inquiry { poll }
   @ask_peers(label)
+}
+
+// A peer whose log has matched the leader's in this term lacks any older entry that the leader
+// lacks. That holds even if it's now away, since it can only have been sent the leader's entries.
+fn Node.inferred_answer(self, peer: Member, label: Label) -> Answer {
+  is_stray = label.term < @ballot.term and not @log.holds(label)
+  if is_stray and @leadership.copied.has(peer) { :lacks } else { :silent }
 }
 
 fn Node.ask_peers(edit self, label: Label) {
@@ -56,8 +59,11 @@ fn Node.note_damage(edit self, peer: Member, damaged: [Label]) {
 fn Node.note_answer(edit self, peer: Member, label: Label, answer: Answer) {
   proved require @role is :leader and has_answered(@heard, @ballot.term, peer, label, answer)
 
+  // A new disk is refilled from the leader's log, so it's no reason to stop for any other entry.
+  is_moot = answer is :unknown and not @log.holds(label)
+  counted = if is_moot { @inferred_answer(peer, label) } else { answer }
   edit inquiry = @leadership.inquiries.get(label) else return
-  inquiry.poll.answer(peer) = answer
+  inquiry.poll.answer(peer) = counted
   @decide(label)
 }
 
@@ -188,7 +194,6 @@ fn Node.discard_own_entry(edit self, poll: Poll) {
 // Both followers have an entry that this leader lacks, so it's there for good, and one of them has
 // to lead. They can elect each other, if this machine stays out of the way.
 fn Node.resign(edit self, poll: Poll) {
-  @role = :follower
-  @timer = 3 * max_election_ticks
+  @stand_aside()
   @events.push(:resigned(poll))
 }

@@ -86,10 +86,10 @@ fn Node.copy_entries(edit self, leader: Member, after: Label?, entries: [Entry])
     previous = entry.label()
   }
 
-  @send(leader, :status(@log.last(), @log.damaged.keys()))
+  @send(leader, :status(@log.last(), @log.damaged.keys(), @is_refilling()))
 }
 
-fn Node.note_last_entry(edit self, peer: Member, last: Label?) {
+fn Node.note_last_entry(edit self, peer: Member, last: Label?, is_refilling: Bool) {
   proved require @role is :leader
     and peer != @me
     and has_reported_last(@heard, @ballot.term, peer, last)
@@ -99,8 +99,12 @@ fn Node.note_last_entry(edit self, peer: Member, last: Label?) {
 
   if last is some(label) and not @log.holds(label) { return @open_poll(label) }
 
+  // A report of fewer entries has been overtaken, unless the peer has had a new disk since.
   copied = last?.index else 0
-  if @leadership.copied.get(peer) is some(known) and known >= copied { return }
+  if @leadership.copied.get(peer) is some(known) {
+    if known == copied or (known > copied and not is_refilling) { return }
+  }
+
   @leadership.copied[peer] = copied
   if copied < @log.size() { @send_entries(peer) }
 }

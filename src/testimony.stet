@@ -13,7 +13,7 @@ spec fn has_reported_last(heard: [Packet], term: Int, peer: Member, last: Label?
   any packet in heard {
     packet.from == peer
       and packet.term == term
-      and packet.message is :status(said, _)
+      and packet.message is :status(said, _, _)
       and said == last
   }
 }
@@ -22,7 +22,7 @@ spec fn has_reported_damage(heard: [Packet], term: Int, peer: Member, label: Lab
   any packet in heard {
     packet.from == peer
       and packet.term == term
-      and packet.message is :status(_, damaged)
+      and packet.message is :status(_, damaged, _)
       and damaged.has(label)
   }
 }
@@ -99,11 +99,13 @@ spec fn Node.may_say(self, to: Member, message: Message) -> Bool {
     :vote => @ballot.vote == to and ballot.is_saved(@disk, @ballot)
     :append(after, entries) => @may_append(after, entries)
     :ask(_) => true
-    :status(last, _) => last == @log.labels.last()
-    :answer(label, answer) => (answer is :lacks) == not @log.labels.has(label)
+    :status(last, _, _) => last == @log.labels.last()
+    :answer(label, answer) => (answer is :lacks) == (not @log.labels.has(label) and @refill is none)
     :ruling(poll) => @may_rule(poll)
     :ask_labels(_) => false
     :labels(offered) => every label in offered { @log.labels.has(label) }
+    :ask_standing(_) => @refill is not none
+    :standing(said) => said.last == @log.labels.last()
   }
 }
 
