@@ -7,7 +7,7 @@ import ./entry { Index, Label, Magnitude, Tremor }
 import ./event { Event }
 import ./halted { Halted }
 import ./log { Unidentified }
-import ./member { Member, majority }
+import ./member { Member }
 import ./message { Packet }
 import ./network { Network, Weather }
 import ./node { Node, max_batch }
@@ -38,6 +38,7 @@ pub type Change =
   | rejoin(Member)
   | tear(Member, Tear)
   | damage(Member, Area, Index, Damage)
+  | replace_disk(Member)
   | weather(Weather)
 
 pub type Happening =
@@ -91,11 +92,26 @@ pub fn Cluster.connected(self) -> List<Member> {
   Member.all.filter(member => @node(member) is not none and not @network.isolated.has(member))
 }
 
-// The leader that a majority can hear.
-pub fn Cluster.working_leader(self) -> read Node? {
+// Whether this machine and one that supports it are both connected, which makes a majority.
+fn Cluster.has_support(self, member: Member, supports: fn(Node) -> Bool) -> Bool {
   connected = @connected()
+  connected.has(member)
+    and connected.any(peer => peer != member and @node(peer) is some(node) and supports(node))
+}
+
+// The leader that a majority can hear, and would follow.
+pub fn Cluster.working_leader(self) -> read Node? {
   leader = try @leader()
-  if connected.size >= majority and connected.has(leader.me) { leader } else { none }
+  if @has_support(leader.me, peer => peer.would_follow(leader.me)) { leader } else { none }
+}
+
+// Whether there are enough machines for an election, allowing for those that have new disks.
+pub fn Cluster.can_elect(self) -> Bool {
+  Member.all.any(member => {
+    node = @node(member) else return false
+    not node.is_refilling()
+      and @has_support(member, peer => peer.would_back(member, node.log.last()))
+  })
 }
 
 // Delivers one packet, or if none is due, moves the clock on by a tick.
@@ -107,7 +123,12 @@ pub fn Cluster.step(edit self) {
 
   @now += 1
   for member in Member.all {
-    @drive(member, (edit node) => node.tick())
+    last_committed = @committed.last()
+    @drive(member, (edit node) => {
+      node.pursue_refill(last_committed)
+      node.tick()
+    })
+
     @drive_halted(member, (edit halted) => halted.tick())
   }
 
@@ -189,6 +210,7 @@ pub fn Cluster.apply(edit self, change: Change) {
     :isolate(member) => @network.isolated.add(member)
     :rejoin(member) => _ = @network.isolated.swap_remove(member)
     :tear(member, tear) => @machine(member).disk().set_tear(tear)
+    :replace_disk(member) => @replace_disk(member)
     :weather(weather) => @network.weather = weather
     :damage(member, area, index, damage) =>
       _ = @machine(member).disk().damage(area, index - 1, damage)
@@ -202,6 +224,12 @@ fn Cluster.note(edit self, take happening: Happening) {
 fn Cluster.stop(edit self, member: Member) {
   edit machine = @machine(member)
   machine = :off(replace(edit machine.disk(), Disk.new()))
+}
+
+// No packet outlasts the old disk, or a leader could still count a copy that has been thrown away.
+fn Cluster.replace_disk(edit self, member: Member) {
+  @machine(member) = :off(Disk.replacement())
+  @network.flush(member)
 }
 
 fn Cluster.start(edit self, member: Member) {

@@ -603,7 +603,7 @@ test "a script that can't be run exits with 2, and says why" with scenarios {
 }
 
 // Plays these commands, and checks all that's printed.
-fn expect_keeping(options: Str, commands: [Str], exit_code: u8, lines: [Str]) {
+fn expect_output(options: Str, commands: [Str], exit_code: u8, lines: [Str]) {
   expect run_command("play - {options}", input: commands.join("\n"))
     == CommandResult { exit_code, stdout: lines.join("\n") + "\n" }
 }
@@ -614,7 +614,7 @@ test "a tremor that a cut-off leader took is committed by the next" with scenari
       "elect A", "tremor 1.1", "isolate A", "tremor 6.8", "elect B", "wait", "tremor 2.0",
     ]
 
-    expect_keeping("--keep 5 --quiet", commands, 0, [
+    expect_output("--keep 5 --quiet", commands, 0, [
       "",
       "Tremors: 3 felt, 3 committed, 0 kept, 0 lost",
       "Entries: 0 repaired, 0 discarded, 0 interrupted writes dropped",
@@ -633,7 +633,7 @@ test "a full sensor gives up the weakest, and of equals the newest" with scenari
       "tremor 1.0", "tremor 0.5", "tremor 1.1",
     ]
 
-    expect_keeping("--keep 3", commands, 1, [
+    expect_output("--keep 3", commands, 1, [
       "     0  * A loses power",
       "     0  * B loses power",
       "     0  * C loses power",
@@ -667,7 +667,7 @@ test "a tremor that was taken stays, though a stronger one is lost" with scenari
       "tremor 5.0", "on A", "on B", "on C", "elect A", "wait", "tremor 0.5",
     ]
 
-    expect_keeping("--keep 2 --quiet", commands, 0, [
+    expect_output("--keep 2 --quiet", commands, 0, [
       "    60  tremor 2 (M2.0) is LOST: the sensor is full",
       "    80  tremor 4 (M5.0) is LOST: the sensor is full",
       "",
@@ -688,7 +688,7 @@ test "a new leader doesn't take a tremor that it already holds" with scenarios {
       "on C", "elect B", "tremor 3.3",
     ]
 
-    expect_keeping("--keep 5", commands, 0, [
+    expect_output("--keep 5", commands, 0, [
       "     3  A leads term 1",
       "    20  A takes tremor 1 (M1.1) as entry 1 of term 1",
       "    25  tremor 1 (M1.1) is committed as entry 1",
@@ -721,7 +721,7 @@ test "a tremor whose write was dropped is taken again" with scenarios {
       "tremor 3.3",
     ]
 
-    expect_keeping("--keep 5 --quiet", commands, 0, [
+    expect_output("--keep 5 --quiet", commands, 0, [
       "    60  A DROPS an interrupted write at 2, whose label was never finished",
       "",
       "Tremors: 3 felt, 3 committed, 0 kept, 0 lost",
@@ -741,7 +741,7 @@ test "a tremor whose entry was discarded is taken again" with scenarios {
       "tremor 3.3", "on B", "on C", "wait",
     ]
 
-    expect_keeping("--keep 5 --quiet", commands, 0, [
+    expect_output("--keep 5 --quiet", commands, 0, [
       "    93  A WAITS to decide on entry 2 of term 1 (A's copy is damaged, B hasn't answered, C hasn't answered)",
       "   147  A WAITS to decide on entry 2 of term 1 (A's copy is damaged, B lacks it, C hasn't answered)",
       "   154  A DISCARDS entry 2 of term 1 (A's copy is damaged, B lacks it, C lacks it)",
@@ -763,7 +763,7 @@ test "the sensor's copy repairs nothing, and a blocked cluster leaves tremors ke
       "damage B record 2", "on B", "on C", "wait", "tremor 3.3",
     ]
 
-    expect_keeping("--keep 5 --quiet", commands, 1, [
+    expect_output("--keep 5 --quiet", commands, 1, [
       "    67  A is BLOCKED by entry 2 of term 1 (A's copy is damaged, B's copy is damaged, C lacks it)",
       "",
       "Tremors: 3 felt, 2 committed, 1 kept, 0 lost",
@@ -806,5 +806,210 @@ test "an earthquake in an outage is only committed if the sensor keeps it" with 
     stdout = run_command("play - --keep 2", input: outage_example).stdout
     expect stdout.contains("tremor 1 (M6.8) is committed as entry 1")
     expect stdout.contains("Tremors: 3 felt, 2 committed, 0 kept, 1 lost")
+  })
+}
+
+test "a new disk brings a halted machine back" with scenarios {
+  with_tool(() => {
+    commands: List<Str> = [
+      "elect A", "tremor 1.0", "tremor 2.0", "tremor 3.0", "off C", "damage C record 3",
+      "damage C label 3", "on C", "wait", "replace C", "on C", "wait", "elect A", "tremor 4.0",
+    ]
+
+    expect_output("--quiet", commands, 0, [
+      "    80  C HALTS: entry 3 and its label are both damaged",
+      "",
+      "Tremors: 4 felt, 4 committed",
+      "Entries: 0 repaired, 0 discarded, 0 interrupted writes dropped",
+      "A: leader, 4 entries, 0 damaged",
+      "B: follower, 4 entries, 0 damaged",
+      "C: follower, 4 entries, 0 damaged",
+      "Nothing blocks recovery.",
+    ])
+  })
+}
+
+test "a machine with a new disk is left off, with no entries" with scenarios {
+  with_tool(() => {
+    commands: List<Str> = ["elect A", "tremor 1.0", "replace C"]
+
+    expect_output("", commands, 0, [
+      "     3  A leads term 1",
+      "    20  A takes tremor 1 (M1.0) as entry 1 of term 1",
+      "    25  tremor 1 (M1.0) is committed as entry 1",
+      "    40  * C gets a new disk",
+      "",
+      "Tremors: 1 felt, 1 committed",
+      "Entries: 0 repaired, 0 discarded, 0 interrupted writes dropped",
+      "A: leader, 1 entry, 0 damaged",
+      "B: follower, 1 entry, 0 damaged",
+      "C: off, 0 entries",
+      "Nothing blocks recovery.",
+    ])
+  })
+}
+
+test "a kept tremor is committed though the leader's disk was replaced" with scenarios {
+  with_tool(() => {
+    commands: List<Str> = [
+      "elect A", "tremor 1.0", "tremor 2.0", "replace A", "tremor 6.8", "wait", "on A", "wait",
+      "elect A", "tremor 4.0",
+    ]
+
+    expect_output("--quiet --keep 5", commands, 0, [
+      "",
+      "Tremors: 4 felt, 4 committed, 0 kept, 0 lost",
+      "Entries: 0 repaired, 0 discarded, 0 interrupted writes dropped",
+      "A: leader, 4 entries, 0 damaged",
+      "B: follower, 4 entries, 0 damaged",
+      "C: follower, 4 entries, 0 damaged",
+      "Nothing blocks recovery.",
+    ])
+  })
+}
+
+test "the log outlives all three disks, and a machine with a new one can lead" with scenarios {
+  with_tool(() => {
+    commands: List<Str> = [
+      "elect A", "tremor 1.0", "tremor 2.0", "replace A", "on A", "wait", "replace B", "on B",
+      "wait", "replace C", "on C", "wait", "off A", "elect C", "tremor 3.0",
+    ]
+
+    expect_output("--quiet", commands, 0, [
+      "",
+      "Tremors: 3 felt, 3 committed",
+      "Entries: 0 repaired, 0 discarded, 0 interrupted writes dropped",
+      "A: off, 2 entries",
+      "B: follower, 3 entries, 0 damaged",
+      "C: leader, 3 entries, 0 damaged",
+      "Nothing blocks recovery.",
+    ])
+  })
+}
+
+test "damage and waiting tears go with the old disk" with scenarios {
+  with_tool(() => {
+    commands: List<Str> = [
+      "elect A", "tremor 1.0", "tremor 2.0", "off B", "damage B record 1", "tear B record",
+      "tear B label", "tear B ballot", "replace B", "on B", "wait", "elect B",
+    ]
+
+    expect_output("--quiet", commands, 0, [
+      "",
+      "Tremors: 2 felt, 2 committed",
+      "Entries: 0 repaired, 0 discarded, 0 interrupted writes dropped",
+      "A: follower, 2 entries, 0 damaged",
+      "B: leader, 2 entries, 0 damaged",
+      "C: follower, 2 entries, 0 damaged",
+      "Nothing blocks recovery.",
+    ])
+  })
+}
+
+test "a refilled disk supplies a repair" with scenarios {
+  with_tool(() => {
+    text = "elect A\ntremor 6.8\nreplace C\non C\nwait\ndamage A record 1\ndamage B record 1\nwait"
+    _ = expect_play(text, 0, [
+      "A REPAIRS entry 1 of term 1 from C (A's copy is damaged, B's copy is damaged, C has it)",
+      "B REPAIRS entry 1 of term 1 from C (A's copy is damaged, B's copy is damaged, C has it)",
+    ])
+  })
+}
+
+test "a new disk has nothing to damage, and needs a machine" with scenarios {
+  with_tool(() => {
+    (input, message) = each(
+      (
+        "elect A\ntremor 1.0\nreplace C\ndamage C record 1",
+        "line 4: that machine has no such entry to damage",
+      ),
+      ("tremor 1.0\nreplace D", "line 2: expected a machine: A, B or C"),
+      (
+        "replace",
+        "line 1: expected tremor, elect, off, on, isolate, rejoin, tear, damage, replace, network or wait, with its arguments",
+      ),
+    )
+
+    expect run_command("play - --quiet", input: input)
+      == CommandResult { exit_code: 2, stderr: "tremorlog: {message}\n" }
+  })
+}
+
+test "a machine that was cut off still is, with a new disk" with scenarios {
+  with_tool(() => {
+    ending = expect_play("elect A\ntremor 1.0\nisolate C\nreplace C\non C", 0, [])
+    expect ending[4] == "C: cut off, 0 entries, 0 damaged"
+  })
+}
+
+// The M6.8 is committed on A and C, and then C's copy is thrown away.
+const one_copy_left = "elect A\noff B\ntremor 6.8\nreplace C\n"
+
+test "a new disk doesn't help to discard a committed entry that's damaged" with scenarios {
+  with_tool(() => {
+    answers = "(A's copy is damaged, B lacks it, C has a new disk)"
+    ending = expect_play(one_copy_left + "damage A record 1\non B\non C", 1, [
+      "A is BLOCKED by entry 1 of term 1 {answers}",
+    ])
+
+    expect ending[5..] == [
+      "STOPPED: every copy of entry 1 of term 1 is damaged {answers}.",
+      "  It records tremor 1 (M6.8), which was committed.",
+    ]
+  })
+}
+
+test "a new disk doesn't elect a machine that lacks a committed entry" with scenarios {
+  with_tool(() => {
+    text = one_copy_left + "off A\non B\non C\nelect B\nelect C\ntremor 1.0\nwait\n"
+    expect expect_play(text, 1, []) == [
+      "Tremors: 2 felt, 1 committed",
+      "Entries: 0 repaired, 0 discarded, 0 interrupted writes dropped",
+      "A: off, 1 entry",
+      "B: candidate, 0 entries, 0 damaged",
+      "C: follower, 0 entries, 0 damaged",
+      "WAITING: C can't refill its new disk while A is away.",
+    ]
+
+    ending = expect_play(text + "on A\ntremor 2.0", 0, [])
+    expect ending[0] == "Tremors: 3 felt, 2 committed"
+    expect ending[2..5].all(line => line.ends_with("2 entries, 0 damaged"))
+  })
+}
+
+test "a tremor stays kept while a new disk waits for a peer" with scenarios {
+  with_tool(() => {
+    result = run_command("play - --keep 1", input: one_copy_left + "on C\ntremor 1.0\nwait")
+    expect result.exit_code == 1
+    expect result.stdout.ends_with(
+      "Still kept: tremor 2 (M1.0)\nWAITING: C can't refill its new disk while B is away.\n"
+    )
+  })
+}
+
+test "two new disks are refilled from the third" with scenarios {
+  with_tool(() => {
+    ending = expect_play(one_copy_left + "replace B\noff A\non A\non B\non C\ntremor 1.0", 0, [])
+    expect ending[0] == "Tremors: 2 felt, 2 committed"
+    expect ending[2..5].all(line => line.ends_with("2 entries, 0 damaged"))
+  })
+}
+
+test "the post stops and names a committed entry whose last copy was thrown away" with scenarios {
+  with_tool(() => {
+    text = one_copy_left + "replace A\n{each("", "replace B\n")}on A\non B\non C\ntremor 1.0"
+    ending = expect_play(text, 1, [])
+    expect ending[0] == "Tremors: 2 felt, 1 committed"
+    expect ending[5..] == [
+      "STOPPED: every copy of entry 1 of term 1 was on a disk that has been replaced.",
+      "  It records tremor 1 (M6.8), which was committed.",
+    ]
+  })
+}
+
+test "three new disks start afresh if nothing was committed" with scenarios {
+  with_tool(() => {
+    ending = expect_play("replace A\nreplace B\nreplace C\non A\non B\non C\ntremor 1.0", 0, [])
+    expect ending[0] == "Tremors: 1 felt, 1 committed"
   })
 }

@@ -49,6 +49,11 @@ pub fn Network.arrival(edit self, now: Int) -> Packet? {
   none
 }
 
+// Loses every packet that's on its way to or from this machine.
+pub fn Network.flush(edit self, member: Member) {
+  @in_flight.retain((_, packet) => packet.from != member and packet.to != member)
+}
+
 fn Network.can_carry(self, packet: Packet) -> Bool {
   not @isolated.has(packet.from) and not @isolated.has(packet.to)
 }

@@ -32,3 +32,16 @@ test "an isolated machine neither sends nor receives" {
   network.isolated.add(each(Member.a, :b))
   expect arrivals(edit network) == []
 }
+
+test "a flush loses just one machine's packets" {
+  var network = Network(1)
+  for from in Member.all {
+    for to in from.peers() {
+      network.send(0, Packet { from, to, term: 1, message: :vote })
+    }
+  }
+
+  network.flush(:a)
+  expect network.in_flight.values().map(packet => "{packet.from}{packet.to}").sorted()
+    == ["BC", "CB"]
+}

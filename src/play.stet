@@ -1,7 +1,7 @@
 // The steps that a run is made of. `watch` sees the cluster after everything that happens to it.
 import ./cluster { Change, Cluster }
 import ./entry { Magnitude }
-import ./member { Member, majority }
+import ./member { Member }
 
 pub type Step = change(Change) | tremor(Magnitude) | elect(Member) | pass(ticks: Size) | settle
 
@@ -55,7 +55,7 @@ fn settle(edit cluster: Cluster, watch: fn(Cluster)) {
 
 // A majority elects a leader in the end, and one that isn't stuck commits all that's kept.
 fn expects_progress(cluster: Cluster) -> Bool {
-  leader = cluster.working_leader() else return cluster.connected().size >= majority
+  leader = cluster.working_leader() else return cluster.can_elect()
   cluster.tremors_kept() > 0 and leader.stuck_polls().is_empty()
 }
 

@@ -1,9 +1,10 @@
 // Puts a run into words: a line for each thing that happened, and then how it ended.
 import ./cluster { Change, Cluster, Happening, JournalLine, Machine }
-import ./disk { Damage }
+import ./disk { Damage, Disk }
 import ./entry { Label }
 import ./event { Event }
-import ./member { Member }
+import ./log
+import ./member { Member, majority }
 import ./poll { Answer, Poll }
 
 // Whether a quiet run prints this.
@@ -46,6 +47,7 @@ fn describe_change(change: Change) -> Text {
     :tear(member, tear) => "{member}'s next {tear.area.name} write will be torn"
     :damage(member, area, index, damage) =>
       "{member}'s {area.name} {index} {describe_damage(damage)}"
+    :replace_disk(member) => "{member} gets a new disk"
     :weather(weather) => "the network turns {weather.name}"
   }
 }
@@ -108,9 +110,22 @@ fn obstacles(cluster: Cluster) -> List<Text> {
     }
   }
 
-  leader = cluster.working_leader()
-    else return lines + ["STOPPED: fewer than two machines are running and connected."]
+  // No log can be refilled past an entry that's gone, so there's then no leader.
+  if cluster.working_leader() is none { lines += entries_gone(cluster) }
 
+  connected = cluster.connected()
+  if connected.size < majority {
+    return lines + ["STOPPED: fewer than two machines are running and connected."]
+  }
+
+  for member in connected {
+    away = member.peers().first_where(peer => not connected.has(peer)) else continue
+    if cluster.machine(member).disk().is_replacement {
+      lines.push("WAITING: {member} can't refill its new disk while {away} is away.")
+    }
+  }
+
+  leader = cluster.working_leader() else return lines
   for poll in leader.stuck_polls().sorted_by(poll => (poll.label.index, poll.label.term)) {
     heading = if poll.is_complete() {
       "STOPPED: every copy of {poll.label} is damaged"
@@ -122,6 +137,19 @@ fn obstacles(cluster: Cluster) -> List<Text> {
   }
 
   lines
+}
+
+// Names each committed entry whose last copy was thrown away.
+fn entries_gone(cluster: Cluster) -> List<Text> {
+  cluster.committed.filter_map(label => {
+    if cluster.machines.any(machine => may_hold(machine.disk(), label)) { return none }
+    "STOPPED: every copy of {label} was on a disk that has been replaced.\n  {stakes(cluster, label)}"
+  })
+}
+
+fn may_hold(disk: Disk, label: Label) -> Bool {
+  slot = label.index - 1
+  log.identify(disk, slot) == label or log.is_unidentified(disk, slot)
 }
 
 // The simulator knows what a damaged entry held, though no machine does.

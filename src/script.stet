@@ -9,7 +9,7 @@ import ./play { Step, calm_down, play }
 data Command { line_number: Int, steps: List<Step> }
 
 pub table Problem  | message: Str {
-  bad_command      | "expected tremor, elect, off, on, isolate, rejoin, tear, damage, network or wait, with its arguments"
+  bad_command      | "expected tremor, elect, off, on, isolate, rejoin, tear, damage, replace, network or wait, with its arguments"
   bad_magnitude    | "expected a magnitude with at most one decimal place, such as 3.2"
   bad_member       | "expected a machine: A, B or C"
   bad_torn_area    | "expected record, label or ballot"
@@ -67,6 +67,7 @@ fn parse_command(words: [Str]) -> List<Step> {
     ["tear", who, area, percent] => [parse_tear(who, area, percent)]
     ["damage", who, area, index] => [parse_damage(who, area, index, "zero")]
     ["damage", who, area, index, kind] => [parse_damage(who, area, index, kind)]
+    ["replace", who] => [:change(:replace_disk(parse_member(who)))]
     ["network", name] => [:change(:weather(Weather.from_name(name) else fail Problem.bad_weather))]
     ["wait"] => [:settle]
     ["wait", ticks] => [:pass(parse_ticks(ticks) else fail Problem.bad_ticks)]

@@ -30,6 +30,7 @@ test "each command gives its steps, and comments and blank lines give none" {
     tear A ballot 100
     damage B record 2
     damage B label 3 misdirect
+    replace B
     network rough
     wait 7
     wait
@@ -49,6 +50,7 @@ test "each command gives its steps, and comments and blank lines give none" {
     :change(:tear(:a, Tear { area: :ballot, landed: 100 })),
     :change(:damage(:b, :record, 2, :zeroed)),
     :change(:damage(:b, :label, 3, :misdirected)),
+    :change(:replace_disk(:b)),
     :change(:weather(:rough)),
     :pass(7),
     :settle,
@@ -65,6 +67,8 @@ test problem_in {
   "off A B"                   => :bad_command
   "tremor 3.14"               => :bad_magnitude
   "on D"                      => :bad_member
+  "replace"                   => :bad_command
+  "replace D"                 => :bad_member
   "tear A disk"               => :bad_torn_area
   "tear A record 101"         => :bad_percent
   "damage A ballot 1"         => :bad_damaged_area
