@@ -14,6 +14,8 @@ import ./report { Ending }
 pub type Audit {
   // For each machine, the entries that it holds: each record as it was when its label was finished.
   held: List<List<Block>> = [[], [], []],
+  // What its old disks held, until it's refilled.
+  thrown_away: List<Set<Block>> = [Set(), Set(), Set()],
   last_seen: List<Disk> = [Disk.new(), Disk.new(), Disk.new()],
   waiting_tears: Map<(Member, Area), Percent> = Map(),  // Those that have been announced.
   has_leftovers: List<Bool> = [false, false, false],    // Records of entries that were discarded.
@@ -51,10 +53,19 @@ fn decoded(original: Block) -> Entry {
 pub fn Audit.watch(edit self, cluster: Cluster) {
   news = cluster.journal[@journal_size..].map(line => line.happening)
   @journal_size = cluster.journal.size
+  for happening in news {
+    if happening is :changed(:replace_disk(member)) { @forget_disk(cluster, member) }
+  }
+
   is_damage = news.any(happening => happening is :changed(:damage(_, _, _, _)))
   if not is_damage { @check_tears(cluster, news) }
   for member in Member.all {
     @check_report(news, member, @watch_disk(cluster, member, is_damage))
+    if is_refilling(cluster, member) {
+      expect (cluster.node(member)?.role else :follower) is :follower
+    } else {
+      @thrown_away[Int(member)].clear()
+    }
   }
 
   for member in present(cluster) {
@@ -76,11 +87,15 @@ pub fn Audit.watch(edit self, cluster: Cluster) {
     }
   }
 
-  // What the sensor was told is safe is on two machines, with the tremor that it handed over.
+  // What the sensor was told is safe is on two machines, with the tremor that it handed over. A
+  // copy that was thrown away is excused only until that machine is refilled.
   for slot, label in cluster.committed {
     tremor = cluster.handed_over[label]
     original = block.seal(Entry { index: slot + 1, term: label.term, tremor })
-    expect @holders(slot, original).size >= 2
+    holders = @holders(slot, original)
+    expect Member.all.count(
+      member => holders.has(member) or @thrown_away[Int(member)].has(original)
+    ) >= 2
   }
 
   // No tremor is committed twice, or before one that was felt earlier.
@@ -93,6 +108,26 @@ pub fn Audit.watch(edit self, cluster: Cluster) {
     if cluster.node(member) is some(node) {
       expect node.log.labels[..node.committed()] == cluster.committed[..node.committed()]
     }
+  }
+}
+
+fn is_refilling(cluster: Cluster, member: Member) -> Bool {
+  cluster.machine(member).disk().is_replacement
+}
+
+// Nothing of the old disk is left, and nothing is reported about it.
+fn Audit.forget_disk(edit self, cluster: Cluster, member: Member) {
+  expect cluster.machine(member) is :off(disk) and disk == Disk.replacement()
+  at = Int(member)
+  @thrown_away[at].extend(replace(edit @held[at], []))
+  @last_seen[at] = Disk.replacement()
+  @has_leftovers[at] = false
+  @was_halted[at] = false
+  @waiting_tears.retain((key, _) => key.0 != member)
+
+  // With two disks gone, nobody may know of a term that left no entry on the third.
+  if member.peers().any(peer => is_refilling(cluster, peer)) {
+    @terms_led.retain(term => @held.any(log => log.any(original => decoded(original).term == term)))
   }
 }
 
@@ -155,7 +190,9 @@ fn Audit.watch_disk(edit self, cluster: Cluster, member: Member, is_damage: Bool
   // An entry only leaves a disk when neither other machine holds it, damaged or not.
   for slot in labeled..@held[at].size {
     expect @holders(slot, @held[at][slot]) == [member]
-    done.discarded.push(decoded(@held[at][slot]).label())
+    label = decoded(@held[at][slot]).label()
+    expect not cluster.committed.has(label)
+    done.discarded.push(label)
   }
 
   // What a discard leaves behind is neither an interrupted write nor an entry to take back, and is
@@ -224,9 +261,13 @@ fn present(cluster: Cluster) -> List<Member> {
 // What this machine would have to say about an entry, going by its disk.
 fn Audit.true_answer(self, cluster: Cluster, member: Member, label: Label) -> Answer {
   slot = label.index - 1
-  original = @held[Int(member)].get(slot) else return :lacks
+  if not @holds(member, label) {
+    is_wanted = cluster.leader() is some(leader) and @holds(leader.me, label)
+    return if is_wanted and is_refilling(cluster, member) { :unknown } else { :lacks }
+  }
+
+  original = @held[Int(member)][slot]
   entry = decoded(original)
-  if entry.label() != label { return :lacks }
   if cluster.machine(member).disk().records[slot] == original { :intact(entry) } else { :damaged }
 }
 
@@ -303,6 +344,25 @@ fn Audit.check_halt(self, cluster: Cluster, member: Member) {
   }
 }
 
+// The committed entries that no machine holds. One that a machine can't identify may be any of
+// them.
+fn Audit.gone(self, cluster: Cluster) -> List<Label> {
+  cluster.committed.filter(label => {
+    Member.all.all(member => {
+      not @holds(member, label)
+        and @identified(cluster, member).get(label.index - 1) is not some(none)
+    })
+  })
+}
+
+// Whether there's a reason for having no leader, or one that nobody follows.
+fn Audit.is_held_up(self, cluster: Cluster) -> Bool {
+  members = present(cluster)
+  members.size < 2
+    or (members.size == 2 and members.any(member => is_refilling(cluster, member)))
+    or not @gone(cluster).is_empty()
+}
+
 // Once it's quiet, any two machines that are present have to recover fully or name what stops them.
 fn Audit.check_at_rest(self, cluster: Cluster) {
   // Tears and damaged records never halt a machine. It takes a damaged label too.
@@ -326,8 +386,8 @@ fn Audit.check_at_rest(self, cluster: Cluster) {
   expect not ending.lines.any(line => line.starts_with("Still kept"))
     or ending.lines.any(line => line.starts_with("STOPPED") or line.starts_with("WAITING"))
 
+  if @is_held_up(cluster) { return }
   members = present(cluster)
-  if members.size < 2 { return }
   leader = cluster.working_leader() else panic("two connected machines have a leader")
   unsettled = @unsettled(cluster, leader.me)
   polls = leader.stuck_polls().sorted_by(poll => (poll.label.index, poll.label.term))
@@ -351,6 +411,7 @@ fn Audit.check_at_rest(self, cluster: Cluster) {
   history = @held[Int(leader.me)]
   for member in members {
     disk = cluster.machine(member).disk()
+    expect not disk.is_replacement
     expect disk.records == history and @held[Int(member)] == history
     expect disk.labels == @labels_of(member).map(label => block.seal(label))
   }
@@ -359,7 +420,7 @@ fn Audit.check_at_rest(self, cluster: Cluster) {
 }
 
 // How a run that's at rest has to end. Only the roles, and the answers of a machine that's away,
-// are taken from the nodes.
+// are taken from the nodes, and the polls while a new disk waits for that machine.
 pub fn Audit.expected_ending(self, cluster: Cluster) -> Ending {
   felt = cluster.journal.count(line => line.happening is :handed_over(_, _, _) | :refused(_))
   Work { repaired, discarded, dropped, .. } = @confirmed
@@ -384,8 +445,26 @@ pub fn Audit.expected_ending(self, cluster: Cluster) -> Ending {
     for tremor in ledger.kept { lines.push("Still kept: {tremor}") }
   }
 
-  if present(cluster).size < 2 {
+  for label in @gone(cluster) {
+    stakes = "It records {cluster.handed_over[label]}, which was committed."
+    causes.push("STOPPED: every copy of {label} was on a disk that has been replaced.\n  {stakes}")
+  }
+
+  members = present(cluster)
+  if members.size < 2 {
     causes.push("STOPPED: fewer than two machines are running and connected.")
+  } else if @is_held_up(cluster) {
+    for member in members.filter(member => is_refilling(cluster, member)) {
+      for away in member.peers().filter(peer => not members.has(peer)) {
+        causes.push("WAITING: {member} can't refill its new disk while {away} is away.")
+      }
+    }
+
+    // The absent machine may have answered before it left, and then the other two have a leader.
+    polls = cluster.working_leader()?.stuck_polls() else []
+    for poll in polls.sorted_by(poll => (poll.label.index, poll.label.term)) {
+      causes.push(@expected_cause(cluster, poll))
+    }
   } else {
     leader = cluster.working_leader() else panic("two connected machines have a leader")
     for label in @unsettled(cluster, leader.me) {
@@ -439,7 +518,8 @@ fn Audit.expected_cause(self, cluster: Cluster, poll: Poll) -> Text {
 
 // A cluster that has recovered goes on recording, and one that has stopped commits nothing.
 fn Audit.check_next_tremor(edit self, edit cluster: Cluster) {
-  leader = (cluster.working_leader() else return).me
+  if @is_held_up(cluster) { return }
+  leader = (cluster.working_leader() else panic("two connected machines have a leader")).me
 
   // A tear that was still waiting would cut the power.
   if @waiting_tears.keys().any(((member, _)) => present(cluster).has(member)) { return }

@@ -114,6 +114,71 @@ test "the rules hold wherever a discard and the restarts after it lose power" (
   audit.check_recovery(edit cluster)
 }
 
+// Something is done to the post, and then a machine gets a new disk and is switched on.
+data Fitting { before: List<Move>, member: Member, then_wait: Ticks }
+
+fn play_fittings(fittings: [Fitting], edit cluster: Cluster, edit audit: Audit) {
+  for fitting in fittings {
+    for move in fitting.before.first_items(4) {
+      play_audited([step_for(move, cluster)], edit cluster, edit audit)
+    }
+
+    member = fitting.member
+    steps: List<Step> = [:change(:replace_disk(member)), :change(:power_on(member))]
+    play_audited(steps + [:pass(fitting.then_wait)], edit cluster, edit audit)
+  }
+}
+
+// B and C have committed an entry that A lacks, and A has up to two others in its place.
+test "the rules hold whichever disks are replaced" (
+  seed: u64,
+  strays: Depth,
+  weather: Weather,
+  fittings: List<Fitting>,
+  moves: List<Move>,
+) {
+  set_time_limit(120s)
+  var steps: List<Step> = [:elect(:a), :pass(20), :tremor(1.0), :pass(20), :change(:isolate(:a))]
+  steps += List.filled(strays, Step.tremor(2.0)) + [:elect(:b), :pass(20), :tremor(3.0), :pass(20)]
+  steps += [:change(:rejoin(:a)), :change(:weather(weather))]
+  var (cluster, audit) = each_post(seed)
+  play_audited(steps, edit cluster, edit audit)
+  play_fittings(fittings, edit cluster, edit audit)
+  for move in moves {
+    play_audited([step_for(move, cluster)], edit cluster, edit audit)
+  }
+
+  audit.check_recovery(edit cluster)
+}
+
+// This is figure 8 of the Raft paper. A and C commit an entry of term 1, though B has one of
+// term 2.
+test "a committed entry outlives a copy, though another machine's log is more recent" (seed: u64) {
+  var steps: List<Step> = [:elect(:a), :pass(20), :change(:isolate(:a)), :tremor(6.8)]
+  steps += [:elect(:b), :pass(20), :change(:isolate(:b)), :tremor(1.0), :change(:power_off(:b))]
+  steps += [:change(:rejoin(:a)), :elect(:a), :elect(:a), :pass(20)]
+  var cluster = Cluster(seed), audit = Audit()
+  play_audited(steps, edit cluster, edit audit)
+  [label] = copy cluster.committed else panic("the M6.8 is committed")
+  expect label.term == 1
+
+  steps = [:change(:replace_disk(each(Member.a, :c))), :change(:rejoin(:b)), :change(:power_on(:b))]
+  play_audited(steps + [:elect(:b), :elect(:b), :pass(each(0, 100))], edit cluster, edit audit)
+  audit.check_recovery(edit cluster)
+  expect cluster.is_accepting()
+    and Member.all.all(member => cluster.node(member)?.log.labels[0] == label)
+}
+
+test "a disk can be replaced at any tick of a commit, and the post goes on" (seed: u64) {
+  set_time_limit(120s)
+  var cluster = Cluster(seed), audit = Audit()
+  var steps: List<Step> = [:elect(:a), :pass(20), :change(:power_off(:b)), :tremor(6.8)]
+  steps += [:pass(each(0..7)), :change(:replace_disk(each(Member.a, :c)))]
+  play_audited(steps, edit cluster, edit audit)
+  audit.check_recovery(edit cluster)
+  expect cluster.is_accepting()
+}
+
 type Position = Int where 1 <= it <= 5
 
 // Damage to both the record and the label of an entry.
@@ -185,6 +250,13 @@ test "every mix of copies is repaired, discarded or named" {
   play_audited(steps, edit cluster, edit audit)
   audit.check_recovery(edit cluster)
   expect cluster.is_accepting() == can_recover
+}
+
+test "every mix of copies is repaired, discarded or named, whichever disk is replaced" {
+  (steps, _) = each_mix_of_copies()
+  var cluster = Cluster(1), audit = Audit()
+  play_audited(steps + [:change(:replace_disk(each(Member.all)))], edit cluster, edit audit)
+  audit.check_recovery(edit cluster)
 }
 
 test "every mix of copies ends the same, after any one machine has been silent for a long time" {

@@ -90,3 +90,24 @@ test "any two machines recover from the middle of a storm, or name what stops th
     }
   })
 }
+
+// Storms don't replace disks, so this does it to a copy of the post at several points of one.
+test "the rules hold if a disk is replaced in the middle of a storm" (seed: u64) {
+  set_time_limit(120s)
+  keep: Room? = each(none, 5)
+  var cluster = Cluster(seed, keep), audit = Audit(keep), next_cut = 100
+  Storm { seed, tremors: 10, faults: 20 }.run(edit cluster, seen => {
+    audit.watch(seen)
+    if seen.now >= next_cut {
+      next_cut += 250
+      var cut_audit = copy audit, cut = copy seen
+      member = Member.all[seen.journal.size % Member.all.size]
+      for change in [Change.replace_disk(member), :power_on(member)] {
+        play(edit cut, :change(change), later => cut_audit.watch(later))
+      }
+
+      Storm { seed, tremors: 3, faults: 3 }.run(edit cut, later => cut_audit.watch(later))
+      cut_audit.check_recovery(edit cut)
+    }
+  })
+}
