@@ -69,7 +69,9 @@ pub fn Audit.watch(edit self, cluster: Cluster) {
   }
 
   for member in present(cluster) {
-    @last_term_present[Int(member)] = cluster.node(member)?.ballot.term else panic("it's running")
+    // A new disk starts again from term 0, but what the old one answered still stands.
+    term = cluster.node(member)?.ballot.term else panic("it's running")
+    @last_term_present[Int(member)] = max(@last_term_present[Int(member)], term)
   }
 
   // Any machine that loses power is off.
@@ -349,8 +351,8 @@ fn Audit.check_halt(self, cluster: Cluster, member: Member) {
 fn Audit.gone(self, cluster: Cluster) -> List<Label> {
   cluster.committed.filter(label => {
     Member.all.all(member => {
-      not @holds(member, label)
-        and @identified(cluster, member).get(label.index - 1) is not some(none)
+      known = @identified(cluster, member).get(label.index - 1) else return true
+      known is some(record) and decoded(record).label() != label
     })
   })
 }

@@ -151,6 +151,29 @@ test "the rules hold whichever disks are replaced" (
   audit.check_recovery(edit cluster)
 }
 
+test "a whole record with no label is still a copy, when the other disks have been replaced" {
+  var steps: List<Step> = [
+    :elect(:a),
+    :pass(20),
+    :change(:tear(:b, Tear { area: :label, landed: 50 })),
+  ]
+  steps += [:tremor(6.8), :pass(20), :change(:replace_disk(:a)), :change(:replace_disk(:c))]
+  var cluster = Cluster(1), audit = Audit()
+  play_audited(steps, edit cluster, edit audit)
+  audit.check_recovery(edit cluster)
+  expect cluster.committed.size == 2
+}
+
+test "what a machine answered still stands after it gets a new disk" {
+  var steps: List<Step> = [:elect(:a), :pass(20), :tremor(6.8), :pass(20)]
+  steps += Member.all.map(member => Step.change(:damage(member, :record, 1, :zeroed)))
+  steps += [:settle, :change(:replace_disk(:c)), :change(:power_on(:c)), :change(:isolate(:c))]
+  var cluster = Cluster(1), audit = Audit()
+  play_audited(steps, edit cluster, edit audit)
+  audit.check_recovery(edit cluster)
+  expect cluster.is_blocked()
+}
+
 // This is figure 8 of the Raft paper. A and C commit an entry of term 1, though B has one of
 // term 2.
 test "a committed entry outlives a copy, though another machine's log is more recent" (seed: u64) {
