@@ -7,3 +7,6 @@ limits src/main.stet
   // Only the log erases anything from a disk.
   only src/log may use src/disk.Disk.truncate
   only src/log may use src/disk.Disk.set_discarding
+
+  // Only a node decides that its new disk has been refilled.
+  only src/node may use src/disk.Disk.mark_refilled

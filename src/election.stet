@@ -50,6 +50,11 @@ fn recency(last: Label?) -> (Int, Int) {
 }
 
 fn Node.consider_candidate(edit self, candidate: Member, last: Label?) {
+  // A new disk only votes in a term that's later than the ones that both peers gave.
+  claim if @refill is not none and @ballot != old @ballot {
+    is_past_both_terms(@heard, @me, old @ballot)
+  }
+
   if @ballot.vote is some(chosen) and chosen != candidate { return }
   if recency(last) < recency(@log.last()) or not @would_back(candidate, last) { return }
 
@@ -59,6 +64,9 @@ fn Node.consider_candidate(edit self, candidate: Member, last: Label?) {
 }
 
 fn Node.save_vote(edit self, chosen: Member) {
+  proved require @ballot.vote is none or @ballot.vote == chosen
+  claim if succeeds { @ballot.vote == chosen and ballot.is_saved(@disk, @ballot) }
+
   next = Ballot { ..@ballot, vote: chosen }
   ballot.save(edit @disk, next)
   @ballot = next

@@ -83,6 +83,15 @@ pub type Node {
         and is_cleared(@heard, (old @ballot).term, @me, (old @log).labels[@log.labels.size]))
   }
 
+  // A machine that's refilling its disk doesn't stand or lead, and there's one way for that to end.
+  claim @refill is none or @role is :follower
+  claim every method except [pursue_refill] { (@refill is none) == (old @refill is none) }
+
+  // It only counts a peer as heard once it can cast no new vote in the term that the peer gave.
+  claim if @refill is some(refill) {
+    every peer, _ in refill.standings { peer != @me and is_past_term_of(@heard, peer, @ballot) }
+  }
+
 // Recovers from the disk, and moves it into the node. If that fails, the caller still has the disk.
 pub fn Node.start(me: Member, edit disk: Disk, seed: u64, edit events: List<Event>) -> Node {
   claim if succeeds {
@@ -91,6 +100,9 @@ pub fn Node.start(me: Member, edit disk: Disk, seed: u64, edit events: List<Even
 
   claim if succeeds and (old disk).ballots.size <= 2 { result.ballot == ballot.newest(old disk) }
   claim if succeeds { result.log.labels.size >= (old disk).finished(:label) }
+  claim if succeeds { (result.refill is not none) == (old disk).is_replacement }
+  claim if succeeds { result.disk.is_replacement == (old disk).is_replacement }
+  claim if fails { disk.is_replacement == (old disk).is_replacement }
 
   saved_ballot = ballot.load(edit disk)
   saved_log = Log.open(edit disk, edit events)
@@ -125,6 +137,11 @@ pub fn Node.receive(edit self, packet: Packet) {
     @log.labels == (old @log).labels
       and @disk == old @disk
       and (@outbox == old @outbox or packet.message is :ask_labels(_) | :ask_standing(_))
+  }
+
+  // A new disk takes no entry until both peers have given their terms.
+  claim if @refill is not none and @log.labels.size > (old @log).labels.size {
+    is_past_both_terms(@heard, @me, @ballot) and packet.term == @ballot.term
   }
 
   // A request for labels is answered in any term, with labels, and changes nothing.

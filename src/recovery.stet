@@ -177,7 +177,7 @@ fn Node.carry_out(edit self, poll: Poll) {
 }
 
 fn Node.discard_own_entry(edit self, poll: Poll) {
-  proved require is_cleared(@heard, @ballot.term, @me, poll.label)
+  proved require @role is :leader and is_cleared(@heard, @ballot.term, @me, poll.label)
 
   // If this leader has sent the entry, a peer that said it lacks it may get it yet, and commit it.
   // Answers in a new term rule that out, so the question is asked again there.

@@ -34,6 +34,17 @@ pub fn Node.would_back(self, candidate: Member, last: Label?) -> Bool {
 // Runs at each tick. The sensor says which entry was committed last, since the peers can't always
 // tell: their logs may differ, or the only copies may have gone with two old disks.
 pub fn Node.pursue_refill(edit self, last_committed: Label?) {
+  claim @log == old @log and @ballot == old @ballot
+  claim old @refill is not none or identical(self, old self)
+
+  // The refill only ends once both peers have been heard, and the last committed entry is here.
+  claim if old @refill is not none and @refill is none {
+    is_past_both_terms(@heard, @me, @ballot)
+      and if last_committed is some(label) { @log.labels.has(label) }
+  }
+
+  claim @refill is none or @disk == old @disk
+
   edit refill = @refill else return
   has_committed = @log.reaches(last_committed)
   if has_committed and refill.is_recent_enough(@log.last()) {
@@ -59,6 +70,8 @@ fn Node.tell_standing(edit self, asker: Member, wanted: Label?) {
 }
 
 fn Node.note_standing(edit self, peer: Member, term: Term, standing: Standing) {
+  proved require peer != @me and term <= @ballot.term and has_given_term(@heard, peer, term)
+
   earlier = (@refill else return).standings.get(peer)
 
   // The old disk may have voted in the peer's term, but for nobody else in a later one.

@@ -43,6 +43,25 @@ spec fn has_answered(
   }
 }
 
+spec fn has_given_term(heard: [Packet], peer: Member, term: Int) -> Bool {
+  any packet in heard {
+    packet.from == peer and packet.term == term and packet.message is :standing(_)
+  }
+}
+
+// The peer has given its term, and this ballot leaves no vote to cast in that one or any before it.
+spec fn is_past_term_of(heard: [Packet], peer: Member, own: Ballot) -> Bool {
+  any packet in heard {
+    packet.from == peer
+      and packet.message is :standing(_)
+      and (packet.term < own.term or (packet.term == own.term and own.vote is not none))
+  }
+}
+
+spec fn is_past_both_terms(heard: [Packet], me: Member, own: Ballot) -> Bool {
+  every peer: Member { peer == me or is_past_term_of(heard, peer, own) }
+}
+
 // Each peer's place in a leader's poll is empty, or has one of three grounds: the peer's answer,
 // its report of damage, or its report of a log that matched the leader's, which lacks this entry.
 spec fn is_faithful(
@@ -126,8 +145,10 @@ spec fn Node.is_ripe_for_repair(self, label: Label) -> Bool {
 spec fn Node.is_beyond_repair(self, label: Label) -> Bool {
   inquiry = @leadership.inquiries.get(label) else return false
   @has_damaged_copy(label)
-    and (any peer: Member { peer != @me and inquiry.poll.answer(peer) is :damaged })
+    and (any peer: Member {
+      peer != @me and inquiry.poll.answer(peer) is :damaged | :unknown
+    })
     and every peer: Member {
-      peer == @me or inquiry.poll.answer(peer) is :damaged | :lacks
+      peer == @me or inquiry.poll.answer(peer) is :damaged | :lacks | :unknown
     }
 }
