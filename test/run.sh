@@ -128,3 +128,27 @@ expect_lines 10000 '^Still kept: tremor .* (M9.0)'
 
 expect_exit 0 storm --tremors 100000 --faults 100 --keep 10000
 expect_lines 1 '^Tremors: 100000 felt, 100000 committed, 0 kept, 0 lost'
+
+# Each disk of a long log is replaced in turn, and then two at once on a rough network.
+{
+  damage_everything 10000 ''
+  for machine in A B C; do printf '%s\n' "replace $machine" "on $machine" 'wait'; done
+  printf '%s\n' 'network rough' 'replace A' 'replace B' 'on A' 'on B' 'wait' 'off C' 'on C'
+} > script
+expect_exit 0 play --quiet script
+expect_lines 1 '^Entries: 0 repaired, 0 discarded'
+expect_lines 3 '10,000 entries, 0 damaged'
+
+# All three are then replaced at once.
+printf '%s\n' 'replace A' 'replace B' 'replace C' 'on A' 'on B' 'on C' >> script
+expect_exit 1 play --quiet script
+expect_lines 10000 '^STOPPED: every copy of entry .* replaced'
+
+# A new disk is refilled from a leader whose every record has to be repaired first.
+{
+  damage_everything 10000 'A'
+  printf '%s\n' 'replace C' 'on C'
+} > script
+expect_exit 0 play --quiet script
+expect_lines 10000 'A REPAIRS entry'
+expect_lines 3 '10,000 entries, 0 damaged'
