@@ -20,7 +20,8 @@
    on recording. There are two limits. While a machine is away, the other two may wait for its
    answer, and name the entry. And a halted machine stays halted if it can identify no later entry,
    or nobody who has its lost label shares one.
-7. Each saved entry that leaves a machine's log is reported as discarded, exactly once.
+7. Each saved entry that leaves a machine's log is reported as discarded, exactly once, unless it goes
+   with a disk that's replaced.
 8. A recovered label is exactly the one that the machine had saved there.
 9. With all three powered and connected, no machine stays halted if another can supply its label:
    that is, can identify both its own entry at that position and one of the halted machine's later
@@ -34,7 +35,8 @@
 14. If the other two machines are running and connected, and both hold every entry intact, a machine
     with a new disk that's on and connected ends with exactly their entries.
 15. A machine with a new disk doesn't stand for election or say that it lacks an entry until it holds
-    every committed entry. It casts no vote and takes no entry until both peers have told it their terms.
+    every committed entry. It votes for no candidate and takes no entry until both peers have told it
+    their terms.
 
 ## Other rules that a user would notice
 - The rule for discards covers intact entries too. Where Raft would overwrite a follower's

@@ -22,11 +22,12 @@ also print each tremor and election, and each fault after a `*`. The first run a
     Nothing blocks recovery.
 
 The numbers on the left are ticks. The exit code is 0 if nothing blocks recovery, 1 if an entry
-does, a machine is still halted or there's no majority, and 2 for a bad command line or script.
+does, a machine is still halted, a new disk is waiting for a peer or there's no majority, and 2 for a
+bad command line or script.
 
 ## Scripts
 A script has one command on each line, and `#` begins a comment. `play -` reads standard input.
-examples/ has a repair, a torn write, a discard, a blocked cluster and an outage.
+examples/ has a repair, a torn write, a discard, a blocked cluster, an outage and a new disk.
 
 | Command | What it does |
 |-|-|
@@ -36,10 +37,46 @@ examples/ has a repair, a torn write, a discard, a blocked cluster and an outage
 | `isolate A`, `rejoin A` | Cuts or restores A's network |
 | `tear A record 50` | Cuts the power 50% (the default) through A's next `record`, `label` or `ballot` write |
 | `damage A record 2 zero` | Damages entry 2's `record` or `label`, by `zero` (the default), `flip` or `misdirect` |
+| `replace A` | Throws A's disk away unread, fits an empty one, and leaves A off |
 | `network rough`, `network calm` | Starts or stops losing, repeating and holding up packets |
 | `wait`, `wait 30` | Waits until nothing more happens, or for that many ticks |
 
 Faults take no time, so those on neighboring lines strike together.
+
+## Fitting a new disk
+`replace` works on a machine that's running, off or halted. The old disk's damage and waiting tears go
+with it. After `on`, the machine gets its log from the others, and `wait` waits for that. The old
+entries aren't counted as discards, nor the new copies as repairs. Storms don't replace disks.
+
+    tmp/main play examples/replace.txt
+
+That brings back a machine that has halted on its last entry. The run ends:
+
+        80  C HALTS: entry 3 and its label are both damaged
+       183  * C gets a new disk
+       183  * C is powered on
+       389  A leads term 2
+       406  A takes tremor 4 (M4.0) as entry 4 of term 2
+       410  tremor 4 (M4.0) is committed as entry 4
+
+    Tremors: 4 felt, 4 committed
+    Entries: 0 repaired, 0 discarded, 0 interrupted writes dropped
+    A: leader, 4 entries, 0 damaged
+    B: follower, 4 entries, 0 damaged
+    C: follower, 4 entries, 0 damaged
+    Nothing blocks recovery.
+
+The machine has forgotten its votes and its entries, and the others may be relying on both. So until
+its disk is refilled (src/refill.stet):
+- It votes for nobody and copies nothing until both peers have told it their terms. If one is off,
+  halted or cut off, the run ends with `WAITING: C can't refill its new disk while B is away.`
+- It doesn't stand for election, and never says that it lacks an entry. A poll shows `C has a new
+  disk`, which counts like a damaged copy.
+- It asks the sensor which entry was committed last, and only follows or votes for a machine that has
+  it. So two new disks can be refilled from the third.
+
+If a script throws away the last copy of a committed entry, the post stops for good, and the ending
+has `STOPPED: every copy of entry 1 of term 1 was on a disk that has been replaced.`
 
 ## Keeping tremors
 By default the sensor offers each tremor once, so one that's refused, dropped or discarded is in no
@@ -111,7 +148,7 @@ the machine can identify every entry it runs again, and those entries are ordina
 There are two limits to recovery:
 - If a halted machine can identify no later entry, or nobody shares one, any label would be a guess.
   It stays halted and erases nothing, and the run ends with `HALTED` and 1. That always happens to a
-  machine that halts on its last entry.
+  machine that halts on its last entry, which then needs a new disk.
 - While a machine is away, the other two may wait for its answer, and name the entry.
 
 ## What's proved and what's tested
@@ -131,7 +168,7 @@ the sensor's backlog alone. They cover calls that don't panic. The rules are num
 
 **Discards (rule 2).** Proved:
 - A machine answers "lacks" exactly when it doesn't have the label, whatever has happened to the
-  record.
+  record, and isn't refilling a new disk.
 - A poll holds only what the peers have said in this term, however long one is silent. It makes one
   inference: a peer whose log has matched the leader's lacks any older entry that the leader lacks.
 - The verdict is to discard exactly when the poll has two different machines lacking the entry.
@@ -159,9 +196,9 @@ for each entry in its log, and no records beyond those:
 - A discard or a restart that finishes leaves no mark, which could hide a later interrupted write.
 
 **Stopping and recovering (rules 5 and 6).** Proved, of the moment when a leader weighs a poll:
-- The verdict is "blocked" exactly when all three have answered, nobody has an intact copy, and no
-  majority lacks it. If the leader's own copy is one of the damaged ones, it keeps the entry and
-  records the poll as stuck.
+- The verdict is "blocked" exactly when all three have answered, a copy is damaged, none is intact,
+  and no majority lacks it. If the leader's own copy is one of the damaged ones, it keeps the entry
+  and records the poll as stuck.
 - Once a poll is two heartbeats old, one peer's copy repairs the leader's, even if the other peer is
   silent.
 
@@ -177,6 +214,13 @@ for each entry in its log, and no records beyond those:
   identify every entry doesn't halt.
 - A halted machine erases nothing, doesn't change its term or vote, and sends no vote and no answer to
   a poll.
+
+**New disks (rule 15).** Proved:
+- A machine starts out refilling exactly when its disk is marked as new, and no restart clears the
+  mark, even one that halts or loses power.
+- While it's refilling, it doesn't stand, lead or answer "lacks". It takes no entry until both peers
+  have given their terms, and only grants a new vote in a term that's later than those.
+- The refill only ends once both have, and it holds the entry that it's told was committed last.
 
 **The sensor's backlog (rules 11 and 12).** Proved, going by what it's told was taken and committed:
 - It keeps at most N tremors, and each that was felt is exactly one of committed, kept and lost.
@@ -198,6 +242,8 @@ checked at every commit.
   it, with all three machines or any two.
 - That a halted machine keeps asking, notices further damage and runs again, and that an offer is in
   order and has a shared later entry whenever there is one. So rule 9 is only tested.
+- That a new disk is told the right entry, picks the right log to copy and does get refilled (rule 14),
+  that no committed entry is discarded meanwhile, and that one with no copy left is named.
 - That a restart finds the same entries that the machine had before it, whatever was damaged.
 - That each drop, and each rebuilt or recovered label, is reported once, even if the power fails in it.
 - That a running machine's disk matches its log when a discard begins, and that damage between
@@ -210,7 +256,8 @@ seeded storms and generated runs, and checks each repair, discard, drop, rebuilt
 and tear against them. When a run is at rest, it works out from the disks which entries have to be
 named, which machines may still be halted, what the ending says and the exit code. It does that with
 any absent machine left away, and again with it back. With `--keep`, it also follows each tremor in a
-plain model of the sensor (src/ledger.tests).
+plain model of the sensor (src/ledger.tests). While a new disk waits for an absent machine, it checks
+the ending, but not which entries the other two have to name.
 
 **Checked at run time:** that a value fits in its block, that a packet goes to the machine that it's
 addressed to and not to its sender, that a restart finds a whole copy of the term and vote, and that
@@ -223,4 +270,5 @@ is a kept one, and that each that's committed is the oldest that's kept, and was
 - A slot never goes back to what it held before a later write. A machine couldn't tell, and a
   committed tremor could be erased. That the simulator's faults never do this is tested.
 - Damage never changes the length of an area, and spares the saved term and vote, which can only be
-  torn. The mark for a discard is one bit, which is never torn or damaged.
+  torn. The marks for a discard and for a new disk are one bit each, and are never torn or damaged.
+- No packet to or from a machine outlasts its disk. `replace` loses any that are on their way.

@@ -7,6 +7,7 @@ const torn_example: Str = embed "../examples/torn.txt"
 const discard_example: Str = embed "../examples/discard.txt"
 const blocked_example: Str = embed "../examples/blocked.txt"
 const outage_example: Str = embed "../examples/outage.txt"
+const replace_example: Str = embed "../examples/replace.txt"
 
 fn with_tool(scene: fn()) { scenarios.run(main, autostart: false, scene) }
 
@@ -811,12 +812,7 @@ test "an earthquake in an outage is only committed if the sensor keeps it" with 
 
 test "a new disk brings a halted machine back" with scenarios {
   with_tool(() => {
-    commands: List<Str> = [
-      "elect A", "tremor 1.0", "tremor 2.0", "tremor 3.0", "off C", "damage C record 3",
-      "damage C label 3", "on C", "wait", "replace C", "on C", "wait", "elect A", "tremor 4.0",
-    ]
-
-    expect_output("--quiet", commands, 0, [
+    expect_output("--quiet", [replace_example], 0, [
       "    80  C HALTS: entry 3 and its label are both damaged",
       "",
       "Tremors: 4 felt, 4 committed",
