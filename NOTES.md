@@ -11,7 +11,8 @@
 ## Rules that must always hold
 1. A tremor that was reported as committed is never erased or replaced, wherever the power fails.
 2. An entry is discarded only when a majority definitely lacks it. A damaged copy never counts as
-   lacking, and nor does silence, or a gap in a new disk that's still being refilled.
+   lacking, and nor does silence. A machine that's refilling a new disk only counts as lacking an
+   entry if it has followed a leader who lacks it too.
 3. A repair restores the exact original record.
 4. Damage to a saved entry is never mistaken for, or reported as, an interrupted write.
 5. If every copy of a committed entry is damaged, or went with a disk that was replaced, the cluster

@@ -70,8 +70,8 @@ The machine has forgotten its votes and its entries, and the others may be relyi
 its disk is refilled (src/refill.stet):
 - It votes for nobody and copies nothing until both peers have told it their terms. If one is off,
   halted or cut off, the run ends with `WAITING: C can't refill its new disk while B is away.`
-- It doesn't stand for election, and never says that it lacks an entry. A poll shows `C has a new
-  disk`, which counts like a damaged copy.
+- It doesn't stand for election, and never says that it lacks an entry. A poll about one of the
+  leader's entries shows `C has a new disk`, which counts like a damaged copy.
 - It asks the sensor which entry was committed last, and only follows or votes for a machine that has
   it. So two new disks can be refilled from the third.
 
