@@ -152,15 +152,22 @@ There are two limits to recovery:
 - While a machine is away, the other two may wait for its answer, and name the entry.
 
 ## What's proved and what's tested
-The proofs are about one machine, whatever packets it's given and whatever its disk holds, or about
-the sensor's backlog alone. They cover calls that don't panic. The rules are numbered as in NOTES.md.
+No rule is proved of the whole cluster, not even that a committed tremor is never erased. That's only
+tested. What's proved is the part of each rule that's listed below, with the rules numbered as in
+NOTES.md. The proofs have these limits:
+- They're about one machine, whatever packets it's given and whatever its disk holds, or about the
+  sensor's backlog alone.
+- They're about one disk. A machine that gets a new one loses its log, its term and its vote.
+- Where they say that something does happen, such as a commit or a repair, they mean once the machine
+  takes that step. That it gets there is only tested.
+- They cover calls that don't panic.
 
 **Commits (rule 1).** Proved:
 - A leader counts its log as committed up to an entry only if a peer has said, in this term, that
-  its own log ends with that entry. Such a report does commit it.
-- A machine that names its last entry tells the truth. A leader only sends runs of its own entries,
-  and a follower only adds one after the entry that it was sent behind.
-- An append touches no earlier slot on the disk, even if it's torn.
+  its own log ends with that entry. When the leader takes in such a report, it does commit the entry.
+- A machine that names its last entry tells the truth. A leader only sends its own entries, in order.
+  A follower only adds one right after the entry that comes before it in the leader's log.
+- Adding an entry touches no earlier one on the disk, even if the write is torn.
 - A leader has its own vote and a peer's. A vote is on the disk before it's sent. A running machine
   never goes back a term, changes its vote within one, or lets a packet from an earlier term change
   its log.
@@ -169,12 +176,13 @@ the sensor's backlog alone. They cover calls that don't panic. The rules are num
 **Discards (rule 2).** Proved:
 - A machine answers "lacks" exactly when it doesn't have the label, whatever has happened to the
   record, and isn't refilling a new disk.
-- A poll holds only what the peers have said in this term, however long one is silent. It makes one
-  inference: a peer whose log has matched the leader's lacks any older entry that the leader lacks.
+- A poll holds only what the peers have said in this term, however long one is silent. There's one
+  exception. If the leader lacks an entry from an earlier term, a peer whose log has matched the
+  leader's in this term counts as lacking it too. That includes a peer that's refilling a new disk.
 - The verdict is to discard exactly when the poll has two different machines lacking the entry.
-- A running machine's log only loses entries when both peers have answered "lacks", or on a ruling
-  with such a poll. It then loses just the polled entry and those after it, and no earlier slot on
-  the disk is touched. A leader only sends a ruling whose poll is as above.
+- A running machine's log only loses entries when both peers have answered "lacks", or when it's sent
+  a poll with that verdict. It then loses just the polled entry and those after it, and no earlier
+  one on the disk is touched. Only a leader sends such a poll, and it doesn't alter the answers.
 
 **Repairs (rule 3).** Proved: a repair only writes a record that matches the label's index, term and
 checksum. If it finishes, the record reads back. It changes no other record, and never writes over an
@@ -199,8 +207,8 @@ for each entry in its log, and no records beyond those:
 - The verdict is "blocked" exactly when all three have answered, a copy is damaged, none is intact,
   and no majority lacks it. If the leader's own copy is one of the damaged ones, it keeps the entry
   and records the poll as stuck.
-- Once a poll is two heartbeats old, one peer's copy repairs the leader's, even if the other peer is
-  silent.
+- Once a poll is two heartbeats old, one peer's intact copy repairs the leader's, even if the other
+  peer is silent.
 
 **Halted machines (rules 8 to 10).** Proved:
 - A machine only offers labels of entries that it has. A running one answers a request in any term,
@@ -210,8 +218,8 @@ for each entry in its log, and no records beyond those:
   the disk, even if the power fails.
 - That label is the one that it had saved there, provided that logs which share an entry share those
   before it, and that what it can still identify is what it saved.
-- If the offer is in order and the power holds, it takes every such label. A machine that can
-  identify every entry doesn't halt.
+- If the labels are offered in order and the power holds, it takes every such label. A machine that
+  can identify every entry doesn't halt.
 - A halted machine erases nothing, doesn't change its term or vote, and sends no vote and no answer to
   a poll.
 
@@ -220,30 +228,35 @@ for each entry in its log, and no records beyond those:
   mark, even one that halts or loses power.
 - While it's refilling, it doesn't stand, lead or answer "lacks". It takes no entry until both peers
   have given their terms, and only grants a new vote in a term that's later than those.
-- The refill only ends once both have, and it holds the entry that it's told was committed last.
+- A running machine only stops refilling once both peers have given their terms, and it holds the
+  entry that the sensor says was committed last.
+
+That the mark stays on the disk until then is only tested. Without the mark, a restart would skip the
+rest of the refill.
 
 **The sensor's backlog (rules 11 and 12).** Proved, going by what it's told was taken and committed:
 - It keeps at most N tremors, and each that was felt is exactly one of committed, kept and lost.
 - It gives one up exactly when a tremor is felt while N are kept. That's the weakest that was never
-  taken, and of equals the newest. A lost tremor is never taken afterward.
+  taken, and of equals the newest.
 - Asked what comes after a tremor, it gives the oldest later one that it keeps.
 
-That no tremor is committed twice or out of order isn't proved of the cluster. With `--keep`, it's
-checked at every commit.
+Two more rules aren't proved, but with `--keep` they're checked whenever a tremor is taken or
+committed: a lost tremor is never taken, and none is committed twice or out of order.
 
 **Only tested:**
+- That the proved parts add up to the rules for the whole cluster. That includes that an answer is
+  still true when it's acted on, that logs which share an entry share those before it, and that a term
+  has one leader. (If two disks are replaced at once, a term that only they knew of may be used again.)
 - That a leader takes just the kept tremors that its log doesn't hold, that they're committed once and
   in order, that a lost one is on no disk, and that none stays kept without a reason (rule 13).
-- That these add up to the rules for the whole cluster. That includes that an answer is still true
-  when it's acted on, that logs which share an entry share those before it, and that a term has one
-  leader.
 - That damage is noticed while a machine runs, that polls are opened and answered, that followers are
   repaired, that a blocked cluster takes no tremors, and that recovery finishes or names what stops
   it, with all three machines or any two.
 - That a halted machine keeps asking, notices further damage and runs again, and that an offer is in
   order and has a shared later entry whenever there is one. So rule 9 is only tested.
-- That a new disk is told the right entry, picks the right log to copy and does get refilled (rule 14),
-  that no committed entry is discarded meanwhile, and that one with no copy left is named.
+- That a machine with a new disk is told which entry really was committed last, only follows or votes
+  for one that has it, and does get refilled (rule 14). Also that no committed entry is discarded
+  meanwhile, and that one with no copy left is named.
 - That a restart finds the same entries that the machine had before it, whatever was damaged.
 - That each drop, and each rebuilt or recovered label, is reported once, even if the power fails in it.
 - That a running machine's disk matches its log when a discard begins, and that damage between
