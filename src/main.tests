@@ -1009,3 +1009,33 @@ test "three new disks start afresh if nothing was committed" with scenarios {
     expect ending[0] == "Tremors: 1 felt, 1 committed"
   })
 }
+
+test "a new disk that waits for a halted peer says so, whether or not that's cut off"
+    with scenarios {
+  with_tool(() => {
+    commands: List<Str> = [
+      "elect A",
+      "tremor 1.0",
+      "off C",
+      "damage C record 1",
+      "damage C label 1",
+      "on C",
+      each("", "isolate C"),
+      "replace B",
+      "on B",
+      "tremor 2.0",
+    ]
+
+    expect_output("--quiet", commands, 1, [
+      "    40  C HALTS: entry 1 and its label are both damaged",
+      "",
+      "Tremors: 2 felt, 1 committed",
+      "Entries: 0 repaired, 0 discarded, 0 interrupted writes dropped",
+      "A: leader, 2 entries, 0 damaged",
+      "B: follower, 0 entries, 0 damaged",
+      "C: halted, 1 entry",
+      "HALTED: C can't identify entry 1, whose label is damaged too.",
+      "WAITING: B can't refill its new disk while C is halted.",
+    ])
+  })
+}
