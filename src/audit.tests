@@ -457,8 +457,10 @@ pub fn Audit.expected_ending(self, cluster: Cluster) -> Ending {
     causes.push("STOPPED: fewer than two machines are running and connected.")
   } else if @is_held_up(cluster) {
     for member in members.filter(member => is_refilling(cluster, member)) {
-      for away in member.peers().filter(peer => not members.has(peer)) {
-        causes.push("WAITING: {member} can't refill its new disk while {away} is away.")
+      for peer in member.peers().filter(peer => not members.has(peer)) {
+        // This has to agree with the peer's own line.
+        state = if @expected_state(cluster, peer).starts_with("halted") { "halted" } else { "away" }
+        causes.push("WAITING: {member} can't refill its new disk while {peer} is {state}.")
       }
     }
 
