@@ -99,9 +99,8 @@
 - `misdirect` leaves the next slot's block, or the first slot's if it hits the last. If that slot
   doesn't hold its own block intact, or there's only one, it leaves zeros.
 - The packets that are on their way to or from a machine are lost when its disk is replaced.
-- A machine with a new disk asks both peers about their logs every 5 ticks. A halted one doesn't answer,
-  and counts as away. A restart before the disk is refilled keeps its entries, but needs both answers
-  again.
+- A machine with a new disk asks both peers about their logs every 5 ticks. A halted one doesn't answer.
+  A restart before the disk is refilled keeps its entries, but needs both answers again.
 - It's refilled once it holds every committed entry, and its log is as recent as each peer's was when
   that peer answered. A peer that lacks a committed entry doesn't count, and steps down if it leads.
   Nothing is printed for either.

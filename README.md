@@ -68,8 +68,9 @@ That brings back a machine that has halted on its last entry. The run ends:
 
 The machine has forgotten its votes and its entries, and the others may be relying on both. So until
 its disk is refilled (src/refill.stet):
-- It votes for nobody and copies nothing until both peers have told it their terms. If one is off,
-  halted or cut off, the run ends with `WAITING: C can't refill its new disk while B is away.`
+- It votes for nobody and copies nothing until both peers have told it their terms. If one is off or
+  cut off, the run ends with `WAITING: C can't refill its new disk while B is away.` If one is halted,
+  cut off or not, that line ends with `while B is halted.`
 - It doesn't stand for election, and never says that it lacks an entry. A poll about one of the
   leader's entries shows `C has a new disk`, which counts like a damaged copy.
 - It asks the sensor which entry was committed last, and only follows or votes for a machine that has

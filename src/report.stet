@@ -119,9 +119,10 @@ fn obstacles(cluster: Cluster) -> List<Text> {
   }
 
   for member in connected {
-    away = member.peers().first_where(peer => not connected.has(peer)) else continue
+    missing = member.peers().first_where(peer => not connected.has(peer)) else continue
     if cluster.machine(member).disk().is_replacement {
-      lines.push("WAITING: {member} can't refill its new disk while {away} is away.")
+      state = if cluster.machine(missing) is :halted(_) { "halted" } else { "away" }
+      lines.push("WAITING: {member} can't refill its new disk while {missing} is {state}.")
     }
   }
 
