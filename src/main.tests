@@ -1039,3 +1039,114 @@ test "a new disk that waits for a halted peer says so, whether or not that's cut
     ])
   })
 }
+
+test "a committed entry with only a damaged copy is named beside one that's gone" with scenarios {
+  with_tool(() => {
+    commands: List<Str> = [
+      "elect A", "tremor 6.8", "off C", "tremor 2.0", "damage C record 1", "replace A",
+      "replace B", "on A", "on B", "on C",
+    ]
+
+    expect_output("--quiet", commands, 1, [
+      "",
+      "Tremors: 2 felt, 2 committed",
+      "Entries: 0 repaired, 0 discarded, 0 interrupted writes dropped",
+      "A: follower, 0 entries, 0 damaged",
+      "B: follower, 0 entries, 0 damaged",
+      "C: candidate, 1 entry, 1 damaged",
+      "STOPPED: no intact copy of entry 1 of term 1 is left.",
+      "  It records tremor 1 (M6.8), which was committed.",
+      "STOPPED: every copy of entry 2 of term 1 was on a disk that has been replaced.",
+      "  It records tremor 2 (M2.0), which was committed.",
+    ])
+  })
+}
+
+test "an entry that a machine can't identify counts as a damaged copy" with scenarios {
+  with_tool(() => {
+    commands: List<Str> = [
+      "elect A", "isolate A", "tremor 1.0", "elect B", "tremor 6.8", "off A", "damage A record 1",
+      "damage A label 1", "replace B", "replace C", "rejoin A", "on A", "on B", "on C",
+    ]
+
+    expect_output("--quiet", commands, 1, [
+      "    80  A HALTS: entry 1 and its label are both damaged",
+      "",
+      "Tremors: 2 felt, 1 committed",
+      "Entries: 0 repaired, 0 discarded, 0 interrupted writes dropped",
+      "A: halted, 1 entry",
+      "B: follower, 0 entries, 0 damaged",
+      "C: follower, 0 entries, 0 damaged",
+      "HALTED: A can't identify entry 1, whose label is damaged too.",
+      "STOPPED: no intact copy of entry 1 of term 2 is left.",
+      "  It records tremor 2 (M6.8), which was committed.",
+      "WAITING: B can't refill its new disk while A is halted.",
+      "WAITING: C can't refill its new disk while A is halted.",
+    ])
+  })
+}
+
+test "a committed entry with no intact copy is named though there's no majority" with scenarios {
+  with_tool(() => {
+    commands: List<Str> = [
+      "elect A", "tremor 6.8", "tremor 2.0", "off A", "off B", "damage A record 1",
+      "damage B record 1", "damage C record 1", "damage A record 2", "damage A label 2",
+      "damage B record 2", "damage B label 2", "on A", "on B",
+    ]
+
+    expect_output("--quiet", commands, 1, [
+      "    60  A HALTS: entry 2 and its label are both damaged",
+      "    60  B HALTS: entry 2 and its label are both damaged",
+      "",
+      "Tremors: 2 felt, 2 committed",
+      "Entries: 0 repaired, 0 discarded, 0 interrupted writes dropped",
+      "A: halted, 2 entries",
+      "B: halted, 2 entries",
+      "C: candidate, 2 entries, 1 damaged",
+      "HALTED: A can't identify entry 2, whose label is damaged too.",
+      "HALTED: B can't identify entry 2, whose label is damaged too.",
+      "STOPPED: no intact copy of entry 1 of term 1 is left.",
+      "  It records tremor 1 (M6.8), which was committed.",
+      "STOPPED: fewer than two machines are running and connected.",
+    ])
+  })
+}
+
+test "a whole record is intact, though its label is damaged and its machine is off" with scenarios {
+  with_tool(() => {
+    commands: List<Str> = [
+      "elect A", "tremor 6.8", "off C", "damage C label 1", "replace A", "replace B", "on A",
+      "on B",
+    ]
+
+    expect_output("--quiet", commands, 1, [
+      "",
+      "Tremors: 1 felt, 1 committed",
+      "Entries: 0 repaired, 0 discarded, 0 interrupted writes dropped",
+      "A: follower, 0 entries, 0 damaged",
+      "B: follower, 0 entries, 0 damaged",
+      "C: off, 1 entry",
+      "WAITING: A can't refill its new disk while C is away.",
+      "WAITING: B can't refill its new disk while C is away.",
+    ])
+  })
+}
+
+test "a tremor isn't named if its second copy was thrown away before it was committed"
+    with scenarios {
+  with_tool(() => {
+    commands: List<Str> = [
+      "elect A", "tremor 1.0", "off C", "network rough", "tremor 6.8", "replace B", "wait",
+    ]
+
+    expect_output("--quiet --seed 91", commands, 1, [
+      "",
+      "Tremors: 2 felt, 1 committed",
+      "Entries: 0 repaired, 0 discarded, 0 interrupted writes dropped",
+      "A: leader, 2 entries, 0 damaged",
+      "B: off, 0 entries",
+      "C: off, 1 entry",
+      "STOPPED: fewer than two machines are running and connected.",
+    ])
+  })
+}
