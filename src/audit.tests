@@ -357,6 +357,25 @@ fn Audit.gone(self, cluster: Cluster) -> List<Label> {
   })
 }
 
+// Whether any disk has this entry's record, byte for byte and in its own slot.
+fn has_intact_copy(cluster: Cluster, label: Label) -> Bool {
+  tremor = cluster.handed_over[label]
+  original = block.seal(Entry { index: label.index, term: label.term, tremor })
+  cluster.machines.any(machine => machine.disk().records.get(label.index - 1) == original)
+}
+
+// What a reader of any ending relies on, whoever leads and however its lines are worded.
+fn check_naming(cluster: Cluster, ending: Ending) {
+  for label in cluster.committed.filter(label => not has_intact_copy(cluster, label)) {
+    [line] = ending.lines.filter(line => line.contains("{label} ")) else {
+      panic("{label} has no intact copy, and should be named once")
+    }
+
+    expect line.ends_with("It records {cluster.handed_over[label]}, which was committed.")
+    expect ending.exit_code == 1
+  }
+}
+
 // Whether there's a reason for having no leader, or one that nobody follows.
 fn Audit.is_held_up(self, cluster: Cluster) -> Bool {
   members = present(cluster)
@@ -382,6 +401,7 @@ fn Audit.check_at_rest(self, cluster: Cluster) {
   }
 
   ending = report.ending(cluster)
+  check_naming(cluster, ending)
   expect ending == @expected_ending(cluster)
 
   // Nothing stays kept unless the ending says why.
@@ -447,9 +467,17 @@ pub fn Audit.expected_ending(self, cluster: Cluster) -> Ending {
     for tremor in ledger.kept { lines.push("Still kept: {tremor}") }
   }
 
-  for label in @gone(cluster) {
+  gone = @gone(cluster)
+  polled = (cluster.working_leader()?.stuck_polls() else []).map(poll => poll.label)
+  for label in cluster.committed {
     stakes = "It records {cluster.handed_over[label]}, which was committed."
-    causes.push("STOPPED: every copy of {label} was on a disk that has been replaced.\n  {stakes}")
+    if gone.has(label) {
+      causes.push(
+        "STOPPED: every copy of {label} was on a disk that has been replaced.\n  {stakes}"
+      )
+    } else if not has_intact_copy(cluster, label) and not polled.has(label) {
+      causes.push("STOPPED: no intact copy of {label} is left.\n  {stakes}")
+    }
   }
 
   members = present(cluster)

@@ -246,6 +246,46 @@ test "the rules hold whichever entries the machines can't identify" (
   audit.check_recovery(edit cluster)
 }
 
+type Wear = sound | bad_record | bad_label | both_bad
+type Fate = stays | restarted | off | cut_off | replaced | replaced_and_off
+
+// The moves above seldom spoil every copy of an entry, so this draws the state of each one. All
+// three machines have the first entry, and A has a stray where B and C have the second.
+test "the ending names each committed entry that has no intact copy, whoever is left" (
+  seed: u64,
+  machines: [([Wear; 2], Fate); 3],
+) {
+  set_time_limit(120s)
+  var steps: List<Step> = [:elect(:a), :pass(20), :tremor(1.0), :pass(20), :change(:isolate(:a))]
+  steps += [:tremor(2.0), :elect(:b), :pass(20), :tremor(3.0), :pass(20), :change(:rejoin(:a))]
+  for member in Member.all {
+    (entries, fate) = machines[Int(member)]
+    var changes = List<Change>()
+    for slot, wear in entries {
+      if wear is :bad_record | :both_bad {
+        changes.push(:damage(member, :record, slot + 1, :zeroed))
+      }
+
+      if wear is :bad_label | :both_bad { changes.push(:damage(member, :label, slot + 1, :zeroed)) }
+    }
+
+    match fate {
+      :stays => {}
+      :restarted => changes += [:power_off(member), :power_on(member)]
+      :off => changes.push(:power_off(member))
+      :cut_off => changes.push(:isolate(member))
+      :replaced => changes += [:replace_disk(member), :power_on(member)]
+      :replaced_and_off => changes.push(:replace_disk(member))
+    }
+
+    steps += changes.map(change => Step.change(change))
+  }
+
+  var cluster = Cluster(seed), audit = Audit()
+  play_audited(steps, edit cluster, edit audit)
+  audit.check_recovery(edit cluster)
+}
+
 // Each machine's copy of the second entry is intact, damaged or missing. A ends up off. Returns the
 // steps, and whether the three machines together can recover.
 fn each_mix_of_copies() -> (List<Step>, Bool) {
