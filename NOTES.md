@@ -16,7 +16,8 @@
 3. A repair restores the exact original record.
 4. Damage to a saved entry is never mistaken for, or reported as, an interrupted write.
 5. If every copy of a committed entry is damaged, or went with a disk that was replaced, the cluster
-   stops and names it. It stops when it finds that, and no sooner.
+   stops and names it. It stops when it finds that, and no sooner. The ending names each committed
+   entry that's intact on no disk exactly once, even if no leader has found it.
 6. While every entry has an intact copy or can be discarded, a connected cluster recovers and goes
    on recording. There are two limits. While a machine is away, the other two may wait for its
    answer, and name the entry. And a halted machine stays halted if it can identify no later entry,
@@ -98,6 +99,9 @@
 - `flip` always flips the same bit, so a second one undoes the first.
 - `misdirect` leaves the next slot's block, or the first slot's if it hits the last. If that slot
   doesn't hold its own block intact, or there's only one, it leaves zeros.
+- A record that a misdirected write left in another slot doesn't count as an intact copy.
+- The ending's lines about entries that no leader is stuck on come after any `HALTED` lines and before
+  the rest, in order of position.
 - The packets that are on their way to or from a machine are lost when its disk is replaced.
 - A machine with a new disk asks both peers about their logs every 5 ticks. A halted one doesn't answer.
   A restart before the disk is refilled keeps its entries, but needs both answers again.

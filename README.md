@@ -77,7 +77,8 @@ its disk is refilled (src/refill.stet):
   it. So two new disks can be refilled from the third.
 
 If a script throws away the last copy of a committed entry, the post stops for good, and the ending
-has `STOPPED: every copy of entry 1 of term 1 was on a disk that has been replaced.`
+has `STOPPED: every copy of entry 1 of term 1 was on a disk that has been replaced.` If a damaged
+copy is left, it's named as described below, under "What the ending names".
 
 ## Keeping tremors
 By default the sensor offers each tremor once, so one that's refused, dropped or discarded is in no
@@ -151,6 +152,17 @@ There are two limits to recovery:
   It stays halted and erases nothing, and the run ends with `HALTED` and 1. That always happens to a
   machine that halts on its last entry, which then needs a new disk.
 - While a machine is away, the other two may wait for its answer, and name the entry.
+
+## What the ending names
+Each committed entry whose record is intact on no disk is named exactly once, with its tremor. A whole
+record is intact, whatever its label's state, even on a machine that's away. If a leader is stuck on
+the entry, its `STOPPED` or `WAITING` line gives the answers. If every copy was thrown away, the line
+says so. Otherwise it's:
+
+    STOPPED: no intact copy of entry 1 of term 1 is left.
+      It records tremor 1 (M6.8), which was committed.
+
+An entry that a machine can't identify counts as a damaged copy.
 
 ## What's proved and what's tested
 No rule is proved of the whole cluster, not even that a committed tremor is never erased. That's only

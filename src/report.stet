@@ -110,8 +110,8 @@ fn obstacles(cluster: Cluster) -> List<Text> {
     }
   }
 
-  // No log can be refilled past an entry that's gone, so there's then no leader.
-  if cluster.working_leader() is none { lines += entries_gone(cluster) }
+  polls = cluster.working_leader()?.stuck_polls() else []
+  lines += entries_lost(cluster, named_below: Set.of(polls.map(poll => poll.label)))
 
   connected = cluster.connected()
   if connected.size < majority {
@@ -126,8 +126,7 @@ fn obstacles(cluster: Cluster) -> List<Text> {
     }
   }
 
-  leader = cluster.working_leader() else return lines
-  for poll in leader.stuck_polls().sorted_by(poll => (poll.label.index, poll.label.term)) {
+  for poll in polls.sorted_by(poll => (poll.label.index, poll.label.term)) {
     heading = if poll.is_complete() {
       "STOPPED: every copy of {poll.label} is damaged"
     } else {
@@ -140,11 +139,19 @@ fn obstacles(cluster: Cluster) -> List<Text> {
   lines
 }
 
-// Names each committed entry whose last copy was thrown away.
-fn entries_gone(cluster: Cluster) -> List<Text> {
+// Names each committed entry that's intact on no disk. There may be no leader to have found it.
+fn entries_lost(cluster: Cluster, named_below: Set<Label>) -> List<Text> {
   cluster.committed.filter_map(label => {
-    if cluster.machines.any(machine => may_hold(machine.disk(), label)) { return none }
-    "STOPPED: every copy of {label} was on a disk that has been replaced.\n  {stakes(cluster, label)}"
+    is_intact = cluster.machines.any(machine => log.read_entry(machine.disk(), label) is not none)
+    if is_intact or named_below.has(label) { return none }
+
+    heading = if cluster.machines.any(machine => may_hold(machine.disk(), label)) {
+      "no intact copy of {label} is left"
+    } else {
+      "every copy of {label} was on a disk that has been replaced"
+    }
+
+    "STOPPED: {heading}.\n  {stakes(cluster, label)}"
   })
 }
 
