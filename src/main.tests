@@ -1150,3 +1150,93 @@ test "a tremor isn't named if its second copy was thrown away before it was comm
     ])
   })
 }
+
+// B's copy is repaired at tick 58, and then the other two are damaged while B is away.
+fn repaired_then_away(wait: Int, leave: Str) -> Text {
+  repair = "elect A\ntremor 6.8\nwait 5\ndamage B record 1\nwait {wait}"
+  "{repair}\n{leave} B\ndamage A record 1\ndamage C record 1"
+}
+
+const waiting_for_b = "(A's copy is damaged, B hasn't answered, C's copy is damaged)"
+
+test "the leader waits for a machine that was repaired and then went away" with scenarios {
+  with_tool(() => {
+    expect_output("--quiet", [repaired_then_away(30, "isolate")], 1, [
+      "    58  B REPAIRS entry 1 of term 1 from A (A has it, B's copy is damaged, C has it)",
+      "   103  A WAITS to decide on entry 1 of term 1 {waiting_for_b}",
+      "",
+      "Tremors: 1 felt, 1 committed",
+      "Entries: 1 repaired, 0 discarded, 0 interrupted writes dropped",
+      "A: leader, 1 entry, 1 damaged",
+      "B: cut off, 1 entry, 0 damaged",
+      "C: follower, 1 entry, 1 damaged",
+      "WAITING: entry 1 of term 1 can't be repaired or discarded yet {waiting_for_b}.",
+      "  It records tremor 1 (M6.8), which was committed.",
+    ])
+  })
+}
+
+test "it ends the same if that machine went away just after its repair" with scenarios {
+  with_tool(() => {
+    leave = each("isolate", "off")
+    recovery: List<Str> = [
+      "B REPAIRS entry 1 of term 1 from A (A has it, B's copy is damaged, C has it)",
+      "A WAITS to decide on entry 1 of term 1 (A's copy is damaged, B hasn't answered, C's copy is damaged)",
+    ]
+
+    expect expect_play(repaired_then_away(15, leave), 1, recovery)
+      == expect_play(repaired_then_away(30, leave), 1, recovery)
+  })
+}
+
+test "a copy that a second flip has mended isn't called damaged in the ending" with scenarios {
+  with_tool(() => {
+    faults = "damage A record 1\ndamage B record 1 flip\ndamage C record 1\nwait"
+    mend = each("off B\ndamage B record 1 flip", "damage B record 1 flip\nisolate B")
+    ending = expect_play("elect A\ntremor 6.8\n{faults}\n{mend}", 1, [
+      "A is BLOCKED by entry 1 of term 1 (A's copy is damaged, B's copy is damaged, C's copy is damaged)",
+    ])
+
+    expect ending[5..] == [
+      "WAITING: entry 1 of term 1 can't be repaired or discarded yet {waiting_for_b}.",
+      "  It records tremor 1 (M6.8), which was committed.",
+    ]
+  })
+}
+
+test "the post stays stopped if a machine whose copy is damaged answers and goes away"
+    with scenarios {
+  with_tool(() => {
+    commands: List<Str> = [
+      "elect A", "tremor 6.8", "damage A record 1", "damage B record 1", "damage C record 1",
+      "wait", "off B",
+    ]
+
+    answers = "(A's copy is damaged, B's copy is damaged, C's copy is damaged)"
+    expect_output("--quiet", commands, 1, [
+      "    45  A is BLOCKED by entry 1 of term 1 {answers}",
+      "",
+      "Tremors: 1 felt, 1 committed",
+      "Entries: 0 repaired, 0 discarded, 0 interrupted writes dropped",
+      "A: leader, 1 entry, 1 damaged",
+      "B: off, 1 entry",
+      "C: follower, 1 entry, 1 damaged",
+      "STOPPED: every copy of entry 1 of term 1 is damaged {answers}.",
+      "  It records tremor 1 (M6.8), which was committed.",
+    ])
+  })
+}
+
+test "so it does if that copy had been repaired just before" with scenarios {
+  with_tool(() => {
+    repair = "elect A\ntremor 6.8\nwait 5\ndamage B record 1\nwait 15"
+    faults = "damage A record 1\ndamage B record 1\ndamage C record 1\nwait 10\noff B"
+    answers = "(A's copy is damaged, B's copy is damaged, C's copy is damaged)"
+    ending = expect_play("{repair}\n{faults}", 1, [
+      "B REPAIRS entry 1 of term 1 from A (A has it, B's copy is damaged, C has it)",
+      "A is BLOCKED by entry 1 of term 1 {answers}",
+    ])
+
+    expect ending[5] == "STOPPED: every copy of entry 1 of term 1 is damaged {answers}."
+  })
+}
