@@ -20,6 +20,7 @@ pub type Audit {
   waiting_tears: Map<(Member, Area), Percent> = Map(),  // Those that have been announced.
   has_leftovers: List<Bool> = [false, false, false],    // Records of entries that were discarded.
   was_halted: List<Bool> = [false, false, false],
+  may_surprise: Bool = false,  // A held-up packet or a second flip could mend a copy at any time.
   journal_size: Size = 0,
   terms_led: Set<Term> = Set(),
   last_term_present: List<Term> = [0, 0, 0],
@@ -78,6 +79,17 @@ pub fn Audit.watch(edit self, cluster: Cluster) {
   for happening in news {
     if happening is :changed(:power_off(member)) | :torn(member, _) {
       expect cluster.machine(member) is :off(_)
+    }
+  }
+
+  // The post doesn't stop for an entry that's intact somewhere.
+  for happening in news {
+    if happening is :changed(:weather(:rough) | :damage(_, :record, _, :flipped_bit(_))) {
+      @may_surprise = true
+    }
+
+    if happening is :event(member, :stuck(poll)) and cluster.leader()?.me == member {
+      expect @may_surprise or poll.answers.has(:silent) or not has_intact_copy(cluster, poll.label)
     }
   }
 
@@ -357,15 +369,25 @@ fn Audit.gone(self, cluster: Cluster) -> List<Label> {
   })
 }
 
-// Whether any disk has this entry's record, byte for byte and in its own slot.
-fn has_intact_copy(cluster: Cluster, label: Label) -> Bool {
+// Whether this machine's disk has the entry's record, byte for byte and in its own slot.
+fn is_intact_on(cluster: Cluster, member: Member, label: Label) -> Bool {
   tremor = cluster.handed_over[label]
   original = block.seal(Entry { index: label.index, term: label.term, tremor })
-  cluster.machines.any(machine => machine.disk().records.get(label.index - 1) == original)
+  cluster.machine(member).disk().records.get(label.index - 1) == original
+}
+
+fn has_intact_copy(cluster: Cluster, label: Label) -> Bool {
+  Member.all.any(member => is_intact_on(cluster, member, label))
 }
 
 // What a reader of any ending relies on, whoever leads and however its lines are worded.
 fn check_naming(cluster: Cluster, ending: Ending) {
+  for line in ending.lines.filter(line => line.starts_with("STOPPED")) {
+    for label, _ in cluster.handed_over {
+      expect not (line.contains("{label} ") and has_intact_copy(cluster, label))
+    }
+  }
+
   for label in cluster.committed.filter(label => not has_intact_copy(cluster, label)) {
     [line] = ending.lines.filter(line => line.contains("{label} ")) else {
       panic("{label} has no intact copy, and should be named once")
@@ -521,7 +543,13 @@ fn Audit.expected_state(self, cluster: Cluster, member: Member) -> Text {
   }
 }
 
-fn Audit.expected_cause(self, cluster: Cluster, poll: Poll) -> Text {
+fn Audit.expected_cause(self, cluster: Cluster, take poll: Poll) -> Text {
+  for member in Member.all {
+    if not present(cluster).has(member) and is_intact_on(cluster, member, poll.label) {
+      if poll.answer(member) is not :intact(_) { poll.answer(member) = :silent }
+    }
+  }
+
   slot = poll.label.index - 1
   holder = present(cluster).first_where(member => @labels_of(member).has(poll.label))
   tremor = decoded(@held[Int(holder else panic("it's on a disk"))][slot]).tremor

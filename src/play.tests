@@ -246,6 +246,48 @@ test "the rules hold whichever entries the machines can't identify" (
   audit.check_recovery(edit cluster)
 }
 
+type Delay = Int where 0 <= it <= 6
+type Need = repair | catch_up | refill
+
+// B is about to be sent a copy of the entry. At each tick from then on, the other two copies start
+// to go bad and B leaves, in any order and a few ticks apart.
+test "no answer outlives a copy that was on its way" (
+  seed: u64,
+  weather: Weather,
+  delays: [Delay; 3],
+  is_switched_off: Bool,
+) {
+  set_time_limit(120s)
+  need = each(Need.all)
+  var steps: List<Step> = [:elect(:a), :pass(20)]
+  if need is :catch_up { steps.push(:change(:power_off(:b))) }
+  steps += [:tremor(6.8), :pass(20), :change(:weather(weather))]
+  match need {
+    :repair => steps.push(:change(:damage(:b, :record, 1, :zeroed)))
+    :catch_up => steps.push(:change(:power_on(:b)))
+    :refill => steps += [:change(:replace_disk(:b)), :change(:power_on(:b))]
+  }
+
+  steps.push(:pass(each(0..16)))
+  faults: List<Change> = [
+    :damage(:c, :record, 1, :zeroed),
+    :damage(:a, :record, 1, :zeroed),
+    if is_switched_off { :power_off(:b) } else { :isolate(:b) },
+  ]
+
+  for tick in 0..=6 {
+    for at, fault in faults {
+      if delays[at] == tick { steps.push(:change(fault)) }
+    }
+
+    steps.push(:pass(1))
+  }
+
+  var cluster = Cluster(seed), audit = Audit()
+  play_audited(steps, edit cluster, edit audit)
+  audit.check_recovery(edit cluster)
+}
+
 type Wear = sound | bad_record | bad_label | both_bad
 type Fate = stays | restarted | off | cut_off | replaced | replaced_and_off
 
