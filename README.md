@@ -136,6 +136,10 @@ everyone about it (src/recovery.stet), and the answers decide (src/poll.stet):
 | Otherwise, someone hasn't answered | The leader waits, and keeps asking |
 | Otherwise | The cluster stops, and names the entry |
 
+An answer can cross a copy that the leader has sent, as a repair or as a new entry. So the leader
+doesn't stop on a machine's answer unless it asked at least 2 ticks after it last sent that machine the
+record. Until then, the machine "hasn't answered".
+
 A discard marks the disk, erases the labels and then the records, and clears the mark. It has
 happened, and is printed, once the labels are gone. A restart that finds the mark erases any records
 that have no labels, and says nothing about them.

@@ -3,7 +3,13 @@ import ./entry { Entry, Index, Label, Term }
 import ./member { Member }
 import ./poll { Answer, Poll }
 
-pub data Packet { from: Member, to: Member, term: Term, message: Message } where from != to
+pub data Packet {
+  from: Member,
+  to: Member,
+  term: Term,
+  leader_time: Int = 0,  // When the leader sent this packet, or the one that it's a reply to.
+  message: Message,
+} where from != to
 
 pub type Message =
   | ask_vote(last: Label?)

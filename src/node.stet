@@ -29,6 +29,7 @@ pub type Node {
   leadership: Leadership = Leadership {},
   refill: Refill?,
   timer: Int = 0,  // The ticks until a leader's next heartbeat, or anyone else's next election.
+  leader_time: Int = 0,  // A leader counts its ticks. Anyone else repeats what it was last sent.
   scrub_slot: Size = 0,
   rng: random.Rng,
   pub outbox: List<Packet> = [],
@@ -122,6 +123,7 @@ pub fn Node.start(me: Member, edit disk: Disk, seed: u64, edit events: List<Even
 
 pub fn Node.tick(edit self) {
   @scrub_next()
+  if @role is :leader { @leader_time += 1 }
   @timer -= 1
   if @timer > 0 { return }
   if @role is :leader { @send_heartbeats() } else { @campaign() }
@@ -168,6 +170,7 @@ pub fn Node.receive(edit self, packet: Packet) {
   if packet.message is :ask_standing(wanted) { return @tell_standing(packet.from, wanted) }
   if packet.message is :standing(said) { return @note_standing(packet.from, packet.term, said) }
   if packet.term < @ballot.term { return }
+  if @role is not :leader { @leader_time = packet.leader_time }
 
   match packet.message {
     :ask_vote(last) => @consider_candidate(packet.from, last)
@@ -178,14 +181,16 @@ pub fn Node.receive(edit self, packet: Packet) {
     }
     :status(last, damaged, is_refilling) => if @role is :leader {
       @note_last_entry(packet.from, last, is_refilling)
-      @note_damage(packet.from, damaged)
+      @note_damage(packet.from, damaged, packet.leader_time)
     }
     :ask(label) => {
       var answer = @log.answer(@disk, label, edit @events)
       if answer is :lacks and @is_refilling() { answer = :unknown }
       @send(packet.from, :answer(label, answer))
     }
-    :answer(label, answer) => if @role is :leader { @note_answer(packet.from, label, answer) }
+    :answer(label, answer) => if @role is :leader {
+      @note_answer(packet.from, label, answer, packet.leader_time)
+    }
     :ruling(poll) => if @role is not :leader { @carry_out(poll) }
     :ask_labels(_) | :labels(_) | :ask_standing(_) | :standing(_) => {}
   }
@@ -198,7 +203,7 @@ fn Node.offer_labels(edit self, peer: Member, wanted: [Index]) {
 fn Node.send(edit self, to: Member, take message: Message) {
   proved require @may_say(to, message)
 
-  @outbox.push(Packet { from: @me, to, term: @ballot.term, message })
+  @outbox.push(Packet { from: @me, to, term: @ballot.term, leader_time: @leader_time, message })
 }
 
 fn Node.send_heartbeats(edit self) {

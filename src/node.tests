@@ -266,6 +266,52 @@ test "a poll is closed if the damage goes away by itself" {
   expect a.committed() == 2
 }
 
+// Runs the leader up to its next heartbeat.
+fn Node.beat(edit self) {
+  for _ in 0..heartbeat_ticks { @tick() }
+}
+
+test "what a machine said before its repair is no reason to stop, however late it arrives" {
+  var a = node_with(:a, [1]), b = node_with(:b, [1], damaged: [1]), c = node_with(:c, [1])
+  elect(edit a, edit b)
+  deliver(edit a, edit b)
+  var held_up = copy b.outbox
+  deliver(edit b, edit a)
+  deliver(edit a, edit b)
+  held_up += b.outbox
+  lead(edit a, edit b, edit c)
+  expect b.log.damaged.is_empty()
+
+  expect a.disk.damage(:record, 0, :zeroed) and c.disk.damage(:record, 0, :zeroed)
+  lead(edit a, edit b, edit c, away: :b)
+  for packet in held_up { a.receive(packet) }
+  lead(edit a, edit b, edit c, away: :b)
+  expect a.stuck_polls().map(poll => poll.answers) == [[:damaged, :silent, :damaged]]
+
+  // Nor does it take the place of what the machine has said since.
+  expect b.disk.damage(:record, 0, :zeroed)
+  lead(edit a, edit b, edit c)
+  for packet in held_up { a.receive(packet) }
+  expect a.is_blocked()
+}
+
+test "a machine that lacks an entry is no reason to stop while the entry is on its way" {
+  var a = node_with(:a, [1]), b = node_with(:b, []), c = node_with(:c, [1], damaged: [1])
+  elect(edit a, edit b)
+  deliver(edit a, edit b)
+  deliver(edit b, edit a)
+  on_its_way = a.sent_to(:b)
+  expect a.disk.damage(:record, 0, :zeroed)
+  converse(edit a, edit c)
+  converse(edit a, edit b)
+  for packet in on_its_way { b.receive(packet) }
+  expect b.log.size() == 1 and not a.is_blocked()
+
+  a.beat()
+  converse(edit a, edit b)
+  expect a.log.damaged.is_empty()
+}
+
 test "a leader that's elected again trusts nothing from its earlier term" {
   var a = node_with(:a, [1]), b = node_with(:b, [1]), c = node_with(:c, [1])
   elect(edit a, edit b)

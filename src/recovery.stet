@@ -7,9 +7,13 @@ part of node
 const wait_for_answers = 2
 const wait_before_stuck = 6
 
+// On a calm network, no packet overtakes one that was sent this many ticks before it.
+const overtaking_ticks = 2
+
 type Inquiry {
   poll: Poll,
-  age: Int = 0,            // In heartbeats.
+  asked_at: [Int; member_count] = [0; member_count],  // When the leader asked for each answer.
+  age: Int = 0,  // In heartbeats.
   reported: Poll? = none,  // How the poll stood when it was last reported as stuck.
 }
 
@@ -45,26 +49,51 @@ fn Node.ask_peers(edit self, label: Label) {
   for peer in @me.peers() { @send(peer, :ask(label)) }
 }
 
-fn Node.note_damage(edit self, peer: Member, damaged: [Label]) {
+fn Node.note_damage(edit self, peer: Member, damaged: [Label], asked_at: Int) {
   proved require @role is :leader
   proved require every label in damaged { has_reported_damage(@heard, @ballot.term, peer, label) }
 
   for label in damaged {
     @open_poll(label)
     edit inquiry = @leadership.inquiries.get(label) else panic("it was just opened")
-    if inquiry.poll.answer(peer) is :silent { inquiry.poll.answer(peer) = :damaged }
+    if inquiry.poll.answer(peer) is :silent { inquiry.note(peer, :damaged, asked_at) }
   }
 }
 
-fn Node.note_answer(edit self, peer: Member, label: Label, answer: Answer) {
+fn Node.note_answer(edit self, peer: Member, label: Label, answer: Answer, asked_at: Int) {
   proved require @role is :leader and has_answered(@heard, @ballot.term, peer, label, answer)
 
   // A new disk is refilled from the leader's log, so it's no reason to stop for any other entry.
   is_moot = answer is :unknown and not @log.holds(label)
   counted = if is_moot { @inferred_answer(peer, label) } else { answer }
   edit inquiry = @leadership.inquiries.get(label) else return
-  inquiry.poll.answer(peer) = counted
+  inquiry.note(peer, counted, asked_at)
   @decide(label)
+}
+
+// An answer that has been overtaken by a later one is only of use if it brings a copy.
+fn Inquiry.note(edit self, peer: Member, answer: Answer, asked_at: Int) {
+  is_overtaken = asked_at < @asked_at[Int(peer)]
+  if is_overtaken and answer is not :intact(_) { return }
+  @poll.answer(peer) = answer
+  @asked_at[Int(peer)] = asked_at
+}
+
+// Whether the leader has sent the peer a copy that may have reached it after it gave its answer.
+fn Leadership.is_outdated(self, inquiry: Inquiry, peer: Member) -> Bool {
+  sent_at = @copy_sent_at.get((peer, inquiry.poll.label.index)) else return false
+  inquiry.poll.answer(peer) is not :intact(_)
+    and inquiry.asked_at[Int(peer)] < sent_at + overtaking_ticks
+}
+
+// An outdated answer can call for a repair, which does no harm, but it's no reason to stop.
+fn Leadership.standing_answers(self, inquiry: Inquiry) -> Poll {
+  var poll = copy inquiry.poll
+  for member in Member.all {
+    if @is_outdated(inquiry, member) { poll.answer(member) = :silent }
+  }
+
+  poll
 }
 
 // Runs at each heartbeat. Asking again makes up for lost packets, and finds a peer that's back.
@@ -114,16 +143,19 @@ fn Node.decide(edit self, label: Label) {
     :keep if own_answer is :lacks => @resign(poll)
     :keep => {}
     :undecided if own_answer is :intact(_) => {}  // The damage that was reported has gone.
-    :undecided if inquiry.age < wait_before_stuck => return
-    :undecided | :blocked => {
-      if inquiry.reported != poll { @events.push(:stuck(poll)) }
-      inquiry.reported = poll
-      return
-    }
+    :undecided | :blocked => return @report_stuck(label)
   }
 
   // If the ruling is lost, the follower's next status opens the poll again.
   _ = @leadership.inquiries.swap_remove(label)
+}
+
+fn Node.report_stuck(edit self, label: Label) {
+  poll = @leadership.standing_answers(@leadership.inquiries[label])
+  edit inquiry = @leadership.inquiries[label]
+  if not poll.is_complete() and inquiry.age < wait_before_stuck { return }
+  if inquiry.reported != poll { @events.push(:stuck(poll)) }
+  inquiry.reported = poll
 }
 
 fn Node.announce(edit self, poll: Poll) {
@@ -135,7 +167,12 @@ fn Node.announce(edit self, poll: Poll) {
   }
 
   for peer in @me.peers() {
-    if poll.answer(peer) is not :lacks { @send(peer, :ruling(poll)) }
+    if poll.answer(peer) is :lacks { continue }
+    if poll.verdict() is :repair(_, _) {
+      @leadership.copy_sent_at[(peer, poll.label.index)] = @leader_time
+    }
+
+    @send(peer, :ruling(poll))
   }
 
   @carry_out(poll)

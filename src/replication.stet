@@ -9,6 +9,7 @@ type Leadership {
   // For each peer, how many of the leader's entries it holds, once its log is known to match.
   copied: Map<Member, Size> = Map(),
   highest_sent: Size = 0,  // No entry past this index has left the leader in this term.
+  copy_sent_at: Map<(Member, Index), Int> = Map(),  // When each peer was last sent each record.
   inquiries: Map<Label, Inquiry> = Map(),
 }
 
@@ -66,6 +67,7 @@ fn Node.send_entries(edit self, peer: Member) {
     @leadership.highest_sent = max(@leadership.highest_sent, entry.index)
   }
 
+  for entry in entries { @leadership.copy_sent_at[(peer, entry.index)] = @leader_time }
   @send(peer, :append(@log.labels[..copied].last(), entries))
 }
 
