@@ -17,7 +17,8 @@
 4. Damage to a saved entry is never mistaken for, or reported as, an interrupted write.
 5. If every copy of a committed entry is damaged, or went with a disk that was replaced, the cluster
    stops and names it. It stops when it finds that, and no sooner. The ending names each committed
-   entry that's intact on no disk exactly once, even if no leader has found it.
+   entry that's intact on no disk exactly once, even if no leader has found it. No `STOPPED` line names
+   an entry that's intact on some disk.
 6. While every entry has an intact copy or can be discarded, a connected cluster recovers and goes
    on recording. There are two limits. While a machine is away, the other two may wait for its
    answer, and name the entry. And a halted machine stays halted if it can identify no later entry,

@@ -168,6 +168,11 @@ says so. Otherwise it's:
 
 An entry that a machine can't identify counts as a damaged copy.
 
+No `STOPPED` line names an entry that's intact on some disk. A `BLOCKED` line only says what the leader
+was told, and a second `flip`, or a packet that a rough network held up, can mend a copy after its
+machine has answered. If that machine is then away, the ending has `WAITING`, and says that it hasn't
+answered.
+
 ## What's proved and what's tested
 No rule is proved of the whole cluster, not even that a committed tremor is never erased. That's only
 tested. What's proved is the part of each rule that's listed below, with the rules numbered as in

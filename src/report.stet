@@ -110,7 +110,8 @@ fn obstacles(cluster: Cluster) -> List<Text> {
     }
   }
 
-  polls = cluster.working_leader()?.stuck_polls() else []
+  stuck = cluster.working_leader()?.stuck_polls() else []
+  polls = stuck.map(poll => without_disproved_answers(cluster, poll))
   lines += entries_lost(cluster, named_below: Set.of(polls.map(poll => poll.label)))
 
   connected = cluster.connected()
@@ -139,10 +140,27 @@ fn obstacles(cluster: Cluster) -> List<Text> {
   lines
 }
 
+fn is_intact_on(cluster: Cluster, member: Member, label: Label) -> Bool {
+  log.read_entry(cluster.machine(member).disk(), label) is not none
+}
+
+// A machine's copy can be mended after it has answered, by a second flip or a packet that was long
+// held up. If it then goes away the leader never learns of that, but the ending mustn't give up on
+// it.
+fn without_disproved_answers(cluster: Cluster, take poll: Poll) -> Poll {
+  for member in Member.all {
+    if poll.answer(member) is not :intact(_) and is_intact_on(cluster, member, poll.label) {
+      poll.answer(member) = :silent
+    }
+  }
+
+  poll
+}
+
 // Names each committed entry that's intact on no disk. There may be no leader to have found it.
 fn entries_lost(cluster: Cluster, named_below: Set<Label>) -> List<Text> {
   cluster.committed.filter_map(label => {
-    is_intact = cluster.machines.any(machine => log.read_entry(machine.disk(), label) is not none)
+    is_intact = Member.all.any(member => is_intact_on(cluster, member, label))
     if is_intact or named_below.has(label) { return none }
 
     heading = if cluster.machines.any(machine => may_hold(machine.disk(), label)) {
