@@ -2,14 +2,18 @@
 # Runs the built program, $PROGRAM, on long logs. It starts in an empty folder.
 set -eu
 
-# Saves what the program prints in the file out, and checks its exit code.
-expect_exit() {
-  expected_code=$1
-  shift
+# Saves what the program prints in the file out, and checks its exit code. The first argument is a
+# time limit in seconds, or 0 for none. A run that takes longer exits with 124.
+expect_exit_within() {
+  seconds=$1
+  expected_code=$2
+  shift 2
   code=0
-  "$PROGRAM" "$@" > out || code=$?
+  timeout "$seconds" "$PROGRAM" "$@" > out || code=$?
   [ "$code" = "$expected_code" ] || { echo "$*: exited with $code, not $expected_code"; exit 1; }
 }
+
+expect_exit() { expect_exit_within 0 "$@"; }
 
 expect_lines() {
   count=$(grep -c -- "$2" out || true)
@@ -152,3 +156,20 @@ expect_lines 10000 '^STOPPED: every copy of entry .* replaced'
 expect_exit 0 play --quiet script
 expect_lines 10000 'A REPAIRS entry'
 expect_lines 3 '10,000 entries, 0 damaged'
+
+tremors() { seq "$1" | sed 's/.*/tremor 2.0/'; }
+
+# A post that has stopped on many entries is quick to name them, and to refuse tremors.
+{
+  damage_everything 1000 'A B C'
+  echo wait
+  tremors 3000
+} > script
+expect_exit_within 10 1 play --quiet script
+expect_lines 1 '^Tremors: 4000 felt, 1000 committed'
+expect_lines 1000 '^STOPPED: every copy of entry'
+
+damage_everything 10000 'A B C' > script
+expect_exit_within 10 1 play --quiet script
+expect_lines 10000 'A is BLOCKED'
+expect_lines 10000 '^STOPPED: every copy of entry'
