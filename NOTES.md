@@ -40,6 +40,8 @@
 15. A machine with a new disk doesn't stand for election or say that it lacks an entry until it holds
     every committed entry. It votes for no candidate and takes no entry until both peers have told it
     their terms.
+16. However many entries are blocked or unidentified, each is still repaired, or its label recovered,
+    once a machine can supply it. A post at rest does no more work in a tick for having more of them.
 
 ## Other rules that a user would notice
 - The rule for discards covers intact entries too. Where Raft would overwrite a follower's
@@ -95,6 +97,7 @@
   off or not, and it prints `HALTS` again if it still can't identify an entry.
 - A script ends by calming the network and waiting. Machines that it left off or isolated stay so.
   A storm ends by bringing them all back, and ends early if the cluster is blocked for good.
+- `wait`, and the end of a run, take longer if a long list of questions has yet to be repeated.
 - A machine can have a tear waiting for each kind of write, and they outlast restarts. A second one
   for the same kind only changes the percentage.
 - `flip` always flips the same bit, so a second one undoes the first.

@@ -140,6 +140,10 @@ An answer can cross a copy that the leader has sent, as a repair or as a new ent
 doesn't stop on a machine's answer unless it asked at least 2 ticks after it last sent that machine the
 record. Until then, the machine "hasn't answered".
 
+A leader repeats up to 8 stuck polls at every heartbeat, which is 5 ticks. It repeats more than that
+less often, so 1,000 are repeated every 625 ticks (src/reminder.stet). It does so sooner if answers are
+changing, and at once for a peer that missed them and is back. New damage doesn't wait for that.
+
 A discard marks the disk, erases the labels and then the records, and clears the mark. It has
 happened, and is printed, once the labels are gone. A restart that finds the mark erases any records
 that have no labels, and says nothing about them.

@@ -139,6 +139,9 @@ pub fn Cluster.is_accepting(self) -> Bool { @leader()?.accepts_tremors() else fa
 
 pub fn Cluster.is_blocked(self) -> Bool { @leader()?.is_blocked() else false }
 
+// A machine with a long list of questions may let this many ticks pass without repeating it.
+pub fn Cluster.longest_pause(self) -> Int { @leader()?.longest_pause() else 0 }
+
 // The sensor feels a tremor, and offers it to the leader.
 pub fn Cluster.offer(edit self, magnitude: Magnitude) {
   @tremors_felt += 1

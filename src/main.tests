@@ -1240,3 +1240,50 @@ test "so it does if that copy had been repaired just before" with scenarios {
     expect ending[5] == "STOPPED: every copy of entry 1 of term 1 is damaged {answers}."
   })
 }
+
+const long_log = "elect A\n" + "tremor 2.0\n".repeat(600)
+
+// The commands that flip a bit in each of the first `count` blocks of these machines' areas.
+fn flip_all(members: [Str], areas: [Str], count: Int) -> Text {
+  var text = ""
+  for member in members {
+    for area in areas {
+      for index in 1..=count { text.add("damage {member} {area} {index} flip\n") }
+    }
+  }
+
+  text
+}
+
+test "many entries that wait for a machine are repaired as soon as it's back" with scenarios {
+  with_tool(() => {
+    faults = "off B\n" + flip_all(["A", "C"], ["record"], 600)
+    text = "{long_log}{faults}wait\nwait {each(0, 60, 130, 200, 290)}\non B\nwait 30\noff B"
+    result = run_command("play - --quiet", input: text)
+    expect result.exit_code == 0 and result.stdout.count("REPAIRS") == 1200
+  })
+}
+
+test "one of many blocked entries is repaired once a copy of it is mended" with scenarios {
+  with_tool(() => {
+    (member, index) = each(("A", 1), ("B", 333), ("C", 600))
+    faults = flip_all(["A", "B", "C"], ["record"], 600)
+    text = "{long_log}{faults}wait\ndamage {member} record {index} flip"
+    stdout = run_command("play - --quiet", input: text).stdout
+    expect stdout.count("REPAIRS entry {index} ") == 2 and stdout.count("STOPPED") == 599
+  })
+}
+
+test "new damage doesn't wait its turn behind many blocked entries" with scenarios {
+  with_tool(() => {
+    faults = flip_all(["A", "B", "C"], ["record"], 599)
+    text = "{long_log}{faults}wait\ndamage {each("A", "B")} record 600"
+    lines = run_command("play -", input: text).stdout.lines()
+    [found, repaired] = ["finds entry 600 ", "REPAIRS entry 600 "].map(words => {
+      lines.first_where(line => line.contains(words))?.words().first()?.to_int()
+        else panic("it's printed")
+    }) else panic("there are two")
+
+    expect repaired - found <= 20
+  })
+}

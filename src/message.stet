@@ -14,8 +14,9 @@ pub data Packet {
 pub type Message =
   | ask_vote(last: Label?)
   | vote
-  | append(after: Label?, entries: List<Entry>)  // With no entries, it's a heartbeat.
-  // A follower's reply to `append`.
+  // With no entries, it's a heartbeat.
+  | append(after: Label?, entries: List<Entry>, wants_all_damage: Bool)
+  // A follower's reply to `append`. Unless it's asked for all its damage, it lists just the latest.
   | status(last: Label?, damaged: List<Label>, is_refilling: Bool)
   | ask(Label)  // Do you have this entry?
   | answer(Label, Answer)

@@ -54,7 +54,7 @@ test "a flush loses just one machine's packets" {
 // The work that a message makes: one for itself, and one for each item that it lists.
 fn weight(message: Message) -> Int {
   1 + match message {
-    :append(_, entries) => entries.size
+    :append(_, entries, _) => entries.size
     :status(_, labels, _) | :labels(labels) => labels.size
     :ask_labels(wanted) => wanted.size
     :ask_vote(_) | :vote | :ask(_) | :answer(_, _) | :ruling(_) | :ask_standing(_) | :standing(_) =>

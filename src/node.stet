@@ -12,6 +12,7 @@ import ./log { Log }
 import ./member { Member, majority, member_count }
 import ./message { Message, Packet, Standing }
 import ./poll { Answer, Poll, majority_lacks }
+import ./reminder { Reminder }
 
 part election, replication, recovery, refill, testimony
 
@@ -175,11 +176,13 @@ pub fn Node.receive(edit self, packet: Packet) {
   match packet.message {
     :ask_vote(last) => @consider_candidate(packet.from, last)
     :vote => @count_vote(packet.from)
-    :append(after, entries) => if @would_follow(packet.from) {
+    :append(after, entries, wants_all_damage) => if @would_follow(packet.from) {
       @follow()
-      @copy_entries(packet.from, after, entries)
+      @copy_entries(after, entries)
+      @send(packet.from, :status(@log.last(), @known_damage(wants_all_damage), @is_refilling()))
     }
     :status(last, damaged, is_refilling) => if @role is :leader {
+      @leadership.note_status(packet.from, packet.leader_time)
       @note_last_entry(packet.from, last, is_refilling)
       @note_damage(packet.from, damaged, packet.leader_time)
     }
@@ -210,6 +213,7 @@ fn Node.send_heartbeats(edit self) {
   proved require @role is :leader
 
   @timer = heartbeat_ticks
+  @leadership.begin_heartbeat(@leader_time)
   for peer in @me.peers() { @send_entries(peer) }
   @pursue_polls()
 }

@@ -117,7 +117,7 @@ test "a follower's different entry is neither overwritten nor counted as a copy"
     from: :a,
     to: :b,
     term: a.ballot.term,
-    message: :append(a.log.labels[0], [sample_entry(2, term: 2), sample_entry(3, term: 2)]),
+    message: :append(a.log.labels[0], [sample_entry(2, term: 2), sample_entry(3, term: 2)], true),
   })
 
   converse(edit a, edit b)

@@ -47,7 +47,7 @@ fn settle(edit cluster: Cluster, watch: fn(Cluster)) {
   pass(edit cluster, longest, watch)
   loop {
     before = (cluster.journal.size, log_sizes(cluster))
-    pass(edit cluster, quiet_ticks, watch)
+    pass(edit cluster, quiet_ticks + cluster.longest_pause(), watch)
     is_quiet = before == (cluster.journal.size, log_sizes(cluster))
     if is_quiet and cluster.now >= scrubbed_by and not expects_progress(cluster) { return }
   }

@@ -435,6 +435,39 @@ test "a machine that asks in vain changes nothing else in a run" (seed: u64) {
   expect journals[0] == journals[1]
 }
 
+// A post with more entries than are asked about at every heartbeat.
+const many = 20
+
+fn with_many_entries(seed: u64) -> (Cluster, Audit) {
+  var cluster = Cluster(seed), audit = Audit()
+  steps = [Step.elect(:a), :pass(20)] + List.filled(many, Step.tremor(1.0)) + [Step.pass(20)]
+  play_audited(steps, edit cluster, edit audit)
+  (cluster, audit)
+}
+
+// B is off, and has the only intact copies of some of them.
+test "the rules hold while many entries are stuck" (
+  seed: u64,
+  is_damaged_on_b: [Bool; many],
+  moves: List<Move>,
+) {
+  set_time_limit(120s)
+  var (cluster, audit) = with_many_entries(seed)
+  var steps: List<Step> = [:change(:power_off(:b))]
+  for slot, is_damaged in is_damaged_on_b {
+    for member in Member.all.filter(member => member != :b or is_damaged) {
+      steps.push(:change(:damage(member, :record, slot + 1, :zeroed)))
+    }
+  }
+
+  play_audited(steps + [:pass(60)], edit cluster, edit audit)
+  for move in moves {
+    play_audited([step_for(move, cluster)], edit cluster, edit audit)
+  }
+
+  audit.check_recovery(edit cluster)
+}
+
 // The backlog is more than a packet holds, and a cut-off leader has taken some of it.
 test "the rules hold while a long backlog is committed" (seed: u64, moves: List<Move>) {
   set_time_limit(120s)

@@ -12,9 +12,11 @@ const overtaking_ticks = 2
 
 type Inquiry {
   poll: Poll,
-  asked_at: [Int; member_count] = [0; member_count],  // When the leader asked for each answer.
-  age: Int = 0,  // In heartbeats.
+  age: Int = 0,            // In heartbeats.
   reported: Poll? = none,  // How the poll stood when it was last reported as stuck.
+
+  // When the leader asked for each answer.
+  asked_at: [Int; member_count] = [0; member_count],
 }
 
 // The polls that have been reported as stuck, and are still open.
@@ -24,7 +26,34 @@ pub fn Node.stuck_polls(self) -> List<Poll> {
 }
 
 // Whether this leader has learned that every copy of some entry is damaged.
-pub fn Node.is_blocked(self) -> Bool { @stuck_polls().any(poll => poll.verdict() is :blocked) }
+pub fn Node.is_blocked(self) -> Bool { @role is :leader and not @leadership.blocked.is_empty() }
+
+fn Leadership.stuck_count(self) -> Size { @inquiries.size - @unreported.size }
+
+// Stuck polls can last for good, and so can the damage behind them. So only some heartbeats are
+// reviews, which go over them all. The others only deal with what's new.
+fn Leadership.begin_heartbeat(edit self, now: Int) {
+  if @reminder.take_turn(@stuck_count()) { @reviewed_at = now }
+}
+
+fn Leadership.is_reviewing(self) -> Bool { @reminder.turns == 0 }
+
+fn Leadership.note_status(edit self, peer: Member, asked_at: Int) {
+  if asked_at == @reviewed_at { @reminder.note_answer(peer) } else { @reminder.note_presence(peer) }
+}
+
+// In ticks, the longest run of heartbeats that aren't reviews.
+pub fn Node.longest_pause(self) -> Int {
+  if @role is not :leader { return 0 }
+  heartbeat_ticks * reminder.longest_pause(@leadership.stuck_count())
+}
+
+// All of it, or else the latest, which is more than the scrub finds in a heartbeat.
+fn Node.known_damage(self, wants_all: Bool) -> List<Label> {
+  size = @log.damaged.size
+  count = if wants_all { size } else { min(size, reminder.items_per_turn) }
+  List.filled_by(count, at => @log.damaged.key_at(size - count + at))
+}
 
 fn Node.open_poll(edit self, label: Label) {
   proved require @role is :leader
@@ -35,6 +64,7 @@ fn Node.open_poll(edit self, label: Label) {
   for peer in @me.peers() { poll.answer(peer) = @inferred_answer(peer, label) }
 
   @leadership.inquiries[label] = Inquiry { poll }
+  @leadership.unreported.add(label)
   @ask_peers(label)
 }
 
@@ -67,6 +97,7 @@ fn Node.note_answer(edit self, peer: Member, label: Label, answer: Answer, asked
   is_moot = answer is :unknown and not @log.holds(label)
   counted = if is_moot { @inferred_answer(peer, label) } else { answer }
   edit inquiry = @leadership.inquiries.get(label) else return
+  if inquiry.poll.answer(peer) != counted { @leadership.reminder.note_news() }
   inquiry.note(peer, counted, asked_at)
   @decide(label)
 }
@@ -100,7 +131,9 @@ fn Leadership.standing_answers(self, inquiry: Inquiry) -> Poll {
 fn Node.pursue_polls(edit self) {
   proved require @role is :leader
 
-  for label in @leadership.inquiries.keys() {
+  is_review = @leadership.is_reviewing()
+  labels = if is_review { @leadership.inquiries.keys() } else { @leadership.unreported.keys() }
+  for label in labels {
     invariant @role is :leader and @ballot == old @ballot and @log.labels == (old @log).labels
 
     edit inquiry = @leadership.inquiries.get(label) else panic("only its own turn closes a poll")
@@ -110,7 +143,7 @@ fn Node.pursue_polls(edit self) {
     if @leadership.inquiries.has(label) { @ask_peers(label) }
   }
 
-  for label in @log.damaged.keys() { @open_poll(label) }
+  for label in @known_damage(wants_all: is_review) { @open_poll(label) }
 }
 
 fn Node.decide(edit self, label: Label) {
@@ -147,15 +180,25 @@ fn Node.decide(edit self, label: Label) {
   }
 
   // If the ruling is lost, the follower's next status opens the poll again.
-  _ = @leadership.inquiries.swap_remove(label)
+  @leadership.inquiries.swap_remove(label)
+  @leadership.unreported.swap_remove(label)
+  @leadership.blocked.swap_remove(label)
 }
 
 fn Node.report_stuck(edit self, label: Label) {
   poll = @leadership.standing_answers(@leadership.inquiries[label])
   edit inquiry = @leadership.inquiries[label]
   if not poll.is_complete() and inquiry.age < wait_before_stuck { return }
-  if inquiry.reported != poll { @events.push(:stuck(poll)) }
+  if inquiry.reported == poll { return }
+
+  @events.push(:stuck(poll))
   inquiry.reported = poll
+  @leadership.unreported.swap_remove(label)
+  if poll.verdict() is :blocked {
+    @leadership.blocked.add(label)
+  } else {
+    @leadership.blocked.swap_remove(label)
+  }
 }
 
 fn Node.announce(edit self, poll: Poll) {

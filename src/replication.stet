@@ -11,6 +11,10 @@ type Leadership {
   highest_sent: Size = 0,  // No entry past this index has left the leader in this term.
   copy_sent_at: Map<(Member, Index), Int> = Map(),  // When each peer was last sent each record.
   inquiries: Map<Label, Inquiry> = Map(),
+  unreported: Set<Label> = Set(),   // The polls that haven't been reported as stuck.
+  blocked: Set<Label> = Set(),      // Those that were last reported as blocked.
+  reminder: Reminder = Reminder(),  // Says which heartbeats are reviews.
+  reviewed_at: Int = 0,
 }
 
 pub fn Node.accepts_tremors(self) -> Bool {
@@ -51,7 +55,8 @@ pub fn Node.committed(self) -> Size {
 fn Node.send_entries(edit self, peer: Member) {
   proved require @role is :leader
 
-  copied = @leadership.copied.get(peer) else return @send(peer, :append(none, []))
+  wants_all_damage = @leadership.is_reviewing()
+  copied = @leadership.copied.get(peer) else return @send(peer, :append(none, [], wants_all_damage))
 
   var entries = List<Entry>()
   for slot in copied..min(copied + max_batch, @log.size()) {
@@ -68,10 +73,10 @@ fn Node.send_entries(edit self, peer: Member) {
   }
 
   for entry in entries { @leadership.copy_sent_at[(peer, entry.index)] = @leader_time }
-  @send(peer, :append(@log.labels[..copied].last(), entries))
+  @send(peer, :append(@log.labels[..copied].last(), entries, wants_all_damage))
 }
 
-fn Node.copy_entries(edit self, leader: Member, after: Label?, entries: [Entry]) {
+fn Node.copy_entries(edit self, after: Label?, entries: [Entry]) {
   proved require @role is :follower
 
   // An entry is only added after the one that comes before it in the leader's log.
@@ -87,8 +92,6 @@ fn Node.copy_entries(edit self, leader: Member, after: Label?, entries: [Entry])
     if @log.last() == previous { @log.append(edit @disk, entry) }
     previous = entry.label()
   }
-
-  @send(leader, :status(@log.last(), @log.damaged.keys(), @is_refilling()))
 }
 
 fn Node.note_last_entry(edit self, peer: Member, last: Label?, is_refilling: Bool) {

@@ -116,7 +116,7 @@ spec fn Node.may_say(self, to: Member, message: Message) -> Bool {
   match message {
     :ask_vote(last) => last == @log.labels.last() and ballot.is_saved(@disk, @ballot)
     :vote => @ballot.vote == to and ballot.is_saved(@disk, @ballot)
-    :append(after, entries) => @may_append(after, entries)
+    :append(after, entries, _) => @may_append(after, entries)
     :ask(_) => true
     :status(last, _, _) => last == @log.labels.last()
     :answer(label, answer) => (answer is :lacks) == (not @log.labels.has(label) and @refill is none)

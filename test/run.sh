@@ -173,3 +173,22 @@ damage_everything 10000 'A B C' > script
 expect_exit_within 10 1 play --quiet script
 expect_lines 10000 'A is BLOCKED'
 expect_lines 10000 '^STOPPED: every copy of entry'
+
+# The same while they wait for B, and all are repaired in time for the tremor after it's back.
+{
+  damage_everything 10000 'A C'
+  printf '%s\n' 'off B' 'wait 300000' 'on B' 'tremor 6.8'
+} > script
+expect_exit_within 10 0 play --quiet script
+expect_lines 20000 'REPAIRS entry'
+expect_lines 1 '^Tremors: 10001 felt, 10001 committed'
+
+# A leader with a sound log is stuck on a follower's damaged entries, while it's offered tremors.
+{
+  outage 'elect A,off B,off C' 'off A'
+  seq 10000 | sed 's/^/damage A record /'
+  printf '%s\n' 'on B' 'on C' 'elect B' 'tremor 1.0' 'off B' 'off C' 'on A' 'on B' 'elect B' 'wait'
+  tremors 10000
+} > script
+expect_exit_within 10 1 play --quiet --keep 20000 script
+expect_lines 10000 '^WAITING: entry'
