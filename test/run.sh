@@ -192,3 +192,37 @@ expect_lines 1 '^Tremors: 10001 felt, 10001 committed'
 } > script
 expect_exit_within 10 1 play --quiet --keep 20000 script
 expect_lines 10000 '^WAITING: entry'
+
+# Writes a script that records 10,000 tremors, and then damages the records and labels of the first
+# so many on each of these machines, while it's off.
+halt_on() {
+  damage_everything 10000 ''
+  for machine in $2; do
+    echo "off $machine"
+    for area in record label; do seq "$1" | sed "s/^/damage $machine $area /"; done
+    echo "on $machine"
+  done
+}
+
+# A machine that has halted on many entries doesn't slow the others.
+{
+  halt_on 10000 C
+  echo 'wait 1000000'
+} > script
+expect_exit_within 10 1 play --quiet script
+expect_lines 1 '^C: halted, 10,000 entries'
+
+{
+  halt_on 10000 C
+  tremors 10000
+} > script
+expect_exit_within 10 1 play --quiet script
+expect_lines 1 '^Tremors: 20000 felt, 20000 committed'
+
+# Nor is it slow to answer a peer that has halted on just one.
+{
+  halt_on 10000 C
+  printf '%s\n' 'off A' 'off B' 'damage A record 1' 'damage A label 1' 'on A' 'wait 1000000'
+} > script
+expect_exit_within 10 1 play --quiet script
+expect_lines 2 '^HALTED'
