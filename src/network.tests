@@ -103,16 +103,17 @@ fn positions(spread: Spread) -> List<Index> {
 test "a post at rest has little to say, however many entries are in trouble" (
   seed: u64,
   weather: Weather,
-  machines: [(Spread, Presence); 3],
+  machines: [(Spread, Spread, Presence); 3],
 ) {
   set_time_limit(120s)
   var steps: List<Step> = [:elect(:a), :pass(20)]
   for _ in 0..long_log { steps += [:tremor(2.0), :pass(1)] }
   steps += [:pass(20), :change(:weather(weather))]
   for member in Member.all {
-    (spread, presence) = machines[Int(member)]
+    (bad_records, bad_labels, presence) = machines[Int(member)]
     var changes: List<Change> = [:power_off(member)]
-    for index in positions(spread) { changes.push(:damage(member, :record, index, :zeroed)) }
+    for index in positions(bad_records) { changes.push(:damage(member, :record, index, :zeroed)) }
+    for index in positions(bad_labels) { changes.push(:damage(member, :label, index, :zeroed)) }
     if presence is :replaced { changes.push(:replace_disk(member)) }
     if presence is :cut_off { changes.push(:isolate(member)) }
     if presence is not :off { changes.push(:power_on(member)) }
