@@ -52,8 +52,9 @@
   without a poll.
 - A machine that restarts with both an entry and its label damaged halts, and names the first such
   position. The other two go on if they can. What it told a leader before it halted still stands.
-- A halted machine asks both peers every 5 ticks, and neither asks nor answers while it's cut off. If
-  it asks in vain, that changes nothing else in the run.
+- A halted machine asks both peers every 5 ticks, or less often for more than 8 labels. It neither asks
+  nor answers while it's cut off. If it asks in vain, that changes nothing else in the run but the
+  length of a `wait`.
 - A halted machine goes by its disk, which it scrubs. An entry that's lost while it's halted has to be
   recovered too, and gets no `HALTS` line. A whole record with no label counts as a later entry.
 - A machine recovers each label that it can, even if another keeps it halted. The ending names the
@@ -97,7 +98,7 @@
   off or not, and it prints `HALTS` again if it still can't identify an entry.
 - A script ends by calming the network and waiting. Machines that it left off or isolated stay so.
   A storm ends by bringing them all back, and ends early if the cluster is blocked for good.
-- `wait`, and the end of a run, take longer if a long list of questions has yet to be repeated.
+- `wait`, and the end of a run, last until any long list of polls or labels has been asked once more.
 - A machine can have a tear waiting for each kind of write, and they outlast restarts. A second one
   for the same kind only changes the percentage.
 - `flip` always flips the same bit, so a second one undoes the first.

@@ -153,7 +153,8 @@ halts. It takes no part in elections or polls, and keeps asking the others for t
 (src/halted.stet). Two logs that share an entry share all those before it. So any one machine, even a
 halted one, can supply the label if it can identify both its own entry there and one of the halted
 machine's later entries. That's printed as `A RECOVERS the label of entry 1 of term 1 from C`. Once
-the machine can identify every entry it runs again, and those entries are ordinary damaged ones.
+the machine can identify every entry it runs again, and those entries are ordinary damaged ones. Like
+a leader, it repeats a list of more than 8 less often, but at once for a peer that's back.
 
 There are two limits to recovery:
 - If a halted machine can identify no later entry, or nobody shares one, any label would be a guess.

@@ -140,7 +140,15 @@ pub fn Cluster.is_accepting(self) -> Bool { @leader()?.accepts_tremors() else fa
 pub fn Cluster.is_blocked(self) -> Bool { @leader()?.is_blocked() else false }
 
 // A machine with a long list of questions may let this many ticks pass without repeating it.
-pub fn Cluster.longest_pause(self) -> Int { @leader()?.longest_pause() else 0 }
+pub fn Cluster.longest_pause(self) -> Int {
+  pauses = @machines.map(machine => match machine {
+    :running(node) => node.longest_pause()
+    :off(_) => 0
+    :halted(halted) => halted.longest_pause()
+  })
+
+  pauses.max() else 0
+}
 
 // The sensor feels a tremor, and offers it to the leader.
 pub fn Cluster.offer(edit self, magnitude: Magnitude) {

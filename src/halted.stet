@@ -7,6 +7,7 @@ import ./event { Event }
 import ./log
 import ./member { Member }
 import ./message { Message, Packet }
+import ./reminder { Reminder }
 
 const ask_ticks = 5
 
@@ -16,6 +17,7 @@ pub type Halted {
   pub readonly unidentified: List<Index>,  // In order. The machine can run once there are none.
   halted_on: Index,
   timer: Int = 0,  // The ticks until it asks again.
+  reminder: Reminder = Reminder(),
   scrub_slot: Size = 0,
   pub outbox: List<Packet> = [],
   pub events: List<Event> = [],
@@ -41,8 +43,18 @@ pub fn Halted.tick(edit self) {
   @timer -= 1
   if @timer > 0 { return }
   @timer = ask_ticks
-  for peer in @me.peers() { @send(peer, :ask_labels(@unidentified)) }
+  is_due = @reminder.take_turn(@unidentified.size)
+  for peer in @me.peers() {
+    if is_due {
+      @send(peer, :ask_labels(@unidentified))
+    } else if @reminder.is_overdue(peer) {
+      @send(peer, :ask_labels([]))  // This only finds out whether the peer is back.
+    }
+  }
 }
+
+// In ticks, the longest run of turns in which it doesn't ask for its labels.
+pub fn Halted.longest_pause(self) -> Int { ask_ticks * reminder.longest_pause(@unidentified.size) }
 
 pub fn Halted.receive(edit self, packet: Packet) {
   require packet.to == @me
@@ -63,13 +75,22 @@ pub fn Halted.receive(edit self, packet: Packet) {
 
   match packet.message {
     :ask_labels(wanted) => {
-      size = @disk.records.size
-      @send(packet.from, :labels(excerpt(wanted, size, slot => log.identify(@disk, slot))))
+      offered = excerpt(
+        wanted,
+        @disk.records.size,
+        slot => log.identify(@disk, slot),
+        slot => @skip_unidentified(slot),
+      )
+
+      @send(packet.from, :labels(offered))
     }
     :labels(offered) => {
+      @reminder.note_presence(packet.from)
+      @reminder.note_answer(packet.from)
       reported = @events.size
       log.recover_labels(edit @disk, offered, packet.from, edit @events)
       if @events.size > reported { @unidentified = log.unidentified(@disk) }
+      for _ in reported..@events.size { @reminder.note_news() }
     }
     else => {}
   }
@@ -90,15 +111,26 @@ fn Halted.send(edit self, to: Member, take message: Message) {
 fn Halted.scrub_next(edit self) {
   slot = if @scrub_slot < @disk.labels.size { @scrub_slot } else { 0 }
   @scrub_slot = slot + 1
-  if log.is_unidentified(@disk, slot) != @unidentified.has(slot + 1) {
-    @unidentified = log.unidentified(@disk)
-  }
+  is_listed = @skip_unidentified(slot) > slot
+  if log.is_unidentified(@disk, slot) != is_listed { @unidentified = log.unidentified(@disk) }
+}
+
+// The first slot, from this one on, that isn't listed as unidentified.
+fn Halted.skip_unidentified(self, slot: Size) -> Size {
+  rest = @unidentified[@unidentified.partition_point(index => index <= slot)..]
+  slot + rest.size.partition_point(at => rest[at] == slot + at + 1)
 }
 
 // What any machine sends to a halted one: its own labels at the wanted positions, and after each,
 // the first that it has before the next of them. The asker can identify its own entry there, so it
-// can tell whether they share it. If they don't, they share no later one either.
-pub fn excerpt(wanted: [Index], size: Size, label_in: fn(Size) -> Label?) -> List<Label> {
+// can tell whether they share it. If they don't, they share no later one either. `skip`
+// passes over the slots, from the given one on, that are already known to have no label.
+pub fn excerpt(
+  wanted: [Index],
+  size: Size,
+  label_in: fn(Size) -> Label?,
+  skip: fn(Size) -> Size,
+) -> List<Label> {
   claim every label in result {
     any slot in 0..size { label_in(slot) == label }
   }
@@ -115,7 +147,7 @@ pub fn excerpt(wanted: [Index], size: Size, label_in: fn(Size) -> Label?) -> Lis
     if label_in(index - 1) is some(label) { labels.push(label) }
 
     end = if wanted.get(at + 1) is some(next) { min(next - 1, size) } else { size }
-    for slot in index..end {
+    for slot in skip(index)..end {
       if label_in(slot) is some(label) {
         labels.push(label)
         break

@@ -1287,3 +1287,23 @@ test "new damage doesn't wait its turn behind many blocked entries" with scenari
     expect repaired - found <= 20
   })
 }
+
+test "many labels are recovered as soon as a machine that has them is back" with scenarios {
+  with_tool(() => {
+    faults = "off A\noff B\noff C\n" + flip_all(["C"], ["record", "label"], 599)
+    text = "{long_log}{faults}on C\nwait {each(1, 7, 60, 200, 370)}\non A\nwait 30\noff A"
+    expect run_command("play - --quiet", input: text).stdout.count("RECOVERS") == 599
+  })
+}
+
+test "one of many labels is recovered once a halted peer can supply it" with scenarios {
+  with_tool(() => {
+    faults = "off A\noff B\noff C\n" + flip_all(["B", "C"], ["record", "label"], 599)
+    index = each(1, 333, 599)
+    text =
+      "{long_log}{faults}on B\non C\nwait\nwait {each(0, 150, 300)}\ndamage B record {index} flip"
+    lines = run_command("play - --quiet", input: text).stdout.lines()
+    expect lines.filter(line => line.contains("RECOVERS")).map(line => line[8..])
+      == ["C RECOVERS the label of entry {index} of term 1 from B"]
+  })
+}

@@ -200,7 +200,8 @@ pub fn Node.receive(edit self, packet: Packet) {
 }
 
 fn Node.offer_labels(edit self, peer: Member, wanted: [Index]) {
-  @send(peer, :labels(halted.excerpt(wanted, @log.size(), slot => @log.labels.get(slot))))
+  offered = halted.excerpt(wanted, @log.size(), slot => @log.labels.get(slot), slot => slot)
+  @send(peer, :labels(offered))
 }
 
 fn Node.send(edit self, to: Member, take message: Message) {

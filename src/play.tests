@@ -468,6 +468,32 @@ test "the rules hold while many entries are stuck" (
   audit.check_recovery(edit cluster)
 }
 
+test "the rules hold while many entries are unidentified" (
+  seed: u64,
+  is_lost: [[Bool; many]; 3],
+  weather: Weather,
+  moves: List<Move>,
+) {
+  set_time_limit(120s)
+  var (cluster, audit) = with_many_entries(seed)
+  var changes: List<Change> = [:weather(weather)]
+  for member in Member.all {
+    changes.push(:power_off(member))
+    for slot, is_gone in is_lost[Int(member)] {
+      if not is_gone { continue }
+      for area in [Area.record, :label] { changes.push(:damage(member, area, slot + 1, :zeroed)) }
+    }
+  }
+
+  changes += [:power_on(:a), :power_on(:b)]
+  play_audited(changes.map(change => Step.change(change)), edit cluster, edit audit)
+  for move in moves {
+    play_audited([step_for(move, cluster)], edit cluster, edit audit)
+  }
+
+  audit.check_recovery(edit cluster)
+}
+
 // The backlog is more than a packet holds, and a cut-off leader has taken some of it.
 test "the rules hold while a long backlog is committed" (seed: u64, moves: List<Move>) {
   set_time_limit(120s)
