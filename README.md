@@ -230,12 +230,21 @@ for each entry in its log, and no records beyond those:
   write, however many of those restarts halt or lose power.
 - A discard or a restart that finishes leaves no mark, which could hide a later interrupted write.
 
-**Stopping and recovering (rules 5 and 6).** Proved, of the moment when a leader weighs a poll:
+**Stopping and recovering (rules 5 and 6).** Proved, of a leader and its polls:
 - The verdict is "blocked" exactly when all three have answered, a copy is damaged, none is intact,
   and no majority lacks it. If the leader's own copy is one of the damaged ones, it keeps the entry
-  and records the poll as stuck.
+  and records the poll as stuck, provided that no answer may have crossed a copy that it sent.
+- A leader notes the time whenever it sends a peer a record. It only says that it's blocked if, by
+  those times and the ones that it has for the answers, each peer was asked at least 2 ticks later.
+  That a reply carries the time of its question is only tested.
+- A leader counts as blocked exactly when it last reported one of its open polls as blocked.
 - Once a poll is two heartbeats old, one peer's intact copy repairs the leader's, even if the other
   peer is silent.
+
+**Long lists (rule 16).** Proved, of the timer that a leader and a halted machine use: a list is due
+once there's been a turn for each 8 of its items. It's due no sooner, but for the first time, for a
+peer that's back, or by a turn for each answer that changed something. That the machines go by this
+timer, that `wait` waits for it, and how long a run takes are only tested.
 
 **Halted machines (rules 8 to 10).** Proved:
 - A machine only offers labels of entries that it has. A running one answers a request in any term,
@@ -284,6 +293,8 @@ committed: a lost tremor is never taken, and none is committed twice or out of o
 - That a machine with a new disk is told which entry really was committed last, only follows or votes
   for one that has it, and does get refilled (rule 14). Also that no committed entry is discarded
   meanwhile, and that one with no copy left is named.
+- That the ending names each committed entry with no intact copy once, and that no `STOPPED` line names
+  an intact one.
 - That a restart finds the same entries that the machine had before it, whatever was damaged.
 - That each drop, and each rebuilt or recovered label, is reported once, even if the power fails in it.
 - That a running machine's disk matches its log when a discard begins, and that damage between
@@ -297,7 +308,8 @@ and tear against them. When a run is at rest, it works out from the disks which 
 named, which machines may still be halted, what the ending says and the exit code. It does that with
 any absent machine left away, and again with it back. With `--keep`, it also follows each tremor in a
 plain model of the sensor (src/ledger.tests). While a new disk waits for an absent machine, it checks
-the ending, but not which entries the other two have to name.
+the ending and that each committed entry with no intact copy is named, but not which other entries the
+two have to name.
 
 **Checked at run time:** that a value fits in its block, that a packet goes to the machine that it's
 addressed to and not to its sender, that a restart finds a whole copy of the term and vote, and that

@@ -54,6 +54,14 @@ pub type Node {
 
   claim every label, inquiry in @leadership.inquiries { inquiry.poll.label == label }
 
+  // The two sets of polls agree with what has been reported.
+  claim every label: Label {
+    inquiry = @leadership.inquiries.get(label)
+    @leadership.unreported.has(label) == (inquiry is some(open) and open.reported is none)
+      and @leadership.blocked.has(label)
+        == (inquiry?.reported is some(poll) and poll.verdict() is :blocked)
+  }
+
   // A leader only counts a peer's copies when that peer has reported them, in this term.
   claim if @role is :leader {
     every peer, size in @leadership.copied {

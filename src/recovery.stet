@@ -119,6 +119,12 @@ fn Leadership.is_outdated(self, inquiry: Inquiry, peer: Member) -> Bool {
 
 // An outdated answer can call for a repair, which does no harm, but it's no reason to stop.
 fn Leadership.standing_answers(self, inquiry: Inquiry) -> Poll {
+  claim result.label == inquiry.poll.label
+  claim every member: Member {
+    result.answer(member)
+      == if @is_outdated(inquiry, member) { :silent } else { inquiry.poll.answer(member) }
+  }
+
   var poll = copy inquiry.poll
   for member in Member.all {
     if @is_outdated(inquiry, member) { poll.answer(member) = :silent }
@@ -156,7 +162,8 @@ fn Node.decide(edit self, label: Label) {
     log.read_entry(@disk, label) is not none
   }
 
-  // If the peers' answers leave no intact copy and no majority that lacks it, the leader stops.
+  // If the peers' answers leave no intact copy and no majority that lacks it, and none of them may
+  // have crossed a copy, the leader stops.
   claim if (old self).is_beyond_repair(label) {
     @log.labels == (old @log).labels
       and @leadership.inquiries.get(label)?.reported is some(poll)
@@ -186,6 +193,13 @@ fn Node.decide(edit self, label: Label) {
 }
 
 fn Node.report_stuck(edit self, label: Label) {
+  // The leader never says that it's blocked on an answer that may have crossed a copy.
+  claim every event in @events[(old @events).size..] {
+    if event is :stuck(said) and said.verdict() is :blocked {
+      (old self).was_asked_after_copies(label)
+    }
+  }
+
   poll = @leadership.standing_answers(@leadership.inquiries[label])
   edit inquiry = @leadership.inquiries[label]
   if not poll.is_complete() and inquiry.age < wait_before_stuck { return }
@@ -258,6 +272,7 @@ fn Node.carry_out(edit self, poll: Poll) {
 
 fn Node.discard_own_entry(edit self, poll: Poll) {
   proved require @role is :leader and is_cleared(@heard, @ballot.term, @me, poll.label)
+  claim @role is not :leader
 
   // If this leader has sent the entry, a peer that said it lacks it may get it yet, and commit it.
   // Answers in a new term rule that out, so the question is asked again there.

@@ -22,6 +22,13 @@ pub fn longest_pause(size: Size) -> Size { max(size - 1, 0) / items_per_turn }
 // Begins a turn, and returns whether to ask the list in it. News brings the next time forward, so
 // that a list which is getting somewhere isn't held back.
 pub fn Reminder.take_turn(edit self, size: Size) -> Bool {
+  // A list is always asked once there's been a turn for each 8 of its items.
+  claim if size <= items_per_turn * (old @turns + 1) or old @is_urgent { result }
+  claim @turns == if result { 0 } else { old @turns + 1 }
+
+  // It takes news, or a peer that's back, to have it asked any sooner.
+  claim if result and not old @is_urgent { size <= items_per_turn * (old @turns + old @news + 1) }
+
   if not @is_urgent and @turns + @news < longest_pause(size) {
     @turns += 1
     return false

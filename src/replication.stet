@@ -72,7 +72,12 @@ fn Node.send_entries(edit self, peer: Member) {
     @leadership.highest_sent = max(@leadership.highest_sent, entry.index)
   }
 
-  for entry in entries { @leadership.copy_sent_at[(peer, entry.index)] = @leader_time }
+  for at, entry in entries {
+    invariant every done in entries[..at] { @has_noted_copy(peer, done.index) }
+
+    @leadership.copy_sent_at[(peer, entry.index)] = @leader_time
+  }
+
   @send(peer, :append(@log.labels[..copied].last(), entries, wants_all_damage))
 }
 

@@ -111,16 +111,22 @@ spec fn Node.may_append(self, after: Label?, entries: [Entry]) -> Bool {
   }
 }
 
+spec fn Node.has_noted_copy(self, peer: Member, index: Index) -> Bool {
+  @leadership.copy_sent_at.get((peer, index)) == @leader_time
+}
+
 // What has to be true of a machine when it sends a message.
 spec fn Node.may_say(self, to: Member, message: Message) -> Bool {
   match message {
     :ask_vote(last) => last == @log.labels.last() and ballot.is_saved(@disk, @ballot)
     :vote => @ballot.vote == to and ballot.is_saved(@disk, @ballot)
     :append(after, entries, _) => @may_append(after, entries)
+      and every entry in entries { @has_noted_copy(to, entry.index) }
     :ask(_) => true
     :status(last, _, _) => last == @log.labels.last()
     :answer(label, answer) => (answer is :lacks) == (not @log.labels.has(label) and @refill is none)
     :ruling(poll) => @may_rule(poll)
+      and (poll.verdict() is not :repair(_, _) or @has_noted_copy(to, poll.label.index))
     :ask_labels(_) => false
     :labels(offered) => every label in offered { @log.labels.has(label) }
     :ask_standing(_) => @refill is not none
@@ -148,7 +154,19 @@ spec fn Node.is_beyond_repair(self, label: Label) -> Bool {
     and (any peer: Member {
       peer != @me and inquiry.poll.answer(peer) is :damaged | :unknown
     })
-    and every peer: Member {
+    and (every peer: Member {
       peer == @me or inquiry.poll.answer(peer) is :damaged | :lacks | :unknown
+    })
+    and @was_asked_after_copies(label)
+}
+
+// Each answer in this poll was asked for at least two ticks after its machine was last sent a
+// record for that position.
+spec fn Node.was_asked_after_copies(self, label: Label) -> Bool {
+  inquiry = @leadership.inquiries.get(label) else return false
+  every member: Member {
+    if @leadership.copy_sent_at.get((member, label.index)) is some(sent_at) {
+      inquiry.asked_at[Int(member)] >= sent_at + 2
     }
+  }
 }
