@@ -1,12 +1,7 @@
 # Notes
 
 ## Open questions about the spec
-- May a machine with a new disk ask the sensor which entry was committed last? It does. Without that,
-  it can't tell which of two logs that differ has the committed entry, or whether two old disks took
-  the only copies with them, so it would have to break rule 1 or rule 6. It never gets a record, a
-  term or an answer to a poll that way.
-- Should `replace` be refused when the old disk has the last copy of a committed entry? The ticket
-  says that it works on any machine, so it's treated like damage to that copy (rule 5).
+None.
 
 ## Rules that must always hold
 1. A tremor that was reported as committed is never erased or replaced, wherever the power fails.
@@ -69,7 +64,7 @@
   interrupted, and repaired if it's damaged.
 - A restart erases any records that a discard left behind. That's a record write, and can be torn.
 - A tremor is committed once the leader knows that two machines have saved it. One that loses power
-  in the meantime may still be committed later.
+  in the meantime may still be committed later, even if both copies have since been damaged.
 - The sensor offers tremors to the leader of the latest term, even if that one is cut off.
 - Without `--keep`, it waits up to 200 ticks for a leader who'll take a tremor, and then the tremor is
   refused. One that was refused, dropped or discarded isn't offered again.
@@ -107,9 +102,11 @@
 - A record that a misdirected write left in another slot doesn't count as an intact copy.
 - The ending's lines about entries that no leader is stuck on come after any `HALTED` lines and before
   the rest, in order of position.
+- `replace` isn't refused for the last copy of a committed entry.
 - The packets that are on their way to or from a machine are lost when its disk is replaced.
 - A machine with a new disk asks both peers about their logs every 5 ticks. A halted one doesn't answer.
   A restart before the disk is refilled keeps its entries, but needs both answers again.
+- It may ask the sensor which entry was committed last, and nothing else.
 - It's refilled once it holds every committed entry, and its log is as recent as each peer's was when
   that peer answered. A peer that lacks a committed entry doesn't count, and steps down if it leads.
   Nothing is printed for either.

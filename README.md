@@ -76,6 +76,16 @@ its disk is refilled (src/refill.stet):
 - It asks the sensor which entry was committed last, and only follows or votes for a machine that has
   it. So two new disks can be refilled from the third.
 
+A refill can hold up the post in two ways, and another new disk ends each of them:
+- **It waits for a peer that stays halted.** Replace the halted machine's disk too, and switch it on.
+  For `B can't refill its new disk while C is halted`, that's `replace C` and `on C`.
+- **A damaged entry that was never committed stops the post,** since the old disk may have had it. The
+  `STOPPED` line has `C has a new disk`, and the next says that the tremor `might have been committed`.
+  Replace the disk that has the damaged copy, and switch its machine on. That entry is given up.
+
+Either way, first make sure that the machine which keeps its old disk holds every committed entry
+intact. `replace` isn't refused for a last copy.
+
 If a script throws away the last copy of a committed entry, the post stops for good, and the ending
 has `STOPPED: every copy of entry 1 of term 1 was on a disk that has been replaced.` If a damaged
 copy is left, it's named as described below, under "What the ending names".

@@ -146,3 +146,7 @@ place of the wait, it takes 22 s. Unlike in bug 1, no entry is blocked, and the 
    record 1; on A; on B; on C`. B is `BLOCKED` by entry 1 at tick 109, and at 110 `tremor 1 (M6.8) is
    committed`. The sensor then lets go of the only good copy, and the totals say `1 committed, 0 kept,
    0 lost`. NOTES.md allows it, since two machines had saved the entry, and the ending does name it.
+
+## Since those reviews
+Bugs 1 to 4 have been fixed. The owner settled all four questions as the program has them, and NOTES.md
+and README.md give the rules.

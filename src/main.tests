@@ -1307,3 +1307,41 @@ test "one of many labels is recovered once a halted peer can supply it" with sce
       == ["C RECOVERS the label of entry {index} of term 1 from B"]
   })
 }
+
+test "another new disk frees a post that a refill has held up" with scenarios {
+  with_tool(() => {
+    (trouble, cause, member, totals) = each(
+      (
+        "off C\n{lose("C", 1)}\non C\nreplace B\non B\ntremor 2.0",
+        "WAITING: B can't refill its new disk while C is halted.\n",
+        "C",
+        "Tremors: 3 felt, 3 committed",
+      ),
+      (
+        "replace C\nisolate A\ntremor 2.0\ndamage A record 2\non C\nrejoin A",
+        "C has a new disk).\n  It records tremor 2 (M2.0), which might have been committed",
+        "A",
+        "Tremors: 3 felt, 2 committed",
+      ),
+    )
+
+    text = "elect A\ntremor 1.0\n{trouble}\nwait\n"
+    expect run_command("play -", input: text).stdout.contains(cause)
+    freed = run_command("play -", input: "{text}replace {member}\non {member}\ntremor 3.0")
+    expect freed.exit_code == 0 and freed.stdout.contains(totals)
+  })
+}
+
+test "a tremor that two machines saved is committed, though both copies are damaged"
+    with scenarios {
+  with_tool(() => {
+    commands: List<Str> = [
+      "elect A", "off C", "tear B label 100", "tremor 6.8", "off A", "damage A record 1",
+      "damage B record 1", "on A", "on B", "on C",
+    ]
+
+    stdout = run_command("play - --keep 5", input: commands.join("\n")).stdout
+    expect stdout.contains("Tremors: 1 felt, 1 committed, 0 kept, 0 lost")
+    expect stdout.ends_with("It records tremor 1 (M6.8), which was committed.\n")
+  })
+}
