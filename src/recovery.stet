@@ -102,10 +102,9 @@ fn Node.note_answer(edit self, peer: Member, label: Label, answer: Answer, asked
   @decide(label)
 }
 
-// An answer that has been overtaken by a later one is only of use if it brings a copy.
+// Answers can arrive out of order, and an old one mustn't make the same answer look outdated.
 fn Inquiry.note(edit self, peer: Member, answer: Answer, asked_at: Int) {
-  is_overtaken = asked_at < @asked_at[Int(peer)]
-  if is_overtaken and answer is not :intact(_) { return }
+  if @poll.answer(peer) == answer and asked_at < @asked_at[Int(peer)] { return }
   @poll.answer(peer) = answer
   @asked_at[Int(peer)] = asked_at
 }
