@@ -36,7 +36,8 @@ None.
     every committed entry. It votes for no candidate and takes no entry until both peers have told it
     their terms.
 16. However many entries are blocked or unidentified, each is still repaired, or its label recovered,
-    once a machine can supply it. A post at rest does no more work in a tick for having more of them.
+    once a machine can supply it. The work that a post at rest does in a tick has a limit, on average,
+    that doesn't grow with their number.
 
 ## Other rules that a user would notice
 - The rule for discards covers intact entries too. Where Raft would overwrite a follower's

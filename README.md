@@ -244,17 +244,17 @@ for each entry in its log, and no records beyond those:
 - The verdict is "blocked" exactly when all three have answered, a copy is damaged, none is intact,
   and no majority lacks it. If the leader's own copy is one of the damaged ones, it keeps the entry
   and records the poll as stuck, provided that no answer may have crossed a copy that it sent.
-- A leader notes the time whenever it sends a peer a record. It only says that it's blocked if, by
-  those times and the ones that it has for the answers, each peer was asked at least 2 ticks later.
-  That a reply carries the time of its question is only tested.
+- A leader notes the time whenever it sends a peer a record to save. When it reports a stuck poll, it
+  only calls it blocked if, by the times that it has noted, each peer was asked at least 2 ticks after
+  that. That the time noted for an answer is really that of its question is only tested.
 - A leader counts as blocked exactly when it last reported one of its open polls as blocked.
 - Once a poll is two heartbeats old, one peer's intact copy repairs the leader's, even if the other
   peer is silent.
 
 **Long lists (rule 16).** Proved, of the timer that a leader and a halted machine use: a list is due
-once there's been a turn for each 8 of its items. It's due no sooner, but for the first time, for a
-peer that's back, or by a turn for each answer that changed something. That the machines go by this
-timer, that `wait` waits for it, and how long a run takes are only tested.
+once there's been a turn for each 8 of its items, and at once if it's marked as urgent. Otherwise it's
+only due sooner by a turn for each piece of news. What counts as urgent or as news is only tested. So
+is that the machines go by this timer, that `wait` waits for it, and how long a run takes.
 
 **Halted machines (rules 8 to 10).** Proved:
 - A machine only offers labels of entries that it has. A running one answers a request in any term,

@@ -123,8 +123,8 @@ fn Halted.skip_unidentified(self, slot: Size) -> Size {
 
 // What any machine sends to a halted one: its own labels at the wanted positions, and after each,
 // the first that it has before the next of them. The asker can identify its own entry there, so it
-// can tell whether they share it. If they don't, they share no later one either. `skip`
-// passes over the slots, from the given one on, that are already known to have no label.
+// can tell whether they share it. If they don't, they share no later one either. `skip` passes over
+// the slots, from the given one on, that are already known to have no label.
 pub fn excerpt(
   wanted: [Index],
   size: Size,

@@ -26,7 +26,14 @@ pub fn Node.stuck_polls(self) -> List<Poll> {
 }
 
 // Whether this leader has learned that every copy of some entry is damaged.
-pub fn Node.is_blocked(self) -> Bool { @role is :leader and not @leadership.blocked.is_empty() }
+pub fn Node.is_blocked(self) -> Bool {
+  claim result
+    == (@role is :leader and any label: Label {
+      @leadership.inquiries.get(label)?.reported is some(poll) and poll.verdict() is :blocked
+    })
+
+  @role is :leader and not @leadership.blocked.is_empty()
+}
 
 fn Leadership.stuck_count(self) -> Size { @inquiries.size - @unreported.size }
 
