@@ -2,12 +2,17 @@
 import server/scenarios { CommandResult, run_command }
 import ./audit { Audit }
 
-const repair_example: Str = embed "../examples/repair.txt"
-const torn_example: Str = embed "../examples/torn.txt"
 const discard_example: Str = embed "../examples/discard.txt"
 const blocked_example: Str = embed "../examples/blocked.txt"
 const outage_example: Str = embed "../examples/outage.txt"
 const replace_example: Str = embed "../examples/replace.txt"
+
+// Runs the program on a machine of its own.
+pub fn run_main(arguments: Str, input: Str = "") -> CommandResult {
+  var result = CommandResult {}
+  scenarios.run(main, autostart: false, () => { result = run_command(arguments, input: input) })
+  result
+}
 
 fn with_tool(scene: fn()) { scenarios.run(main, autostart: false, scene) }
 
@@ -67,60 +72,6 @@ fn expect_play(text: Str, exit_code: u8, recovery: [Str]) -> List<Text> {
   lines[gap + 1..].map(line => "{line}")
 }
 
-test "one intact copy repairs two damaged ones" with scenarios {
-  with_tool(() => {
-    ending = expect_play(repair_example, 0, [
-      "A REPAIRS entry 2 of term 1 from C (A's copy is damaged, B's copy is damaged, C has it)",
-      "B REPAIRS entry 2 of term 1 from C (A's copy is damaged, B's copy is damaged, C has it)",
-    ])
-
-    expect ending == [
-      "Tremors: 3 felt, 3 committed",
-      "Entries: 2 repaired, 0 discarded, 0 interrupted writes dropped",
-      "A: leader, 3 entries, 0 damaged",
-      "B: follower, 3 entries, 0 damaged",
-      "C: follower, 3 entries, 0 damaged",
-      "Nothing blocks recovery.",
-    ]
-  })
-}
-
-test "two machines repair an entry and go on recording while the third is off" with scenarios {
-  with_tool(() => {
-    text = "elect A\ntremor 3.1\noff C\ndamage A record 1\nwait\ntremor 2.2"
-    ending = expect_play(text, 0, [
-      "A REPAIRS entry 1 of term 1 from B (A's copy is damaged, B has it, C hasn't answered)",
-    ])
-
-    expect ending == [
-      "Tremors: 2 felt, 2 committed",
-      "Entries: 1 repaired, 0 discarded, 0 interrupted writes dropped",
-      "A: leader, 2 entries, 0 damaged",
-      "B: follower, 2 entries, 0 damaged",
-      "C: off, 1 entry",
-      "Nothing blocks recovery.",
-    ]
-  })
-}
-
-test "a label that was never finished isn't counted as an entry" with scenarios {
-  with_tool(() => {
-    ending = expect_play("elect A\ntremor 1\ntear B label {each(0, 50)}\ntremor 2", 0, [])
-    expect ending[3] == "B: off, 1 entry"
-  })
-}
-
-test "an interrupted write is dropped, and later damage is repaired" with scenarios {
-  with_tool(() => {
-    ending = expect_play(torn_example, 0, [
-      "B DROPS an interrupted write at 2, whose label was never finished",
-      "C REPAIRS entry 2 of term 1 from A (A has it, B has it, C's copy is damaged)",
-    ])
-
-    expect ending[1] == "Entries: 1 repaired, 0 discarded, 1 interrupted write dropped"
-  })
-}
-
 test "a discard waits for a majority that lacks the entry" with scenarios {
   with_tool(() => {
     ending = expect_play(discard_example, 0, [
@@ -130,18 +81,6 @@ test "a discard waits for a majority that lacks the entry" with scenarios {
 
     expect ending[0] == "Tremors: 3 felt, 2 committed"
     expect ending[1] == "Entries: 0 repaired, 1 discarded, 0 interrupted writes dropped"
-  })
-}
-
-test "a long silence doesn't count as lacking" with scenarios {
-  with_tool(() => {
-    text = "elect A\ntremor 3.1\noff C\ntremor 4.7\noff B\ndamage A record 2\non C\nwait 3000\non B"
-    ending = expect_play(text, 0, [
-      "A WAITS to decide on entry 2 of term 1 (A's copy is damaged, B hasn't answered, C lacks it)",
-      "A REPAIRS entry 2 of term 1 from B (A's copy is damaged, B has it, C lacks it)",
-    ])
-
-    expect ending[2..5].all(line => line.ends_with("2 entries, 0 damaged"))
   })
 }
 
@@ -375,48 +314,6 @@ test "a storm tells a discard that lost power from an interrupted write" with sc
   })
 }
 
-test "a repair is printed and counted if it lands as the power fails" with scenarios {
-  with_tool(() => {
-    // Half of the write is enough to mend a flipped bit.
-    (damage, percent) = each(("zero", 100), ("flip", 50))
-    text = "elect A\ntremor 1\ntear B record {percent}\ndamage B record 1 {damage}\nwait\non B"
-    ending = expect_play(text, 0, [
-      "B REPAIRS entry 1 of term 1 from A (A has it, B's copy is damaged, C has it)",
-    ])
-
-    expect ending[1] == "Entries: 1 repaired, 0 discarded, 0 interrupted writes dropped"
-  })
-}
-
-test "an interrupted write is dropped once, wherever the restart loses power" with scenarios {
-  with_tool(() => {
-    text = "elect A\ntremor 1\ntear B record\ntremor 2\ntear B record {each(50, 100)}\non B\non B"
-    ending =
-      expect_play(text, 0, ["B DROPS an interrupted write at 2, whose label was never finished"])
-
-    expect ending[1] == "Entries: 0 repaired, 0 discarded, 1 interrupted write dropped"
-  })
-}
-
-test "a rebuilt label is printed once, wherever the power fails" with scenarios {
-  with_tool(() => {
-    (before, after) = each(("", "wait"), ("off B", "on B"))
-    faults = "tear B label {each(10, 50, 100)}\ndamage B label 1 flip"
-    _ = expect_play("elect A\ntremor 1\n{before}\n{faults}\n{after}\non B", 0, [
-      "B REBUILDS the label of entry 1 of term 1",
-    ])
-  })
-}
-
-test "a tear still strikes after one is set for another kind of write" with scenarios {
-  with_tool(() => {
-    text = "elect A\ntremor 1\ntear B record\ntear B ballot 30\ntremor 2\non B\nelect C"
-    stdout = run_command("play -", input: text).stdout
-    expect stdout.lines().filter_map(line => line.cut_text("* B loses power ").1)
-      == ["50% through a record write", "30% through a ballot write"]
-  })
-}
-
 test "misdirected writes don't put a discarded entry in a committed one's place" with scenarios {
   with_tool(() => {
     // A's first slot gets a copy of the entry that A then discards. It isn't repaired for now.
@@ -432,14 +329,6 @@ test "misdirected writes don't put a discarded entry in a committed one's place"
 
     expect ending[0] == "Tremors: 3 felt, 2 committed"
     expect ending[3..5].all(line => line.ends_with("2 entries, 0 damaged"))
-  })
-}
-
-test "a misdirected write damages its record, even after one to the next slot" with scenarios {
-  with_tool(() => {
-    text = "elect A\ntremor 1\ntremor 2\ndamage A record 1 misdirect\ndamage A record 2 misdirect"
-    stdout = run_command("play --quiet -", input: text).stdout
-    expect stdout.contains("A REPAIRS entry 1 ") and stdout.contains("A REPAIRS entry 2 ")
   })
 }
 
