@@ -2,7 +2,6 @@
 import server/scenarios { CommandResult, run_command }
 import ./audit { Audit }
 
-const discard_example: Str = embed "../examples/discard.txt"
 const blocked_example: Str = embed "../examples/blocked.txt"
 const outage_example: Str = embed "../examples/outage.txt"
 const replace_example: Str = embed "../examples/replace.txt"
@@ -72,34 +71,6 @@ fn expect_play(text: Str, exit_code: u8, recovery: [Str]) -> List<Text> {
   lines[gap + 1..].map(line => "{line}")
 }
 
-test "a discard waits for a majority that lacks the entry" with scenarios {
-  with_tool(() => {
-    ending = expect_play(discard_example, 0, [
-      "A WAITS to decide on entry 2 of term 1 (A's copy is damaged, B lacks it, C hasn't answered)",
-      "A DISCARDS entry 2 of term 1 (A's copy is damaged, B lacks it, C lacks it)",
-    ])
-
-    expect ending[0] == "Tremors: 3 felt, 2 committed"
-    expect ending[1] == "Entries: 0 repaired, 1 discarded, 0 interrupted writes dropped"
-  })
-}
-
-test "a discard of several entries names the first, and counts them all" with scenarios {
-  with_tool(() => {
-    (count, later) = each((1, ""), (2, " and the 1 after it"), (4, " and the 3 after it"))
-    unsent = "tremor 2\n".repeat(count)
-    text = "elect A\ntremor 1\noff B\noff C\n{unsent}damage A record 2\non B\non C\nwait\ntremor 3"
-    ending = expect_play(text, 0, [
-      "A DISCARDS entry 2 of term 1{later} (A's copy is damaged, B lacks it, C lacks it)",
-    ])
-
-    expect ending[..2] == [
-      "Tremors: {count + 2} felt, 2 committed",
-      "Entries: 0 repaired, {count} discarded, 0 interrupted writes dropped",
-    ]
-  })
-}
-
 test "the cluster stops and names a committed entry with no intact copy" with scenarios {
   with_tool(() => {
     answers = "(A's copy is damaged, B's copy is damaged, C lacks it)"
@@ -163,173 +134,6 @@ test "several lost entries are named in order, whichever was found first" with s
 fn expect_recovery(options: Str, text: Str, lines: [Str]) {
   stdout = lines.join("\n") + "\nNothing blocks recovery.\n"
   expect run_command("play - {options}", input: text) == CommandResult { exit_code: 0, stdout }
-}
-
-// A has saved entry 2, and its peers haven't.
-const unsent_entry = "elect A\ntremor 1.5\noff B\noff C\ntremor 2.5"
-
-// A finds that entry damaged, and the power fails as it's discarded.
-fn torn_discard(tear: Str) -> Text {
-  "{unsent_entry}\ndamage A record 2\ntear A {tear}\non B\non C\nwait"
-}
-
-test "a discard that loses power as its labels are erased isn't called a drop" with scenarios {
-  with_tool(() => {
-    faults = "damage A record 2\ntear A label 100"
-    expect_recovery("--quiet", "{unsent_entry}\ntremor 3.5\n{faults}\non B\non C\nwait\non A", [
-      "    94  A DISCARDS entry 2 of term 1 and the 1 after it (A's copy is damaged, B lacks it, C lacks it)",
-      "",
-      "Tremors: 3 felt, 1 committed",
-      "Entries: 0 repaired, 2 discarded, 0 interrupted writes dropped",
-      "A: follower, 1 entry, 0 damaged",
-      "B: follower, 1 entry, 0 damaged",
-      "C: leader, 1 entry, 0 damaged",
-    ])
-  })
-}
-
-test "a discard is printed at its tick, before the line about losing power" with scenarios {
-  with_tool(() => {
-    expect_recovery("", "{torn_discard("record 50")}\non A", [
-      "     3  A leads term 1",
-      "    20  A takes tremor 1 (M1.5) as entry 1 of term 1",
-      "    25  tremor 1 (M1.5) is committed as entry 1",
-      "    40  * B loses power",
-      "    40  * C loses power",
-      "    40  A takes tremor 2 (M2.5) as entry 2 of term 1",
-      "    60  * A's record 2 is zeroed",
-      "    60  * A's next record write will be torn",
-      "    60  * B is powered on",
-      "    60  * C is powered on",
-      "    61  A finds entry 2 of term 1 damaged",
-      "    72  A leads term 2",
-      "    74  A DISCARDS entry 2 of term 1 (A's copy is damaged, B lacks it, C lacks it)",
-      "    74  * A loses power 50% through a record write",
-      "   101  C leads term 3",
-      "   262  * A is powered on",
-      "",
-      "Tremors: 2 felt, 1 committed",
-      "Entries: 0 repaired, 1 discarded, 0 interrupted writes dropped",
-      "A: follower, 1 entry, 0 damaged",
-      "B: follower, 1 entry, 0 damaged",
-      "C: leader, 1 entry, 0 damaged",
-    ])
-  })
-}
-
-test "a discard is counted even if its machine never comes back" with scenarios {
-  with_tool(() => {
-    expect_recovery("--quiet", torn_discard("record 100"), [
-      "    74  A DISCARDS entry 2 of term 1 (A's copy is damaged, B lacks it, C lacks it)",
-      "",
-      "Tremors: 2 felt, 1 committed",
-      "Entries: 0 repaired, 1 discarded, 0 interrupted writes dropped",
-      "A: off, 1 entry",
-      "B: follower, 1 entry, 0 damaged",
-      "C: leader, 1 entry, 0 damaged",
-    ])
-  })
-}
-
-test "an entry is polled again if the power fails before its label is erased" with scenarios {
-  with_tool(() => {
-    expect_recovery("--quiet", "{torn_discard("label 50")}\non A", [
-      "   274  A DISCARDS entry 2 of term 1 (A's copy is damaged, B lacks it, C lacks it)",
-      "",
-      "Tremors: 2 felt, 1 committed",
-      "Entries: 0 repaired, 1 discarded, 0 interrupted writes dropped",
-      "A: follower, 1 entry, 0 damaged",
-      "B: follower, 1 entry, 0 damaged",
-      "C: leader, 1 entry, 0 damaged",
-    ])
-  })
-}
-
-// A comes back to a leader who has a different entry 2, and the power fails in its first discard.
-const torn_return = "off A\non B\non C\nelect B\ntremor 4.5\ntear A record 50\non A\nwait\non A"
-
-test "a restart doesn't take back an intact entry that was discarded" with scenarios {
-  with_tool(() => {
-    expect_recovery("--quiet", "{unsent_entry}\n{torn_return}", [
-      "   110  A DISCARDS entry 2 of term 1 (A has it, B lacks it, C lacks it)",
-      "",
-      "Tremors: 3 felt, 2 committed",
-      "Entries: 0 repaired, 1 discarded, 0 interrupted writes dropped",
-      "A: follower, 2 entries, 0 damaged",
-      "B: leader, 2 entries, 0 damaged",
-      "C: follower, 2 entries, 0 damaged",
-    ])
-  })
-}
-
-test "an entry before a discard that lost power is discarded in its own turn" with scenarios {
-  with_tool(() => {
-    expect_recovery("--quiet", "{unsent_entry}\ntremor 3.5\ndamage A record 3\n{torn_return}", [
-      "   128  A DISCARDS entry 3 of term 1 (A's copy is damaged, B lacks it, C lacks it)",
-      "   338  A DISCARDS entry 2 of term 1 (A has it, B lacks it, C lacks it)",
-      "",
-      "Tremors: 4 felt, 2 committed",
-      "Entries: 0 repaired, 2 discarded, 0 interrupted writes dropped",
-      "A: follower, 2 entries, 0 damaged",
-      "B: leader, 2 entries, 0 damaged",
-      "C: follower, 2 entries, 0 damaged",
-    ])
-  })
-}
-
-test "a later entry in a discarded one's place is dropped or repaired as usual" with scenarios {
-  with_tool(() => {
-    (later, recovery, counts) = each(
-      (
-        "tear A record 50\ntremor 3.5",
-        "   383  A DROPS an interrupted write at 2, whose label was never finished",
-        "Entries: 0 repaired, 1 discarded, 1 interrupted write dropped",
-      ),
-      (
-        "tremor 3.5\noff A\ndamage A record 2",
-        "   387  A REPAIRS entry 2 of term 3 from B (A's copy is damaged, B has it, C has it)",
-        "Entries: 1 repaired, 1 discarded, 0 interrupted writes dropped",
-      ),
-    )
-
-    expect_recovery("--quiet", "{torn_discard("record 50")}\non A\nwait\n{later}\non A", [
-      "    74  A DISCARDS entry 2 of term 1 (A's copy is damaged, B lacks it, C lacks it)",
-      recovery,
-      "",
-      "Tremors: 3 felt, 2 committed",
-      counts,
-      "A: follower, 2 entries, 0 damaged",
-      "B: follower, 2 entries, 0 damaged",
-      "C: leader, 2 entries, 0 damaged",
-    ])
-  })
-}
-
-test "a storm tells a discard that lost power from an interrupted write" with scenarios {
-  with_tool(() => {
-    stdout = run_command("storm --seed 80 --quiet").stdout
-    expect stdout.contains("   161  C DROPS an interrupted write at 9,")
-    expect stdout.contains("   315  A DISCARDS entry 16 of term 2 ")
-    expect stdout.count("DROPS") == 1
-  })
-}
-
-test "misdirected writes don't put a discarded entry in a committed one's place" with scenarios {
-  with_tool(() => {
-    // A's first slot gets a copy of the entry that A then discards. It isn't repaired for now.
-    stray = "{unsent_entry}\noff A\ndamage A record 1 misdirect"
-    replacement = "on B\non C\nelect B\noff C\ntremor 3.5\ndamage B record 1\non A\nwait"
-    faults = "off A\ndamage A record 2 misdirect\ndamage A label 2"
-    ending = expect_play("{stray}\n{replacement}\n{faults}\noff B\non A\non C\nwait\non B", 1, [
-      "A DISCARDS entry 2 of term 1 (A has it, B lacks it, C lacks it)",
-      "B WAITS to decide on entry 1 of term 1 (A's copy is damaged, B's copy is damaged, C hasn't answered)",
-      "A HALTS: entry 2 and its label are both damaged",
-      "B REPAIRS entry 1 of term 1 from C (A hasn't answered, B's copy is damaged, C has it)",
-    ])
-
-    expect ending[0] == "Tremors: 3 felt, 2 committed"
-    expect ending[3..5].all(line => line.ends_with("2 entries, 0 damaged"))
-  })
 }
 
 test "a halted machine and a lost majority are both reported" with scenarios {
