@@ -130,156 +130,9 @@ test "several lost entries are named in order, whichever was found first" with s
   })
 }
 
-// Checks all that a run prints, ticks included.
-fn expect_recovery(options: Str, text: Str, lines: [Str]) {
-  stdout = lines.join("\n") + "\nNothing blocks recovery.\n"
-  expect run_command("play - {options}", input: text) == CommandResult { exit_code: 0, stdout }
-}
-
-test "a halted machine and a lost majority are both reported" with scenarios {
-  with_tool(() => {
-    text = "elect A\ntremor 1\noff B\ndamage B record 1\ndamage B label 1\non B\nisolate C"
-    ending = expect_play(text, 1, ["B HALTS: entry 1 and its label are both damaged"])
-    expect ending[5..] == [
-      "HALTED: B can't identify entry 1, whose label is damaged too.",
-      "STOPPED: fewer than two machines are running and connected.",
-    ]
-  })
-}
-
-const three_tremors = "elect C\ntremor 1.1\ntremor 2.2\ntremor 3.3"
-
 // The commands that damage both the record and the label of an entry.
 fn lose(member: Str, index: Int) -> Text {
   "damage {member} record {index}\ndamage {member} label {index}"
-}
-
-// Checks a run in which every machine that's on ends up whole. Returns its RECOVERS lines, without
-// their ticks.
-fn expect_restored(text: Str, committed: Int, repaired: Int, discarded: Int) -> List<Text> {
-  result = run_command("play - --quiet", input: text)
-  lines = result.stdout.lines()
-  ending = lines.last_items(6)
-  expect result.exit_code == 0 and ending[5] == "Nothing blocks recovery."
-  expect ending[0].ends_with(" felt, {committed} committed")
-  expect ending[1]
-    == "Entries: {repaired} repaired, {discarded} discarded, 0 interrupted writes dropped"
-  for line in ending[2..5] {
-    expect line.ends_with(", {committed} entries, 0 damaged")
-      or line.ends_with(": off, {committed} entries")
-  }
-
-  lines.filter(line => line.contains("RECOVERS")).map(line => "{line[8..]}").sorted()
-}
-
-fn without_sources(lines: [Text]) -> List<Text> { lines.map(line => "{line.cut_text(" from ").0}") }
-
-test "two machines that halt on different entries are repaired, and the post goes on"
-    with scenarios {
-  with_tool(() => {
-    faults = "off A\noff B\n{lose("A", 1)}\n{lose("B", 2)}"
-    text = "{three_tremors}\n{faults}\non A\non B\nwait\ntremor 4.4"
-    expect without_sources(expect_restored(text, committed: 4, repaired: 2, discarded: 0))
-      == ["A RECOVERS the label of entry 1 of term 1", "B RECOVERS the label of entry 2 of term 1"]
-  })
-}
-
-test "three halted machines supply each other's labels" with scenarios {
-  with_tool(() => {
-    faults = "off A\noff B\noff C\n{lose("A", 1)}\n{lose("B", 2)}\n{lose("C", 3)}"
-    text = "{three_tremors}\ntremor 4.4\n{faults}\non A\non B\non C"
-    expect without_sources(expect_restored(text, committed: 4, repaired: 3, discarded: 0)) == [
-      "A RECOVERS the label of entry 1 of term 1",
-      "B RECOVERS the label of entry 2 of term 1",
-      "C RECOVERS the label of entry 3 of term 1",
-    ]
-  })
-}
-
-test "each recovered label is printed once, wherever the power fails" with scenarios {
-  with_tool(() => {
-    faults = "off A\noff B\n{lose("A", 1)}\n{lose("A", 2)}\ntear A label {each(0, 50, 100)}"
-    text = "{three_tremors}\n{faults}\non A\nwait\non A"
-    expect expect_restored(text, committed: 3, repaired: 2, discarded: 0) == [
-      "A RECOVERS the label of entry 1 of term 1 from C",
-      "A RECOVERS the label of entry 2 of term 1 from C",
-    ]
-  })
-}
-
-test "a label is recovered though the log ends with an entry that nobody shares" with scenarios {
-  with_tool(() => {
-    stray = "elect A\ntremor 1.1\ntremor 2.2\nisolate A\ntremor 3.3\noff A\nrejoin A"
-    text = "{stray}\nelect C\ntremor 4.4\n{lose("A", 1)}\non A"
-    expect without_sources(expect_restored(text, committed: 3, repaired: 1, discarded: 1))
-      == ["A RECOVERS the label of entry 1 of term 1"]
-  })
-}
-
-// Checks all that a quiet run prints, when A halts for good and the others have three entries.
-fn expect_halted(text: Str, tick: Int, index: Int, felt: Int) {
-  lines: List<Text> = [
-    "{"{tick}".pad_start(6)}  A HALTS: entry {index} and its label are both damaged",
-    "",
-    "Tremors: {felt} felt, 3 committed",
-    "Entries: 0 repaired, 0 discarded, 0 interrupted writes dropped",
-    "A: halted, 3 entries",
-    "B: follower, 3 entries, 0 damaged",
-    "C: leader, 3 entries, 0 damaged",
-    "HALTED: A can't identify entry {index}, whose label is damaged too.",
-  ]
-
-  expect run_command("play - --quiet", input: text)
-    == CommandResult { exit_code: 1, stdout: lines.join("\n") + "\n" }
-}
-
-test "a machine that can identify no later entry stays halted" with scenarios {
-  with_tool(() => {
-    expect_halted("{three_tremors}\noff A\n{lose("A", 3)}\non A", tick: 80, index: 3, felt: 3)
-  })
-}
-
-test "a machine whose later entries nobody shares stays halted" with scenarios {
-  with_tool(() => {
-    stray = "elect A\ntremor 1.1\noff B\noff C\ntremor 2.2\ntremor 3.3\noff A"
-    replacement = "on B\non C\nwait 100\nelect C\ntremor 4.4\ntremor 5.5"
-    expect_halted("{stray}\n{replacement}\n{lose("A", 2)}\non A", tick: 240, index: 2, felt: 5)
-  })
-}
-
-test "a machine that's cut off stays halted" with scenarios {
-  with_tool(() => {
-    text = "{three_tremors}\noff A\n{lose("A", 1)}\nisolate A\non A"
-    expect_halted(text, tick: 80, index: 1, felt: 3)
-  })
-}
-
-test "a halted machine can be switched off" with scenarios {
-  with_tool(() => {
-    expect_recovery("--quiet", "{three_tremors}\noff A\n{lose("A", 1)}\non A\noff A", [
-      "    80  A HALTS: entry 1 and its label are both damaged",
-      "",
-      "Tremors: 3 felt, 3 committed",
-      "Entries: 0 repaired, 0 discarded, 0 interrupted writes dropped",
-      "A: off, 3 entries",
-      "B: follower, 3 entries, 0 damaged",
-      "C: leader, 3 entries, 0 damaged",
-    ])
-  })
-}
-
-test "a storm brings back a halted machine that it switched off" with scenarios {
-  with_tool(() => {
-    stdout = run_command("storm --seed 18 --tremors 25 --faults 50").stdout
-    for line in [
-      "122  C HALTS",
-      "1890  * C loses power",
-      "1903  * C is powered on",
-      "1903  C HALTS",
-    ] {
-      expect stdout.contains(line)
-    }
-  })
 }
 
 test "a script that can't be run exits with 2, and says why" with scenarios {

@@ -37,3 +37,8 @@ pub fn Run.entry_totals(self) -> Str { @ending[1] }
 pub fn Run.machines(self) -> [Text] { @ending[2..5] }
 
 pub fn Run.outcome(self) -> [Text] { @ending[5..] }
+
+// The commands that damage both the record and the label of an entry.
+pub fn lose(member: Str, index: Int) -> Text {
+  "damage {member} record {index}; damage {member} label {index}"
+}
