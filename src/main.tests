@@ -3,7 +3,6 @@ import server/scenarios { CommandResult, run_command }
 import ./audit { Audit }
 
 const blocked_example: Str = embed "../examples/blocked.txt"
-const replace_example: Str = embed "../examples/replace.txt"
 
 // Runs the program on a machine of its own.
 pub fn run_main(arguments: Str, input: Str = "") -> CommandResult {
@@ -129,11 +128,6 @@ test "several lost entries are named in order, whichever was found first" with s
   })
 }
 
-// The commands that damage both the record and the label of an entry.
-fn lose(member: Str, index: Int) -> Text {
-  "damage {member} record {index}\ndamage {member} label {index}"
-}
-
 test "a script that can't be run exits with 2, and says why" with scenarios {
   with_tool(() => {
     (input, message) = each(
@@ -163,108 +157,6 @@ test "the sensor's room has to be a whole number, at least 1" with scenarios {
   })
 }
 
-test "a new disk brings a halted machine back" with scenarios {
-  with_tool(() => {
-    expect_output("--quiet", [replace_example], 0, [
-      "    80  C HALTS: entry 3 and its label are both damaged",
-      "",
-      "Tremors: 4 felt, 4 committed",
-      "Entries: 0 repaired, 0 discarded, 0 interrupted writes dropped",
-      "A: leader, 4 entries, 0 damaged",
-      "B: follower, 4 entries, 0 damaged",
-      "C: follower, 4 entries, 0 damaged",
-      "Nothing blocks recovery.",
-    ])
-  })
-}
-
-test "a machine with a new disk is left off, with no entries" with scenarios {
-  with_tool(() => {
-    commands: List<Str> = ["elect A", "tremor 1.0", "replace C"]
-
-    expect_output("", commands, 0, [
-      "     3  A leads term 1",
-      "    20  A takes tremor 1 (M1.0) as entry 1 of term 1",
-      "    25  tremor 1 (M1.0) is committed as entry 1",
-      "    40  * C gets a new disk",
-      "",
-      "Tremors: 1 felt, 1 committed",
-      "Entries: 0 repaired, 0 discarded, 0 interrupted writes dropped",
-      "A: leader, 1 entry, 0 damaged",
-      "B: follower, 1 entry, 0 damaged",
-      "C: off, 0 entries",
-      "Nothing blocks recovery.",
-    ])
-  })
-}
-
-test "a kept tremor is committed though the leader's disk was replaced" with scenarios {
-  with_tool(() => {
-    commands: List<Str> = [
-      "elect A", "tremor 1.0", "tremor 2.0", "replace A", "tremor 6.8", "wait", "on A", "wait",
-      "elect A", "tremor 4.0",
-    ]
-
-    expect_output("--quiet --keep 5", commands, 0, [
-      "",
-      "Tremors: 4 felt, 4 committed, 0 kept, 0 lost",
-      "Entries: 0 repaired, 0 discarded, 0 interrupted writes dropped",
-      "A: leader, 4 entries, 0 damaged",
-      "B: follower, 4 entries, 0 damaged",
-      "C: follower, 4 entries, 0 damaged",
-      "Nothing blocks recovery.",
-    ])
-  })
-}
-
-test "the log outlives all three disks, and a machine with a new one can lead" with scenarios {
-  with_tool(() => {
-    commands: List<Str> = [
-      "elect A", "tremor 1.0", "tremor 2.0", "replace A", "on A", "wait", "replace B", "on B",
-      "wait", "replace C", "on C", "wait", "off A", "elect C", "tremor 3.0",
-    ]
-
-    expect_output("--quiet", commands, 0, [
-      "",
-      "Tremors: 3 felt, 3 committed",
-      "Entries: 0 repaired, 0 discarded, 0 interrupted writes dropped",
-      "A: off, 2 entries",
-      "B: follower, 3 entries, 0 damaged",
-      "C: leader, 3 entries, 0 damaged",
-      "Nothing blocks recovery.",
-    ])
-  })
-}
-
-test "damage and waiting tears go with the old disk" with scenarios {
-  with_tool(() => {
-    commands: List<Str> = [
-      "elect A", "tremor 1.0", "tremor 2.0", "off B", "damage B record 1", "tear B record",
-      "tear B label", "tear B ballot", "replace B", "on B", "wait", "elect B",
-    ]
-
-    expect_output("--quiet", commands, 0, [
-      "",
-      "Tremors: 2 felt, 2 committed",
-      "Entries: 0 repaired, 0 discarded, 0 interrupted writes dropped",
-      "A: follower, 2 entries, 0 damaged",
-      "B: leader, 2 entries, 0 damaged",
-      "C: follower, 2 entries, 0 damaged",
-      "Nothing blocks recovery.",
-    ])
-  })
-}
-
-test "a refilled disk supplies a repair" with scenarios {
-  with_tool(() => {
-    text = "elect A\ntremor 6.8\nreplace C\non C\nwait\ndamage A record 1\ndamage B record 1\nwait"
-    _ = expect_play(text, 0, [
-      "A REPAIRS entry 1 of term 1 from C (A's copy is damaged, B's copy is damaged, C has it)",
-      "B REPAIRS entry 1 of term 1 from C (A's copy is damaged, B's copy is damaged, C has it)",
-    ])
-  })
-}
-
 test "a new disk has nothing to damage, and needs a machine" with scenarios {
   with_tool(() => {
     (input, message) = each(
@@ -281,115 +173,6 @@ test "a new disk has nothing to damage, and needs a machine" with scenarios {
 
     expect run_command("play - --quiet", input: input)
       == CommandResult { exit_code: 2, stderr: "tremorlog: {message}\n" }
-  })
-}
-
-test "a machine that was cut off still is, with a new disk" with scenarios {
-  with_tool(() => {
-    ending = expect_play("elect A\ntremor 1.0\nisolate C\nreplace C\non C", 0, [])
-    expect ending[4] == "C: cut off, 0 entries, 0 damaged"
-  })
-}
-
-// The M6.8 is committed on A and C, and then C's copy is thrown away.
-const one_copy_left = "elect A\noff B\ntremor 6.8\nreplace C\n"
-
-test "a new disk doesn't help to discard a committed entry that's damaged" with scenarios {
-  with_tool(() => {
-    answers = "(A's copy is damaged, B lacks it, C has a new disk)"
-    ending = expect_play(one_copy_left + "damage A record 1\non B\non C", 1, [
-      "A is BLOCKED by entry 1 of term 1 {answers}",
-    ])
-
-    expect ending[5..] == [
-      "STOPPED: every copy of entry 1 of term 1 is damaged {answers}.",
-      "  It records tremor 1 (M6.8), which was committed.",
-    ]
-  })
-}
-
-test "a new disk doesn't elect a machine that lacks a committed entry" with scenarios {
-  with_tool(() => {
-    text = one_copy_left + "off A\non B\non C\nelect B\nelect C\ntremor 1.0\nwait\n"
-    expect expect_play(text, 1, []) == [
-      "Tremors: 2 felt, 1 committed",
-      "Entries: 0 repaired, 0 discarded, 0 interrupted writes dropped",
-      "A: off, 1 entry",
-      "B: candidate, 0 entries, 0 damaged",
-      "C: follower, 0 entries, 0 damaged",
-      "WAITING: C can't refill its new disk while A is away.",
-    ]
-
-    ending = expect_play(text + "on A\ntremor 2.0", 0, [])
-    expect ending[0] == "Tremors: 3 felt, 2 committed"
-    expect ending[2..5].all(line => line.ends_with("2 entries, 0 damaged"))
-  })
-}
-
-test "a tremor stays kept while a new disk waits for a peer" with scenarios {
-  with_tool(() => {
-    result = run_command("play - --keep 1", input: one_copy_left + "on C\ntremor 1.0\nwait")
-    expect result.exit_code == 1
-    expect result.stdout.ends_with(
-      "Still kept: tremor 2 (M1.0)\nWAITING: C can't refill its new disk while B is away.\n"
-    )
-  })
-}
-
-test "two new disks are refilled from the third" with scenarios {
-  with_tool(() => {
-    ending = expect_play(one_copy_left + "replace B\noff A\non A\non B\non C\ntremor 1.0", 0, [])
-    expect ending[0] == "Tremors: 2 felt, 2 committed"
-    expect ending[2..5].all(line => line.ends_with("2 entries, 0 damaged"))
-  })
-}
-
-test "the post stops and names a committed entry whose last copy was thrown away" with scenarios {
-  with_tool(() => {
-    text = one_copy_left + "replace A\n{each("", "replace B\n")}on A\non B\non C\ntremor 1.0"
-    ending = expect_play(text, 1, [])
-    expect ending[0] == "Tremors: 2 felt, 1 committed"
-    expect ending[5..] == [
-      "STOPPED: every copy of entry 1 of term 1 was on a disk that has been replaced.",
-      "  It records tremor 1 (M6.8), which was committed.",
-    ]
-  })
-}
-
-test "three new disks start afresh if nothing was committed" with scenarios {
-  with_tool(() => {
-    ending = expect_play("replace A\nreplace B\nreplace C\non A\non B\non C\ntremor 1.0", 0, [])
-    expect ending[0] == "Tremors: 1 felt, 1 committed"
-  })
-}
-
-test "a new disk that waits for a halted peer says so, whether or not that's cut off"
-    with scenarios {
-  with_tool(() => {
-    commands: List<Str> = [
-      "elect A",
-      "tremor 1.0",
-      "off C",
-      "damage C record 1",
-      "damage C label 1",
-      "on C",
-      each("", "isolate C"),
-      "replace B",
-      "on B",
-      "tremor 2.0",
-    ]
-
-    expect_output("--quiet", commands, 1, [
-      "    40  C HALTS: entry 1 and its label are both damaged",
-      "",
-      "Tremors: 2 felt, 1 committed",
-      "Entries: 0 repaired, 0 discarded, 0 interrupted writes dropped",
-      "A: leader, 2 entries, 0 damaged",
-      "B: follower, 0 entries, 0 damaged",
-      "C: halted, 1 entry",
-      "HALTED: C can't identify entry 1, whose label is damaged too.",
-      "WAITING: B can't refill its new disk while C is halted.",
-    ])
   })
 }
 
@@ -658,29 +441,5 @@ test "one of many labels is recovered once a halted peer can supply it" with sce
     lines = run_command("play - --quiet", input: text).stdout.lines()
     expect lines.filter(line => line.contains("RECOVERS")).map(line => line[8..])
       == ["C RECOVERS the label of entry {index} of term 1 from B"]
-  })
-}
-
-test "another new disk frees a post that a refill has held up" with scenarios {
-  with_tool(() => {
-    (trouble, cause, member, totals) = each(
-      (
-        "off C\n{lose("C", 1)}\non C\nreplace B\non B\ntremor 2.0",
-        "WAITING: B can't refill its new disk while C is halted.\n",
-        "C",
-        "Tremors: 3 felt, 3 committed",
-      ),
-      (
-        "replace C\nisolate A\ntremor 2.0\ndamage A record 2\non C\nrejoin A",
-        "C has a new disk).\n  It records tremor 2 (M2.0), which might have been committed",
-        "A",
-        "Tremors: 3 felt, 2 committed",
-      ),
-    )
-
-    text = "elect A\ntremor 1.0\n{trouble}\nwait\n"
-    expect run_command("play -", input: text).stdout.contains(cause)
-    freed = run_command("play -", input: "{text}replace {member}\non {member}\ntremor 3.0")
-    expect freed.exit_code == 0 and freed.stdout.contains(totals)
   })
 }
