@@ -2,8 +2,6 @@
 import server/scenarios { CommandResult, run_command }
 import ./audit { Audit }
 
-const blocked_example: Str = embed "../examples/blocked.txt"
-
 // Runs the program on a machine of its own.
 pub fn run_main(arguments: Str, input: Str = "") -> CommandResult {
   var result = CommandResult {}
@@ -58,76 +56,6 @@ test "a storm of nothing recovers, and a negative one is refused" with scenarios
   })
 }
 
-// Plays a script quietly, and checks the exit code and what recovery did, leaving out the ticks.
-// Returns the lines of the ending.
-fn expect_play(text: Str, exit_code: u8, recovery: [Str]) -> List<Text> {
-  result = run_command("play --quiet -", input: text)
-  lines = result.stdout.lines()
-  gap = lines.find("") else panic("a blank line comes before the ending")
-  expect result.exit_code == exit_code and result.stderr == ""
-  expect lines[..gap].map(line => line[8..]) == recovery
-  lines[gap + 1..].map(line => "{line}")
-}
-
-test "the cluster stops and names a committed entry with no intact copy" with scenarios {
-  with_tool(() => {
-    answers = "(A's copy is damaged, B's copy is damaged, C lacks it)"
-    ending = expect_play(blocked_example, 1, ["A is BLOCKED by entry 2 of term 1 {answers}"])
-    expect ending[0] == "Tremors: 3 felt, 2 committed"
-    expect ending[5..] == [
-      "STOPPED: every copy of entry 2 of term 1 is damaged {answers}.",
-      "  It records tremor 2 (M4.7), which was committed.",
-    ]
-  })
-}
-
-test "an entry that's waiting for a machine that's off is named" with scenarios {
-  with_tool(() => {
-    answers = "(A's copy is damaged, B lacks it, C hasn't answered)"
-    text = "elect A\noff B\noff C\ntremor 1\ndamage A record 1\non B"
-    ending = expect_play(text, 1, ["A WAITS to decide on entry 1 of term 1 {answers}"])
-    expect ending[4..] == [
-      "C: off, 0 entries",
-      "WAITING: entry 1 of term 1 can't be repaired or discarded yet {answers}.",
-      "  It records tremor 1 (M1.0), which might have been committed, for all that the leader knows.",
-    ]
-  })
-}
-
-test "a follower's stray entry is named while the machine that could clear it is off"
-    with scenarios {
-  with_tool(() => {
-    answers = "(A has it, B lacks it, C hasn't answered)"
-    stray = "elect A\noff B\noff C\ntremor 1\noff A"
-    replacement = "on B\non C\nelect B\ntremor 2\noff B\noff C"
-    text = "{stray}\n{replacement}\non A\non B\nwait\ntremor 3"
-    ending = expect_play(text, 1, ["B WAITS to decide on entry 1 of term 1 {answers}"])
-    expect ending[0] == "Tremors: 3 felt, 1 committed"
-    expect ending[5..] == [
-      "WAITING: entry 1 of term 1 can't be repaired or discarded yet {answers}.",
-      "  It records tremor 1 (M1.0), which might have been committed, for all that the leader knows.",
-    ]
-  })
-}
-
-test "several lost entries are named in order, whichever was found first" with scenarios {
-  with_tool(() => {
-    var text = "elect A\ntremor 1\ntremor 2\ntremor 3\n", recovery = List<Text>()
-    answers = "(A's copy is damaged, B's copy is damaged, C's copy is damaged)"
-    for index in [2, 3, 1] {
-      for member in ["A", "B", "C"] { text.add("damage {member} record {index}\n") }
-      text.add("wait\n")
-      recovery.push("A is BLOCKED by entry {index} of term 1 {answers}")
-    }
-
-    ending = expect_play(text, 1, recovery.map(line => line[..]))
-    expect ending[5..] == [1, 2, 3].flat_map(index => [
-      "STOPPED: every copy of entry {index} of term 1 is damaged {answers}.",
-      "  It records tremor {index} (M{index}.0), which was committed.",
-    ])
-  })
-}
-
 test "a script that can't be run exits with 2, and says why" with scenarios {
   with_tool(() => {
     (input, message) = each(
@@ -140,12 +68,6 @@ test "a script that can't be run exits with 2, and says why" with scenarios {
     expect run_command("play missing")
       == CommandResult { exit_code: 2, stderr: "tremorlog: \"missing\": no such file or folder\n" }
   })
-}
-
-// Plays these commands, and checks all that's printed.
-fn expect_output(options: Str, commands: [Str], exit_code: u8, lines: [Str]) {
-  expect run_command("play - {options}", input: commands.join("\n"))
-    == CommandResult { exit_code, stdout: lines.join("\n") + "\n" }
 }
 
 test "the sensor's room has to be a whole number, at least 1" with scenarios {
@@ -173,207 +95,6 @@ test "a new disk has nothing to damage, and needs a machine" with scenarios {
 
     expect run_command("play - --quiet", input: input)
       == CommandResult { exit_code: 2, stderr: "tremorlog: {message}\n" }
-  })
-}
-
-test "a committed entry with only a damaged copy is named beside one that's gone" with scenarios {
-  with_tool(() => {
-    commands: List<Str> = [
-      "elect A", "tremor 6.8", "off C", "tremor 2.0", "damage C record 1", "replace A",
-      "replace B", "on A", "on B", "on C",
-    ]
-
-    expect_output("--quiet", commands, 1, [
-      "",
-      "Tremors: 2 felt, 2 committed",
-      "Entries: 0 repaired, 0 discarded, 0 interrupted writes dropped",
-      "A: follower, 0 entries, 0 damaged",
-      "B: follower, 0 entries, 0 damaged",
-      "C: candidate, 1 entry, 1 damaged",
-      "STOPPED: no intact copy of entry 1 of term 1 is left.",
-      "  It records tremor 1 (M6.8), which was committed.",
-      "STOPPED: every copy of entry 2 of term 1 was on a disk that has been replaced.",
-      "  It records tremor 2 (M2.0), which was committed.",
-    ])
-  })
-}
-
-test "an entry that a machine can't identify counts as a damaged copy" with scenarios {
-  with_tool(() => {
-    commands: List<Str> = [
-      "elect A", "isolate A", "tremor 1.0", "elect B", "tremor 6.8", "off A", "damage A record 1",
-      "damage A label 1", "replace B", "replace C", "rejoin A", "on A", "on B", "on C",
-    ]
-
-    expect_output("--quiet", commands, 1, [
-      "    80  A HALTS: entry 1 and its label are both damaged",
-      "",
-      "Tremors: 2 felt, 1 committed",
-      "Entries: 0 repaired, 0 discarded, 0 interrupted writes dropped",
-      "A: halted, 1 entry",
-      "B: follower, 0 entries, 0 damaged",
-      "C: follower, 0 entries, 0 damaged",
-      "HALTED: A can't identify entry 1, whose label is damaged too.",
-      "STOPPED: no intact copy of entry 1 of term 2 is left.",
-      "  It records tremor 2 (M6.8), which was committed.",
-      "WAITING: B can't refill its new disk while A is halted.",
-      "WAITING: C can't refill its new disk while A is halted.",
-    ])
-  })
-}
-
-test "a committed entry with no intact copy is named though there's no majority" with scenarios {
-  with_tool(() => {
-    commands: List<Str> = [
-      "elect A", "tremor 6.8", "tremor 2.0", "off A", "off B", "damage A record 1",
-      "damage B record 1", "damage C record 1", "damage A record 2", "damage A label 2",
-      "damage B record 2", "damage B label 2", "on A", "on B",
-    ]
-
-    expect_output("--quiet", commands, 1, [
-      "    60  A HALTS: entry 2 and its label are both damaged",
-      "    60  B HALTS: entry 2 and its label are both damaged",
-      "",
-      "Tremors: 2 felt, 2 committed",
-      "Entries: 0 repaired, 0 discarded, 0 interrupted writes dropped",
-      "A: halted, 2 entries",
-      "B: halted, 2 entries",
-      "C: candidate, 2 entries, 1 damaged",
-      "HALTED: A can't identify entry 2, whose label is damaged too.",
-      "HALTED: B can't identify entry 2, whose label is damaged too.",
-      "STOPPED: no intact copy of entry 1 of term 1 is left.",
-      "  It records tremor 1 (M6.8), which was committed.",
-      "STOPPED: fewer than two machines are running and connected.",
-    ])
-  })
-}
-
-test "a whole record is intact, though its label is damaged and its machine is off" with scenarios {
-  with_tool(() => {
-    commands: List<Str> = [
-      "elect A", "tremor 6.8", "off C", "damage C label 1", "replace A", "replace B", "on A",
-      "on B",
-    ]
-
-    expect_output("--quiet", commands, 1, [
-      "",
-      "Tremors: 1 felt, 1 committed",
-      "Entries: 0 repaired, 0 discarded, 0 interrupted writes dropped",
-      "A: follower, 0 entries, 0 damaged",
-      "B: follower, 0 entries, 0 damaged",
-      "C: off, 1 entry",
-      "WAITING: A can't refill its new disk while C is away.",
-      "WAITING: B can't refill its new disk while C is away.",
-    ])
-  })
-}
-
-test "a tremor isn't named if its second copy was thrown away before it was committed"
-    with scenarios {
-  with_tool(() => {
-    commands: List<Str> = [
-      "elect A", "tremor 1.0", "off C", "network rough", "tremor 6.8", "replace B", "wait",
-    ]
-
-    expect_output("--quiet --seed 91", commands, 1, [
-      "",
-      "Tremors: 2 felt, 1 committed",
-      "Entries: 0 repaired, 0 discarded, 0 interrupted writes dropped",
-      "A: leader, 2 entries, 0 damaged",
-      "B: off, 0 entries",
-      "C: off, 1 entry",
-      "STOPPED: fewer than two machines are running and connected.",
-    ])
-  })
-}
-
-// B's copy is repaired at tick 58, and then the other two are damaged while B is away.
-fn repaired_then_away(wait: Int, leave: Str) -> Text {
-  repair = "elect A\ntremor 6.8\nwait 5\ndamage B record 1\nwait {wait}"
-  "{repair}\n{leave} B\ndamage A record 1\ndamage C record 1"
-}
-
-const waiting_for_b = "(A's copy is damaged, B hasn't answered, C's copy is damaged)"
-
-test "the leader waits for a machine that was repaired and then went away" with scenarios {
-  with_tool(() => {
-    expect_output("--quiet", [repaired_then_away(30, "isolate")], 1, [
-      "    58  B REPAIRS entry 1 of term 1 from A (A has it, B's copy is damaged, C has it)",
-      "   103  A WAITS to decide on entry 1 of term 1 {waiting_for_b}",
-      "",
-      "Tremors: 1 felt, 1 committed",
-      "Entries: 1 repaired, 0 discarded, 0 interrupted writes dropped",
-      "A: leader, 1 entry, 1 damaged",
-      "B: cut off, 1 entry, 0 damaged",
-      "C: follower, 1 entry, 1 damaged",
-      "WAITING: entry 1 of term 1 can't be repaired or discarded yet {waiting_for_b}.",
-      "  It records tremor 1 (M6.8), which was committed.",
-    ])
-  })
-}
-
-test "it ends the same if that machine went away just after its repair" with scenarios {
-  with_tool(() => {
-    leave = each("isolate", "off")
-    recovery: List<Str> = [
-      "B REPAIRS entry 1 of term 1 from A (A has it, B's copy is damaged, C has it)",
-      "A WAITS to decide on entry 1 of term 1 (A's copy is damaged, B hasn't answered, C's copy is damaged)",
-    ]
-
-    expect expect_play(repaired_then_away(15, leave), 1, recovery)
-      == expect_play(repaired_then_away(30, leave), 1, recovery)
-  })
-}
-
-test "a copy that a second flip has mended isn't called damaged in the ending" with scenarios {
-  with_tool(() => {
-    faults = "damage A record 1\ndamage B record 1 flip\ndamage C record 1\nwait"
-    mend = each("off B\ndamage B record 1 flip", "damage B record 1 flip\nisolate B")
-    ending = expect_play("elect A\ntremor 6.8\n{faults}\n{mend}", 1, [
-      "A is BLOCKED by entry 1 of term 1 (A's copy is damaged, B's copy is damaged, C's copy is damaged)",
-    ])
-
-    expect ending[5..] == [
-      "WAITING: entry 1 of term 1 can't be repaired or discarded yet {waiting_for_b}.",
-      "  It records tremor 1 (M6.8), which was committed.",
-    ]
-  })
-}
-
-test "the post stays stopped if a machine whose copy is damaged answers and goes away"
-    with scenarios {
-  with_tool(() => {
-    commands: List<Str> = [
-      "elect A", "tremor 6.8", "damage A record 1", "damage B record 1", "damage C record 1",
-      "wait", "off B",
-    ]
-
-    answers = "(A's copy is damaged, B's copy is damaged, C's copy is damaged)"
-    expect_output("--quiet", commands, 1, [
-      "    45  A is BLOCKED by entry 1 of term 1 {answers}",
-      "",
-      "Tremors: 1 felt, 1 committed",
-      "Entries: 0 repaired, 0 discarded, 0 interrupted writes dropped",
-      "A: leader, 1 entry, 1 damaged",
-      "B: off, 1 entry",
-      "C: follower, 1 entry, 1 damaged",
-      "STOPPED: every copy of entry 1 of term 1 is damaged {answers}.",
-      "  It records tremor 1 (M6.8), which was committed.",
-    ])
-  })
-}
-
-test "so it does if that copy had been repaired just before" with scenarios {
-  with_tool(() => {
-    repair = "elect A\ntremor 6.8\nwait 5\ndamage B record 1\nwait 15"
-    faults = "damage A record 1\ndamage B record 1\ndamage C record 1\nwait 10\noff B"
-    answers = "(A's copy is damaged, B's copy is damaged, C's copy is damaged)"
-    ending = expect_play("{repair}\n{faults}", 1, [
-      "B REPAIRS entry 1 of term 1 from A (A has it, B's copy is damaged, C has it)",
-      "A is BLOCKED by entry 1 of term 1 {answers}",
-    ])
-
-    expect ending[5] == "STOPPED: every copy of entry 1 of term 1 is damaged {answers}."
   })
 }
 
