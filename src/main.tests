@@ -1,7 +1,7 @@
 // These test the command line. The tests in src/runs/ play scripts, and each file has one subject.
 import server/scenarios { CommandResult, run_command }
 import ./audit { Audit }
-import ./runs/tool
+import ./runs/tool { Run }
 
 // Runs the program on a simulated machine of its own.
 pub fn run_main(arguments: Str, input: Str = "") -> CommandResult {
@@ -83,4 +83,46 @@ test "a new disk has nothing to damage, and needs a machine" {
 
   expect run_main("play - --quiet", input: input)
     == CommandResult { exit_code: 2, stderr: "tremorlog: {message}\n" }
+}
+
+test "a script is read from the file that's named" {
+  text = "elect A\ntremor 1.5\n"
+  scenarios.run(main, autostart: false, files: [("faults.txt", text)], () => {
+    from_file = run_command("play faults.txt")
+    expect from_file.exit_code == 0 and from_file == run_command("play -", input: text)
+  })
+}
+
+test "a script may have comments, blank lines, lower case and a magnitude below zero" {
+  text = """
+    # No majority.
+    off a
+    isolate b
+
+    tremor -0.5  # This one is refused.
+    on A
+    elect A
+    tremor 4
+    """
+
+  expect tool.play(text) == Run {
+    exit_code: 0,
+    journal: [
+      "     0  * A loses power",
+      "     0  * B is cut off from the network",
+      "   200  tremor 1 (M-0.5) is refused: no leader can take it",
+      "   220  * A is powered on",
+      "   257  C leads term 8",
+      "   258  C takes tremor 2 (M4.0) as entry 1 of term 8",
+      "   267  tremor 2 (M4.0) is committed as entry 1",
+    ],
+    ending: [
+      "Tremors: 2 felt, 1 committed",
+      "Entries: 0 repaired, 0 discarded, 0 interrupted writes dropped",
+      "A: follower, 1 entry, 0 damaged",
+      "B: cut off, 0 entries, 0 damaged",
+      "C: leader, 1 entry, 0 damaged",
+      "Nothing blocks recovery.",
+    ],
+  }
 }

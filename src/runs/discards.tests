@@ -214,3 +214,44 @@ test "misdirected writes don't put a discarded entry in a committed one's place"
   expect run.tremor_totals() == "Tremors: 3 felt, 2 committed"
   expect run.machines()[1..].all(line => line.ends_with("2 entries, 0 damaged"))
 }
+
+test "a leader steps down for an entry that both followers have, and its own is discarded" {
+  script = """
+    elect A; isolate A; tremor 6.8; elect B; isolate B; tremor 1.0; off B; rejoin A; elect A
+    elect A; elect A; on B; rejoin B; off A; elect B; elect B; on A; wait; tremor 2.0
+    """
+
+  expect play(script) == Run {
+    exit_code: 0,
+    journal: [
+      "     3  A leads term 1",
+      "    20  * A is cut off from the network",
+      "    20  A takes tremor 1 (M6.8) as entry 1 of term 1",
+      "    46  B leads term 2",
+      "    60  * B is cut off from the network",
+      "    60  B takes tremor 2 (M1.0) as entry 1 of term 2",
+      "    80  * B loses power",
+      "    80  * A is back on the network",
+      "   122  A leads term 5",
+      "   130  tremor 1 (M6.8) is committed as entry 1",
+      "   140  * B is powered on",
+      "   140  * B is back on the network",
+      "   140  * A loses power",
+      "   180  * A is powered on",
+      "   195  B leads term 7",
+      "   202  B steps down for entry 1 of term 1 (A has it, B lacks it, C has it)",
+      "   231  A leads term 8",
+      "   241  B DISCARDS entry 1 of term 2 (A lacks it, B has it, C lacks it)",
+      "   381  A takes tremor 3 (M2.0) as entry 2 of term 8",
+      "   384  tremor 3 (M2.0) is committed as entry 2",
+    ],
+    ending: [
+      "Tremors: 3 felt, 2 committed",
+      "Entries: 0 repaired, 1 discarded, 0 interrupted writes dropped",
+      "A: leader, 2 entries, 0 damaged",
+      "B: follower, 2 entries, 0 damaged",
+      "C: follower, 2 entries, 0 damaged",
+      "Nothing blocks recovery.",
+    ],
+  }
+}

@@ -144,3 +144,26 @@ test "a tremor isn't named if its second copy was thrown away before it was comm
     ],
   }
 }
+
+test "a machine that's off with a mended copy is listed as not having answered" {
+  script = """
+    elect A; tremor 6.8; damage A record 1; damage B record 1 flip
+    damage C record 1; wait; off B; damage B record 1 flip
+    """
+
+  expect play(script, "--quiet") == Run {
+    exit_code: 1,
+    journal: [
+      "    45  A is BLOCKED by entry 1 of term 1 (A's copy is damaged, B's copy is damaged, C's copy is damaged)",
+    ],
+    ending: [
+      "Tremors: 1 felt, 1 committed",
+      "Entries: 0 repaired, 0 discarded, 0 interrupted writes dropped",
+      "A: leader, 1 entry, 1 damaged",
+      "B: off, 1 entry",
+      "C: follower, 1 entry, 1 damaged",
+      "WAITING: entry 1 of term 1 can't be repaired or discarded yet (A's copy is damaged, B hasn't answered, C's copy is damaged).",
+      "  It records tremor 1 (M6.8), which was committed.",
+    ],
+  }
+}

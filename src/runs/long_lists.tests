@@ -1,6 +1,6 @@
 // A long list of stuck polls or lost labels is repeated less often, which mustn't hold recovery up.
 import server/scenarios
-import ./tool { play }
+import ./tool { Run, play }
 
 const long_log = "elect A" + "; tremor 2.0".repeat(600)
 
@@ -56,4 +56,52 @@ test "one of many labels is recovered once a halted peer can supply it" {
   run = play("{long_log}; {faults}; {mend}", "--quiet")
   expect run.events().filter(line => line.contains("RECOVERS"))
     == ["C RECOVERS the label of entry {index} of term 1 from B"]
+}
+
+test "nine stuck polls, which is one too many for each heartbeat, are repaired once B is back" {
+  var script = "elect A" + "; tremor 2.0".repeat(9) + "; off B"
+  for member in ["A", "C"] {
+    for index in 1..=9 { script.add("; damage {member} record {index}") }
+  }
+
+  expect play("{script}; wait; on B; tremor 6.8", "--quiet") == Run {
+    exit_code: 0,
+    journal: [
+      "   233  A WAITS to decide on entry 2 of term 1 (A's copy is damaged, B hasn't answered, C's copy is damaged)",
+      "   233  A WAITS to decide on entry 3 of term 1 (A's copy is damaged, B hasn't answered, C's copy is damaged)",
+      "   233  A WAITS to decide on entry 4 of term 1 (A's copy is damaged, B hasn't answered, C's copy is damaged)",
+      "   238  A WAITS to decide on entry 5 of term 1 (A's copy is damaged, B hasn't answered, C's copy is damaged)",
+      "   238  A WAITS to decide on entry 6 of term 1 (A's copy is damaged, B hasn't answered, C's copy is damaged)",
+      "   238  A WAITS to decide on entry 7 of term 1 (A's copy is damaged, B hasn't answered, C's copy is damaged)",
+      "   238  A WAITS to decide on entry 8 of term 1 (A's copy is damaged, B hasn't answered, C's copy is damaged)",
+      "   238  A WAITS to decide on entry 9 of term 1 (A's copy is damaged, B hasn't answered, C's copy is damaged)",
+      "   238  A WAITS to decide on entry 1 of term 1 (A's copy is damaged, B hasn't answered, C's copy is damaged)",
+      "   420  A REPAIRS entry 2 of term 1 from B (A's copy is damaged, B has it, C's copy is damaged)",
+      "   421  A REPAIRS entry 4 of term 1 from B (A's copy is damaged, B has it, C's copy is damaged)",
+      "   421  A REPAIRS entry 8 of term 1 from B (A's copy is damaged, B has it, C's copy is damaged)",
+      "   422  A REPAIRS entry 9 of term 1 from B (A's copy is damaged, B has it, C's copy is damaged)",
+      "   422  C REPAIRS entry 2 of term 1 from B (A's copy is damaged, B has it, C's copy is damaged)",
+      "   422  A REPAIRS entry 5 of term 1 from B (A's copy is damaged, B has it, C's copy is damaged)",
+      "   422  C REPAIRS entry 4 of term 1 from B (A's copy is damaged, B has it, C's copy is damaged)",
+      "   422  C REPAIRS entry 8 of term 1 from B (A's copy is damaged, B has it, C's copy is damaged)",
+      "   423  A REPAIRS entry 6 of term 1 from B (A's copy is damaged, B has it, C's copy is damaged)",
+      "   423  A REPAIRS entry 1 of term 1 from B (A's copy is damaged, B has it, C's copy is damaged)",
+      "   423  A REPAIRS entry 7 of term 1 from B (A's copy is damaged, B has it, C's copy is damaged)",
+      "   424  A REPAIRS entry 3 of term 1 from B (A's copy is damaged, B has it, C's copy is damaged)",
+      "   424  C REPAIRS entry 9 of term 1 from B (A's copy is damaged, B has it, C's copy is damaged)",
+      "   424  C REPAIRS entry 5 of term 1 from B (A's copy is damaged, B has it, C's copy is damaged)",
+      "   424  C REPAIRS entry 6 of term 1 from B (A's copy is damaged, B has it, C's copy is damaged)",
+      "   425  C REPAIRS entry 3 of term 1 from B (A's copy is damaged, B has it, C's copy is damaged)",
+      "   426  C REPAIRS entry 1 of term 1 from B (A's copy is damaged, B has it, C's copy is damaged)",
+      "   426  C REPAIRS entry 7 of term 1 from B (A's copy is damaged, B has it, C's copy is damaged)",
+    ],
+    ending: [
+      "Tremors: 10 felt, 10 committed",
+      "Entries: 18 repaired, 0 discarded, 0 interrupted writes dropped",
+      "A: leader, 10 entries, 0 damaged",
+      "B: follower, 10 entries, 0 damaged",
+      "C: follower, 10 entries, 0 damaged",
+      "Nothing blocks recovery.",
+    ],
+  }
 }

@@ -219,3 +219,22 @@ test "the post stops and names a committed entry whose last copy was thrown away
     "  It records tremor 1 (M6.8), which was committed.",
   ]
 }
+
+test "a tremor is refused once a new disk has left a damaged entry blocked" {
+  script = "elect A; off B; tremor 6.8; replace C; damage A record 1; on B; on C; wait; tremor 2.0"
+  expect play(script, "--quiet") == Run {
+    exit_code: 1,
+    journal: [
+      "    48  A is BLOCKED by entry 1 of term 1 (A's copy is damaged, B lacks it, C has a new disk)",
+    ],
+    ending: [
+      "Tremors: 2 felt, 1 committed",
+      "Entries: 0 repaired, 0 discarded, 0 interrupted writes dropped",
+      "A: leader, 1 entry, 1 damaged",
+      "B: follower, 0 entries, 0 damaged",
+      "C: follower, 0 entries, 0 damaged",
+      "STOPPED: every copy of entry 1 of term 1 is damaged (A's copy is damaged, B lacks it, C has a new disk).",
+      "  It records tremor 1 (M6.8), which was committed.",
+    ],
+  }
+}

@@ -113,3 +113,22 @@ test "the post stops if a machine that was just repaired reports new damage and 
 
   expect run.outcome()[0] == "STOPPED: every copy of entry 1 of term 1 is damaged {all_damaged}."
 }
+
+test "a machine whose answer may have crossed its repair is listed as not having answered" {
+  expect play(repaired_then_away(15, "isolate"), "--quiet") == Run {
+    exit_code: 1,
+    journal: [
+      "    58  B REPAIRS entry 1 of term 1 from A (A has it, B's copy is damaged, C has it)",
+      "    88  A WAITS to decide on entry 1 of term 1 (A's copy is damaged, B hasn't answered, C's copy is damaged)",
+    ],
+    ending: [
+      "Tremors: 1 felt, 1 committed",
+      "Entries: 1 repaired, 0 discarded, 0 interrupted writes dropped",
+      "A: leader, 1 entry, 1 damaged",
+      "B: cut off, 1 entry, 0 damaged",
+      "C: follower, 1 entry, 1 damaged",
+      "WAITING: entry 1 of term 1 can't be repaired or discarded yet (A's copy is damaged, B hasn't answered, C's copy is damaged).",
+      "  It records tremor 1 (M6.8), which was committed.",
+    ],
+  }
+}
