@@ -1,9 +1,10 @@
 // Checks the rules in NOTES.md from outside. It sees all three disks at once and compares their raw
 // bytes, so it doesn't depend on what any node believes or reports.
 import ./backlog { Room }
-import ./block { Block, block_size }
+import ./block { Block }
 import ./cluster { Cluster, Happening }
-import ./disk { Area, Disk, Percent }
+import ./disk { Disk }
+import ./disk_audit { DiskAudit, Work, decoded }
 import ./entry { Entry, Index, Label, Term }
 import ./ledger { Ledger }
 import ./member { Member }
@@ -12,44 +13,32 @@ import ./poll { Answer, Poll }
 import ./report { Ending }
 
 pub type Audit {
-  // For each machine, the entries that it holds: each record as it was when its label was finished.
-  held: List<List<Block>> = [[], [], []],
-  // What its old disks held, until it's refilled.
-  thrown_away: List<Set<Block>> = [Set(), Set(), Set()],
-  last_seen: List<Disk> = [Disk.new(), Disk.new(), Disk.new()],
-  waiting_tears: Map<(Member, Area), Percent> = Map(),  // Those that have been announced.
-  has_leftovers: List<Bool> = [false, false, false],    // Records of entries that were discarded.
-  was_halted: List<Bool> = [false, false, false],
+  machines: List<MachineAudit>,
   may_surprise: Bool = false,  // A held-up packet or a second flip could mend a copy at any time.
   journal_size: Size = 0,
   terms_led: Set<Term> = Set(),
-  last_term_present: List<Term> = [0, 0, 0],
-  confirmed: Work = Work {},  // All that was both done and reported.
-  ledger: Ledger?,            // For a sensor that keeps its tremors.
+  totals: Totals = Totals {},
+  ledger: Ledger?,  // For a sensor that keeps its tremors.
 }
 
-// What recovery has done to a disk.
-type Work {
-  repaired: List<Label> = [],
-  discarded: List<Label> = [],
-  rebuilt: List<Label> = [],
-  recovered: List<Label> = [],
-  dropped: List<Index> = [],  // Interrupted writes.
+type MachineAudit {
+  disk: DiskAudit = DiskAudit(),
+  thrown_away: Set<Block> = Set(),  // What its old disks held, until it's refilled.
+  last_term_present: Term = 0,
 }
 
-pub fn Audit.new(keep: Room? = none) -> Audit { Audit { ledger: keep.map(room => Ledger(room)) } }
+// The work that the ending counts. Each piece was both done and reported.
+type Totals { repaired: Size = 0, discarded: Size = 0, dropped: Size = 0 }
 
-fn Audit.holders(self, slot: Int, original: Block) -> List<Member> {
-  Member.all.filter(member => @held[Int(member)].get(slot) == original)
+pub fn Audit.new(keep: Room? = none) -> Audit {
+  Audit { machines: Member.all.map(_ => MachineAudit {}), ledger: keep.map(room => Ledger(room)) }
 }
 
-fn Audit.holds(self, member: Member, label: Label) -> Bool {
-  @held[Int(member)].get(label.index - 1) is some(original) and decoded(original).label() == label
-}
+fn Audit.machine(self, member: Member) -> edit MachineAudit { @machines[Int(member)] }
 
-fn decoded(original: Block) -> Entry {
-  block.unseal<Entry>(original) else panic("a label was written before its record was whole")
-}
+fn Audit.held(self, member: Member) -> [Block] { @machine(member).disk.held }
+
+fn Audit.holds(self, member: Member, label: Label) -> Bool { @machine(member).disk.holds(label) }
 
 pub fn Audit.watch(edit self, cluster: Cluster) {
   news = cluster.journal[@journal_size..].map(line => line.happening)
@@ -59,20 +48,19 @@ pub fn Audit.watch(edit self, cluster: Cluster) {
   }
 
   is_damage = news.any(happening => happening is :changed(:damage(_, _, _, _)))
-  if not is_damage { @check_tears(cluster, news) }
   for member in Member.all {
-    @check_report(news, member, @watch_disk(cluster, member, is_damage))
+    @watch_disk(cluster, member, news, is_damage)
     if is_refilling(cluster, member) {
       expect (cluster.node(member)?.role else :follower) is :follower
     } else {
-      @thrown_away[Int(member)].clear()
+      @machine(member).thrown_away.clear()
     }
   }
 
   for member in present(cluster) {
     // A new disk starts again from term 0, but what the old one answered still stands.
     term = cluster.node(member)?.ballot.term else panic("it's running")
-    @last_term_present[Int(member)] = max(@last_term_present[Int(member)], term)
+    @machine(member).last_term_present = max(@machine(member).last_term_present, term)
   }
 
   // Any machine that loses power is off.
@@ -106,16 +94,17 @@ pub fn Audit.watch(edit self, cluster: Cluster) {
   for slot, label in cluster.committed {
     tremor = cluster.handed_over[label]
     original = block.seal(Entry { index: slot + 1, term: label.term, tremor })
-    holders = @holders(slot, original)
     expect Member.all.count(
-      member => holders.has(member) or @thrown_away[Int(member)].has(original)
+      member => @held(member).get(slot) == original or @machine(member).thrown_away.has(original)
     ) >= 2
   }
 
   // No tremor is committed twice, or before one that was felt earlier.
   numbers = cluster.committed.map(label => cluster.handed_over[label].number)
   expect every at in 1..numbers.size { numbers[at - 1] < numbers[at] }
-  if edit @ledger is some(ledger) { ledger.watch(cluster, news, @held) }
+  if edit @ledger is some(ledger) {
+    ledger.watch(cluster, news, @machines.map(machine => machine.disk.held))
+  }
 
   // No leader believes in a different history.
   for member in Member.all {
@@ -132,40 +121,46 @@ fn is_refilling(cluster: Cluster, member: Member) -> Bool {
 // Nothing of the old disk is left, and nothing is reported about it.
 fn Audit.forget_disk(edit self, cluster: Cluster, member: Member) {
   expect cluster.machine(member) is :off(disk) and disk == Disk.replacement()
-  at = Int(member)
-  @thrown_away[at].extend(replace(edit @held[at], []))
-  @last_seen[at] = Disk.replacement()
-  @has_leftovers[at] = false
-  @was_halted[at] = false
-  @waiting_tears.retain((key, _) => key.0 != member)
+  edit machine = @machine(member)
+  machine.thrown_away.extend(replace(edit machine.disk, DiskAudit()).held)
 
   // With two disks gone, nobody may know of a term that left no entry on the third.
   if member.peers().any(peer => is_refilling(cluster, peer)) {
-    @terms_led.retain(term => @held.any(log => log.any(original => decoded(original).term == term)))
+    entries = @machines.flat_map(other => other.disk.held.map(original => decoded(original)))
+    @terms_led.retain(term => entries.any(entry => entry.term == term))
   }
 }
 
-// Each tear that's announced strikes the next write to its area, and no other write loses power.
-fn Audit.check_tears(edit self, cluster: Cluster, news: [Happening]) {
-  for happening in news {
-    if happening is :torn(member, tear) {
-      expect @waiting_tears.swap_remove((member, tear.area)) == tear.landed
-    }
+fn Audit.watch_disk(
+  edit self,
+  cluster: Cluster,
+  member: Member,
+  news: [Happening],
+  is_damage: Bool,
+) {
+  edit disk = @machine(member).disk
+  if not is_damage {
+    disk.check_tears(member, cluster.machine(member).disk(), news)
   }
 
-  for (member, area), _ in @waiting_tears {
-    expect cluster.machine(member).disk().blocks(area) == @last_seen[Int(member)].blocks(area)
-  }
+  done = disk.watch(cluster.machine(member), is_damage)
+  @check_discards(cluster, member, done)
+  @check_report(news, member, done)
+  @totals.repaired += done.repaired.size
+  @totals.discarded += done.discarded.size
+  @totals.dropped += done.dropped.size
+}
 
-  for happening in news {
-    if happening is :changed(:tear(member, tear)) {
-      @waiting_tears[(member, tear.area)] = tear.landed
-    }
+// An entry only leaves a disk when neither other machine holds it, damaged or not.
+fn Audit.check_discards(self, cluster: Cluster, member: Member, done: Work) {
+  for label in done.discarded {
+    expect not member.peers().any(peer => @holds(peer, label))
+    expect not cluster.committed.has(label)
   }
 }
 
 // A machine reports just what it did to its disk, even if it lost power in doing it.
-fn Audit.check_report(edit self, news: [Happening], member: Member, done: Work) {
+fn Audit.check_report(self, news: [Happening], member: Member, done: Work) {
   var reported = Work {}, lost_power = false
   for happening in news {
     if happening is :torn(who, _) and who == member { lost_power = true }
@@ -187,81 +182,8 @@ fn Audit.check_report(edit self, news: [Happening], member: Member, done: Work) 
     }
   }
 
-  @confirmed.repaired += reported.repaired
-  @confirmed.discarded += reported.discarded
-  @confirmed.dropped += reported.dropped
-
   reported.repaired.sort_by(label => label.index)
   expect reported == done
-}
-
-fn Audit.watch_disk(edit self, cluster: Cluster, member: Member, is_damage: Bool) -> Work {
-  var done = Work {}
-  disk = cluster.machine(member).disk()
-  at = Int(member)
-  labeled = disk.labels.count(label => label.size == block_size)
-
-  // An entry only leaves a disk when neither other machine holds it, damaged or not.
-  for slot in labeled..@held[at].size {
-    expect @holders(slot, @held[at][slot]) == [member]
-    label = decoded(@held[at][slot]).label()
-    expect not cluster.committed.has(label)
-    done.discarded.push(label)
-  }
-
-  // What a discard leaves behind is neither an interrupted write nor an entry to take back, and is
-  // gone before the machine runs again.
-  if @has_leftovers[at] or not done.discarded.is_empty() {
-    expect labeled == disk.labels.size and labeled <= @held[at].size
-    @has_leftovers[at] = disk.records.size > labeled
-    expect not @has_leftovers[at] or cluster.machine(member) is not :running(_)
-  } else if disk.records.size < @last_seen[at].records.size {
-    done.dropped.push(disk.records.size + 1)
-  }
-
-  @held[at].truncate(labeled)
-
-  // A machine only writes over a bad record, and only with the original, though that may be torn.
-  for slot, original in @held[at] {
-    if not is_damage and disk.records[slot] != @last_seen[at].records[slot] {
-      before = @last_seen[at].records[slot]
-      expect before != original
-      expect every i, byte in disk.records[slot] { byte == original[i] or byte == before[i] }
-      if disk.records[slot] == original { done.repaired.push(decoded(original).label()) }
-    }
-  }
-
-  for slot in @held[at].size..labeled {
-    expect decoded(disk.records[slot]).index == slot + 1
-    @held[at].push(disk.records[slot])
-  }
-
-  // Any label that's written for a record that was already there is the original, though that may
-  // be torn. A halted machine can only have had it from a peer, unless the record is intact.
-  for slot in 0..min(labeled, @last_seen[at].records.size) {
-    before = @last_seen[at].labels.get(slot)
-    if is_damage or disk.labels[slot] == before { continue }
-    label = decoded(@held[at][slot]).label()
-    original = block.seal(label)
-    if disk.labels[slot] != original {
-      expect every i, byte in disk.labels[slot] { byte == original[i] or byte == before?.get(i) }
-    } else if @was_halted[at] and disk.records[slot] != @held[at][slot] {
-      done.recovered.push(label)
-    } else {
-      done.rebuilt.push(label)
-    }
-  }
-
-  // Nothing is erased while a machine stays halted, and its term and vote don't change.
-  is_halted = cluster.machine(member) is :halted(_)
-  if @was_halted[at] and is_halted and not is_damage {
-    expect disk.records == @last_seen[at].records and disk.ballots == @last_seen[at].ballots
-    expect disk.labels.size == @last_seen[at].labels.size
-  }
-
-  @was_halted[at] = is_halted
-  @last_seen[at] = disk
-  done
 }
 
 // The machines that are running and on the network. This doesn't ask the cluster, which could be
@@ -280,13 +202,13 @@ fn Audit.true_answer(self, cluster: Cluster, member: Member, label: Label) -> An
     return if is_wanted and is_refilling(cluster, member) { :unknown } else { :lacks }
   }
 
-  original = @held[Int(member)][slot]
+  original = @held(member)[slot]
   entry = decoded(original)
   if cluster.machine(member).disk().records[slot] == original { :intact(entry) } else { :damaged }
 }
 
 fn Audit.labels_of(self, member: Member) -> List<Label> {
-  @held[Int(member)].map(original => decoded(original).label())
+  @held(member).map(original => decoded(original).label())
 }
 
 // The entries that the machines that are present can't settle among themselves, in order.
@@ -313,7 +235,7 @@ fn Audit.unsettled(self, cluster: Cluster, leader: Member) -> List<Label> {
 // The entries that a machine can identify, by slot, each as its original record. One that's running
 // remembers them all. Any other needs the label or the record, even a record that has no label yet.
 fn Audit.identified(self, cluster: Cluster, member: Member) -> List<Block?> {
-  held = @held[Int(member)]
+  held = @held(member)
   machine = cluster.machine(member)
   disk = machine.disk()
   var known = List<Block?>()
@@ -442,7 +364,7 @@ fn Audit.check_at_rest(self, cluster: Cluster) {
     for member in Member.all {
       if members.has(member) {
         expect poll.answer(member) == @true_answer(cluster, member, poll.label)
-      } else if @last_term_present[Int(member)] < leader.ballot.term {
+      } else if @machine(member).last_term_present < leader.ballot.term {
         expect poll.answer(member) is :silent
       }
     }
@@ -452,11 +374,11 @@ fn Audit.check_at_rest(self, cluster: Cluster) {
     == polls.all(poll => poll.answer(leader.me) is :lacks and poll.answers.has(:silent))
   if not unsettled.is_empty() { return }
 
-  history = @held[Int(leader.me)]
+  history = @held(leader.me)
   for member in members {
     disk = cluster.machine(member).disk()
     expect not disk.is_replacement
-    expect disk.records == history and @held[Int(member)] == history
+    expect disk.records == history and @held(member) == history
     expect disk.labels == @labels_of(member).map(label => block.seal(label))
   }
 
@@ -467,11 +389,11 @@ fn Audit.check_at_rest(self, cluster: Cluster) {
 // are taken from the nodes, and the polls while a new disk waits for that machine.
 pub fn Audit.expected_ending(self, cluster: Cluster) -> Ending {
   felt = cluster.journal.count(line => line.happening is :handed_over(_, _, _) | :refused(_))
-  Work { repaired, discarded, dropped, .. } = @confirmed
-  writes = dropped.size.with_noun("interrupted write", "interrupted writes")
+  Totals { repaired, discarded, dropped } = @totals
+  writes = dropped.with_noun("interrupted write", "interrupted writes")
   var lines: List<Text> = [
     "Tremors: {felt} felt, {cluster.committed.size} committed",
-    "Entries: {repaired.size} repaired, {discarded.size} discarded, {writes} dropped",
+    "Entries: {repaired} repaired, {discarded} discarded, {writes} dropped",
   ]
 
   var causes = List<Text>()
@@ -552,7 +474,7 @@ fn Audit.expected_cause(self, cluster: Cluster, take poll: Poll) -> Text {
 
   slot = poll.label.index - 1
   holder = present(cluster).first_where(member => @labels_of(member).has(poll.label))
-  tremor = decoded(@held[Int(holder else panic("it's on a disk"))][slot]).tremor
+  tremor = decoded(@held(holder else panic("it's on a disk"))[slot]).tremor
   answers = Member.all.map(member => match poll.answer(member) {
     :intact(_) => "{member} has it"
     :damaged => "{member}'s copy is damaged"
@@ -582,7 +504,7 @@ fn Audit.check_next_tremor(edit self, edit cluster: Cluster) {
   leader = (cluster.working_leader() else panic("two connected machines have a leader")).me
 
   // A tear that was still waiting would cut the power.
-  if @waiting_tears.keys().any(((member, _)) => present(cluster).has(member)) { return }
+  if present(cluster).any(member => not @machine(member).disk.waiting_tears.is_empty()) { return }
 
   expected = cluster.committed.size + if @unsettled(cluster, leader).is_empty() { 1 } else { 0 }
   for step in [Step.tremor(1.0), :pass(20)] { play(edit cluster, step, seen => @watch(seen)) }
