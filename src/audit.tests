@@ -40,6 +40,8 @@ fn Audit.held(self, member: Member) -> [Block] { @machine(member).disk.held }
 
 fn Audit.holds(self, member: Member, label: Label) -> Bool { @machine(member).disk.holds(label) }
 
+// Runs after everything that happens to the cluster, and checks the rules that hold at every step.
+// `check_at_rest` has those that only hold once it has gone quiet.
 pub fn Audit.watch(edit self, cluster: Cluster) {
   news = cluster.journal[@journal_size..].map(line => line.happening)
   @journal_size = cluster.journal.size
@@ -47,30 +49,53 @@ pub fn Audit.watch(edit self, cluster: Cluster) {
     if happening is :changed(:replace_disk(member)) { @forget_disk(cluster, member) }
   }
 
-  is_damage = news.any(happening => happening is :changed(:damage(_, _, _, _)))
   for member in Member.all {
-    @watch_disk(cluster, member, news, is_damage)
-    if is_refilling(cluster, member) {
-      expect (cluster.node(member)?.role else :follower) is :follower
-    } else {
-      @machine(member).thrown_away.clear()
-    }
+    @watch_disk(cluster, member, news)
+    @watch_refill(cluster, member)
   }
 
+  @note_terms(cluster)
+  check_power_cuts(cluster, news)
+  @check_reasons_to_stop(cluster, news)
+  @check_one_leader_per_term(news)
+  @check_committed_copies(cluster)
+  check_commit_order(cluster)
+  check_one_history(cluster)
+  if edit @ledger is some(ledger) {
+    ledger.watch(cluster, news, @machines.map(machine => machine.disk.held))
+  }
+}
+
+// Rule 15. A machine doesn't stand or lead until it's refilled. From then on, its old disks no
+// longer count as copies.
+fn Audit.watch_refill(edit self, cluster: Cluster, member: Member) {
+  if is_refilling(cluster, member) {
+    expect (cluster.node(member)?.role else :follower) is :follower
+  } else {
+    @machine(member).thrown_away.clear()
+  }
+}
+
+// A new disk starts again from term 0, but what the old one answered still stands.
+fn Audit.note_terms(edit self, cluster: Cluster) {
   for member in present(cluster) {
-    // A new disk starts again from term 0, but what the old one answered still stands.
     term = cluster.node(member)?.ballot.term else panic("it's running")
-    @machine(member).last_term_present = max(@machine(member).last_term_present, term)
+    edit machine = @machine(member)
+    machine.last_term_present = max(machine.last_term_present, term)
   }
+}
 
-  // Any machine that loses power is off.
+// Any machine that loses power is off.
+fn check_power_cuts(cluster: Cluster, news: [Happening]) {
   for happening in news {
     if happening is :changed(:power_off(member)) | :torn(member, _) {
       expect cluster.machine(member) is :off(_)
     }
   }
+}
 
-  // The post doesn't stop for an entry that's intact somewhere.
+// Rule 5. The post doesn't stop for an entry that's intact somewhere.
+fn Audit.check_reasons_to_stop(edit self, cluster: Cluster, news: [Happening]) {
   for happening in news {
     if happening is :changed(:weather(:rough) | :damage(_, :record, _, :flipped_bit(_))) {
       @may_surprise = true
@@ -80,33 +105,37 @@ pub fn Audit.watch(edit self, cluster: Cluster) {
       expect @may_surprise or poll.answers.has(:silent) or not has_intact_copy(cluster, poll.label)
     }
   }
+}
 
-  // A term has one leader.
+fn Audit.check_one_leader_per_term(edit self, news: [Happening]) {
   for happening in news {
     if happening is :event(_, :elected(term)) {
       expect not @terms_led.has(term)
       @terms_led.add(term)
     }
   }
+}
 
-  // What the sensor was told is safe is on two machines, with the tremor that it handed over. A
-  // copy that was thrown away is excused only until that machine is refilled.
+// Rule 1. What the sensor was told is safe is on two machines, with the tremor that it handed over.
+// A copy that was thrown away is excused only until that machine is refilled.
+fn Audit.check_committed_copies(self, cluster: Cluster) {
   for slot, label in cluster.committed {
     tremor = cluster.handed_over[label]
     original = block.seal(Entry { index: slot + 1, term: label.term, tremor })
-    expect Member.all.count(
-      member => @held(member).get(slot) == original or @machine(member).thrown_away.has(original)
+    expect @machines.count(
+      machine => machine.disk.held.get(slot) == original or machine.thrown_away.has(original)
     ) >= 2
   }
+}
 
-  // No tremor is committed twice, or before one that was felt earlier.
+// Rule 11. No tremor is committed twice, or before one that was felt earlier.
+fn check_commit_order(cluster: Cluster) {
   numbers = cluster.committed.map(label => cluster.handed_over[label].number)
   expect every at in 1..numbers.size { numbers[at - 1] < numbers[at] }
-  if edit @ledger is some(ledger) {
-    ledger.watch(cluster, news, @machines.map(machine => machine.disk.held))
-  }
+}
 
-  // No leader believes in a different history.
+// No leader believes in a different history.
+fn check_one_history(cluster: Cluster) {
   for member in Member.all {
     if cluster.node(member) is some(node) {
       expect node.log.labels[..node.committed()] == cluster.committed[..node.committed()]
@@ -131,13 +160,8 @@ fn Audit.forget_disk(edit self, cluster: Cluster, member: Member) {
   }
 }
 
-fn Audit.watch_disk(
-  edit self,
-  cluster: Cluster,
-  member: Member,
-  news: [Happening],
-  is_damage: Bool,
-) {
+fn Audit.watch_disk(edit self, cluster: Cluster, member: Member, news: [Happening]) {
+  is_damage = news.any(happening => happening is :changed(:damage(_, _, _, _)))
   edit disk = @machine(member).disk
   if not is_damage {
     disk.check_tears(member, cluster.machine(member).disk(), news)
@@ -151,7 +175,7 @@ fn Audit.watch_disk(
   @totals.dropped += done.dropped.size
 }
 
-// An entry only leaves a disk when neither other machine holds it, damaged or not.
+// Rules 1 and 2. An entry only leaves a disk when neither other machine holds it, damaged or not.
 fn Audit.check_discards(self, cluster: Cluster, member: Member, done: Work) {
   for label in done.discarded {
     expect not member.peers().any(peer => @holds(peer, label))
@@ -159,7 +183,7 @@ fn Audit.check_discards(self, cluster: Cluster, member: Member, done: Work) {
   }
 }
 
-// A machine reports just what it did to its disk, even if it lost power in doing it.
+// Rules 4 and 7. A machine reports just what it did to its disk, even if it lost power in doing it.
 fn Audit.check_report(self, news: [Happening], member: Member, done: Work) {
   var reported = Work {}, lost_power = false
   for happening in news {
@@ -264,7 +288,7 @@ fn Audit.cause_of_halt(self, cluster: Cluster, member: Member) -> Index {
   1 + (known.find(none) else panic("{member} should be running"))
 }
 
-// A machine only stays halted for labels that no machine it can reach is able to supply.
+// Rule 9. A machine only stays halted for labels that no machine it can reach is able to supply.
 fn Audit.check_halt(self, cluster: Cluster, member: Member) {
   own = @identified(cluster, member)
   for peer in member.peers() {
@@ -302,7 +326,7 @@ fn has_intact_copy(cluster: Cluster, label: Label) -> Bool {
   Member.all.any(member => is_intact_on(cluster, member, label))
 }
 
-// What a reader of any ending relies on, whoever leads and however its lines are worded.
+// Rule 5. What a reader of any ending relies on, whoever leads and however its lines are worded.
 fn check_naming(cluster: Cluster, ending: Ending) {
   for line in ending.lines.filter(line => line.starts_with("STOPPED")) {
     for label, _ in cluster.handed_over {
@@ -328,7 +352,8 @@ fn Audit.is_held_up(self, cluster: Cluster) -> Bool {
     or not @gone(cluster).is_empty()
 }
 
-// Once it's quiet, any two machines that are present have to recover fully or name what stops them.
+// Rules 6 and 14. Once it's quiet, any two machines that are present have to recover fully or name
+// what stops them.
 fn Audit.check_at_rest(self, cluster: Cluster) {
   // Tears and damaged records never halt a machine. It takes a damaged label too.
   for member in Member.all {
@@ -348,7 +373,7 @@ fn Audit.check_at_rest(self, cluster: Cluster) {
   check_naming(cluster, ending)
   expect ending == @expected_ending(cluster)
 
-  // Nothing stays kept unless the ending says why.
+  // Rule 13. Nothing stays kept unless the ending says why.
   expect not ending.lines.any(line => line.starts_with("Still kept"))
     or ending.lines.any(line => line.starts_with("STOPPED") or line.starts_with("WAITING"))
 
