@@ -2,7 +2,7 @@
 // bytes, so it doesn't depend on what any node believes or reports.
 import ./backlog { Room }
 import ./block { Block }
-import ./cluster { Cluster, Happening }
+import ./cluster { Change, Cluster, Happening }
 import ./disk { Disk }
 import ./disk_audit { DiskAudit, Work, decoded }
 import ./entry { Entry, Index, Label, Term }
@@ -11,6 +11,7 @@ import ./member { Member }
 import ./play { Step, calm_down, play, restore_service }
 import ./poll { Answer, Poll }
 import ./report { Ending }
+import ./storm { Storm }
 
 pub type Audit {
   machines: List<MachineAudit>,
@@ -30,7 +31,7 @@ type MachineAudit {
 // The work that the ending counts. Each piece was both done and reported.
 type Totals { repaired: Size = 0, discarded: Size = 0, dropped: Size = 0 }
 
-pub fn Audit.new(keep: Room? = none) -> Audit {
+fn Audit.new(keep: Room? = none) -> Audit {
   Audit { machines: Member.all.map(_ => MachineAudit {}), ledger: keep.map(room => Ledger(room)) }
 }
 
@@ -523,37 +524,61 @@ fn Audit.expected_cause(self, cluster: Cluster, take poll: Poll) -> Text {
   "{heading} ({answers.join(", ")}).\n  It records {tremor}, which {status}."
 }
 
-// A cluster that has recovered goes on recording, and one that has stopped commits nothing.
-fn Audit.check_next_tremor(edit self, edit cluster: Cluster) {
-  if @is_held_up(cluster) { return }
-  leader = (cluster.working_leader() else panic("two connected machines have a leader")).me
+// A cluster and the auditor that watches it. Tests do everything to the cluster through this, so
+// that the auditor misses no step.
+pub data AuditedPost { cluster: Cluster, audit: Audit }
 
-  // A tear that was still waiting would cut the power.
-  if present(cluster).any(member => not @machine(member).disk.waiting_tears.is_empty()) { return }
-
-  expected = cluster.committed.size + if @unsettled(cluster, leader).is_empty() { 1 } else { 0 }
-  for step in [Step.tremor(1.0), :pass(20)] { play(edit cluster, step, seen => @watch(seen)) }
-  expect cluster.committed.size == expected
+pub fn AuditedPost.new(seed: u64, keep: Room? = none) -> AuditedPost {
+  AuditedPost { cluster: Cluster(seed, keep), audit: Audit(keep) }
 }
 
-// Checks recovery with whichever machines are present, and leaves the others away.
-fn Audit.check_recovery_in_place(edit self, edit cluster: Cluster) {
-  calm_down(edit cluster, seen => @watch(seen))
-  @check_at_rest(cluster)
-  @check_next_tremor(edit cluster)
+pub fn AuditedPost.play(edit self, steps: [Step]) {
+  for step in steps { play(edit @cluster, step, seen => @audit.watch(seen)) }
+}
+
+pub fn AuditedPost.apply(edit self, changes: [Change]) {
+  @play(changes.map(change => Step.change(change)))
+}
+
+pub fn AuditedPost.run_storm(edit self, storm: Storm) {
+  storm.run(edit @cluster, seen => @audit.watch(seen))
 }
 
 // Checks recovery with the power and the network back. If a machine is away, this first checks how
 // the others would do without it. That's done on a copy, so the machine comes back to the same
 // mess.
-pub fn Audit.check_recovery(edit self, edit cluster: Cluster) {
-  if present(cluster).size < 3 {
-    var audit = copy self, left_alone = copy cluster
-    audit.check_recovery_in_place(edit left_alone)
+pub fn AuditedPost.check_recovery(edit self) {
+  if present(@cluster).size < 3 {
+    var left_alone = copy self
+    left_alone.check_recovery_in_place()
   }
 
-  restore_service(edit cluster, seen => @watch(seen))
-  expect present(cluster) == Member.all.filter(member => cluster.machine(member) is not :halted(_))
-  @check_at_rest(cluster)
-  @check_next_tremor(edit cluster)
+  restore_service(edit @cluster, seen => @audit.watch(seen))
+  expect present(@cluster)
+    == Member.all.filter(member => @cluster.machine(member) is not :halted(_))
+  @audit.check_at_rest(@cluster)
+  @check_next_tremor()
+}
+
+// Checks recovery with whichever machines are present, and leaves the others away.
+fn AuditedPost.check_recovery_in_place(edit self) {
+  calm_down(edit @cluster, seen => @audit.watch(seen))
+  @audit.check_at_rest(@cluster)
+  @check_next_tremor()
+}
+
+// A cluster that has recovered goes on recording, and one that has stopped commits nothing.
+fn AuditedPost.check_next_tremor(edit self) {
+  if @audit.is_held_up(@cluster) { return }
+  leader = (@cluster.working_leader() else panic("two connected machines have a leader")).me
+
+  // A tear that was still waiting would cut the power.
+  for member in present(@cluster) {
+    if not @audit.machine(member).disk.waiting_tears.is_empty() { return }
+  }
+
+  is_recovered = @audit.unsettled(@cluster, leader).is_empty()
+  expected = @cluster.committed.size + if is_recovered { 1 } else { 0 }
+  @play([:tremor(1.0), :pass(20)])
+  expect @cluster.committed.size == expected
 }

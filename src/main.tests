@@ -1,6 +1,6 @@
 // These test the command line. The tests in src/runs/ play scripts, and each file has one subject.
 import server/scenarios { CommandResult, run_command }
-import ./audit { Audit }
+import ./audit { AuditedPost }
 import ./runs/tool { Run }
 
 // Runs the program on a simulated machine of its own.
@@ -31,9 +31,9 @@ test "a storm prints the ending that its disks call for, and exits accordingly" 
   var exit_codes = Set<u8>()
   for seed in 1..=12 {
     storm = Storm { seed: u64(seed), tremors: 8, faults: 30 }
-    var cluster = Cluster(storm.seed), audit = Audit()
-    storm.run(edit cluster, seen => audit.watch(seen))
-    expected = audit.expected_ending(cluster)
+    var post = AuditedPost(storm.seed)
+    post.run_storm(storm)
+    expected = post.audit.expected_ending(post.cluster)
     run = tool.storm("--seed {seed} --tremors {storm.tremors} --faults {storm.faults}")
     expect run.ending.join("\n") == expected.lines.join("\n")
     expect run.exit_code == expected.exit_code

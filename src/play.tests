@@ -1,5 +1,4 @@
-import ./audit { Audit }
-import ./backlog { Room }
+import ./audit { AuditedPost }
 import ./disk { Area, Damage, Percent, Tear }
 import ./entry { Index }
 import ./network { Weather }
@@ -47,23 +46,18 @@ fn step_for(move: Move, cluster: Cluster) -> Step {
   }
 }
 
-// A post whose sensor offers each tremor once, and one whose sensor keeps a few.
-fn each_post(seed: u64) -> (Cluster, Audit) {
-  keep: Room? = each(none, 4)
-  (Cluster(seed, keep), Audit(keep))
+// Each move is aimed at the post as the one before it left it.
+fn AuditedPost.make_moves(edit self, moves: [Move]) {
+  for move in moves { @play([step_for(move, @cluster)]) }
 }
+
+// A post whose sensor offers each tremor once, and one whose sensor keeps a few.
+fn each_post(seed: u64) -> AuditedPost { AuditedPost(seed, each(none, 4)) }
 
 test "the rules hold whatever is done to the post" (seed: u64, moves: List<Move>) {
-  var (cluster, audit) = each_post(seed)
-  for move in [Move.tremor, :tremor, :pass(10)] + moves {
-    play(edit cluster, step_for(move, cluster), seen => audit.watch(seen))
-  }
-
-  audit.check_recovery(edit cluster)
-}
-
-fn play_audited(steps: [Step], edit cluster: Cluster, edit audit: Audit) {
-  for step in steps { play(edit cluster, step, seen => audit.watch(seen)) }
+  var post = each_post(seed)
+  post.make_moves([Move.tremor, :tremor, :pass(10)] + moves)
+  post.check_recovery()
 }
 
 // What happens to a machine while it's off. The damage is to one of its last records, which may
@@ -92,41 +86,32 @@ test "the rules hold wherever a discard and the restarts after it lose power" (
     steps += [:elect(:b), :pass(20), :tremor(3.0), :pass(20), :change(:power_on(:a))]
   }
 
-  var (cluster, audit) = each_post(seed)
-  play_audited(steps + [:pass(100)], edit cluster, edit audit)
-  expect cluster.machine(:a) is :off(_)
+  var post = each_post(seed)
+  post.play(steps + [:pass(100)])
+  expect post.cluster.machine(:a) is :off(_)
 
   for outage in outages {
     steps = [:change(:power_off(:a))]
     if outage.damage is some((depth, damage))
-        and Index.of(cluster.machine(:a).disk().records.size - depth) is some(index) {
+        and Index.of(post.cluster.machine(:a).disk().records.size - depth) is some(index) {
       steps.push(:change(:damage(:a, :record, index, damage)))
     }
 
     if outage.tear is some(next) { steps.push(:change(:tear(:a, next))) }
-    play_audited(steps + [:change(:power_on(:a))], edit cluster, edit audit)
+    post.play(steps + [:change(:power_on(:a))])
   }
 
-  for move in moves {
-    play_audited([step_for(move, cluster)], edit cluster, edit audit)
-  }
-
-  audit.check_recovery(edit cluster)
+  post.make_moves(moves)
+  post.check_recovery()
 }
 
 // Something is done to the post, and then a machine gets a new disk and is switched on.
 data Fitting { before: List<Move>, member: Member, then_wait: Ticks }
 
-fn play_fittings(fittings: [Fitting], edit cluster: Cluster, edit audit: Audit) {
-  for fitting in fittings {
-    for move in fitting.before.first_items(4) {
-      play_audited([step_for(move, cluster)], edit cluster, edit audit)
-    }
-
-    member = fitting.member
-    steps: List<Step> = [:change(:replace_disk(member)), :change(:power_on(member))]
-    play_audited(steps + [:pass(fitting.then_wait)], edit cluster, edit audit)
-  }
+fn AuditedPost.fit(edit self, fitting: Fitting) {
+  @make_moves(fitting.before.first_items(4))
+  @apply([:replace_disk(fitting.member), :power_on(fitting.member)])
+  @play([:pass(fitting.then_wait)])
 }
 
 // B and C have committed an entry that A lacks, and A has up to two others in its place.
@@ -141,14 +126,11 @@ test "the rules hold whichever disks are replaced" (
   var steps: List<Step> = [:elect(:a), :pass(20), :tremor(1.0), :pass(20), :change(:isolate(:a))]
   steps += List.filled(strays, Step.tremor(2.0)) + [:elect(:b), :pass(20), :tremor(3.0), :pass(20)]
   steps += [:change(:rejoin(:a)), :change(:weather(weather))]
-  var (cluster, audit) = each_post(seed)
-  play_audited(steps, edit cluster, edit audit)
-  play_fittings(fittings, edit cluster, edit audit)
-  for move in moves {
-    play_audited([step_for(move, cluster)], edit cluster, edit audit)
-  }
-
-  audit.check_recovery(edit cluster)
+  var post = each_post(seed)
+  post.play(steps)
+  for fitting in fittings { post.fit(fitting) }
+  post.make_moves(moves)
+  post.check_recovery()
 }
 
 test "a whole record with no label is still a copy, when the other disks have been replaced" {
@@ -158,20 +140,20 @@ test "a whole record with no label is still a copy, when the other disks have be
     :change(:tear(:b, Tear { area: :label, landed: 50 })),
   ]
   steps += [:tremor(6.8), :pass(20), :change(:replace_disk(:a)), :change(:replace_disk(:c))]
-  var cluster = Cluster(1), audit = Audit()
-  play_audited(steps, edit cluster, edit audit)
-  audit.check_recovery(edit cluster)
-  expect cluster.committed.size == 2
+  var post = AuditedPost(1)
+  post.play(steps)
+  post.check_recovery()
+  expect post.cluster.committed.size == 2
 }
 
 test "what a machine answered still stands after it gets a new disk" {
   var steps: List<Step> = [:elect(:a), :pass(20), :tremor(6.8), :pass(20)]
   steps += Member.all.map(member => Step.change(:damage(member, :record, 1, :zeroed)))
   steps += [:settle, :change(:replace_disk(:c)), :change(:power_on(:c)), :change(:isolate(:c))]
-  var cluster = Cluster(1), audit = Audit()
-  play_audited(steps, edit cluster, edit audit)
-  audit.check_recovery(edit cluster)
-  expect cluster.is_blocked()
+  var post = AuditedPost(1)
+  post.play(steps)
+  post.check_recovery()
+  expect post.cluster.is_blocked()
 }
 
 // This is figure 8 of the Raft paper. A and C commit an entry of term 1, though B has one of
@@ -180,26 +162,26 @@ test "a committed entry outlives a copy, though another machine's log is more re
   var steps: List<Step> = [:elect(:a), :pass(20), :change(:isolate(:a)), :tremor(6.8)]
   steps += [:elect(:b), :pass(20), :change(:isolate(:b)), :tremor(1.0), :change(:power_off(:b))]
   steps += [:change(:rejoin(:a)), :elect(:a), :elect(:a), :pass(20)]
-  var cluster = Cluster(seed), audit = Audit()
-  play_audited(steps, edit cluster, edit audit)
-  [label] = copy cluster.committed else panic("the M6.8 is committed")
+  var post = AuditedPost(seed)
+  post.play(steps)
+  [label] = copy post.cluster.committed else panic("the M6.8 is committed")
   expect label.term == 1
 
   steps = [:change(:replace_disk(each(Member.a, :c))), :change(:rejoin(:b)), :change(:power_on(:b))]
-  play_audited(steps + [:elect(:b), :elect(:b), :pass(each(0, 100))], edit cluster, edit audit)
-  audit.check_recovery(edit cluster)
-  expect cluster.is_accepting()
-    and Member.all.all(member => cluster.node(member)?.log.labels[0] == label)
+  post.play(steps + [:elect(:b), :elect(:b), :pass(each(0, 100))])
+  post.check_recovery()
+  expect post.cluster.is_accepting()
+    and Member.all.all(member => post.cluster.node(member)?.log.labels[0] == label)
 }
 
 test "a disk can be replaced at any tick of a commit, and the post goes on" (seed: u64) {
   set_time_limit(120s)
-  var cluster = Cluster(seed), audit = Audit()
+  var post = AuditedPost(seed)
   var steps: List<Step> = [:elect(:a), :pass(20), :change(:power_off(:b)), :tremor(6.8)]
   steps += [:pass(each(0..7)), :change(:replace_disk(each(Member.a, :c)))]
-  play_audited(steps, edit cluster, edit audit)
-  audit.check_recovery(edit cluster)
-  expect cluster.is_accepting()
+  post.play(steps)
+  post.check_recovery()
+  expect post.cluster.is_accepting()
 }
 
 type Position = Int where 1 <= it <= 5
@@ -223,12 +205,12 @@ test "the rules hold whichever entries the machines can't identify" (
   steps += [Step.change(:isolate(:a))] + List.filled(strays, Step.tremor(2.0))
   steps += [Step.elect(:b), :pass(20)] + record + record
   steps += Member.all.map(member => Step.change(:power_off(member)))
-  var (cluster, audit) = each_post(seed)
-  play_audited(steps, edit cluster, edit audit)
+  var post = each_post(seed)
+  post.play(steps)
 
   steps = [:change(:rejoin(:a)), :change(:weather(weather))]
   for loss in losses {
-    if loss.index > cluster.machine(loss.member).disk().labels.size { continue }
+    if loss.index > post.cluster.machine(loss.member).disk().labels.size { continue }
     steps.push(:change(:damage(loss.member, :record, loss.index, loss.to_record)))
     steps.push(:change(:damage(loss.member, :label, loss.index, loss.to_label)))
   }
@@ -238,12 +220,9 @@ test "the rules hold whichever entries the machines can't identify" (
   }
 
   steps += Member.all.map(member => Step.change(:power_on(member)))
-  play_audited(steps, edit cluster, edit audit)
-  for move in moves {
-    play_audited([step_for(move, cluster)], edit cluster, edit audit)
-  }
-
-  audit.check_recovery(edit cluster)
+  post.play(steps)
+  post.make_moves(moves)
+  post.check_recovery()
 }
 
 type Delay = Int where 0 <= it <= 6
@@ -283,9 +262,9 @@ test "no answer outlives a copy that was on its way" (
     steps.push(:pass(1))
   }
 
-  var cluster = Cluster(seed), audit = Audit()
-  play_audited(steps, edit cluster, edit audit)
-  audit.check_recovery(edit cluster)
+  var post = AuditedPost(seed)
+  post.play(steps)
+  post.check_recovery()
 }
 
 type Wear = sound | bad_record | bad_label | both_bad
@@ -323,9 +302,9 @@ test "the ending names each committed entry that has no intact copy, whoever is 
     steps += changes.map(change => Step.change(change))
   }
 
-  var cluster = Cluster(seed), audit = Audit()
-  play_audited(steps, edit cluster, edit audit)
-  audit.check_recovery(edit cluster)
+  var post = AuditedPost(seed)
+  post.play(steps)
+  post.check_recovery()
 }
 
 // Each machine's copy of the second entry is intact, damaged or missing. A ends up off. Returns the
@@ -351,33 +330,29 @@ fn each_mix_of_copies() -> (List<Step>, Bool) {
 
 test "every mix of copies is repaired, discarded or named" {
   (steps, can_recover) = each_mix_of_copies()
-  var cluster = Cluster(1), audit = Audit()
-  play_audited(steps, edit cluster, edit audit)
-  audit.check_recovery(edit cluster)
-  expect cluster.is_accepting() == can_recover
+  var post = AuditedPost(1)
+  post.play(steps)
+  post.check_recovery()
+  expect post.cluster.is_accepting() == can_recover
 }
 
 test "every mix of copies is repaired, discarded or named, whichever disk is replaced" {
   (steps, _) = each_mix_of_copies()
-  var cluster = Cluster(1), audit = Audit()
-  play_audited(steps + [:change(:replace_disk(each(Member.all)))], edit cluster, edit audit)
-  audit.check_recovery(edit cluster)
+  var post = AuditedPost(1)
+  post.play(steps + [:change(:replace_disk(each(Member.all)))])
+  post.check_recovery()
 }
 
 test "every mix of copies ends the same, after any one machine has been silent for a long time" {
   set_time_limit(120s)
   (steps, can_recover) = each_mix_of_copies()
   silent = each(Member.all)
-  var cluster = Cluster(1), audit = Audit()
-  play_audited(steps + [:change(:power_off(silent))], edit cluster, edit audit)
-  play_audited(
-    silent.peers().map(member => Step.change(:power_on(member))),
-    edit cluster,
-    edit audit,
-  )
-  play_audited([:pass(3000)], edit cluster, edit audit)
-  audit.check_recovery(edit cluster)
-  expect cluster.is_accepting() == can_recover
+  var post = AuditedPost(1)
+  post.play(steps + [:change(:power_off(silent))])
+  post.apply(silent.peers().map(member => Change.power_on(member)))
+  post.play([:pass(3000)])
+  post.check_recovery()
+  expect post.cluster.is_accepting() == can_recover
 }
 
 test "two machines repair each other and go on recording, however the third is away" {
@@ -393,43 +368,40 @@ test "two machines repair each other and go on recording, however the third is a
     ]
   }
 
-  var cluster = Cluster(1), audit = Audit()
-  play_audited([:elect(:a), :tremor(3.1), :pass(20)], edit cluster, edit audit)
-  original = copy cluster.machine(damaged).disk().records[0]
-  play_audited(leave, edit cluster, edit audit)
-  play_audited(
-    [:change(:damage(damaged, :record, 1, :zeroed)), :settle, :tremor(2.2), :pass(20)],
-    edit cluster,
-    edit audit,
-  )
+  var post = AuditedPost(1)
+  post.play([:elect(:a), :tremor(3.1), :pass(20)])
+  original = copy post.cluster.machine(damaged).disk().records[0]
+  post.play(leave)
+  post.play([:change(:damage(damaged, :record, 1, :zeroed)), :settle, :tremor(2.2), :pass(20)])
 
-  expect cluster.connected() == away.peers()
-  expect cluster.machine(damaged).disk().records[0] == original and cluster.committed.size == 2
-  audit.check_recovery(edit cluster)
+  expect post.cluster.connected() == away.peers()
+  expect post.cluster.machine(damaged).disk().records[0] == original
+    and post.cluster.committed.size == 2
+  post.check_recovery()
 }
 
 test "a halted machine keeps asking on a rough network, until a peer is back" (seed: u64) {
-  var cluster = Cluster(seed), audit = Audit()
+  var post = AuditedPost(seed)
   var steps: List<Step> = [:elect(:a), :tremor(1.0), :tremor(2.0), :pass(20)]
   steps += Member.all.map(member => Step.change(:power_off(member)))
   steps += [:change(:damage(:a, :record, 1, :zeroed)), :change(:damage(:a, :label, 1, :zeroed))]
   steps += [:change(:weather(:rough)), :change(:power_on(:a)), :pass(500)]
-  play_audited(steps, edit cluster, edit audit)
-  expect cluster.machine(:a) is :halted(_)
-  play_audited([:change(:power_on(:b)), :settle], edit cluster, edit audit)
-  expect cluster.machine(:a) is :running(_)
-  audit.check_recovery(edit cluster)
+  post.play(steps)
+  expect post.cluster.machine(:a) is :halted(_)
+  post.play([:change(:power_on(:b)), :settle])
+  expect post.cluster.machine(:a) is :running(_)
+  post.check_recovery()
 }
 
 test "a machine that asks in vain changes nothing else in a run" (seed: u64) {
   journals = [false, true].map(is_cut_off => {
-    var cluster = Cluster(seed), audit = Audit()
+    var post = AuditedPost(seed)
     var steps: List<Step> = [:elect(:b), :tremor(1.0), :pass(20), :change(:power_off(:a))]
     steps += [:change(:damage(:a, :record, 1, :zeroed)), :change(:damage(:a, :label, 1, :zeroed))]
     steps += [:change(if is_cut_off { :isolate(:a) } else { :rejoin(:a) }), :change(:power_on(:a))]
     steps += [:change(:weather(:rough)), :tremor(2.0), :elect(:c), :pass(50), :tremor(3.0), :settle]
-    play_audited(steps, edit cluster, edit audit)
-    cluster.journal.filter(line => line.happening is not :changed(_))
+    post.play(steps)
+    post.cluster.journal.filter(line => line.happening is not :changed(_))
   })
 
   expect journals[0] == journals[1]
@@ -438,11 +410,10 @@ test "a machine that asks in vain changes nothing else in a run" (seed: u64) {
 // A post with more entries than are asked about at every heartbeat.
 const many = 20
 
-fn with_many_entries(seed: u64) -> (Cluster, Audit) {
-  var cluster = Cluster(seed), audit = Audit()
-  steps = [Step.elect(:a), :pass(20)] + List.filled(many, Step.tremor(1.0)) + [Step.pass(20)]
-  play_audited(steps, edit cluster, edit audit)
-  (cluster, audit)
+fn with_many_entries(seed: u64) -> AuditedPost {
+  var post = AuditedPost(seed)
+  post.play([Step.elect(:a), :pass(20)] + List.filled(many, Step.tremor(1.0)) + [Step.pass(20)])
+  post
 }
 
 // B is off, and has the only intact copies of some of them.
@@ -452,7 +423,7 @@ test "the rules hold while many entries are stuck" (
   moves: List<Move>,
 ) {
   set_time_limit(120s)
-  var (cluster, audit) = with_many_entries(seed)
+  var post = with_many_entries(seed)
   var steps: List<Step> = [:change(:power_off(:b))]
   for slot, is_damaged in is_damaged_on_b {
     for member in Member.all.filter(member => member != :b or is_damaged) {
@@ -460,12 +431,9 @@ test "the rules hold while many entries are stuck" (
     }
   }
 
-  play_audited(steps + [:pass(60)], edit cluster, edit audit)
-  for move in moves {
-    play_audited([step_for(move, cluster)], edit cluster, edit audit)
-  }
-
-  audit.check_recovery(edit cluster)
+  post.play(steps + [:pass(60)])
+  post.make_moves(moves)
+  post.check_recovery()
 }
 
 test "the rules hold while many entries are unidentified" (
@@ -475,7 +443,7 @@ test "the rules hold while many entries are unidentified" (
   moves: List<Move>,
 ) {
   set_time_limit(120s)
-  var (cluster, audit) = with_many_entries(seed)
+  var post = with_many_entries(seed)
   var changes: List<Change> = [:weather(weather)]
   for member in Member.all {
     changes.push(:power_off(member))
@@ -486,12 +454,9 @@ test "the rules hold while many entries are unidentified" (
   }
 
   changes += [:power_on(:a), :power_on(:b)]
-  play_audited(changes.map(change => Step.change(change)), edit cluster, edit audit)
-  for move in moves {
-    play_audited([step_for(move, cluster)], edit cluster, edit audit)
-  }
-
-  audit.check_recovery(edit cluster)
+  post.apply(changes)
+  post.make_moves(moves)
+  post.check_recovery()
 }
 
 // The backlog is more than a packet holds, and a cut-off leader has taken some of it.
@@ -500,18 +465,17 @@ test "the rules hold while a long backlog is committed" (seed: u64, moves: List<
   var steps: List<Step> = [:elect(:a), :pass(20), :change(:isolate(:a))]
   steps += List.filled(5, Step.tremor(1.0)) + [:change(:power_off(:a))]
   steps += List.filled(40, Step.tremor(2.0)) + [:elect(:b), :pass(8)]
-  var cluster = Cluster(seed, 40), audit = Audit(40)
-  play_audited(steps, edit cluster, edit audit)
-  for move in moves {
-    play_audited([step_for(move, cluster)], edit cluster, edit audit)
-  }
-
-  audit.check_recovery(edit cluster)
+  var post = AuditedPost(seed, 40)
+  post.play(steps)
+  post.make_moves(moves)
+  post.check_recovery()
 }
 
 test "the sensor waits 200 ticks for a leader, and then the tremor is refused" {
-  var cluster = Cluster(1), audit = Audit()
+  var post = AuditedPost(1)
   steps: List<Step> = [:change(:power_off(:a)), :change(:power_off(:b)), :tremor(1.0)]
-  play_audited(steps, edit cluster, edit audit)
-  expect cluster.journal.last() is some(line) and line.tick == 200 and line.happening is :refused(_)
+  post.play(steps)
+  expect post.cluster.journal.last() is some(line)
+    and line.tick == 200
+    and line.happening is :refused(_)
 }

@@ -1,12 +1,16 @@
-import ./audit { Audit }
+import ./audit { AuditedPost }
 
 const examples = embed "../examples/"
 
 test "the rules hold in each example, on any seed" (seed: u64) {
   for (_, text) in examples {
-    var cluster = Cluster(seed), audit = Audit()
-    run(text.utf8() else panic("the examples are text"), edit cluster, seen => audit.watch(seen))
-    audit.check_recovery(edit cluster)
+    var post = AuditedPost(seed)
+    run(
+      text.utf8() else panic("the examples are text"),
+      edit post.cluster,
+      seen => post.audit.watch(seen),
+    )
+    post.check_recovery()
   }
 }
 

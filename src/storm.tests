@@ -1,11 +1,11 @@
-import ./audit { Audit }
+import ./audit { AuditedPost }
 import ./backlog { Room }
 
 fn audited(storm: Storm, keep: Room? = none) -> Cluster {
-  var cluster = Cluster(storm.seed, keep), audit = Audit(keep)
-  storm.run(edit cluster, seen => audit.watch(seen))
-  audit.check_recovery(edit cluster)
-  cluster
+  var post = AuditedPost(storm.seed, keep)
+  post.run_storm(storm)
+  post.check_recovery()
+  post.cluster
 }
 
 type Few = Int where 0 <= it <= 30
@@ -68,46 +68,34 @@ test "a rough network never commits a tremor twice or out of order" (seed: u64) 
   expect numbers.is_sorted() and Set.of(numbers).size == numbers.size
 }
 
-// Each storm is cut short at several points, where polls and packets may still be under way.
-test "any two machines recover from the middle of a storm, or name what stops them" (seed: u64) {
-  set_time_limit(120s)
-  keep: Room? = each(none, 5)
-  var cluster = Cluster(seed, keep), audit = Audit(keep), next_cut = 100
-  Storm { seed, tremors: 10, faults: 20 }.run(edit cluster, seen => {
-    audit.watch(seen)
+// Cuts a storm short at several points, where polls and packets may still be under way. At each,
+// `upset` does something to one machine in a copy of the post, which then has to recover.
+fn check_interruptions(seed: u64, ticks_apart: Int, upset: fn(edit AuditedPost, Member)) {
+  var post = AuditedPost(seed, each(none, 5)), next_cut = 100
+  Storm { seed, tremors: 10, faults: 20 }.run(edit post.cluster, seen => {
+    post.audit.watch(seen)
     if seen.now >= next_cut {
-      next_cut += 150
-      var cut_audit = copy audit, cut = copy seen
-      away = Member.all[seen.journal.size % Member.all.size]
-      play(edit cut, :change(:isolate(away)), later => cut_audit.watch(later))
-      for member in away.peers() {
-        for change in [Change.rejoin(member), :power_on(member)] {
-          play(edit cut, :change(change), later => cut_audit.watch(later))
-        }
-      }
-
-      cut_audit.check_recovery(edit cut)
+      next_cut += ticks_apart
+      var cut = AuditedPost { cluster: seen, audit: post.audit }
+      upset(edit cut, Member.all[seen.journal.size % Member.all.size])
+      cut.check_recovery()
     }
   })
 }
 
-// Storms don't replace disks, so this does it to a copy of the post at several points of one.
+test "any two machines recover from the middle of a storm, or name what stops them" (seed: u64) {
+  set_time_limit(120s)
+  check_interruptions(seed, 150, (edit post, away) => {
+    post.apply([:isolate(away)])
+    for member in away.peers() { post.apply([:rejoin(member), :power_on(member)]) }
+  })
+}
+
+// Storms themselves don't replace disks.
 test "the rules hold if a disk is replaced in the middle of a storm" (seed: u64) {
   set_time_limit(120s)
-  keep: Room? = each(none, 5)
-  var cluster = Cluster(seed, keep), audit = Audit(keep), next_cut = 100
-  Storm { seed, tremors: 10, faults: 20 }.run(edit cluster, seen => {
-    audit.watch(seen)
-    if seen.now >= next_cut {
-      next_cut += 250
-      var cut_audit = copy audit, cut = copy seen
-      member = Member.all[seen.journal.size % Member.all.size]
-      for change in [Change.replace_disk(member), :power_on(member)] {
-        play(edit cut, :change(change), later => cut_audit.watch(later))
-      }
-
-      Storm { seed, tremors: 3, faults: 3 }.run(edit cut, later => cut_audit.watch(later))
-      cut_audit.check_recovery(edit cut)
-    }
+  check_interruptions(seed, 250, (edit post, member) => {
+    post.apply([:replace_disk(member), :power_on(member)])
+    post.run_storm(Storm { seed, tremors: 3, faults: 3 })
   })
 }
