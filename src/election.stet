@@ -80,7 +80,8 @@ fn Node.count_vote(edit self, voter: Member) {
   if @voters.size < majority { return }
 
   @role = :leader
-  @leadership = Leadership {}
+  @replication = Replication {}
+  @recovery = Recovery {}
   @events.push(:elected(@ballot.term))
   @send_heartbeats()
 }

@@ -27,7 +27,8 @@ pub type Node {
   pub readonly ballot: Ballot,
   pub readonly role: Role = :follower,
   voters: Set<Member> = Set(),
-  leadership: Leadership = Leadership {},
+  replication: Replication = Replication {},  // This and `recovery` are emptied when it's elected.
+  recovery: Recovery = Recovery {},
   refill: Refill?,
   timer: Int = 0,  // The ticks until a leader's next heartbeat, or anyone else's next election.
   leader_time: Int = 0,  // A leader counts its ticks. Anyone else repeats what it was last sent.
@@ -48,23 +49,23 @@ pub type Node {
   claim every method {
     if @ballot.term == (old @ballot).term and old @role is not :candidate {
       (@role is :follower or @role == old @role)
-        and @leadership.highest_sent >= (old @leadership).highest_sent
+        and @replication.highest_sent >= (old @replication).highest_sent
     }
   }
 
-  claim every label, inquiry in @leadership.inquiries { inquiry.poll.label == label }
+  claim every label, inquiry in @recovery.inquiries { inquiry.poll.label == label }
 
   // The two sets of polls agree with what has been reported.
   claim every label: Label {
-    inquiry = @leadership.inquiries.get(label)
-    @leadership.unreported.has(label) == (inquiry is some(open) and open.reported is none)
-      and @leadership.blocked.has(label)
+    inquiry = @recovery.inquiries.get(label)
+    @recovery.unreported.has(label) == (inquiry is some(open) and open.reported is none)
+      and @recovery.blocked.has(label)
         == (inquiry?.reported is some(poll) and poll.verdict() is :blocked)
   }
 
   // A leader only counts a peer's copies when that peer has reported them, in this term.
   claim if @role is :leader {
-    every peer, size in @leadership.copied {
+    every peer, size in @replication.copied {
       peer != @me
         and size <= @log.labels.size
         and has_reported_last(@heard, @ballot.term, peer, @log.labels.get(size - 1))
@@ -81,8 +82,8 @@ pub type Node {
 
   // A leader's polls hold only what its peers have said in this term. So silence stays silence.
   claim if @role is :leader {
-    every _, inquiry in @leadership.inquiries {
-      is_faithful(inquiry.poll, @me, @ballot.term, @heard, @log.labels, @leadership.copied)
+    every _, inquiry in @recovery.inquiries {
+      is_faithful(inquiry.poll, @me, @ballot.term, @heard, @log.labels, @replication.copied)
     }
   }
 
@@ -190,7 +191,7 @@ pub fn Node.receive(edit self, packet: Packet) {
       @send(packet.from, :status(@log.last(), @known_damage(wants_all_damage), @is_refilling()))
     }
     :status(last, damaged, is_refilling) => if @role is :leader {
-      @leadership.note_status(packet.from, packet.leader_time)
+      @recovery.note_status(packet.from, packet.leader_time)
       @note_last_entry(packet.from, last, is_refilling)
       @note_damage(packet.from, damaged, packet.leader_time)
     }
@@ -222,7 +223,7 @@ fn Node.send_heartbeats(edit self) {
   proved require @role is :leader
 
   @timer = heartbeat_ticks
-  @leadership.begin_heartbeat(@leader_time)
+  @recovery.begin_heartbeat(@leader_time)
   for peer in @me.peers() { @send_entries(peer) }
   @pursue_polls()
 }

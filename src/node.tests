@@ -318,7 +318,7 @@ test "a leader that's elected again trusts nothing from its earlier term" {
   lead(edit a, edit b, edit c)
   expect a.committed() == 1
   elect(edit a, edit b)
-  expect a.role is :leader and a.leadership.copied.is_empty() and a.committed() == 0
+  expect a.role is :leader and a.replication.copied.is_empty() and a.committed() == 0
 }
 
 fn Node.replace_disk(edit self) {

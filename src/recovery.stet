@@ -10,6 +10,19 @@ const wait_before_stuck = 6
 // On a calm network, no packet overtakes one that was sent this many ticks before it.
 const overtaking_ticks = 2
 
+// How much of its damage a machine lists between reviews. The scrub finds less in a heartbeat.
+const latest_damage_count = 8
+
+// What a leader has asked and sent in this term, in order to settle entries.
+type Recovery {
+  inquiries: Map<Label, Inquiry> = Map(),
+  unreported: Set<Label> = Set(),  // The polls that haven't been reported as stuck.
+  blocked: Set<Label> = Set(),  // Those that were last reported as blocked.
+  copy_sent_at: Map<(Member, Index), Int> = Map(),  // When each peer was last sent each record.
+  reminder: Reminder = Reminder(),  // Says which heartbeats are reviews.
+  reviewed_at: Int = 0,
+}
+
 type Inquiry {
   poll: Poll,
   age: Int = 0,            // In heartbeats.
@@ -22,56 +35,56 @@ type Inquiry {
 // The polls that have been reported as stuck, and are still open.
 pub fn Node.stuck_polls(self) -> List<Poll> {
   if @role is not :leader { return [] }
-  @leadership.inquiries.filter_map((_, inquiry) => inquiry.reported)
+  @recovery.inquiries.filter_map((_, inquiry) => inquiry.reported)
 }
 
 // Whether this leader has learned that every copy of some entry is damaged.
 pub fn Node.is_blocked(self) -> Bool {
   claim result
     == (@role is :leader and any label: Label {
-      @leadership.inquiries.get(label)?.reported is some(poll) and poll.verdict() is :blocked
+      @recovery.inquiries.get(label)?.reported is some(poll) and poll.verdict() is :blocked
     })
 
-  @role is :leader and not @leadership.blocked.is_empty()
+  @role is :leader and not @recovery.blocked.is_empty()
 }
 
-fn Leadership.stuck_count(self) -> Size { @inquiries.size - @unreported.size }
+fn Recovery.stuck_count(self) -> Size { @inquiries.size - @unreported.size }
 
 // Stuck polls can last for good, and so can the damage behind them. So only some heartbeats are
 // reviews, which go over them all. The others only deal with what's new.
-fn Leadership.begin_heartbeat(edit self, now: Int) {
+fn Recovery.begin_heartbeat(edit self, now: Int) {
   if @reminder.take_turn(@stuck_count()) { @reviewed_at = now }
 }
 
-fn Leadership.is_reviewing(self) -> Bool { @reminder.turns == 0 }
+fn Recovery.is_reviewing(self) -> Bool { @reminder.turns == 0 }
 
-fn Leadership.note_status(edit self, peer: Member, asked_at: Int) {
+fn Recovery.note_status(edit self, peer: Member, asked_at: Int) {
   if asked_at == @reviewed_at { @reminder.note_answer(peer) } else { @reminder.note_presence(peer) }
 }
 
 // In ticks, the longest run of heartbeats that aren't reviews.
 pub fn Node.longest_pause(self) -> Int {
   if @role is not :leader { return 0 }
-  heartbeat_ticks * reminder.longest_pause(@leadership.stuck_count())
+  heartbeat_ticks * reminder.longest_pause(@recovery.stuck_count())
 }
 
-// All of it, or else the latest, which is more than the scrub finds in a heartbeat.
+// All of it, or else the latest.
 fn Node.known_damage(self, wants_all: Bool) -> List<Label> {
   size = @log.damaged.size
-  count = if wants_all { size } else { min(size, reminder.items_per_turn) }
+  count = if wants_all { size } else { min(size, latest_damage_count) }
   List.filled_by(count, at => @log.damaged.key_at(size - count + at))
 }
 
 fn Node.open_poll(edit self, label: Label) {
   proved require @role is :leader
 
-  if @leadership.inquiries.has(label) { return }
+  if @recovery.inquiries.has(label) { return }
 
   var poll = Poll { label }
   for peer in @me.peers() { poll.answer(peer) = @inferred_answer(peer, label) }
 
-  @leadership.inquiries[label] = Inquiry { poll }
-  @leadership.unreported.add(label)
+  @recovery.inquiries[label] = Inquiry { poll }
+  @recovery.unreported.add(label)
   @ask_peers(label)
 }
 
@@ -79,7 +92,7 @@ fn Node.open_poll(edit self, label: Label) {
 // lacks. That holds even if it's now away, since it can only have been sent the leader's entries.
 fn Node.inferred_answer(self, peer: Member, label: Label) -> Answer {
   is_stray = label.term < @ballot.term and not @log.holds(label)
-  if is_stray and @leadership.copied.has(peer) { :lacks } else { :silent }
+  if is_stray and @replication.copied.has(peer) { :lacks } else { :silent }
 }
 
 fn Node.ask_peers(edit self, label: Label) {
@@ -92,7 +105,7 @@ fn Node.note_damage(edit self, peer: Member, damaged: [Label], asked_at: Int) {
 
   for label in damaged {
     @open_poll(label)
-    edit inquiry = @leadership.inquiries.get(label) else panic("it was just opened")
+    edit inquiry = @recovery.inquiries.get(label) else panic("it was just opened")
     if inquiry.poll.answer(peer) is :silent { inquiry.note(peer, :damaged, asked_at) }
   }
 }
@@ -103,8 +116,8 @@ fn Node.note_answer(edit self, peer: Member, label: Label, answer: Answer, asked
   // A new disk is refilled from the leader's log, so it's no reason to stop for any other entry.
   is_moot = answer is :unknown and not @log.holds(label)
   counted = if is_moot { @inferred_answer(peer, label) } else { answer }
-  edit inquiry = @leadership.inquiries.get(label) else return
-  if inquiry.poll.answer(peer) != counted { @leadership.reminder.note_news() }
+  edit inquiry = @recovery.inquiries.get(label) else return
+  if inquiry.poll.answer(peer) != counted { @recovery.reminder.note_news() }
   inquiry.note(peer, counted, asked_at)
   @decide(label)
 }
@@ -117,14 +130,14 @@ fn Inquiry.note(edit self, peer: Member, answer: Answer, asked_at: Int) {
 }
 
 // Whether the leader has sent the peer a copy that may have reached it after it gave its answer.
-fn Leadership.is_outdated(self, inquiry: Inquiry, peer: Member) -> Bool {
+fn Recovery.is_outdated(self, inquiry: Inquiry, peer: Member) -> Bool {
   sent_at = @copy_sent_at.get((peer, inquiry.poll.label.index)) else return false
   inquiry.poll.answer(peer) is not :intact(_)
     and inquiry.asked_at[Int(peer)] < sent_at + overtaking_ticks
 }
 
 // An outdated answer can call for a repair, which does no harm, but it's no reason to stop.
-fn Leadership.standing_answers(self, inquiry: Inquiry) -> Poll {
+fn Recovery.without_outdated_answers(self, inquiry: Inquiry) -> Poll {
   claim result.label == inquiry.poll.label
   claim every member: Member {
     result.answer(member)
@@ -143,16 +156,16 @@ fn Leadership.standing_answers(self, inquiry: Inquiry) -> Poll {
 fn Node.pursue_polls(edit self) {
   proved require @role is :leader
 
-  is_review = @leadership.is_reviewing()
-  labels = if is_review { @leadership.inquiries.keys() } else { @leadership.unreported.keys() }
+  is_review = @recovery.is_reviewing()
+  labels = if is_review { @recovery.inquiries.keys() } else { @recovery.unreported.keys() }
   for label in labels {
     invariant @role is :leader and @ballot == old @ballot and @log.labels == (old @log).labels
 
-    edit inquiry = @leadership.inquiries.get(label) else panic("only its own turn closes a poll")
+    edit inquiry = @recovery.inquiries.get(label) else panic("only its own turn closes a poll")
     inquiry.age += 1
     @decide(label)
     if @role is not :leader { return }
-    if @leadership.inquiries.has(label) { @ask_peers(label) }
+    if @recovery.inquiries.has(label) { @ask_peers(label) }
   }
 
   for label in @known_damage(wants_all: is_review) { @open_poll(label) }
@@ -172,13 +185,13 @@ fn Node.decide(edit self, label: Label) {
   // have crossed a copy, the leader stops.
   claim if (old self).is_beyond_repair(label) {
     @log.labels == (old @log).labels
-      and @leadership.inquiries.get(label)?.reported is some(poll)
+      and @recovery.inquiries.get(label)?.reported is some(poll)
       and poll.label == label
       and poll.verdict() is :blocked
   }
 
   own_answer = @log.answer(@disk, label, edit @events)
-  edit inquiry = @leadership.inquiries.get(label) else panic("only open polls are decided")
+  edit inquiry = @recovery.inquiries.get(label) else panic("only open polls are decided")
   inquiry.poll.answer(@me) = own_answer
   poll = copy inquiry.poll
   if not poll.is_complete() and inquiry.age < wait_for_answers { return }
@@ -193,9 +206,9 @@ fn Node.decide(edit self, label: Label) {
   }
 
   // If the ruling is lost, the follower's next status opens the poll again.
-  @leadership.inquiries.swap_remove(label)
-  @leadership.unreported.swap_remove(label)
-  @leadership.blocked.swap_remove(label)
+  @recovery.inquiries.swap_remove(label)
+  @recovery.unreported.swap_remove(label)
+  @recovery.blocked.swap_remove(label)
 }
 
 fn Node.report_stuck(edit self, label: Label) {
@@ -206,18 +219,18 @@ fn Node.report_stuck(edit self, label: Label) {
     }
   }
 
-  poll = @leadership.standing_answers(@leadership.inquiries[label])
-  edit inquiry = @leadership.inquiries[label]
+  poll = @recovery.without_outdated_answers(@recovery.inquiries[label])
+  edit inquiry = @recovery.inquiries[label]
   if not poll.is_complete() and inquiry.age < wait_before_stuck { return }
   if inquiry.reported == poll { return }
 
   @events.push(:stuck(poll))
   inquiry.reported = poll
-  @leadership.unreported.swap_remove(label)
+  @recovery.unreported.swap_remove(label)
   if poll.verdict() is :blocked {
-    @leadership.blocked.add(label)
+    @recovery.blocked.add(label)
   } else {
-    @leadership.blocked.swap_remove(label)
+    @recovery.blocked.swap_remove(label)
   }
 }
 
@@ -232,7 +245,7 @@ fn Node.announce(edit self, poll: Poll) {
   for peer in @me.peers() {
     if poll.answer(peer) is :lacks { continue }
     if poll.verdict() is :repair(_, _) {
-      @leadership.copy_sent_at[(peer, poll.label.index)] = @leader_time
+      @recovery.copy_sent_at[(peer, poll.label.index)] = @leader_time
     }
 
     @send(peer, :ruling(poll))
@@ -282,13 +295,13 @@ fn Node.discard_own_entry(edit self, poll: Poll) {
 
   // If this leader has sent the entry, a peer that said it lacks it may get it yet, and commit it.
   // Answers in a new term rule that out, so the question is asked again there.
-  claim if poll.label.index <= (old @leadership).highest_sent { @log.labels == (old @log).labels }
+  claim if poll.label.index <= (old @replication).highest_sent { @log.labels == (old @log).labels }
 
   // Either way the term ends, so that one term never has two entries at the same index.
   claim if succeeds { @role is :candidate and @ballot.term > (old @ballot).term }
 
   @role = :follower
-  if poll.label.index > @leadership.highest_sent { @carry_out(poll) }
+  if poll.label.index > @replication.highest_sent { @carry_out(poll) }
   @campaign()
 }
 

@@ -2,7 +2,7 @@
 // every turn, and a longer one less often, so that the work in a turn doesn't grow with the list.
 import ./member { Member }
 
-pub const items_per_turn = 8
+const items_per_turn = 8
 
 // On a calm network, an answer comes within this many turns.
 const turns_to_answer = 2

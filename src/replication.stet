@@ -4,17 +4,11 @@ part of node
 
 pub const max_batch = 32  // The entries in one packet.
 
-// What a leader knows in its term. It's emptied at each election.
-type Leadership {
+// How far a leader has got with copying its log, in this term.
+type Replication {
   // For each peer, how many of the leader's entries it holds, once its log is known to match.
   copied: Map<Member, Size> = Map(),
   highest_sent: Size = 0,  // No entry past this index has left the leader in this term.
-  copy_sent_at: Map<(Member, Index), Int> = Map(),  // When each peer was last sent each record.
-  inquiries: Map<Label, Inquiry> = Map(),
-  unreported: Set<Label> = Set(),   // The polls that haven't been reported as stuck.
-  blocked: Set<Label> = Set(),      // Those that were last reported as blocked.
-  reminder: Reminder = Reminder(),  // Says which heartbeats are reviews.
-  reviewed_at: Int = 0,
 }
 
 pub fn Node.accepts_tremors(self) -> Bool {
@@ -45,18 +39,19 @@ pub fn Node.committed(self) -> Size {
     })
 
   claim if @role is :leader {
-    every _, size in @leadership.copied { size <= result }
+    every _, size in @replication.copied { size <= result }
   }
 
-  if @role is :leader { @leadership.copied.values().max() else 0 } else { 0 }
+  if @role is :leader { @replication.copied.values().max() else 0 } else { 0 }
 }
 
 // Until the peer's log is known to match, this sends no entries and only asks for its status.
 fn Node.send_entries(edit self, peer: Member) {
   proved require @role is :leader
 
-  wants_all_damage = @leadership.is_reviewing()
-  copied = @leadership.copied.get(peer) else return @send(peer, :append(none, [], wants_all_damage))
+  wants_all_damage = @recovery.is_reviewing()
+  copied =
+    @replication.copied.get(peer) else return @send(peer, :append(none, [], wants_all_damage))
 
   var entries = List<Entry>()
   for slot in copied..min(copied + max_batch, @log.size()) {
@@ -69,13 +64,13 @@ fn Node.send_entries(edit self, peer: Member) {
   }
 
   if entries.last() is some(entry) {
-    @leadership.highest_sent = max(@leadership.highest_sent, entry.index)
+    @replication.highest_sent = max(@replication.highest_sent, entry.index)
   }
 
   for at, entry in entries {
     invariant every done in entries[..at] { @has_noted_copy(peer, done.index) }
 
-    @leadership.copy_sent_at[(peer, entry.index)] = @leader_time
+    @recovery.copy_sent_at[(peer, entry.index)] = @leader_time
   }
 
   @send(peer, :append(@log.labels[..copied].last(), entries, wants_all_damage))
@@ -111,10 +106,10 @@ fn Node.note_last_entry(edit self, peer: Member, last: Label?, is_refilling: Boo
 
   // A report of fewer entries has been overtaken, unless the peer has had a new disk since.
   copied = last?.index else 0
-  if @leadership.copied.get(peer) is some(known) {
+  if @replication.copied.get(peer) is some(known) {
     if known == copied or (known > copied and not is_refilling) { return }
   }
 
-  @leadership.copied[peer] = copied
+  @replication.copied[peer] = copied
   if copied < @log.size() { @send_entries(peer) }
 }

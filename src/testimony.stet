@@ -99,7 +99,7 @@ spec fn is_cleared(heard: [Packet], term: Int, me: Member, label: Label) -> Bool
 // A ruling has the peers' own words, and the truth about the leader's log.
 spec fn Node.may_rule(self, poll: Poll) -> Bool {
   @role is :leader
-    and is_faithful(poll, @me, @ballot.term, @heard, @log.labels, @leadership.copied)
+    and is_faithful(poll, @me, @ballot.term, @heard, @log.labels, @replication.copied)
     and (poll.answer(@me) is :lacks) == not @log.labels.has(poll.label)
 }
 
@@ -107,12 +107,12 @@ spec fn Node.may_rule(self, poll: Poll) -> Bool {
 spec fn Node.may_append(self, after: Label?, entries: [Entry]) -> Bool {
   start = after?.index else 0
   @role is :leader and after == @log.labels.get(start - 1) and every at, entry in entries {
-    @log.labels.get(start + at) == entry.label() and entry.index <= @leadership.highest_sent
+    @log.labels.get(start + at) == entry.label() and entry.index <= @replication.highest_sent
   }
 }
 
 spec fn Node.has_noted_copy(self, peer: Member, index: Index) -> Bool {
-  @leadership.copy_sent_at.get((peer, index)) == @leader_time
+  @recovery.copy_sent_at.get((peer, index)) == @leader_time
 }
 
 // What has to be true of a machine when it sends a message.
@@ -139,7 +139,7 @@ spec fn Node.has_damaged_copy(self, label: Label) -> Bool {
 }
 
 spec fn Node.is_ripe_for_repair(self, label: Label) -> Bool {
-  inquiry = @leadership.inquiries.get(label) else return false
+  inquiry = @recovery.inquiries.get(label) else return false
   @has_damaged_copy(label)
     and inquiry.age >= 2
     and (any peer: Member { peer != @me and inquiry.poll.answer(peer) is :intact(_) })
@@ -149,7 +149,7 @@ spec fn Node.is_ripe_for_repair(self, label: Label) -> Bool {
 }
 
 spec fn Node.is_beyond_repair(self, label: Label) -> Bool {
-  inquiry = @leadership.inquiries.get(label) else return false
+  inquiry = @recovery.inquiries.get(label) else return false
   @has_damaged_copy(label)
     and (any peer: Member {
       peer != @me and inquiry.poll.answer(peer) is :damaged | :unknown
@@ -163,9 +163,9 @@ spec fn Node.is_beyond_repair(self, label: Label) -> Bool {
 // Each answer in this poll was asked for at least two ticks after its machine was last sent a
 // record for that position.
 spec fn Node.was_asked_after_copies(self, label: Label) -> Bool {
-  inquiry = @leadership.inquiries.get(label) else return false
+  inquiry = @recovery.inquiries.get(label) else return false
   every member: Member {
-    if @leadership.copy_sent_at.get((member, label.index)) is some(sent_at) {
+    if @recovery.copy_sent_at.get((member, label.index)) is some(sent_at) {
       inquiry.asked_at[Int(member)] >= sent_at + 2
     }
   }
