@@ -8,6 +8,7 @@ import ./disk { Disk }
 import ./entry { Entry, Index, Label, Term, Tremor }
 import ./event { Event }
 import ./halted
+import ./inquiries { Inquiries, Inquiry }
 import ./log { Log }
 import ./member { Member, majority, member_count }
 import ./message { Message, Packet, Standing }
@@ -53,16 +54,6 @@ pub type Node {
     }
   }
 
-  claim every label, inquiry in @recovery.inquiries { inquiry.poll.label == label }
-
-  // The two sets of polls agree with what has been reported.
-  claim every label: Label {
-    inquiry = @recovery.inquiries.get(label)
-    @recovery.unreported.has(label) == (inquiry is some(open) and open.reported is none)
-      and @recovery.blocked.has(label)
-        == (inquiry?.reported is some(poll) and poll.verdict() is :blocked)
-  }
-
   // A leader only counts a peer's copies when that peer has reported them, in this term.
   claim if @role is :leader {
     every peer, size in @replication.copied {
@@ -82,7 +73,7 @@ pub type Node {
 
   // A leader's polls hold only what its peers have said in this term. So silence stays silence.
   claim if @role is :leader {
-    every _, inquiry in @recovery.inquiries {
+    every _, inquiry in @recovery.inquiries.by_label {
       is_faithful(inquiry.poll, @me, @ballot.term, @heard, @log.labels, @replication.copied)
     }
   }

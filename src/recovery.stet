@@ -15,45 +15,31 @@ const latest_damage_count = 8
 
 // What a leader has asked and sent in this term, in order to settle entries.
 type Recovery {
-  inquiries: Map<Label, Inquiry> = Map(),
-  unreported: Set<Label> = Set(),  // The polls that haven't been reported as stuck.
-  blocked: Set<Label> = Set(),  // Those that were last reported as blocked.
+  inquiries: Inquiries = Inquiries(),
   copy_sent_at: Map<(Member, Index), Int> = Map(),  // When each peer was last sent each record.
-  reminder: Reminder = Reminder(),  // Says which heartbeats are reviews.
+  reminder: Reminder = Reminder(),                  // Says which heartbeats are reviews.
   reviewed_at: Int = 0,
-}
-
-type Inquiry {
-  poll: Poll,
-  age: Int = 0,            // In heartbeats.
-  reported: Poll? = none,  // How the poll stood when it was last reported as stuck.
-
-  // When the leader asked for each answer.
-  asked_at: [Int; member_count] = [0; member_count],
 }
 
 // The polls that have been reported as stuck, and are still open.
 pub fn Node.stuck_polls(self) -> List<Poll> {
-  if @role is not :leader { return [] }
-  @recovery.inquiries.filter_map((_, inquiry) => inquiry.reported)
+  if @role is :leader { @recovery.inquiries.stuck_polls() } else { [] }
 }
 
 // Whether this leader has learned that every copy of some entry is damaged.
 pub fn Node.is_blocked(self) -> Bool {
   claim result
     == (@role is :leader and any label: Label {
-      @recovery.inquiries.get(label)?.reported is some(poll) and poll.verdict() is :blocked
+      @recovery.inquiries.by_label.get(label)?.reported is some(poll) and poll.verdict() is :blocked
     })
 
-  @role is :leader and not @recovery.blocked.is_empty()
+  @role is :leader and @recovery.inquiries.has_blocked_poll()
 }
-
-fn Recovery.stuck_count(self) -> Size { @inquiries.size - @unreported.size }
 
 // Stuck polls can last for good, and so can the damage behind them. So only some heartbeats are
 // reviews, which go over them all. The others only deal with what's new.
 fn Recovery.begin_heartbeat(edit self, now: Int) {
-  if @reminder.take_turn(@stuck_count()) { @reviewed_at = now }
+  if @reminder.take_turn(@inquiries.stuck_count()) { @reviewed_at = now }
 }
 
 fn Recovery.is_reviewing(self) -> Bool { @reminder.turns == 0 }
@@ -65,7 +51,7 @@ fn Recovery.note_status(edit self, peer: Member, asked_at: Int) {
 // In ticks, the longest run of heartbeats that aren't reviews.
 pub fn Node.longest_pause(self) -> Int {
   if @role is not :leader { return 0 }
-  heartbeat_ticks * reminder.longest_pause(@recovery.stuck_count())
+  heartbeat_ticks * reminder.longest_pause(@recovery.inquiries.stuck_count())
 }
 
 // All of it, or else the latest.
@@ -83,8 +69,7 @@ fn Node.open_poll(edit self, label: Label) {
   var poll = Poll { label }
   for peer in @me.peers() { poll.answer(peer) = @inferred_answer(peer, label) }
 
-  @recovery.inquiries[label] = Inquiry { poll }
-  @recovery.unreported.add(label)
+  @recovery.inquiries.open(poll)
   @ask_peers(label)
 }
 
@@ -122,13 +107,6 @@ fn Node.note_answer(edit self, peer: Member, label: Label, answer: Answer, asked
   @decide(label)
 }
 
-// Answers can arrive out of order, and an old one mustn't make the same answer look outdated.
-fn Inquiry.note(edit self, peer: Member, answer: Answer, asked_at: Int) {
-  if @poll.answer(peer) == answer and asked_at < @asked_at[Int(peer)] { return }
-  @poll.answer(peer) = answer
-  @asked_at[Int(peer)] = asked_at
-}
-
 // Whether the leader has sent the peer a copy that may have reached it after it gave its answer.
 fn Recovery.is_outdated(self, inquiry: Inquiry, peer: Member) -> Bool {
   sent_at = @copy_sent_at.get((peer, inquiry.poll.label.index)) else return false
@@ -157,7 +135,8 @@ fn Node.pursue_polls(edit self) {
   proved require @role is :leader
 
   is_review = @recovery.is_reviewing()
-  labels = if is_review { @recovery.inquiries.keys() } else { @recovery.unreported.keys() }
+  inquiries = @recovery.inquiries
+  labels = if is_review { inquiries.labels() } else { inquiries.unreported_labels() }
   for label in labels {
     invariant @role is :leader and @ballot == old @ballot and @log.labels == (old @log).labels
 
@@ -185,7 +164,7 @@ fn Node.decide(edit self, label: Label) {
   // have crossed a copy, the leader stops.
   claim if (old self).is_beyond_repair(label) {
     @log.labels == (old @log).labels
-      and @recovery.inquiries.get(label)?.reported is some(poll)
+      and @recovery.inquiries.by_label.get(label)?.reported is some(poll)
       and poll.label == label
       and poll.verdict() is :blocked
   }
@@ -206,9 +185,7 @@ fn Node.decide(edit self, label: Label) {
   }
 
   // If the ruling is lost, the follower's next status opens the poll again.
-  @recovery.inquiries.swap_remove(label)
-  @recovery.unreported.swap_remove(label)
-  @recovery.blocked.swap_remove(label)
+  @recovery.inquiries.close(label)
 }
 
 fn Node.report_stuck(edit self, label: Label) {
@@ -219,19 +196,13 @@ fn Node.report_stuck(edit self, label: Label) {
     }
   }
 
-  poll = @recovery.without_outdated_answers(@recovery.inquiries[label])
-  edit inquiry = @recovery.inquiries[label]
+  inquiry = @recovery.inquiries.get(label) else panic("only open polls are stuck")
+  poll = @recovery.without_outdated_answers(inquiry)
   if not poll.is_complete() and inquiry.age < wait_before_stuck { return }
   if inquiry.reported == poll { return }
 
   @events.push(:stuck(poll))
-  inquiry.reported = poll
-  @recovery.unreported.swap_remove(label)
-  if poll.verdict() is :blocked {
-    @recovery.blocked.add(label)
-  } else {
-    @recovery.blocked.swap_remove(label)
-  }
+  @recovery.inquiries.mark_stuck(poll)
 }
 
 fn Node.announce(edit self, poll: Poll) {

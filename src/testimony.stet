@@ -139,7 +139,7 @@ spec fn Node.has_damaged_copy(self, label: Label) -> Bool {
 }
 
 spec fn Node.is_ripe_for_repair(self, label: Label) -> Bool {
-  inquiry = @recovery.inquiries.get(label) else return false
+  inquiry = @recovery.inquiries.by_label.get(label) else return false
   @has_damaged_copy(label)
     and inquiry.age >= 2
     and (any peer: Member { peer != @me and inquiry.poll.answer(peer) is :intact(_) })
@@ -149,7 +149,7 @@ spec fn Node.is_ripe_for_repair(self, label: Label) -> Bool {
 }
 
 spec fn Node.is_beyond_repair(self, label: Label) -> Bool {
-  inquiry = @recovery.inquiries.get(label) else return false
+  inquiry = @recovery.inquiries.by_label.get(label) else return false
   @has_damaged_copy(label)
     and (any peer: Member {
       peer != @me and inquiry.poll.answer(peer) is :damaged | :unknown
@@ -163,7 +163,7 @@ spec fn Node.is_beyond_repair(self, label: Label) -> Bool {
 // Each answer in this poll was asked for at least two ticks after its machine was last sent a
 // record for that position.
 spec fn Node.was_asked_after_copies(self, label: Label) -> Bool {
-  inquiry = @recovery.inquiries.get(label) else return false
+  inquiry = @recovery.inquiries.by_label.get(label) else return false
   every member: Member {
     if @recovery.copy_sent_at.get((member, label.index)) is some(sent_at) {
       inquiry.asked_at[Int(member)] >= sent_at + 2
