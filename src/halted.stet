@@ -1,9 +1,10 @@
 // A machine that can't identify some of its entries. It takes no part in elections or polls, and
-// only trades labels with the others. Like a node, it's given ticks and packets, and any call that
-// writes can fail with a PowerCut.
+// only trades labels with the others, by the rules in label_recovery.stet. Like a node, it's given
+// ticks and packets, and any call that writes can fail with a PowerCut.
 import ./disk { Disk }
 import ./entry { Index, Label }
 import ./event { Event }
+import ./label_recovery
 import ./log
 import ./member { Member }
 import ./message { Message, Packet }
@@ -24,7 +25,7 @@ pub type Halted {
 }
 
 pub fn Halted.new(me: Member, take disk: Disk, halted_on: Index) -> Halted {
-  unidentified = log.unidentified(disk)
+  unidentified = label_recovery.unidentified(disk)
   Halted { me, disk, unidentified, halted_on }
 }
 
@@ -67,30 +68,23 @@ pub fn Halted.receive(edit self, packet: Packet) {
   claim packet.message is :ask_labels(_) or @outbox == old @outbox
 
   claim if packet.message is :labels(offered) {
-    log.makes_no_guess(old @disk, @disk, offered, succeeds)
-      and (fails or log.takes_all_it_can(old @disk, @disk, offered))
+    label_recovery.makes_no_guess(old @disk, @disk, offered, succeeds)
+      and (fails or label_recovery.takes_all_it_can(old @disk, @disk, offered))
   } else {
     @disk == old @disk
   }
 
   match packet.message {
     :ask_labels(wanted) => {
-      offered = excerpt(
-        wanted,
-        @disk.records.size,
-        slot => log.identify(@disk, slot),
-        slot => @skip_unidentified(slot),
-      )
-
+      offered = label_recovery.offer_from_disk(@disk, @unidentified, wanted)
       @send(packet.from, :labels(offered))
     }
     :labels(offered) => {
       @reminder.note_presence(packet.from)
       @reminder.note_answer(packet.from)
-      reported = @events.size
-      log.recover_labels(edit @disk, offered, packet.from, edit @events)
-      if @events.size > reported { @unidentified = log.unidentified(@disk) }
-      for _ in reported..@events.size { @reminder.note_news() }
+      recovered = label_recovery.recover_labels(edit @disk, offered, packet.from, edit @events)
+      if recovered > 0 { @unidentified = label_recovery.unidentified(@disk) }
+      for _ in 0..recovered { @reminder.note_news() }
     }
     else => {}
   }
@@ -111,49 +105,12 @@ fn Halted.send(edit self, to: Member, take message: Message) {
 fn Halted.scrub_next(edit self) {
   slot = if @scrub_slot < @disk.labels.size { @scrub_slot } else { 0 }
   @scrub_slot = slot + 1
-  is_listed = @skip_unidentified(slot) > slot
-  if log.is_unidentified(@disk, slot) != is_listed { @unidentified = log.unidentified(@disk) }
+  if log.is_unidentified(@disk, slot) != @is_listed(slot + 1) {
+    @unidentified = label_recovery.unidentified(@disk)
+  }
 }
 
-// The first slot, from this one on, that isn't listed as unidentified.
-fn Halted.skip_unidentified(self, slot: Size) -> Size {
-  rest = @unidentified[@unidentified.partition_point(index => index <= slot)..]
-  slot + rest.size.partition_point(at => rest[at] == slot + at + 1)
-}
-
-// What any machine sends to a halted one: its own labels at the wanted positions, and after each,
-// the first that it has before the next of them. The asker can identify its own entry there, so it
-// can tell whether they share it. If they don't, they share no later one either. `skip` passes over
-// the slots, from the given one on, that are already known to have no label.
-pub fn excerpt(
-  wanted: [Index],
-  size: Size,
-  label_in: fn(Size) -> Label?,
-  skip: fn(Size) -> Size,
-) -> List<Label> {
-  claim every label in result {
-    any slot in 0..size { label_in(slot) == label }
-  }
-
-  claim if wanted.is_sorted() {
-    every index in wanted {
-      if index <= size and label_in(index - 1) is some(label) { result.has(label) }
-    }
-  }
-
-  var labels = List<Label>()
-  for at, index in wanted {
-    if index > size { break }
-    if label_in(index - 1) is some(label) { labels.push(label) }
-
-    end = if wanted.get(at + 1) is some(next) { min(next - 1, size) } else { size }
-    for slot in skip(index)..end {
-      if label_in(slot) is some(label) {
-        labels.push(label)
-        break
-      }
-    }
-  }
-
-  labels
+// This runs at each tick, and the list may be long, so it's a binary search.
+fn Halted.is_listed(self, index: Index) -> Bool {
+  @unidentified.get(@unidentified.partition_point(listed => listed < index)) == index
 }

@@ -5,7 +5,6 @@ import ./block { Block, block_size }
 import ./disk { Area, Disk, PowerCut }
 import ./entry { Entry, Index, Label }
 import ./event { Event }
-import ./member { Member }
 import ./poll { Answer, Poll, majority_lacks }
 
 // Only the labels are kept in memory. A record is read from the disk, and checked, at each use.
@@ -46,7 +45,7 @@ fn label_of_record(index: Index, record_block: Block) -> Label? {
 }
 
 // The label that's saved in this slot, if it can be read.
-fn saved_label(disk: Disk, slot: Int) -> Label? {
+pub fn saved_label(disk: Disk, slot: Int) -> Label? {
   label = try block.unseal<Label>(try disk.labels.get(slot))
   if label.index == slot + 1 { label } else { none }
 }
@@ -185,99 +184,6 @@ pub fn identify(disk: Disk, slot: Int) -> Label? {
 // A slot whose label was never finished holds no entry to identify.
 pub fn is_unidentified(disk: Disk, slot: Int) -> Bool {
   0 <= slot < disk.finished(:label) and identify(disk, slot) is none
-}
-
-pub fn unidentified(disk: Disk) -> List<Index> {
-  claim every index: Index { result.has(index) == is_unidentified(disk, index - 1) }
-
-  var indexes = List<Index>()
-  for slot in 0..disk.labels.size {
-    if is_unidentified(disk, slot) { indexes.push(slot + 1) }
-  }
-
-  indexes
-}
-
-spec fn is_in_order(labels: [Label]) -> Bool {
-  every at, label in labels {
-    every earlier in labels[..at] { earlier.index < label.index }
-  }
-}
-
-spec fn shares_entry_after(disk: Disk, offered: [Label], index: Int) -> Bool {
-  any later in offered {
-    later.index > index and identify(disk, later.index - 1) == later
-  }
-}
-
-// Only a lost label is written over, and only with one that's offered before a shared entry.
-pub spec fn makes_no_guess(was: Disk, now: Disk, offered: [Label], has_power: Bool) -> Bool {
-  every slot in 0..now.labels.size {
-    now.labels.get(slot) == was.labels.get(slot)
-      or (is_unidentified(was, slot) and any label in offered {
-        label.index == slot + 1
-          and shares_entry_after(was, offered, label.index)
-          and (not has_power or saved_label(now, slot) == label)
-      })
-  }
-}
-
-pub spec fn takes_all_it_can(was: Disk, now: Disk, offered: [Label]) -> Bool {
-  not is_in_order(offered) or every label in offered {
-    if shares_entry_after(was, offered, label.index) { not is_unidentified(now, label.index - 1) }
-  }
-}
-
-// Takes lost labels from those that a peer has offered, which are all from one log, in order. Two
-// logs that share an entry share all those before it, and any label past that would be a guess. The
-// comparison is made here, with the disk as it is now, so it doesn't matter how old the offer is.
-pub fn recover_labels(edit disk: Disk, offered: [Label], source: Member, edit events: List<Event>) {
-  claim disk.records == (old disk).records and disk.ballots == (old disk).ballots
-  claim disk.labels.size == (old disk).labels.size
-  claim makes_no_guess(old disk, disk, offered, succeeds)
-  claim if succeeds { takes_all_it_can(old disk, disk, offered) }
-
-  // What's reported is a lost label from before a shared entry, and is on the disk.
-  claim (old events).is_prefix_of(events)
-  claim every event in events[(old events).size..] {
-    event is :recovered_label(label, _)
-      and offered.has(label)
-      and shares_entry_after(old disk, offered, label.index)
-      and is_unidentified(old disk, label.index - 1)
-      and saved_label(disk, label.index - 1) == label
-  }
-
-  shared = offered.last_where(label => identify(disk, label.index - 1) == label) else return
-  for at, label in offered {
-    invariant every done in offered[..at] {
-      done.index >= shared.index or not is_unidentified(disk, done.index - 1)
-    }
-
-    slot = label.index - 1
-    if label.index < shared.index and is_unidentified(disk, slot) {
-      proof label_reads_back(label)
-      mend(edit disk, :label, slot, block.seal(label), :recovered_label(label, source), edit events)
-    }
-  }
-}
-
-// The harm to rule out is a label that the machine never saved there. `saved` is the log that it
-// had, and `theirs` is the peer's, as it was whenever the offer was made.
-pub proof fn recovered_label_is_the_original(
-  disk: Disk,
-  offered: [Label],
-  label: Label,
-  saved: [Label],
-  theirs: [Label],
-) {
-  require every slot: Int {
-    if identify(disk, slot) is some(own) { saved.get(slot) == own }
-  }
-
-  require every other in offered { theirs.get(other.index - 1) == other }
-  require every slot, own in saved { theirs.get(slot) != own or saved[..slot] == theirs[..slot] }
-  require offered.has(label) and shares_entry_after(disk, offered, label.index)
-  claim saved.get(label.index - 1) == label
 }
 
 pub fn Log.size(self) -> Size { @labels.size }
@@ -463,7 +369,7 @@ fn finish_discard(edit disk: Disk, kept: Size) {
 
 // A write can land even though the power fails in it, and a restart would then find nothing to
 // tell. So these two add their report whenever the disk has ended up as they meant it to.
-fn mend(
+pub fn mend(
   edit disk: Disk,
   area: Area,
   slot: Size,

@@ -7,8 +7,8 @@ import ./block
 import ./disk { Disk }
 import ./entry { Entry, Index, Label, Term, Tremor }
 import ./event { Event }
-import ./halted
 import ./inquiries { Inquiries, Inquiry }
+import ./label_recovery
 import ./log { Log }
 import ./member { Member, majority, member_count }
 import ./message { Message, Packet, Standing }
@@ -164,7 +164,10 @@ pub fn Node.receive(edit self, packet: Packet) {
   @heard = proof_only(@heard + [packet])
 
   // A halted machine is in no term.
-  if packet.message is :ask_labels(wanted) { return @offer_labels(packet.from, wanted) }
+  if packet.message is :ask_labels(wanted) {
+    return @send(packet.from, :labels(label_recovery.offer_from_log(@log, wanted)))
+  }
+
   if packet.term > @ballot.term { @join_term(packet.term) }
 
   // A machine with a new disk doesn't know the term yet, and its peers may be in different ones.
@@ -197,11 +200,6 @@ pub fn Node.receive(edit self, packet: Packet) {
     :ruling(poll) => if @role is not :leader { @carry_out(poll) }
     :ask_labels(_) | :labels(_) | :ask_standing(_) | :standing(_) => {}
   }
-}
-
-fn Node.offer_labels(edit self, peer: Member, wanted: [Index]) {
-  offered = halted.excerpt(wanted, @log.size(), slot => @log.labels.get(slot), slot => slot)
-  @send(peer, :labels(offered))
 }
 
 fn Node.send(edit self, to: Member, take message: Message) {
