@@ -120,8 +120,8 @@ fn Audit.check_one_leader_per_term(edit self, news: [Happening]) {
 // Rule 1. What the sensor was told is safe is on two machines, with the tremor that it handed over.
 // A copy that was thrown away is excused only until that machine is refilled.
 fn Audit.check_committed_copies(self, cluster: Cluster) {
-  for slot, label in cluster.committed {
-    tremor = cluster.handed_over[label]
+  for slot, label in cluster.sensor.committed {
+    tremor = cluster.sensor.handed_over[label]
     original = block.seal(Entry { index: slot + 1, term: label.term, tremor })
     expect @machines.count(
       machine => machine.disk.held.get(slot) == original or machine.thrown_away.has(original)
@@ -131,7 +131,7 @@ fn Audit.check_committed_copies(self, cluster: Cluster) {
 
 // Rule 11. No tremor is committed twice, or before one that was felt earlier.
 fn check_commit_order(cluster: Cluster) {
-  numbers = cluster.committed.map(label => cluster.handed_over[label].number)
+  numbers = cluster.sensor.committed.map(label => cluster.sensor.handed_over[label].number)
   expect every at in 1..numbers.size { numbers[at - 1] < numbers[at] }
 }
 
@@ -139,7 +139,7 @@ fn check_commit_order(cluster: Cluster) {
 fn check_one_history(cluster: Cluster) {
   for member in Member.all {
     if cluster.node(member) is some(node) {
-      expect node.log.labels[..node.committed()] == cluster.committed[..node.committed()]
+      expect node.log.labels[..node.committed()] == cluster.sensor.committed[..node.committed()]
     }
   }
 }
@@ -180,7 +180,7 @@ fn Audit.watch_disk(edit self, cluster: Cluster, member: Member, news: [Happenin
 fn Audit.check_discards(self, cluster: Cluster, member: Member, done: Work) {
   for label in done.discarded {
     expect not member.peers().any(peer => @holds(peer, label))
-    expect not cluster.committed.has(label)
+    expect not cluster.sensor.committed.has(label)
   }
 }
 
@@ -308,7 +308,7 @@ fn Audit.check_halt(self, cluster: Cluster, member: Member) {
 // The committed entries that no machine holds. One that a machine can't identify may be any of
 // them.
 fn Audit.gone(self, cluster: Cluster) -> List<Label> {
-  cluster.committed.filter(label => {
+  cluster.sensor.committed.filter(label => {
     Member.all.all(member => {
       known = @identified(cluster, member).get(label.index - 1) else return true
       known is some(record) and decoded(record).label() != label
@@ -318,7 +318,7 @@ fn Audit.gone(self, cluster: Cluster) -> List<Label> {
 
 // Whether this machine's disk has the entry's record, byte for byte and in its own slot.
 fn is_intact_on(cluster: Cluster, member: Member, label: Label) -> Bool {
-  tremor = cluster.handed_over[label]
+  tremor = cluster.sensor.handed_over[label]
   original = block.seal(Entry { index: label.index, term: label.term, tremor })
   cluster.machine(member).disk().records.get(label.index - 1) == original
 }
@@ -330,17 +330,17 @@ fn has_intact_copy(cluster: Cluster, label: Label) -> Bool {
 // Rule 5. What a reader of any ending relies on, whoever leads and however its lines are worded.
 fn check_naming(cluster: Cluster, ending: Ending) {
   for line in ending.lines.filter(line => line.starts_with("STOPPED")) {
-    for label, _ in cluster.handed_over {
+    for label, _ in cluster.sensor.handed_over {
       expect not (line.contains("{label} ") and has_intact_copy(cluster, label))
     }
   }
 
-  for label in cluster.committed.filter(label => not has_intact_copy(cluster, label)) {
+  for label in cluster.sensor.committed.filter(label => not has_intact_copy(cluster, label)) {
     [line] = ending.lines.filter(line => line.contains("{label} ")) else {
       panic("{label} has no intact copy, and should be named once")
     }
 
-    expect line.ends_with("It records {cluster.handed_over[label]}, which was committed.")
+    expect line.ends_with("It records {cluster.sensor.handed_over[label]}, which was committed.")
     expect ending.exit_code == 1
   }
 }
@@ -408,7 +408,7 @@ fn Audit.check_at_rest(self, cluster: Cluster) {
     expect disk.labels == @labels_of(member).map(label => block.seal(label))
   }
 
-  expect cluster.committed.size == history.size
+  expect cluster.sensor.committed.size == history.size
 }
 
 // How a run that's at rest has to end. Only the roles, and the answers of a machine that's away,
@@ -418,7 +418,7 @@ pub fn Audit.expected_ending(self, cluster: Cluster) -> Ending {
   Totals { repaired, discarded, dropped } = @totals
   writes = dropped.with_noun("interrupted write", "interrupted writes")
   var lines: List<Text> = [
-    "Tremors: {felt} felt, {cluster.committed.size} committed",
+    "Tremors: {felt} felt, {cluster.sensor.committed.size} committed",
     "Entries: {repaired} repaired, {discarded} discarded, {writes} dropped",
   ]
 
@@ -432,15 +432,16 @@ pub fn Audit.expected_ending(self, cluster: Cluster) -> Ending {
   }
 
   if @ledger is some(ledger) {
-    fates = "{cluster.committed.size} committed, {ledger.kept.size} kept, {ledger.lost.size} lost"
+    fates =
+      "{cluster.sensor.committed.size} committed, {ledger.kept.size} kept, {ledger.lost.size} lost"
     lines[0] = "Tremors: {ledger.felt} felt, {fates}"
     for tremor in ledger.kept { lines.push("Still kept: {tremor}") }
   }
 
   gone = @gone(cluster)
   polled = (cluster.working_leader()?.stuck_polls() else []).map(poll => poll.label)
-  for label in cluster.committed {
-    stakes = "It records {cluster.handed_over[label]}, which was committed."
+  for label in cluster.sensor.committed {
+    stakes = "It records {cluster.sensor.handed_over[label]}, which was committed."
     if gone.has(label) {
       causes.push(
         "STOPPED: every copy of {label} was on a disk that has been replaced.\n  {stakes}"
@@ -578,7 +579,7 @@ fn AuditedPost.check_next_tremor(edit self) {
   }
 
   is_recovered = @audit.unsettled(@cluster, leader).is_empty()
-  expected = @cluster.committed.size + if is_recovered { 1 } else { 0 }
+  expected = @cluster.sensor.committed.size + if is_recovered { 1 } else { 0 }
   @play([:tremor(1.0), :pass(20)])
-  expect @cluster.committed.size == expected
+  expect @cluster.sensor.committed.size == expected
 }

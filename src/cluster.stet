@@ -1,7 +1,7 @@
 // The simulated post: three machines, their network, and a sensor that hands tremors to the leader.
 // The same seed and the same calls always give the same run.
 import random
-import ./backlog { Backlog, Room }
+import ./backlog { Room }
 import ./disk { Area, Damage, Disk, PowerCut, Tear }
 import ./entry { Index, Label, Magnitude, Tremor }
 import ./event { Event }
@@ -11,6 +11,7 @@ import ./member { Member }
 import ./message { Packet }
 import ./network { Network, Weather }
 import ./node { Node, max_batch }
+import ./sensor { Sensor }
 
 pub type Machine = running(Node) | off(Disk) | halted(Halted)
 
@@ -58,10 +59,7 @@ pub type Cluster {
   pub readonly now: Int = 0,
   pub readonly machines: List<Machine>,
   pub readonly network: Network,
-  pub readonly tremors_felt: Int = 0,
-  pub readonly backlog: Backlog?,  // Without one, the sensor offers each tremor once.
-  pub readonly handed_over: Map<Label, Tremor> = Map(),
-  pub readonly committed: List<Label> = [],  // What the sensor has been told is safe, in order.
+  pub readonly sensor: Sensor,
   pub readonly journal: List<JournalLine> = [],
   rng: random.Rng,
 }
@@ -70,7 +68,7 @@ pub fn Cluster.new(seed: u64, keep: Room? = none) -> Cluster {
   var rng = random.new(seed)
   network = Network(rng.next())
   machines = Member.all.map(_ => Machine.off(Disk.new()))
-  var cluster = Cluster { machines, network, backlog: keep.map(room => Backlog(room)), rng }
+  var cluster = Cluster { machines, network, sensor: Sensor(keep), rng }
   for member in Member.all { cluster.start(member) }
   cluster
 }
@@ -123,7 +121,7 @@ pub fn Cluster.step(edit self) {
 
   @now += 1
   for member in Member.all {
-    last_committed = @committed.last()
+    last_committed = @sensor.committed.last()
     @drive(member, (edit node) => {
       node.pursue_refill(last_committed)
       node.tick()
@@ -152,12 +150,11 @@ pub fn Cluster.longest_pause(self) -> Int {
 
 // The sensor feels a tremor, and offers it to the leader.
 pub fn Cluster.offer(edit self, magnitude: Magnitude) {
-  @tremors_felt += 1
-  tremor = Tremor { number: @tremors_felt, magnitude }
-  if edit @backlog is some(backlog) {
-    if backlog.keep(tremor) is some(given_up) { @note(:lost(given_up)) }
+  (tremor, given_up) = @sensor.feel(magnitude)
+  if given_up is some(weakest) { @note(:lost(weakest)) }
+  if @sensor.keeps_tremors() {
     @offer_backlog()
-    if @backlog?.is_untaken(tremor) == true { @note(:kept(tremor)) }
+    if @sensor.is_untaken(tremor) { @note(:kept(tremor)) }
   } else if @is_accepting() {
     @hand_over(tremor)
   } else {
@@ -165,11 +162,9 @@ pub fn Cluster.offer(edit self, magnitude: Magnitude) {
   }
 }
 
-pub fn Cluster.tremors_kept(self) -> Size { @backlog?.size() else 0 }
-
 // The leader takes each kept tremor that it doesn't hold, unless it loses power or finds damage.
 fn Cluster.offer_backlog(edit self) {
-  if @tremors_kept() == 0 { return }
+  if @sensor.kept_count() == 0 { return }
   leader = (@leader() else return).me
   var taken = 0
   while @next_tremor_for(leader) is some(tremor) {
@@ -180,23 +175,17 @@ fn Cluster.offer_backlog(edit self) {
   }
 }
 
-// Every leader takes the oldest first, so a log holds each kept tremor that's older than its last.
-// That one is known by its label, since the record may be damaged.
 fn Cluster.next_tremor_for(self, member: Member) -> Tremor? {
   node = try @node(member)
-  if not node.accepts_tremors() { return none }
-  newest_held = if node.log.last() is some(label) { @handed_over[label].number } else { 0 }
-  (try @backlog).oldest_after(newest_held)
+  if node.accepts_tremors() { @sensor.next_after(node.log.last()) } else { none }
 }
 
 fn Cluster.hand_over(edit self, tremor: Tremor, sends_now: Bool = true) {
-  // This is noted first, since a write that loses power may still be committed later.
   leader = @leader() else panic("only a leader accepts tremors")
   (member, label) = (leader.me, leader.next_entry(tremor).label())
-  @handed_over[label] = tremor
 
-  // allow(slow-guard): its check is a lookup in a sorted map.
-  if edit @backlog is some(backlog) { backlog.mark_taken(tremor) }
+  // This is noted first, since a write that loses power may still be committed later.
+  @sensor.hand_over(tremor, label)
   @note(:handed_over(member, label, tremor))
   @drive(member, (edit node) => node.record(tremor, sends_now))
 }
@@ -274,10 +263,11 @@ fn Cluster.drive(edit self, member: Member, act: fn(edit Node) fails PowerCut) {
 
     packets = replace(edit node.outbox, [])
     events = replace(edit node.events, [])
-    newly_committed = copy node.log.labels[min(@committed.size, node.committed())..node.committed()]
+    newly_committed =
+      copy node.log.labels[min(@sensor.committed.size, node.committed())..node.committed()]
 
     @carry_away(member, packets, events)
-    for label in newly_committed { @acknowledge(label) }
+    for label in newly_committed { @note(:committed(label, @sensor.acknowledge(label))) }
     if torn is some(tear) { @cut_power(member, tear) }
   }
 }
@@ -307,13 +297,4 @@ fn Cluster.carry_away(edit self, member: Member, packets: [Packet], take events:
 fn Cluster.cut_power(edit self, member: Member, tear: Tear) {
   @note(:torn(member, tear))
   @stop(member)
-}
-
-fn Cluster.acknowledge(edit self, label: Label) {
-  tremor = @handed_over.get(label) else panic("every entry began as a tremor")
-
-  // allow(slow-guard): its check is a lookup in a sorted map.
-  if edit @backlog is some(backlog) { backlog.release(tremor) }
-  @committed.push(label)
-  @note(:committed(label, tremor))
 }

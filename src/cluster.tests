@@ -19,7 +19,7 @@ fn Cluster.saw(self, happening: Happening) -> Bool {
 
 test "a tremor is committed, and reaches every disk" (seed: u64) {
   cluster = with_one_tremor(seed)
-  [label] = cluster.committed else panic("one tremor is committed")
+  [label] = cluster.sensor.committed else panic("one tremor is committed")
   expect cluster.machines.all(machine => log.read_entry(machine.disk(), label) is not none)
 }
 
@@ -39,8 +39,8 @@ test "a torn write cuts the leader's power, and the others go on" (seed: u64) {
   cluster.apply(:power_on(:a))
   cluster.run_for(100)
   expect cluster.saw(:event(:a, :interrupted_write(2)))
-  expect cluster.committed.map(label => cluster.handed_over[label].number) == [1, 3]
-  expect cluster.node(:a)?.log.labels == cluster.committed
+  expect cluster.sensor.committed.map(label => cluster.sensor.handed_over[label].number) == [1, 3]
+  expect cluster.node(:a)?.log.labels == cluster.sensor.committed
 }
 
 test "a machine that can't identify an entry halts, and keeps its disk" {
@@ -84,7 +84,7 @@ test "a new leader takes all that's kept, without waiting for commits" (seed: u6
   expect cluster.sensor_story() == [
     "1 kept", "2 kept", "2 lost", "3 kept", "A takes 1", "A takes 3", "1 committed", "3 committed",
   ]
-  expect cluster.tremors_kept() == 0
+  expect cluster.sensor.kept_count() == 0
 }
 
 test "a leader that loses power takes no more, and the next takes them all" (seed: u64) {
@@ -132,5 +132,5 @@ test "an old leader that lacks a committed tremor takes the next, but can't comm
   for change in [Change.rejoin(:a), :power_on(:b)] { cluster.apply(change) }
   cluster.run_for(500)
   expect cluster.sensor_story()[..3] == ["B takes 1", "1 committed", "A takes 2"]
-  expect cluster.committed.map(label => cluster.handed_over[label].number) == [1, 2]
+  expect cluster.sensor.committed.map(label => cluster.sensor.handed_over[label].number) == [1, 2]
 }

@@ -22,7 +22,7 @@ fn tremors_in(records: [Block]) -> List<Tremor> {
 
 // `held` has each machine's entries as they were saved, whatever has been damaged since.
 pub fn Ledger.watch(edit self, cluster: Cluster, news: [Happening], held: [List<Block>]) {
-  is_felt = cluster.tremors_felt > @felt
+  is_felt = cluster.sensor.felt > @felt
   is_offer = is_felt or cluster.now > @now
   @now = cluster.now
   if is_felt { @feel(news) } else { expect not news.any(said => said is :kept(_) | :lost(_)) }
@@ -53,7 +53,7 @@ pub fn Ledger.watch(edit self, cluster: Cluster, news: [Happening], held: [List<
     }
   }
 
-  expect @felt == cluster.committed.size + @kept.size + @lost.size
+  expect @felt == cluster.sensor.committed.size + @kept.size + @lost.size
 }
 
 fn Ledger.feel(edit self, news: [Happening]) {

@@ -15,7 +15,7 @@ pub fn play(edit cluster: Cluster, step: Step, watch: fn(Cluster)) {
   match step {
     :change(change) => cluster.apply(change)
     :tremor(magnitude) => {
-      if cluster.backlog is none { wait_for_leader(edit cluster, watch) }
+      if not cluster.sensor.keeps_tremors() { wait_for_leader(edit cluster, watch) }
       cluster.offer(magnitude)
     }
     :elect(member) => cluster.call_election(member)
@@ -43,7 +43,7 @@ fn pass(edit cluster: Cluster, ticks: Int, watch: fn(Cluster)) {
 fn settle(edit cluster: Cluster, watch: fn(Cluster)) {
   // A log may take in all that the sensor keeps before its scrub comes back to the start.
   longest = log_sizes(cluster).max() else 0
-  scrubbed_by = cluster.now + longest + cluster.tremors_kept()
+  scrubbed_by = cluster.now + longest + cluster.sensor.kept_count()
   pass(edit cluster, longest, watch)
   loop {
     before = (cluster.journal.size, log_sizes(cluster))
@@ -56,7 +56,7 @@ fn settle(edit cluster: Cluster, watch: fn(Cluster)) {
 // A majority elects a leader in the end, and one that isn't stuck commits all that's kept.
 fn expects_progress(cluster: Cluster) -> Bool {
   leader = cluster.working_leader() else return cluster.can_elect()
-  cluster.tremors_kept() > 0 and leader.stuck_polls().is_empty()
+  cluster.sensor.kept_count() > 0 and leader.stuck_polls().is_empty()
 }
 
 fn log_sizes(cluster: Cluster) -> List<Size> {

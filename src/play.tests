@@ -143,7 +143,7 @@ test "a whole record with no label is still a copy, when the other disks have be
   var post = AuditedPost(1)
   post.play(steps)
   post.check_recovery()
-  expect post.cluster.committed.size == 2
+  expect post.cluster.sensor.committed.size == 2
 }
 
 test "what a machine answered still stands after it gets a new disk" {
@@ -164,7 +164,7 @@ test "a committed entry outlives a copy, though another machine's log is more re
   steps += [:change(:rejoin(:a)), :elect(:a), :elect(:a), :pass(20)]
   var post = AuditedPost(seed)
   post.play(steps)
-  [label] = copy post.cluster.committed else panic("the M6.8 is committed")
+  [label] = copy post.cluster.sensor.committed else panic("the M6.8 is committed")
   expect label.term == 1
 
   steps = [:change(:replace_disk(each(Member.a, :c))), :change(:rejoin(:b)), :change(:power_on(:b))]
@@ -376,7 +376,7 @@ test "two machines repair each other and go on recording, however the third is a
 
   expect post.cluster.connected() == away.peers()
   expect post.cluster.machine(damaged).disk().records[0] == original
-    and post.cluster.committed.size == 2
+    and post.cluster.sensor.committed.size == 2
   post.check_recovery()
 }
 

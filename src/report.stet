@@ -159,7 +159,7 @@ fn without_disproved_answers(cluster: Cluster, take poll: Poll) -> Poll {
 
 // Names each committed entry that's intact on no disk. There may be no leader to have found it.
 fn entries_lost(cluster: Cluster, named_below: Set<Label>) -> List<Text> {
-  cluster.committed.filter_map(label => {
+  cluster.sensor.committed.filter_map(label => {
     is_intact = Member.all.any(member => is_intact_on(cluster, member, label))
     if is_intact or named_below.has(label) { return none }
 
@@ -180,14 +180,14 @@ fn may_hold(disk: Disk, label: Label) -> Bool {
 
 // The simulator knows what a damaged entry held, though no machine does.
 fn stakes(cluster: Cluster, label: Label) -> Text {
-  is_committed = cluster.committed.get(label.index - 1) == label
+  is_committed = cluster.sensor.committed.get(label.index - 1) == label
   status = if is_committed {
     "was committed"
   } else {
     "might have been committed, for all that the leader knows"
   }
 
-  "It records {cluster.handed_over[label]}, which {status}."
+  "It records {cluster.sensor.handed_over[label]}, which {status}."
 }
 
 fn summary(cluster: Cluster) -> List<Text> {
@@ -201,9 +201,9 @@ fn summary(cluster: Cluster) -> List<Text> {
     }
   }
 
-  var tremors = "Tremors: {cluster.tremors_felt} felt, {cluster.committed.size} committed"
+  var tremors = "Tremors: {cluster.sensor.felt} felt, {cluster.sensor.committed.size} committed"
   var still_kept = List<Text>()
-  if cluster.backlog is some(backlog) {
+  if cluster.sensor.backlog is some(backlog) {
     tremors.add(", {backlog.size()} kept, {backlog.lost.size} lost")
     still_kept = backlog.tremors().map(tremor => "Still kept: {tremor}")
   }

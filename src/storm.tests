@@ -30,8 +30,8 @@ test "the rules hold in storms that between them lose, take again and still keep
   var seen = Set<Text>()
   for seed in 0..100 {
     cluster = audited(Storm { seed: u64(seed), tremors: 15, faults: 25 }, 3)
-    if cluster.tremors_kept() > 0 { seen.add("still kept") }
-    taken = cluster.handed_over.values()
+    if cluster.sensor.kept_count() > 0 { seen.add("still kept") }
+    taken = cluster.sensor.handed_over.values()
     if Set.of(taken).size < taken.size { seen.add("taken again") }
     if cluster.journal.any(line => line.happening is :lost(_)) { seen.add("lost") }
   }
@@ -64,7 +64,7 @@ test "the rules hold in storms that between them reach every kind of event" {
 
 test "a rough network never commits a tremor twice or out of order" (seed: u64) {
   cluster = audited(Storm { seed, tremors: 10, faults: 0 })
-  numbers = cluster.committed.map(label => cluster.handed_over[label].number)
+  numbers = cluster.sensor.committed.map(label => cluster.sensor.handed_over[label].number)
   expect numbers.is_sorted() and Set.of(numbers).size == numbers.size
 }
 
