@@ -7,29 +7,11 @@ import ./entry { Index, Label, Magnitude, Tremor }
 import ./event { Event }
 import ./halted { Halted }
 import ./log { Unidentified }
+import ./machine { Machine }
 import ./member { Member }
-import ./message { Packet }
 import ./network { Network, Weather }
 import ./node { Node, max_batch }
 import ./sensor { Sensor }
-
-pub type Machine = running(Node) | off(Disk) | halted(Halted)
-
-pub fn Machine.disk(self) -> edit Disk {
-  match edit self {
-    :running(node) => node.disk
-    :off(disk) => disk
-    :halted(halted) => halted.disk
-  }
-}
-
-fn Machine.listens_to(self, packet: Packet) -> Bool {
-  match self {
-    :running(_) => true
-    :off(_) => false
-    :halted(_) => packet.message.is_about_labels()
-  }
-}
 
 // What can be done to the post from outside. None of it takes any time.
 pub type Change =
@@ -115,19 +97,13 @@ pub fn Cluster.can_elect(self) -> Bool {
 // Delivers one packet, or if none is due, moves the clock on by a tick.
 pub fn Cluster.step(edit self) {
   if @network.arrival(@now) is some(packet) {
-    @drive(packet.to, (edit node) => node.receive(packet))
-    return @drive_halted(packet.to, (edit halted) => halted.receive(packet))
+    return @drive(packet.to, (edit machine) => machine.receive(packet))
   }
 
   @now += 1
   for member in Member.all {
     last_committed = @sensor.committed.last()
-    @drive(member, (edit node) => {
-      node.pursue_refill(last_committed)
-      node.tick()
-    })
-
-    @drive_halted(member, (edit halted) => halted.tick())
+    @drive(member, (edit machine) => machine.tick(last_committed))
   }
 
   @offer_backlog()
@@ -139,13 +115,7 @@ pub fn Cluster.is_blocked(self) -> Bool { @leader()?.is_blocked() else false }
 
 // A machine with a long list of questions may let this many ticks pass without repeating it.
 pub fn Cluster.longest_pause(self) -> Int {
-  pauses = @machines.map(machine => match machine {
-    :running(node) => node.longest_pause()
-    :off(_) => 0
-    :halted(halted) => halted.longest_pause()
-  })
-
-  pauses.max() else 0
+  @machines.map(machine => machine.longest_pause()).max() else 0
 }
 
 // The sensor feels a tremor, and offers it to the leader.
@@ -187,11 +157,11 @@ fn Cluster.hand_over(edit self, tremor: Tremor, sends_now: Bool = true) {
   // This is noted first, since a write that loses power may still be committed later.
   @sensor.hand_over(tremor, label)
   @note(:handed_over(member, label, tremor))
-  @drive(member, (edit node) => node.record(tremor, sends_now))
+  @drive_node(member, (edit node) => node.record(tremor, sends_now))
 }
 
 pub fn Cluster.call_election(edit self, member: Member) {
-  @drive(member, (edit node) => node.campaign())
+  @drive_node(member, (edit node) => node.campaign())
 }
 
 // Only a block that has been written can be damaged.
@@ -255,46 +225,33 @@ fn Cluster.start(edit self, member: Member) {
   @machine(member) = machine
 }
 
-// Lets a running node act, and carries away what it sent and what it had to say.
-fn Cluster.drive(edit self, member: Member, act: fn(edit Node) fails PowerCut) {
-  if edit @machine(member) is :running(node) {
-    var torn: Tear? = none
-    act(edit node) catch cut { torn = cut.tear }
+// Lets a machine act, and carries away what it sent and what it had to say.
+fn Cluster.drive(edit self, member: Member, act: fn(edit Machine) fails PowerCut) {
+  edit machine = @machine(member)
+  if machine is :off(_) { return }
 
-    packets = replace(edit node.outbox, [])
-    events = replace(edit node.events, [])
-    newly_committed =
-      copy node.log.labels[min(@sensor.committed.size, node.committed())..node.committed()]
+  var torn: Tear? = none
+  act(edit machine) catch cut { torn = cut.tear }
 
-    @carry_away(member, packets, events)
-    for label in newly_committed { @note(:committed(label, @sensor.acknowledge(label))) }
-    if torn is some(tear) { @cut_power(member, tear) }
-  }
-}
-
-// The same for a halted machine, which starts again once it can identify every entry.
-fn Cluster.drive_halted(edit self, member: Member, act: fn(edit Halted) fails PowerCut) {
-  if edit @machine(member) is :halted(halted) {
-    var torn: Tear? = none
-    act(edit halted) catch cut { torn = cut.tear }
-
-    is_ready = halted.unidentified.is_empty()
-    packets = replace(edit halted.outbox, [])
-    events = replace(edit halted.events, [])
-    @carry_away(member, packets, events)
-    if torn is some(tear) { @cut_power(member, tear) } else if is_ready { @start(member) }
-  }
-}
-
-fn Cluster.carry_away(edit self, member: Member, packets: [Packet], take events: List<Event>) {
+  (packets, events) = machine.take_output()
+  newly_committed = machine.committed_after(@sensor.committed.size)
   for packet in packets {
     if @machine(packet.to).listens_to(packet) { @network.send(@now, packet) }
   }
 
   for event in take events { @note(:event(member, event)) }
+  for label in newly_committed { @note(:committed(label, @sensor.acknowledge(label))) }
+  if torn is some(tear) {
+    @note(:torn(member, tear))
+    @stop(member)
+  } else if @machine(member).is_ready_to_restart() {
+    @start(member)
+  }
 }
 
-fn Cluster.cut_power(edit self, member: Member, tear: Tear) {
-  @note(:torn(member, tear))
-  @stop(member)
+// For what only a running machine can do. Any other does nothing.
+fn Cluster.drive_node(edit self, member: Member, act: fn(edit Node) fails PowerCut) {
+  @drive(member, (edit machine) => {
+    if edit machine is :running(node) { act(edit node) }
+  })
 }

@@ -1,9 +1,10 @@
 // The auditor's account of one disk. It compares the raw bytes with those that it last saw, to find
 // out what the machine did and whether it was allowed to.
 import ./block { Block, block_size }
-import ./cluster { Happening, Machine }
+import ./cluster { Happening }
 import ./disk { Area, Disk, Percent }
 import ./entry { Entry, Index, Label }
+import ./machine { Machine }
 import ./member { Member }
 
 pub type DiskAudit {

@@ -1,5 +1,5 @@
 // Puts a run into words: a line for each thing that happened, and then how it ended.
-import ./cluster { Change, Cluster, Happening, JournalLine, Machine }
+import ./cluster { Change, Cluster, Happening, JournalLine }
 import ./disk { Damage, Disk }
 import ./entry { Label }
 import ./event { Event }
