@@ -162,19 +162,7 @@ pub fn Node.receive(edit self, packet: Packet) {
   }
 
   @heard = proof_only(@heard + [packet])
-
-  // A halted machine is in no term.
-  if packet.message is :ask_labels(wanted) {
-    return @send(packet.from, :labels(label_recovery.offer_from_log(@log, wanted)))
-  }
-
-  if packet.term > @ballot.term { @join_term(packet.term) }
-
-  // A machine with a new disk doesn't know the term yet, and its peers may be in different ones.
-  if packet.message is :ask_standing(wanted) { return @tell_standing(packet.from, wanted) }
-  if packet.message is :standing(said) { return @note_standing(packet.from, packet.term, said) }
-  if packet.term < @ballot.term { return }
-  if @role is not :leader { @leader_time = packet.leader_time }
+  if not @admit(packet) { return }
 
   match packet.message {
     :ask_vote(last) => @consider_candidate(packet.from, last)
@@ -198,8 +186,24 @@ pub fn Node.receive(edit self, packet: Packet) {
       @note_answer(packet.from, label, answer, packet.leader_time)
     }
     :ruling(poll) => if @role is not :leader { @carry_out(poll) }
-    :ask_labels(_) | :labels(_) | :ask_standing(_) | :standing(_) => {}
+    :ask_labels(wanted) => @send(packet.from, :labels(label_recovery.offer_from_log(@log, wanted)))
+    :labels(_) => {}  // It asked for these while it was halted, and no longer needs them.
+    :ask_standing(wanted) => @tell_standing(packet.from, wanted)
+    :standing(said) => @note_standing(packet.from, packet.term, said)
   }
+}
+
+// Catches up with the packet's term and time, and returns whether to act on its message.
+fn Node.admit(edit self, packet: Packet) -> Bool {
+  // A halted machine is in no term.
+  if packet.message is :ask_labels(_) { return true }
+  if packet.term > @ballot.term { @join_term(packet.term) }
+
+  // A machine with a new disk doesn't know the term yet, and its peers may be in different ones.
+  if packet.message is :ask_standing(_) | :standing(_) { return true }
+  if packet.term < @ballot.term { return false }
+  if @role is not :leader { @leader_time = packet.leader_time }
+  true
 }
 
 fn Node.send(edit self, to: Member, take message: Message) {
