@@ -5,12 +5,12 @@ import ./block { Block }
 import ./cluster { Change, Cluster, Happening }
 import ./disk { Disk }
 import ./disk_audit { DiskAudit, Work, decoded }
+import ./ending { Ending }
 import ./entry { Entry, Index, Label, Term }
 import ./ledger { Ledger }
 import ./member { Member }
 import ./play { Step, calm_down, play, restore_service }
 import ./poll { Answer, Poll }
-import ./report { Ending }
 import ./storm { Storm }
 
 pub type Audit {
@@ -370,7 +370,7 @@ fn Audit.check_at_rest(self, cluster: Cluster) {
     }
   }
 
-  ending = report.ending(cluster)
+  ending = Ending(cluster)
   check_naming(cluster, ending)
   expect ending == @expected_ending(cluster)
 

@@ -3,6 +3,7 @@ import io
 import system
 import ./backlog { Room }
 import ./cluster { Cluster }
+import ./ending { Ending }
 import ./report
 import ./script
 import ./storm { Storm }
@@ -55,7 +56,7 @@ fn main() -> u8 {
   }
 
   print_journal(cluster, options.quiet)
-  ending = report.ending(cluster)
+  ending = Ending(cluster)
   Console.print("")
   for line in ending.lines { Console.print(line) }
   ending.exit_code

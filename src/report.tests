@@ -6,8 +6,8 @@ const label = sample.label()
 const tear = Tear { area: :label, landed: 30 }
 const shared_by_peers = Poll { label, answers: [:lacks, :intact(sample), :intact(sample)] }
 
-// What's printed after the tick, and whether a quiet run prints it too. main.tests has the lines
-// for repairs, discards and the entries that block recovery.
+// What's printed after the tick, and whether a quiet run prints it too. The tests in runs/ have the
+// lines for repairs, discards and the entries that block recovery.
 fn printed(happening: Happening) -> (Text, Bool) {
   text = journal_line(JournalLine { tick: 12, happening }).strip_prefix("    12  ")
   (text else panic("the tick comes first"), is_printed_when_quiet(happening))

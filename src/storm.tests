@@ -51,7 +51,7 @@ test "the rules hold in storms that between them reach every kind of event" {
         :event(_, :repaired(_, _)) => "repair"
         :event(_, :discarded(poll, _)) if poll.answers.has(:damaged) => "damaged entry discarded"
         :event(_, :discarded(_, _)) => "stray entry discarded"
-        :event(_, :stuck(poll)) if poll.is_complete() => "blocked"
+        :event(_, :stuck(poll)) if poll.verdict() is :blocked => "blocked"
         :event(_, :stuck(_)) => "waiting"
         :halted(_, _) => "halt"
         else => continue
