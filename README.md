@@ -1,103 +1,235 @@
 # tremorlog
 
-Simulates three machines, A, B and C, that keep a replicated log of tremors on failing disks. It
-tears their writes, damages their saved entries and disturbs their network. It prints the repairs,
-the safe discards, and any entries that block recovery.
+A remote seismic post records tremors on three machines, A, B and C, which have aging disks and
+unreliable power. Each keeps a copy of the same log, so that the others can repair it. This program
+simulates that post. You cut the power, damage the disks and disturb the network, and it shows how
+the machines recover without erasing anything that might have been safely recorded. It prints each
+repair, each safe discard, and whatever blocks recovery.
+
+## The words that it uses
+- An **entry** is one tremor at one position in the log. The first position is 1.
+- A **record** is the block on a disk that holds an entry. It has a checksum, which shows whether
+  it's **intact** or **damaged**.
+- A **label** is a second block, which is saved after the record and apart from it. It says which
+  entry belongs there, so a machine still knows what it had when the record is damaged.
+- The **leader** is the machine that takes tremors from the post's **sensor**, and copies them to
+  the other two, which are its **followers**. The machines elect it, as in the Raft algorithm.
+- A **term** is a number that goes up with each election. A position can be used again in a later
+  term, so an entry is named by both, as in "entry 2 of term 1".
+- A **ballot** is a machine's note, on its disk, of the current term and whom it voted for.
+- An entry is **committed** once the leader knows that two machines have saved it. From then on it
+  must never be erased.
+- A **poll** is the leader's question to all three machines about one entry: who has it, who lacks
+  it, and whose copy is damaged.
+- A machine's **peers** are the other two machines.
+- A **tick** is the unit of simulated time.
+
+## Running it
+A script says what happens to the post. This one is examples/repair.txt:
+
+    # Two of the three copies of a committed entry are damaged. The third restores them.
+    elect A
+    tremor 3.1
+    tremor 4.7
+    damage A record 2 flip
+    damage B record 2 misdirect
+    wait
+    tremor 2.2
+
+Build the program, and play the script:
 
     stet build
-    tmp/main play examples/discard.txt --quiet
-    tmp/main storm --seed 2 --tremors 50 --faults 40
+    tmp/main play examples/repair.txt
 
-`play` runs a script, and `storm` makes up tremors and faults from a seed. Without `--quiet`, they
-also print each tremor and election, and each fault after a `*`. The first run above prints:
+It prints:
 
-        93  A WAITS to decide on entry 2 of term 1 (A's copy is damaged, B lacks it, C hasn't answered)
-       273  A DISCARDS entry 2 of term 1 (A's copy is damaged, B lacks it, C lacks it)
+         3  A leads term 1
+        20  A takes tremor 1 (M3.1) as entry 1 of term 1
+        25  tremor 1 (M3.1) is committed as entry 1
+        40  A takes tremor 2 (M4.7) as entry 2 of term 1
+        42  tremor 2 (M4.7) is committed as entry 2
+        60  * A's record 2 has a bit flipped
+        60  * B's record 2 is hit by a misdirected write
+        61  A finds entry 2 of term 1 damaged
+        62  B finds entry 2 of term 1 damaged
+        67  A REPAIRS entry 2 of term 1 from C (A's copy is damaged, B's copy is damaged, C has it)
+        69  B REPAIRS entry 2 of term 1 from C (A's copy is damaged, B's copy is damaged, C has it)
+       262  A takes tremor 3 (M2.2) as entry 3 of term 1
+       265  tremor 3 (M2.2) is committed as entry 3
 
-    Tremors: 3 felt, 2 committed
-    Entries: 0 repaired, 1 discarded, 0 interrupted writes dropped
-    A: leader, 2 entries, 0 damaged
-    B: follower, 2 entries, 0 damaged
-    C: follower, 2 entries, 0 damaged
+    Tremors: 3 felt, 3 committed
+    Entries: 2 repaired, 0 discarded, 0 interrupted writes dropped
+    A: leader, 3 entries, 0 damaged
+    B: follower, 3 entries, 0 damaged
+    C: follower, 3 entries, 0 damaged
     Nothing blocks recovery.
 
-The numbers on the left are ticks. The exit code is 0 if nothing blocks recovery, 1 if an entry
-does, a machine is still halted, a new disk is waiting for a peer or there's no majority, and 2 for a
+The first part is the journal. Each line begins with its tick, and a `*` marks something that was
+done to the post. The part after the blank line is the ending. It has the totals, the state of each
+machine, and whatever blocks recovery.
+
+The brackets hold the answers to a poll as they were given, and a disk may have changed since. An
+answer of "has it" comes with the record, so a machine can even be repaired from its own earlier
+answer. That happens in this storm, where A's copy is damaged just after A has answered:
+
+    tmp/main storm --seed 356 --tremors 12 --faults 25 --keep 3
+
+Its journal has these two lines:
+
+       187  * A's record 6 has a bit flipped
+       187  A REPAIRS entry 6 of term 5 from A (A has it, B's copy is damaged, C hasn't answered)
+
+A storm needs no script. It makes up tremors and faults, on a network that loses packets. At its end
+it brings every machine back, and it ends early if an entry has blocked the post for good.
+
+| Option | What it does |
+|-|-|
+| `--seed N` | Fixes all that's left to chance, such as network delays and a storm's faults. The same seed always gives the same run. The default is 1. |
+| `--tremors N` | Sets how many tremors a storm has. The default is 20. |
+| `--faults N` | Sets how many times a storm tears a write, damages a disk, or cuts off a machine's power or network. The default is 15. |
+| `--keep N` | Has the sensor keep up to N tremors until they're committed. See "Keeping tremors". |
+| `--quiet`, `-q` | Prints only the ending, and the journal's lines that have a word in capitals, such as `REPAIRS`. |
+
+The exit code is 0 if nothing blocks recovery. It's 1 if an entry does, a machine is still halted, a
+new disk is waiting for a peer, or fewer than two machines are running and connected. It's 2 for a
 bad command line or script.
 
 ## Scripts
-A script has one command on each line, and `#` begins a comment. `play -` reads standard input.
-examples/ has a repair, a torn write, a discard, a blocked cluster, an outage and a new disk.
+A script has one command on each line, and `#` begins a comment. `play -` reads it from standard
+input. examples/ has a repair, a torn write, a discard, a blocked post, an outage and a new disk.
 
 | Command | What it does |
 |-|-|
-| `tremor 3.2` | Hands a tremor of that magnitude to the leader, and waits 20 ticks |
-| `elect A` | Has A stand for election, and waits 20 ticks |
-| `off A`, `on A` | Cuts or restores A's power |
-| `isolate A`, `rejoin A` | Cuts or restores A's network |
-| `tear A record 50` | Cuts the power 50% (the default) through A's next `record`, `label` or `ballot` write |
-| `damage A record 2 zero` | Damages entry 2's `record` or `label`, by `zero` (the default), `flip` or `misdirect` |
-| `replace A` | Throws A's disk away unread, fits an empty one, and leaves A off |
-| `network rough`, `network calm` | Starts or stops losing, repeating and holding up packets |
-| `wait`, `wait 30` | Waits until nothing more happens, or for that many ticks |
+| `tremor 3.2` | Hands a tremor of that magnitude to the leader, and waits 20 ticks. |
+| `elect A` | Has A stand for election, and waits 20 ticks. |
+| `off A`, `on A` | Cuts or restores A's power. |
+| `isolate A`, `rejoin A` | Cuts or restores A's network. |
+| `tear A record 50` | Cuts the power 50% (the default) through A's next `record`, `label` or `ballot` write. |
+| `damage A record 2 zero` | Damages entry 2's `record` or `label`. It can `zero` the block (the default), `flip` a bit, or `misdirect` another block onto it. |
+| `replace A` | Throws A's disk away unread, fits an empty one, and leaves A off. |
+| `network rough`, `network calm` | Starts or stops losing, repeating and holding up packets. |
+| `wait`, `wait 30` | Waits until nothing more happens, or for that many ticks. |
 
-Faults take no time, so those on neighboring lines strike together.
+Faults take no time, so those on neighboring lines strike together. A script ends by calming the
+network and waiting. Machines that it left off or isolated stay that way.
 
-## Fitting a new disk
-`replace` works on a machine that's running, off or halted. The old disk's damage and waiting tears go
-with it. After `on`, the machine gets its log from the others, and `wait` waits for that. The old
-entries aren't counted as discards, nor the new copies as repairs. Storms don't replace disks.
+## How it recovers
+A bad record whose label was never finished is an interrupted write. Its machine never told anyone
+that it had that entry, so it `DROPS` it when it restarts. If the record is whole and the label is
+bad or missing, the machine `REBUILDS` the label.
 
-    tmp/main play examples/replace.txt
+A bad record with a finished label is damage. The entry may have been committed, so it keeps its
+place, and the leader holds a poll. The first of these rows that fits decides what happens:
 
-That brings back a machine that has halted on its last entry. The run ends:
+| Answers | Outcome |
+|-|-|
+| Two machines lack it. | It was never committed, so its machine `DISCARDS` it and the entries after it. |
+| A machine has it intact. | Each machine with a damaged copy `REPAIRS` it. |
+| A machine hasn't answered. | The leader `WAITS`, and keeps asking. |
+| None of those is so. | The leader is `BLOCKED`. The post stops and names the entry, even if it was never reported as committed. |
 
-        80  C HALTS: entry 3 and its label are both damaged
-       183  * C gets a new disk
-       183  * C is powered on
-       389  A leads term 2
-       406  A takes tremor 4 (M4.0) as entry 4 of term 2
-       410  tremor 4 (M4.0) is committed as entry 4
+In the last two cases the poll is stuck, and it stays open in case an answer changes.
 
-    Tremors: 4 felt, 4 committed
-    Entries: 0 repaired, 0 discarded, 0 interrupted writes dropped
-    A: leader, 4 entries, 0 damaged
-    B: follower, 4 entries, 0 damaged
-    C: follower, 4 entries, 0 damaged
-    Nothing blocks recovery.
+An answer can cross a copy that the leader has sent, as a repair or as a new entry. So the leader
+doesn't stop on a machine's answer unless it asked at least 2 ticks after it last sent that machine
+the record. Until then, the machine "hasn't answered".
 
-The machine has forgotten its votes and its entries, and the others may be relying on both. So until
-its disk is refilled (src/refill.stet):
+A leader repeats up to 8 stuck polls every 5 ticks. It repeats a longer list less often, so 1,000
+are repeated every 625 ticks. It does so sooner if answers are changing, and at once for a peer that
+missed them and is back. New damage doesn't wait for that.
+
+A discard has happened, and is printed, once its entries' labels are erased. If the power fails
+before that, the entries stay and are polled again. If it fails afterward, the next restart erases
+their records, and says nothing about them.
+
+### Halted machines
+A machine that restarts with both a record and its label damaged can't identify that entry, so it
+`HALTS`. It takes no part in elections or polls, and keeps asking its peers for the label. The other
+two go on if they can.
+
+Two logs that share an entry share all those before it. So any peer, even a halted one, can supply
+the label if it can identify both its own entry there and one of the halted machine's later entries.
+The halted machine then `RECOVERS` the label. Once it can identify every entry it runs again, and
+those entries are ordinary damaged ones. Like a leader, it repeats a list of more than 8 less often,
+but at once for a peer that's back.
+
+If it can identify no later entry, or nobody shares one, any label would be a guess. It stays halted
+and erases nothing, and the ending has a `HALTED` line. That always happens to a machine that halts
+on its last entry, which then needs a new disk.
+
+### Fitting a new disk
+`replace` works on a machine that's running, off or halted. The old disk's damage and waiting tears
+go with it, and so do any packets on their way to or from that machine. After `on`, the machine
+refills its disk from the others, and `wait` waits for that. The old entries aren't counted as
+discards, nor the new copies as repairs. Storms don't replace disks. examples/replace.txt brings
+back a halted machine in this way.
+
+The machine has forgotten its votes and its entries, and the others may be relying on both. So it's
+careful until its disk is refilled:
 - It votes for nobody and copies nothing until both peers have told it their terms. If one is off or
-  cut off, the run ends with `WAITING: C can't refill its new disk while B is away.` If one is halted,
-  cut off or not, that line ends with `while B is halted.`
+  cut off, the run ends with `WAITING: C can't refill its new disk while B is away.` If one is
+  halted, cut off or not, that line ends with `while B is halted.`
 - It doesn't stand for election, and never says that it lacks an entry. A poll about one of the
   leader's entries shows `C has a new disk`, which counts like a damaged copy.
-- It asks the sensor which entry was committed last, and only follows or votes for a machine that has
-  it. So two new disks can be refilled from the third.
+- It asks the sensor which entry was committed last, and nothing else. It only follows or votes for
+  a machine that has that entry, so two new disks can be refilled from the third. A term that only
+  the two old disks knew of may then be used again.
 
 A refill can hold up the post in two ways, and another new disk ends each of them:
-- **It waits for a peer that stays halted.** Replace the halted machine's disk too, and switch it on.
-  For `B can't refill its new disk while C is halted`, that's `replace C` and `on C`.
-- **A damaged entry that was never committed stops the post,** since the old disk may have had it. The
-  `STOPPED` line has `C has a new disk`, and the next says that the tremor `might have been committed`.
-  Replace the disk that has the damaged copy, and switch its machine on. That entry is given up.
+- **It waits for a peer that stays halted.** Replace the halted machine's disk too, and switch it
+  on. For `B can't refill its new disk while C is halted`, that's `replace C` and `on C`.
+- **A damaged entry that was never committed stops the post,** since the old disk may have had it.
+  The `STOPPED` line has `C has a new disk`, and the next says that the tremor
+  `might have been committed`. Replace the disk that has the damaged copy, and switch its machine
+  on. That entry is given up.
 
 Either way, first make sure that the machine which keeps its old disk holds every committed entry
-intact. `replace` isn't refused for a last copy.
+intact. `replace` isn't refused for the last copy of a committed entry, and without that copy the
+post stops for good.
 
-If a script throws away the last copy of a committed entry, the post stops for good, and the ending
-has `STOPPED: every copy of entry 1 of term 1 was on a disk that has been replaced.` If a damaged
-copy is left, it's named as described below, under "What the ending names".
+### What the ending names
+The ending names each entry whose poll is stuck, with the answers. The line begins with `STOPPED` if
+the leader is blocked, and otherwise with `WAITING`.
+
+It also names each committed entry whose record is intact on no disk, even if no leader has found
+it. No entry is named twice. If every copy was thrown away, the line says that
+`every copy of entry 1 of term 1 was on a disk that has been replaced`. Otherwise it's:
+
+    STOPPED: no intact copy of entry 1 of term 1 is left.
+      It records tremor 1 (M6.8), which was committed.
+
+A whole record is intact, whatever its label's state, even on a machine that's away. An entry that a
+machine can't identify counts as a damaged copy.
+
+No `STOPPED` line names an entry that's intact on some disk. A `BLOCKED` line in the journal only
+says what the leader was told, and a second `flip`, or a packet that a rough network held up, can
+mend a copy after its machine has answered. If that machine is then away, the ending has `WAITING`,
+and says that it hasn't answered.
 
 ## Keeping tremors
 By default the sensor offers each tremor once, so one that's refused, dropped or discarded is in no
 log. With `--keep N`, for `play` or `storm`, it has room for N tremors and keeps each one until it's
-committed. N is a whole number, at least 1.
+committed. N is a whole number, at least 1. This script is examples/outage.txt:
+
+    # Run this with --keep 2. A is cut off when it takes the M6.8, and then nobody leads for a while. The
+    # sensor gives up the weakest tremor that nobody has taken, and B commits the others.
+    elect A
+    isolate A
+    off B
+    off C
+    tremor 6.8
+    off A
+    tremor 1.0
+    tremor 3.0
+    on B
+    on C
+    elect B
+
+Play it with room for two tremors:
 
     tmp/main play examples/outage.txt --keep 2
 
-That commits an M6.8 that would otherwise be lost:
+The post commits the tremor of magnitude 6.8, which it would otherwise have missed:
 
          3  A leads term 1
         20  * A is cut off from the network
@@ -123,214 +255,99 @@ That commits an M6.8 that would otherwise be lost:
     C: follower, 2 entries, 0 damaged
     Nothing blocks recovery.
 
-- The sensor never waits or refuses, so `tremor` always takes 20 ticks. When it feels a tremor, and at
-  every tick, it offers what it keeps to the leader, even a cut-off one. The leader takes each that
-  its log doesn't hold, oldest first. A damaged entry still holds its tremor.
-- A full sensor gives up the weakest tremor that no machine has ever taken, which may be the new one.
-  Of equally weak ones, the newest goes. The `LOST` line is printed with `--quiet` too.
-- `wait`, and the end of a run, also wait until nothing more can be committed. Tremors only stay kept
-  if the ending has a `STOPPED` or `WAITING` line. They're listed after the machines, oldest first, as
-  in `Still kept: tremor 1 (M2.0)`. Neither a kept nor a lost tremor changes the exit code.
+- The sensor never waits or refuses, so `tremor` always takes 20 ticks. When it feels a tremor, and
+  at every tick, it offers what it keeps to the leader. The leader takes each that its log doesn't
+  hold, oldest first. A damaged entry still holds its tremor.
+- A full sensor gives up the weakest tremor that no machine has ever taken, which may be the new
+  one. Of equally weak ones, the newest goes. That tremor is `LOST`.
+- `wait`, and the end of a run, also wait until nothing more can be committed. Tremors only stay
+  kept if the ending has a `STOPPED` or `WAITING` line. They're listed after the machines, oldest
+  first, as in `Still kept: tremor 1 (M2.0)`. Neither a kept nor a lost tremor changes the exit
+  code.
 - The sensor isn't a machine. It has no say in a poll, and its copy repairs nothing.
 
-## How it recovers
-A machine saves an entry's record, and then a label in a separate area. Each has a CRC-32. A bad
-record whose label was never finished is an interrupted write, and is dropped. A bad record with a
-label is damage, and keeps its place (src/log.stet). The leader, who's elected as in Raft, asks
-everyone about it (src/recovery.stet), and the answers decide (src/poll.stet):
-
-| Answers | Outcome |
-|-|-|
-| Two lack it | It's discarded, with the entries after it |
-| Otherwise, someone has it intact | The damaged copies are repaired |
-| Otherwise, someone hasn't answered | The leader waits, and keeps asking |
-| Otherwise | The cluster stops, and names the entry |
-
-An answer can cross a copy that the leader has sent, as a repair or as a new entry. So the leader
-doesn't stop on a machine's answer unless it asked at least 2 ticks after it last sent that machine the
-record. Until then, the machine "hasn't answered".
-
-A leader repeats up to 8 stuck polls at every heartbeat, which is 5 ticks. It repeats more than that
-less often, so 1,000 are repeated every 625 ticks (src/reminder.stet). It does so sooner if answers are
-changing, and at once for a peer that missed them and is back. New damage doesn't wait for that.
-
-A discard marks the disk, erases the labels and then the records, and clears the mark. It has
-happened, and is printed, once the labels are gone. A restart that finds the mark erases any records
-that have no labels, and says nothing about them.
-
-A machine that restarts with both a record and its label damaged can't identify that entry, and
-halts. It takes no part in elections or polls, and keeps asking the others for the label
-(src/halted.stet). Two logs that share an entry share all those before it. So any one machine, even a
-halted one, can supply the label if it can identify both its own entry there and one of the halted
-machine's later entries. That's printed as `A RECOVERS the label of entry 1 of term 1 from C`. Once
-the machine can identify every entry it runs again, and those entries are ordinary damaged ones. Like
-a leader, it repeats a list of more than 8 less often, but at once for a peer that's back.
-
-There are two limits to recovery:
-- If a halted machine can identify no later entry, or nobody shares one, any label would be a guess.
-  It stays halted and erases nothing, and the run ends with `HALTED` and 1. That always happens to a
-  machine that halts on its last entry, which then needs a new disk.
-- While a machine is away, the other two may wait for its answer, and name the entry.
-
-## What the ending names
-Each committed entry whose record is intact on no disk is named exactly once, with its tremor. A whole
-record is intact, whatever its label's state, even on a machine that's away. If a leader is stuck on
-the entry, its `STOPPED` or `WAITING` line gives the answers. If every copy was thrown away, the line
-says so. Otherwise it's:
-
-    STOPPED: no intact copy of entry 1 of term 1 is left.
-      It records tremor 1 (M6.8), which was committed.
-
-An entry that a machine can't identify counts as a damaged copy.
-
-No `STOPPED` line names an entry that's intact on some disk. A `BLOCKED` line only says what the leader
-was told, and a second `flip`, or a packet that a rough network held up, can mend a copy after its
-machine has answered. If that machine is then away, the ending has `WAITING`, and says that it hasn't
-answered.
-
 ## What's proved and what's tested
-No rule is proved of the whole cluster, not even that a committed tremor is never erased. That's only
-tested. What's proved is the part of each rule that's listed below, with the rules numbered as in
-NOTES.md. The proofs have these limits:
-- They're about one machine, whatever packets it's given and whatever its disk holds, or about the
-  sensor's backlog alone.
-- They're about one disk. A machine that gets a new one loses its log, its term and its vote.
-- Where they say that something does happen, such as a commit or a repair, they mean once the machine
-  takes that step. That it gets there is only tested.
-- They cover calls that don't panic.
+The proofs show that each machine, taken alone, follows its part of the rules, whatever it's sent
+and whatever has happened to its disk. These are the main things that are proved:
+- A machine never says that it lacks an entry just because its copy is damaged.
+- A running machine only discards when it has been told that two machines lack the first entry to
+  go.
+- A repair only writes a record that matches the entry's label, and never writes over an intact one.
+- A restart never drops a fully saved entry as an interrupted write.
 
-**Commits (rule 1).** Proved:
-- A leader counts its log as committed up to an entry only if a peer has said, in this term, that
-  its own log ends with that entry. When the leader takes in such a report, it does commit the entry.
-- A machine that names its last entry tells the truth. A leader only sends its own entries, in order.
-  A follower only adds one right after the entry that comes before it in the leader's log.
-- Adding an entry touches no earlier one on the disk, even if the write is torn.
-- A leader has its own vote and a peer's. A vote is on the disk before it's sent. A running machine
-  never goes back a term, changes its vote within one, or lets a packet from an earlier term change
-  its log.
-- A torn save leaves the old term and vote or the new ones, even if the next restart is torn too.
+Nothing is proved of the three machines together. So **it's only tested that a committed tremor is
+never erased,** that the post recovers when it can, and that it stops and names the entry when it
+can't. What the program prints, its exit code and its speed are only tested too. The tests play
+thousands of generated runs, while an independent auditor checks the bytes on all three disks after
+every step.
 
-**Discards (rule 2).** Proved:
-- A machine answers "lacks" exactly when it doesn't have the label, whatever has happened to the
-  record, and isn't refilling a new disk.
-- A poll holds only what the peers have said in this term, however long one is silent. There's one
-  exception. If the leader lacks an entry from an earlier term, a peer whose log has matched the
-  leader's in this term counts as lacking it too. That includes a peer that's refilling a new disk.
-- The verdict is to discard exactly when the poll has two different machines lacking the entry.
-- A running machine's log only loses entries when both peers have answered "lacks", or when it's sent
-  a poll with that verdict. It then loses just the polled entry and those after it, and no earlier
-  one on the disk is touched. Only a leader sends such a poll, and it doesn't alter the answers.
+### The proofs in more detail
+The numbers are those of the rules in NOTES.md, and whatever isn't listed here is only tested. The
+proofs are about one machine with one disk, or about the sensor alone, and cover calls that don't
+panic. Where they say that a step has some result, it's only tested that the machine gets to that
+step. `stet prove --list-claims` prints the exact claims.
 
-**Repairs (rule 3).** Proved: a repair only writes a record that matches the label's index, term and
-checksum. If it finishes, the record reads back. It changes no other record, and never writes over an
-intact one. It's reported exactly when it leaves the record whole, even if the power fails.
+- **Commits (rule 1).** A leader counts an entry as committed only once a peer has said, in this
+  term, that its log ends with that entry or a later one of the leader's. A follower only adds an
+  entry right after the one that the leader sent as coming before it. Adding one touches no earlier
+  entry, even if the write is torn.
+- **Elections (rule 1).** A leader has its own vote and a peer's. A vote is saved before it's sent,
+  and a torn save leaves the old ballot or the new one. A running machine never goes back a term,
+  changes its vote within one, or lets a packet from an earlier term change its log.
+- **Discards (rules 2 and 7).** A poll only credits a peer with what that peer has said in this
+  term, so silence never counts as lacking. The one exception is an entry from an earlier term that
+  the leader lacks. A peer whose log has matched the leader's in this term counts as lacking that
+  too. If the disk matches the log when a discard begins, the discard reports just the entries whose
+  labels it erased, wherever the power fails, and no restart takes them back or calls them
+  interrupted writes.
+- **Repairs (rule 3).** A repair changes no other record. It's reported exactly when it leaves the
+  record whole, even if the power fails.
+- **Restarts (rule 4).** No part of a new entry's label is written until its record is whole. A
+  restart that finishes marks just the entries whose records are bad as damaged. A machine only
+  halts when a record and its label are both unreadable.
+- **Stopping (rules 5 and 6).** A poll's outcome is "blocked" exactly when all three have answered,
+  a copy is damaged, none is intact, and no two lack it. Going by the times that it has noted, a
+  leader never reports that on an answer that may have crossed a copy. Once a poll has had its short
+  wait for answers, one peer's intact copy repairs the leader's, even if the other peer is silent.
+- **Halted machines (rules 8 and 10).** A halted machine erases nothing, sends no vote and answers
+  no poll. It only takes a label that's offered along with a later entry of its own. That's the
+  label that it had saved, provided that logs which share an entry share those before it, and that
+  what it can still identify is what it saved.
+- **The sensor (rules 11 and 12).** Going by what it's told was taken and committed, it keeps at
+  most N tremors, and each that it felt is exactly one of committed, kept and lost. It only gives
+  one up when it's full, and that's the weakest that was never taken, and of equals the newest.
+- **New disks (rule 15).** While a machine is refilling, it doesn't stand, lead or say that it lacks
+  an entry. It takes no entry and grants no new vote until both peers have given their terms. A
+  running machine only stops refilling once it holds the entry that the sensor says was committed
+  last. That a restart never cuts a refill short is only tested.
+- **Long lists (rule 16).** The timer for a list of stuck polls or lost labels is due once it has
+  had a turn for each 8 items. That the machines go by that timer is only tested.
 
-**Restarts (rule 4).** Proved:
-- No byte of a new label is written until its record is whole.
-- A slot whose label was finished is never dropped. It keeps its record's bytes, and its label if
-  that can be read. Any other label is rebuilt from a record whose checksum and index are right, or
-  the machine halts.
-- Just the entries whose records are bad are marked as damaged, and a machine only halts when a
-  record and its label are both unreadable.
+With `--keep`, two more rules aren't proved, but are checked whenever a tremor is taken or
+committed. A lost tremor is never taken, and none is committed twice or out of order.
 
-**Discards that lose power (rules 4 and 7).** Proved, of a machine whose disk has one finished label
-for each entry in its log, and no records beyond those:
-- A discard reports just the entries whose labels it erased, once, wherever the power fails.
-- No restart after it takes one of them back, reports anything about them or drops an interrupted
-  write, however many of those restarts halt or lose power.
-- A discard or a restart that finishes leaves no mark, which could hide a later interrupted write.
+### What's assumed
+- Damage and tears never produce a matching checksum, which is a CRC-32, except by copying a block
+  that was meant for another position. Two entries with the same position and term never share one.
+- A block never goes back to what it held before a later write. A machine couldn't tell, and a
+  committed tremor could be erased. It's tested that the simulator's faults never do this.
+- Damage never changes how many blocks a disk has, and spares the ballot, which can only be torn. A
+  disk also has one bit to mark a discard that's under way, and one to mark it as new. Those are
+  never torn or damaged.
+- No packet to or from a machine outlasts its disk.
 
-**Stopping and recovering (rules 5 and 6).** Proved, of a leader and its polls:
-- The verdict is "blocked" exactly when all three have answered, a copy is damaged, none is intact,
-  and no majority lacks it. If the leader's own copy is one of the damaged ones, it keeps the entry
-  and records the poll as stuck, provided that no answer may have crossed a copy that it sent.
-- A leader notes the time whenever it sends a peer a record to save. When it reports a stuck poll, it
-  only calls it blocked if, by the times that it has noted, each peer was asked at least 2 ticks after
-  that. That the time noted for an answer is really that of its question is only tested.
-- A leader counts as blocked exactly when it last reported one of its open polls as blocked.
-- Once a poll is two heartbeats old, one peer's intact copy repairs the leader's, even if the other
-  peer is silent.
+## Finding your way in the code
+| Where | What's there |
+|-|-|
+| src/log.stet, src/disk.stet | One machine's log, and the simulated disk under it |
+| src/node.stet and its parts | A running machine's elections, copying, polls and refills |
+| src/poll.stet | What follows from a poll's answers |
+| src/halted.stet, src/label_recovery.stet | A halted machine, and how it gets its labels back |
+| src/cluster.stet, src/sensor.stet, src/network.stet | The simulated post |
+| src/script.stet, src/storm.stet | The two commands |
+| src/report.stet, src/ending.stet | The words of the journal and the ending |
+| src/audit.tests, src/disk_audit.tests, src/ledger.tests | The auditor, which is kept independent of the code that it checks |
+| src/runs/ | Tests of the whole program, with a file for each subject |
+| test/run.sh | Tests of the built program on long logs |
 
-**Long lists (rule 16).** Proved, of the timer that a leader and a halted machine use: a list is due
-once there's been a turn for each 8 of its items, and at once if it's marked as urgent. Otherwise it's
-only due sooner by a turn for each piece of news. What counts as urgent or as news is only tested. So
-is that the machines go by this timer, that `wait` waits for it, and how long a run takes.
-
-**Halted machines (rules 8 to 10).** Proved:
-- A machine only offers labels of entries that it has. A running one answers a request in any term,
-  and doesn't change its log, its term or its role for it.
-- A halted machine only writes a label where it can't identify the entry, and only one that was
-  offered along with a later entry that it can identify as its own. A label that it reports is on
-  the disk, even if the power fails.
-- That label is the one that it had saved there, provided that logs which share an entry share those
-  before it, and that what it can still identify is what it saved.
-- If the labels are offered in order and the power holds, it takes every such label. A machine that
-  can identify every entry doesn't halt.
-- A halted machine erases nothing, doesn't change its term or vote, and sends no vote and no answer to
-  a poll.
-
-**New disks (rule 15).** Proved:
-- A machine starts out refilling exactly when its disk is marked as new, and no restart clears the
-  mark, even one that halts or loses power.
-- While it's refilling, it doesn't stand, lead or answer "lacks". It takes no entry until both peers
-  have given their terms, and only grants a new vote in a term that's later than those.
-- A running machine only stops refilling once both peers have given their terms, and it holds the
-  entry that the sensor says was committed last.
-
-That the mark stays on the disk until then is only tested. Without the mark, a restart would skip the
-rest of the refill.
-
-**The sensor's backlog (rules 11 and 12).** Proved, going by what it's told was taken and committed:
-- It keeps at most N tremors, and each that was felt is exactly one of committed, kept and lost.
-- It gives one up exactly when a tremor is felt while N are kept. That's the weakest that was never
-  taken, and of equals the newest.
-- Asked what comes after a tremor, it gives the oldest later one that it keeps.
-
-Two more rules aren't proved, but with `--keep` they're checked whenever a tremor is taken or
-committed: a lost tremor is never taken, and none is committed twice or out of order.
-
-**Only tested:**
-- That the proved parts add up to the rules for the whole cluster. That includes that an answer is
-  still true when it's acted on, that logs which share an entry share those before it, and that a term
-  has one leader. (If two disks are replaced at once, a term that only they knew of may be used again.)
-- That a leader takes just the kept tremors that its log doesn't hold, that they're committed once and
-  in order, that a lost one is on no disk, and that none stays kept without a reason (rule 13).
-- That damage is noticed while a machine runs, that polls are opened and answered, that followers are
-  repaired, that a blocked cluster takes no tremors, and that recovery finishes or names what stops
-  it, with all three machines or any two.
-- That a halted machine keeps asking, notices further damage and runs again, and that an offer is in
-  order and has a shared later entry whenever there is one. So rule 9 is only tested.
-- That a machine with a new disk is told which entry really was committed last, only follows or votes
-  for one that has it, and does get refilled (rule 14). Also that no committed entry is discarded
-  meanwhile, and that one with no copy left is named.
-- That the ending names each committed entry with no intact copy once, and that no `STOPPED` line names
-  an intact one.
-- That a restart finds the same entries that the machine had before it, whatever was damaged.
-- That each drop, and each rebuilt or recovered label, is reported once, even if the power fails in it.
-- That a running machine's disk matches its log when a discard begins, and that damage between
-  restarts doesn't bring a discarded entry back or have it reported.
-- That checksums catch damage, the simulator itself, what the sensor is told, what's printed and the
-  exit code.
-
-An auditor (src/audit.tests) compares the raw bytes of all three disks after every packet and tick of
-seeded storms and generated runs, and checks each repair, discard, drop, rebuilt or recovered label
-and tear against them. When a run is at rest, it works out from the disks which entries have to be
-named, which machines may still be halted, what the ending says and the exit code. It does that with
-any absent machine left away, and again with it back. With `--keep`, it also follows each tremor in a
-plain model of the sensor (src/ledger.tests). While a new disk waits for an absent machine, it checks
-the ending and that each committed entry with no intact copy is named, but not which other entries the
-two have to name.
-
-**Checked at run time:** that a value fits in its block, that a packet goes to the machine that it's
-addressed to and not to its sender, that a restart finds a whole copy of the term and vote, and that
-a machine that's listed as halted has an entry to name. With `--keep`, that each tremor that's taken
-is a kept one, and that each that's committed is the oldest that's kept, and was taken.
-
-**Assumed, of the disk:**
-- Damage and tears never produce a matching CRC-32, except by copying a block that was meant for
-  another slot. Two entries with the same index and term never share one.
-- A slot never goes back to what it held before a later write. A machine couldn't tell, and a
-  committed tremor could be erased. That the simulator's faults never do this is tested.
-- Damage never changes the length of an area, and spares the saved term and vote, which can only be
-  torn. The marks for a discard and for a new disk are one bit each, and are never torn or damaged.
-- No packet to or from a machine outlasts its disk. `replace` loses any that are on their way.
+A change has to pass `stet prove --thorough` and `stet test --thorough --scripts`.
