@@ -1,8 +1,5 @@
 # Notes
 
-## Open questions about the spec
-None.
-
 ## Rules that must always hold
 1. A tremor that was reported as committed is never erased or replaced, wherever the power fails.
 2. An entry is discarded only when a majority definitely lacks it. A damaged copy never counts as
@@ -40,79 +37,70 @@ None.
     that doesn't grow with their number.
 
 ## Other rules that a user would notice
-- The rule for discards covers intact entries too. Where Raft would overwrite a follower's
-  conflicting entry, this waits until two machines have said that they lack it. So a follower with
-  such an entry can't take new ones while the machine whose answer is needed is away.
-- A leader doesn't step down for a follower whose log is just longer than its own.
-- An interrupted write isn't an entry. Its machine never told anyone that it had it, and drops it
-  without a poll.
-- A machine that restarts with both an entry and its label damaged halts, and names the first such
-  position. The other two go on if they can. What it told a leader before it halted still stands.
-- A halted machine asks both peers every 5 ticks, or less often for more than 8 labels. It neither asks
-  nor answers while it's cut off. If it asks in vain, that changes nothing else in the run but the
-  length of a `wait`.
-- A halted machine goes by its disk, which it scrubs. An entry that's lost while it's halted has to be
-  recovered too, and gets no `HALTS` line. A whole record with no label counts as a later entry.
-- A machine recovers each label that it can, even if another keeps it halted. The ending names the
-  entry that it halted on, or if that one has been identified, the first that's left.
-- Once a halted machine can identify every entry, it restarts. Only then does it rebuild the later
-  labels, or drop an interrupted write.
-- A discard has happened once its entries' labels are erased. It's printed at that tick, before any
-  line about losing power, and counted even if the machine never comes back. No restart prints or
-  counts anything for those entries, or takes one back, even an intact one.
-- If the power fails before a discard's labels are erased, the entries stay and are polled again.
-- A later entry at a discarded one's position is an ordinary one: dropped if its write was
-  interrupted, and repaired if it's damaged.
-- A restart erases any records that a discard left behind. That's a record write, and can be torn.
-- A tremor is committed once the leader knows that two machines have saved it. One that loses power
-  in the meantime may still be committed later, even if both copies have since been damaged.
-- The sensor offers tremors to the leader of the latest term, even if that one is cut off.
-- Without `--keep`, it waits up to 200 ticks for a leader who'll take a tremor, and then the tremor is
-  refused. One that was refused, dropped or discarded isn't offered again.
-- With `--keep`, it offers what it keeps when a tremor is felt, and at each tick after the machines
-  have acted. So a new leader takes them at the tick after its election. If the leader loses power or
-  finds damage partway through, the rest wait for the next offer.
-- A tremor counts as taken from its `takes` line on, even if none of the write lands.
-- A full sensor gives up a tremor before it offers any. So if all that it keeps have been taken, the
-  new one is lost, however strong it is and even if the leader would take it.
+These are the ones that neither SPEC.md nor README.md gives.
+
+### Leaders and polls
+- Damage is found at a restart, when the entry is read, or by a scrub of one entry per tick. A
+  running machine rebuilds a damaged label from memory, even if the record is damaged too.
+- A leader takes no tremors while it knows of damage in its own log, or of a blocked entry.
+- Rule 2 covers intact entries too. Where Raft would overwrite a follower's conflicting entry, this
+  waits until two machines have said that they lack it. So that follower can't take new entries
+  while the machine whose answer is needed is away.
+- A leader calls a new election when it discards an entry of its own. It steps down if both
+  followers have an entry that it lacks, but not for one follower whose log is just longer than its
+  own.
+- A tremor that two machines saved may still be committed after they have lost power, even if both
+  copies have since been damaged.
+
+### Halted machines
+- The `HALTS` line names the first entry that the machine can't identify. The ending names that one,
+  or if it has been identified, the first that's left. An entry that's lost while the machine is
+  halted has to be recovered too, and gets no `HALTS` line.
+- What a machine told a leader before it halted still stands.
+- It recovers each label that it can, even if another keeps it halted. A whole record with no label
+  counts as a later entry. It only rebuilds later labels, or drops an interrupted write, once it can
+  run again.
+- It asks for a short list of labels every 5 ticks. Asking in vain changes nothing else in the run
+  but the length of a `wait`.
+- `off` switches it off. `on` restarts it, whether it was off or not, and it prints `HALTS` again if
+  it still can't identify an entry.
+
+### New disks
+- A machine with a new disk asks both peers about their logs every 5 ticks. A restart before the
+  disk is refilled keeps its entries, but needs both answers again.
+- It's refilled once it holds every committed entry, and its log is as recent as each peer's was
+  when that peer answered. A peer that lacks a committed entry doesn't count, and steps down if it
+  leads. Nothing is printed for either.
+- Until then it's listed as a follower. What it has copied counts toward a commit, and can supply a
+  repair.
+
+### The sensor
+- It offers tremors to the leader of the latest term, even if that one is cut off. Without `--keep`,
+  it waits up to 200 ticks for a leader who'll take a tremor, and then the tremor is refused.
+- With `--keep`, each tick's offer comes after the machines have acted, so a new leader takes the
+  kept tremors at the tick after its election. If it loses power or finds damage partway through,
+  the rest wait for the next offer.
+- A tremor counts as taken from its `takes` line on, even if none of the write lands. A full sensor
+  gives up a tremor before it offers any. So if all that it keeps have been taken, the new one is
+  lost, however strong it is and even if the leader would take it.
 - A tremor that's taken again is a new entry. The old one is polled, discarded or named like any
   other, and what the ending says about it being committed is about that entry alone.
-- A leader takes no tremors while it knows of damage in its own log, or of a blocked entry.
-- Damage is found at a restart, when the entry is read, or by a scrub of one entry per tick. Until
-  then the cluster goes on recording.
-- An entry with two damaged copies and no intact one blocks recovery, even if the sensor was never
-  told that it was committed.
-- A damaged or torn label is rebuilt from its record, or from memory if the machine is running. A
-  whole record with no label is kept.
-- A repair, a drop, or a rebuilt or recovered label is printed once its write has taken effect, even
-  if the power fails in that write. Repairs and drops are counted then too. A recovered label isn't
-  counted as a repair.
-- A machine that's off or halted is listed with the entries whose labels were finished.
-- A leader calls a new election when it discards an entry of its own, and steps down if both
-  followers have an entry that it lacks.
-- `off` switches a halted machine off, and it's then listed as off. `on` restarts one, whether it was
-  off or not, and it prints `HALTS` again if it still can't identify an entry.
-- A script ends by calming the network and waiting. Machines that it left off or isolated stay so.
-  A storm ends by bringing them all back, and ends early if the cluster is blocked for good.
-- `wait`, and the end of a run, last until any long list of polls or labels has been asked once more.
+
+### Scripts
 - A machine can have a tear waiting for each kind of write, and they outlast restarts. A second one
-  for the same kind only changes the percentage.
+  for the same kind only changes the percentage. Erasing records counts as a record write, even at a
+  restart, and erasing labels as a label write.
 - `flip` always flips the same bit, so a second one undoes the first.
 - `misdirect` leaves the next slot's block, or the first slot's if it hits the last. If that slot
-  doesn't hold its own block intact, or there's only one, it leaves zeros.
-- A record that a misdirected write left in another slot doesn't count as an intact copy.
-- The ending's lines about entries that no leader is stuck on come after any `HALTED` lines and before
-  the rest, in order of position.
-- `replace` isn't refused for the last copy of a committed entry.
-- The packets that are on their way to or from a machine are lost when its disk is replaced.
-- A machine with a new disk asks both peers about their logs every 5 ticks. A halted one doesn't answer.
-  A restart before the disk is refilled keeps its entries, but needs both answers again.
-- It may ask the sensor which entry was committed last, and nothing else.
-- It's refilled once it holds every committed entry, and its log is as recent as each peer's was when
-  that peer answered. A peer that lacks a committed entry doesn't count, and steps down if it leads.
-  Nothing is printed for either.
-- Until then `elect` does nothing to it, and it's listed as a follower. What it has copied counts toward
-  a commit, and can supply a repair.
-- Until then, too, an entry that's damaged on the leader and intact nowhere blocks recovery, even if it
-  was never committed, since the old disk may have had it.
-- If two disks are being refilled at once, a term that only the old ones knew of may be used again.
+  doesn't hold its own block intact, or there's only one, it leaves zeros. A record that it left in
+  another slot doesn't count as an intact copy.
+- `wait`, and the end of a run, last until any long list of polls or labels has been asked once
+  more.
+
+### What's printed
+- A repair, a discard, a drop, or a rebuilt or recovered label is printed once its write has taken
+  effect, even if the power fails in that write, and before the line about losing power. Repairs,
+  discards and drops are counted then too. A recovered label isn't counted as a repair.
+- A machine that's off or halted is listed with the entries whose labels were finished.
+- The ending's lines about entries that no leader is stuck on come after any `HALTED` lines and
+  before the rest, in order of position.
